@@ -1,0 +1,17 @@
+# Notes
+
+## Open questions
+1. **May a recomputed mask give anyone more access?** Taken alone, the spec's rule does. With `user:1000:rwx` under `mask::r--`, dropping some other entry would make the mask `rwx`. The spec also says that files mustn't gain privileges, so the remaining entries are first cut down to what the old mask let through (`user:1000:r--`), and the mask is then their union. Each cut is reported. `setfacl -x` would widen the mask instead.
+2. **What if the new mask is empty?** Linux doesn't consult a list whose mask is `---`, so someone shut out by `user:1000:---` would get what `other::` gives. A drop that would do that is refused.
+3. **Is an owner or an owning group an "entry" that can be dropped?** Taken as no. A file has to have both, and without them it would be restored as whoever unpacked it, usually root. One that has no mapping is refused, strict or not.
+4. **May a source range overlap a target range?** Taken as yes, since moving 0..65535 up by 1000 is an ordinary job. Only two sources, or two targets, are refused.
+5. **Which text format?** The spec names none. It's taken to be what `getfacl -n` and `getfattr -d` print.
+
+## What must always hold
+1. A mapping whose source ranges or target ranges overlap is refused before any record changes.
+2. Every ID that's written lies in a target range, and is the image of exactly one source ID.
+3. After a drop, the list's mask is the union of its remaining named users, owning group and named groups.
+4. Nobody who stays on an access list gains or loses access.
+5. An upgraded capability keeps its permitted, inheritable and effective bits, and its root ID is the image of user 0.
+6. A run that refuses anything changes nothing.
+7. No file is shifted twice or left half written, even if a run is cut off and started again.
