@@ -1,0 +1,150 @@
+// Shifts one POSIX access list, however it was written down.
+import ./id_map { Id }
+import ./mapping { IdKind, Mapping }
+
+pub data Permissions { can_read: Bool, can_write: Bool, can_execute: Bool }
+
+pub Permissions is Shown {
+  fn text(self) -> Text {
+    var text = if @can_read { "r" } else { "-" }
+    text.push(if @can_write { 'w' } else { '-' })
+    text.push(if @can_execute { 'x' } else { '-' })
+    text
+  }
+}
+
+const no_access = Permissions { can_read: false, can_write: false, can_execute: false }
+
+fn Permissions.limited_to(self, mask: Permissions) -> Permissions {
+  Permissions {
+    can_read: @can_read and mask.can_read,
+    can_write: @can_write and mask.can_write,
+    can_execute: @can_execute and mask.can_execute,
+  }
+}
+
+pub type Tag = owner | named(IdKind, Id) | owning_group | mask | other
+pub data Entry { tag: Tag, permissions: Permissions }
+
+// Whether the mask limits this entry.
+fn Entry.is_masked(self) -> Bool { @tag is :named(_, _) | :owning_group }
+
+// A list that isn't complete can't be restored, and is likely to be from an export that was cut
+// off.
+pub fn is_complete(entries: [Entry]) -> Bool {
+  masks = entries.count(entry => entry.tag == :mask)
+  entries.count(entry => entry.tag == :owner) == 1
+    and entries.count(entry => entry.tag == :owning_group) == 1
+    and entries.count(entry => entry.tag == :other) == 1
+    and (masks == 1 or (masks == 0 and not entries.any(entry => entry.tag is :named(_, _))))
+}
+
+// Returns what each entry becomes, in the same order, with none for one that's dropped.
+pub fn shift(entries: [Entry], mapping: Mapping) -> List<Entry?> {
+  claim result.size == entries.size
+
+  // An entry is dropped only if its ID has no mapping, and otherwise it names the image of that ID.
+  claim every i, entry in entries { result[i]?.tag == shifted_tag(entry.tag, mapping) }
+
+  // With no drop, no permissions change.
+  claim if not has_drop(result) {
+    every i, entry in entries { result[i]?.permissions == some(entry.permissions) }
+  }
+
+  claim if has_drop(result) {
+    every kept in result {
+      if kept is some(mask) and mask.tag == :mask { is_union(mask, result) }
+    }
+  }
+
+  // Nobody who stays on the list gains or loses access.
+  claim every m in 0..entries.size {
+    if is_only_mask(entries, m) and result[m] is some(new_mask) {
+      every i, entry in entries {
+        if i != m and result[i] is some(kept) {
+          access(kept, new_mask) == access(entry, entries[m])
+        }
+      }
+    }
+  }
+
+  shifted = entries.map(entry => entry.shifted(mapping))
+  if not shifted.any(kept => kept is none) { return shifted }
+  old_mask = entries.first_where(entry => entry.tag == :mask) else return shifted
+
+  // Without this step, the union would bring back whatever the old mask held back, as after a
+  // chmod.
+  limited = shifted.map(kept => kept.map(entry => entry.limited_to(old_mask.permissions)))
+  union = union_of(limited)
+  limited.map(kept => kept.map(entry => entry.with_mask(union)))
+}
+
+fn Entry.shifted(self, mapping: Mapping) -> Entry? {
+  :named(kind, id) = @tag else return self
+  Entry { ..self, tag: :named(kind, try mapping.image(kind, id)) }
+}
+
+fn Entry.limited_to(self, mask: Permissions) -> Entry {
+  if @is_masked() { Entry { ..self, permissions: @permissions.limited_to(mask) } } else { self }
+}
+
+fn Entry.with_mask(self, permissions: Permissions) -> Entry {
+  if @tag == :mask { Entry { ..self, permissions } } else { self }
+}
+
+fn union_of(entries: [Entry?]) -> Permissions {
+  Permissions {
+    can_read: entries.any(kept => kept is some(e) and e.is_masked() and e.permissions.can_read),
+    can_write: entries.any(kept => kept is some(e) and e.is_masked() and e.permissions.can_write),
+    can_execute: entries.any(
+      kept => kept is some(e) and e.is_masked() and e.permissions.can_execute
+    ),
+  }
+}
+
+// Linux doesn't consult a list whose mask is empty. Those whom it names then get what others get,
+// though their entries give them nothing.
+pub fn lets_named_pass_as_others(entries: [Entry]) -> Bool {
+  entries.any(entry => entry.tag == :mask and entry.permissions == no_access)
+    and entries.any(entry => entry.tag is :named(_, _))
+    and entries.any(entry => entry.tag == :other and entry.permissions != no_access)
+}
+
+// The claims above are written in these terms, which share no code with `shift`.
+
+spec fn shifted_tag(tag: Tag, mapping: Mapping) -> Tag? {
+  :named(kind, id) = tag else return tag
+  if mapping.image(kind, id) is some(image) { Tag.named(kind, image) } else { none }
+}
+
+spec fn has_drop(entries: [Entry?]) -> Bool {
+  any kept in entries { kept is none }
+}
+
+spec fn is_only_mask(entries: [Entry], at: Int) -> Bool {
+  every i, entry in entries { (entry.tag == :mask) == (i == at) }
+}
+
+spec fn is_in_group_class(entry: Entry) -> Bool { entry.tag is not :owner | :mask | :other }
+
+spec fn is_union(mask: Entry, entries: [Entry?]) -> Bool {
+  mask.permissions.can_read == (any kept in entries {
+    kept is some(entry) and is_in_group_class(entry) and entry.permissions.can_read
+  })
+    and mask.permissions.can_write == (any kept in entries {
+      kept is some(entry) and is_in_group_class(entry) and entry.permissions.can_write
+    })
+    and mask.permissions.can_execute == (any kept in entries {
+      kept is some(entry) and is_in_group_class(entry) and entry.permissions.can_execute
+    })
+}
+
+// Whether an entry lets its holder read, write and execute, once the mask is applied.
+spec fn access(entry: Entry, mask: Entry) -> (Bool, Bool, Bool) {
+  is_exempt = not is_in_group_class(entry)
+  (
+    entry.permissions.can_read and (is_exempt or mask.permissions.can_read),
+    entry.permissions.can_write and (is_exempt or mask.permissions.can_write),
+    entry.permissions.can_execute and (is_exempt or mask.permissions.can_execute),
+  )
+}

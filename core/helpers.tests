@@ -1,0 +1,10 @@
+import ./id_map { Range }
+import ./mapping { Mapping }
+
+// Maps users 0 to 1999 up by 100,000, and groups 0 to 999 up by 200,000.
+pub fn sample_mapping() -> Mapping {
+  Mapping(
+    [Range { source: 0, target: 100_000, count: 2000 }],
+    [Range { source: 0, target: 200_000, count: 1000 }],
+  )
+}
