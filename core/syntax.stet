@@ -1,0 +1,82 @@
+// Reads single lines of what `getfacl -n` prints. Lines are bytes, since the file names in them
+// needn't be UTF-8.
+import ./acl { Entry, Permissions, Tag }
+import ./id_map { Id }
+import ./mapping { IdKind }
+
+// A folder has a second list, which gives the defaults for new files in it.
+pub type Scope = access | default
+
+// `field` is the part of the line that a rewrite replaces.
+pub type Line = record_boundary | comment | ownership(Ownership) | entry(EntryLine)
+
+pub data Ownership { kind: IdKind, id: Id, field: [u8] }
+pub data EntryLine { scope: Scope, entry: Entry, field: [u8] }
+
+pub type BadLine = unknown_line | not_an_id
+
+pub fn parse_line(line: [u8]) -> Line fails BadLine {
+  text = line.trim()
+  if text.is_empty() { return :record_boundary }
+  if text.strip_prefix("#") is some(comment) { return parse_comment(comment.trim_start()) }
+  :entry(parse_entry(text))
+}
+
+fn parse_comment(comment: [u8]) -> Line fails BadLine {
+  if comment.starts_with("file:") { return :record_boundary }
+  if comment.strip_prefix("owner:") is some(id) { return parse_ownership(:user, id.trim()) }
+  if comment.strip_prefix("group:") is some(id) { return parse_ownership(:group, id.trim()) }
+  :comment
+}
+
+fn parse_ownership(kind: IdKind, field: [u8]) -> Line fails BadLine {
+  :ownership(Ownership { kind, id: parse_id(field), field })
+}
+
+fn parse_entry(text: [u8]) -> EntryLine fails BadLine {
+  whole = text.cut('#').0.trim_end()
+  scope: Scope = if whole.starts_with("default:") { :default } else { :access }
+  field = whole.strip_prefix("default:") else whole
+  [word, qualifier, letters] = field.split(':').list() else fail :unknown_line
+  permissions = parse_permissions(letters) else fail :unknown_line
+  EntryLine { scope, entry: Entry { tag: parse_tag(word, qualifier), permissions }, field }
+}
+
+fn parse_tag(word: [u8], qualifier: [u8]) -> Tag fails BadLine {
+  match (word, qualifier) {
+    ("user", []) => :owner
+    ("user", id) => :named(:user, parse_id(id))
+    ("group", []) => :owning_group
+    ("group", id) => :named(:group, parse_id(id))
+    ("mask", []) => :mask
+    ("other", []) => :other
+    else => fail :unknown_line
+  }
+}
+
+fn parse_permissions(letters: [u8]) -> Permissions? {
+  ['r' | '-', 'w' | '-', 'x' | '-'] = letters else return none
+  Permissions {
+    can_read: letters[0] == 'r',
+    can_write: letters[1] == 'w',
+    can_execute: letters[2] == 'x',
+  }
+}
+
+fn parse_id(digits: [u8]) -> Id fails BadLine {
+  // setfacl reads a leading zero as octal, so it isn't clear who 010 is.
+  if digits is ['0', _, ..] { fail :not_an_id }
+  number = digits.parse_digits(10) else fail :not_an_id
+  Id.of(number) else fail :not_an_id
+}
+
+// Writes the `field` of an EntryLine.
+pub fn entry_text(entry: Entry) -> Text {
+  match entry.tag {
+    :owner => "user::{entry.permissions}"
+    :named(kind, id) => "{kind.name}:{id}:{entry.permissions}"
+    :owning_group => "group::{entry.permissions}"
+    :mask => "mask::{entry.permissions}"
+    :other => "other::{entry.permissions}"
+  }
+}
