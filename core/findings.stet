@@ -1,0 +1,53 @@
+// What a report can say about one line of a file.
+import ./acl { Permissions }
+import ./id_map { Id }
+
+// What an ID stood for in its record.
+pub table Role | description: Str {
+  owner        | "owner"
+  owning_group | "owning group"
+  named_user   | "named user"
+  named_group  | "named group"
+}
+
+// Where a case has two values, they're the old one and the new one.
+pub type Change =
+  | shifted(Role, Id, Id)
+  | dropped(Role, Id)
+  | mask_recomputed(Permissions, Permissions)
+  | limited_to_old_mask(Permissions, Permissions)
+
+pub Change is Shown {
+  fn text(self) -> Text {
+    match self {
+      :shifted(role, from, to) => "shifted {role.description} {from} to {to}"
+      :dropped(role, id) => "dropped: {role.description} {id} has no mapping"
+      :mask_recomputed(from, to) => "recomputed the mask from {from} to {to}"
+      :limited_to_old_mask(from, to) => "limited {from} to {to}, as the old mask did"
+    }
+  }
+}
+
+pub type Reason =
+  | unmapped(Role, Id)
+  | not_an_id
+  | unknown_line
+  | incomplete_list
+  | drop_would_grant_access
+
+pub Reason is Shown {
+  fn text(self) -> Text {
+    match self {
+      :unmapped(role, id) => "{role.description} {id} has no mapping"
+      :not_an_id => "expected a numeric ID, as getfacl -n writes"
+      :unknown_line => "this isn't a line of an exported record"
+      :incomplete_list => "the list lacks or repeats its user::, group::, mask:: or other:: entry"
+      :drop_would_grant_access =>
+        "a drop would empty the mask, and Linux would then ignore the list"
+    }
+  }
+}
+
+// Lines count from 1, in the file as it was before the run.
+pub data LineChange { line: Int, change: Change }
+pub data Refusal { line: Int, reason: Reason }

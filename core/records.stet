@@ -1,0 +1,156 @@
+// Rewrites the records in one file's contents. Every byte that needn't change is kept.
+import ./acl { Entry }
+import ./findings { Change, LineChange, Reason, Refusal, Role }
+import ./id_map { Id }
+import ./mapping { IdKind, Mapping }
+import ./syntax { EntryLine, Line, Ownership, Scope }
+
+// If there are refusals, `contents` still has IDs of the source host, and mustn't be saved.
+pub data Rewrite {
+  contents: List<u8> = [],
+  changes: List<LineChange> = [],
+  refusals: List<Refusal> = [],
+}
+
+pub data Policy { mapping: read Mapping, is_strict: Bool }
+
+// `text` includes the line's ending, so a line is dropped by clearing it.
+data RecordLine { number: Int, text: List<u8>, parsed: Line }
+
+pub fn rewrite(contents: [u8], policy: Policy) -> Rewrite {
+  var out = Rewrite {}, record = List<RecordLine>(), rest = contents, number = 0
+  while not rest.is_empty() {
+    decreases rest.size
+
+    size = min(rest.find_or_end('\n') + 1, rest.size)
+    text = rest[..size]
+    rest = rest[size..]
+    number += 1
+    parsed = syntax.parse_line(text) catch problem {
+      out.refuse(number, match problem {
+        :unknown_line => :unknown_line
+        :not_an_id => :not_an_id
+      })
+
+      continue
+    }
+
+    if parsed is :record_boundary { out.add_record(replace(edit record, []), policy) }
+    record.push(RecordLine { number, text, parsed })
+  }
+
+  out.add_record(record, policy)
+  out.changes.sort_by_int(change => change.line)
+  out.refusals.sort_by_int(refusal => refusal.line)
+  out
+}
+
+fn Rewrite.add_record(edit self, take record: List<RecordLine>, policy: Policy) {
+  for scope in Scope.all { @shift_listed_entries(edit record, scope, policy) }
+  for edit line in record {
+    if line.parsed is :ownership(ownership) { @shift_ownership(edit line, ownership, policy) }
+    @contents.extend(line.text)
+  }
+}
+
+fn Rewrite.shift_ownership(edit self, edit line: RecordLine, ownership: Ownership, policy: Policy) {
+  role: Role = match ownership.kind {
+    :user => :owner
+    :group => :owning_group
+  }
+
+  // This is never dropped, since the file would then belong to whoever unpacked it.
+  image = policy.mapping.image(ownership.kind, ownership.id) else {
+    @refuse(line.number, :unmapped(role, ownership.id))
+    return
+  }
+
+  if image == ownership.id { return }
+  @note(line.number, :shifted(role, ownership.id, image))
+  line.replace_field(ownership.field, "{image}")
+}
+
+// Shifts one of a record's two lists, which has an entry on each line.
+fn Rewrite.shift_listed_entries(
+  edit self,
+  edit record: [RecordLine],
+  scope: Scope,
+  policy: Policy,
+) {
+  var listed = List<(Size, EntryLine)>()
+  for at, line in record {
+    if line.parsed is :entry(found) and found.scope == scope { listed.push((at, found)) }
+  }
+
+  if listed.is_empty() { return }
+  shifted = @shift_list(listed.map(((at, found)) => (record[at].number, found.entry)), policy)
+  for i, (at, found) in listed {
+    match shifted[i] {
+      none => record[at].text.clear()
+      some(entry) => record[at].replace_field(found.field, syntax.entry_text(entry))
+    }
+  }
+}
+
+// Takes each entry with its line number, and returns what it becomes, as `acl.shift` does.
+fn Rewrite.shift_list(edit self, numbered: [(Int, Entry)], policy: Policy) -> List<Entry?> {
+  require not numbered.is_empty()
+  claim result.size == numbered.size
+
+  first_line = numbered[0].0
+  entries = numbered.map(((_, entry)) => entry)
+  shifted = acl.shift(entries, policy.mapping)
+  for i, (line, entry) in numbered { @note_entry(line, entry, shifted[i], policy) }
+
+  if not acl.is_complete(entries) {
+    @refuse(first_line, :incomplete_list)
+  } else if not policy.is_strict
+      and acl.lets_named_pass_as_others(shifted.filter_map(kept => kept))
+      and not acl.lets_named_pass_as_others(entries) {
+    @refuse(first_line, :drop_would_grant_access)
+  }
+
+  shifted
+}
+
+fn Rewrite.note_entry(edit self, line: Int, before: Entry, after: Entry?, policy: Policy) {
+  if before.tag is :named(kind, id) {
+    role: Role = match kind {
+      :user => :named_user
+      :group => :named_group
+    }
+
+    if after is none { @note_unmapped(line, role, id, policy) }
+    if after?.tag is some(:named(_, image)) and image != id {
+      @note(line, :shifted(role, id, image))
+    }
+  }
+
+  if after is some(kept) and kept.permissions != before.permissions {
+    @note(
+      line,
+      if kept.tag == :mask {
+        :mask_recomputed(before.permissions, kept.permissions)
+      } else {
+        :limited_to_old_mask(before.permissions, kept.permissions)
+      },
+    )
+  }
+}
+
+fn Rewrite.note_unmapped(edit self, line: Int, role: Role, id: Id, policy: Policy) {
+  if policy.is_strict {
+    @refuse(line, :unmapped(role, id))
+  } else {
+    @note(line, :dropped(role, id))
+  }
+}
+
+fn Rewrite.note(edit self, line: Int, change: Change) { @changes.push(LineChange { line, change }) }
+fn Rewrite.refuse(edit self, line: Int, reason: Reason) { @refusals.push(Refusal { line, reason }) }
+
+// Only the first match is the field. A later one would be in a comment.
+fn RecordLine.replace_field(edit self, field: [u8], replacement: [u8]) {
+  (before, after) = @text.cut_bytes(field)
+  @text = concat([before, replacement, after else panic("a field is part of its line")])
+}
