@@ -3,17 +3,20 @@ import ./acl { Permissions }
 import ./id_map { Id }
 
 // What an ID stood for in its record.
-pub table Role | description: Str {
-  owner        | "owner"
-  owning_group | "owning group"
-  named_user   | "named user"
-  named_group  | "named group"
+pub table Role    | description: Str {
+  owner           | "owner"
+  owning_group    | "owning group"
+  named_user      | "named user"
+  named_group     | "named group"
+  capability_root | "capability root"
 }
 
-// Where a case has two values, they're the old one and the new one.
+// Where a case has two values, they're the old one and the new one. `upgraded` has the root ID
+// that an old-style capability was given.
 pub type Change =
   | shifted(Role, Id, Id)
   | dropped(Role, Id)
+  | upgraded(Id)
   | mask_recomputed(Permissions, Permissions)
   | limited_to_old_mask(Permissions, Permissions)
 
@@ -22,6 +25,7 @@ pub Change is Shown {
     match self {
       :shifted(role, from, to) => "shifted {role.description} {from} to {to}"
       :dropped(role, id) => "dropped: {role.description} {id} has no mapping"
+      :upgraded(root) => "upgraded the capability, with root {root}"
       :mask_recomputed(from, to) => "recomputed the mask from {from} to {to}"
       :limited_to_old_mask(from, to) => "limited {from} to {to}, as the old mask did"
     }
@@ -32,6 +36,8 @@ pub type Reason =
   | unmapped(Role, Id)
   | not_an_id
   | unknown_line
+  | bad_value
+  | unsupported_attribute
   | incomplete_list
   | drop_would_grant_access
 
@@ -41,6 +47,8 @@ pub Reason is Shown {
       :unmapped(role, id) => "{role.description} {id} has no mapping"
       :not_an_id => "expected a numeric ID, as getfacl -n writes"
       :unknown_line => "this isn't a line of an exported record"
+      :bad_value => "the value is malformed, or isn't in hex or base64"
+      :unsupported_attribute => "this attribute may hold IDs, in a form that can't be shifted"
       :incomplete_list => "the list lacks or repeats its user::, group::, mask:: or other:: entry"
       :drop_would_grant_access =>
         "a drop would empty the mask, and Linux would then ignore the list"

@@ -1,5 +1,7 @@
 // Rewrites the records in one file's contents. Every byte that needn't change is kept.
 import ./acl { Entry }
+import ./attributes { Attribute }
+import ./capability
 import ./findings { Change, LineChange, Reason, Refusal, Role }
 import ./id_map { Id }
 import ./mapping { IdKind, Mapping }
@@ -26,12 +28,8 @@ pub fn rewrite(contents: [u8], policy: Policy) -> Rewrite {
     text = rest[..size]
     rest = rest[size..]
     number += 1
-    parsed = syntax.parse_line(text) catch problem {
-      out.refuse(number, match problem {
-        :unknown_line => :unknown_line
-        :not_an_id => :not_an_id
-      })
-
+    parsed = syntax.parse_line(text) catch reason {
+      out.refuse(number, reason)
       continue
     }
 
@@ -48,7 +46,12 @@ pub fn rewrite(contents: [u8], policy: Policy) -> Rewrite {
 fn Rewrite.add_record(edit self, take record: List<RecordLine>, policy: Policy) {
   for scope in Scope.all { @shift_listed_entries(edit record, scope, policy) }
   for edit line in record {
-    if line.parsed is :ownership(ownership) { @shift_ownership(edit line, ownership, policy) }
+    match line.parsed {
+      :ownership(ownership) => @shift_ownership(edit line, ownership, policy)
+      :attribute(attribute) => @shift_capability(edit line, attribute, policy)
+      :entry(_) | :record_boundary | :without_ids => {}
+    }
+
     @contents.extend(line.text)
   }
 }
@@ -68,6 +71,34 @@ fn Rewrite.shift_ownership(edit self, edit line: RecordLine, ownership: Ownershi
   if image == ownership.id { return }
   @note(line.number, :shifted(role, ownership.id, image))
   line.replace_field(ownership.field, "{image}")
+}
+
+fn Rewrite.shift_capability(
+  edit self,
+  edit line: RecordLine,
+  attribute: Attribute,
+  policy: Policy,
+) {
+  match capability.shift(attribute.value, policy.mapping) {
+    :malformed => @refuse(line.number, :bad_value)
+    :unmapped(root) => {
+      @note_unmapped(line.number, :capability_root, root, policy)
+      line.text.clear()
+    }
+    :shifted(new) => {
+      if new.value == attribute.value { return }
+      @note(
+        line.number,
+        if new.is_upgraded {
+          :upgraded(new.new_root)
+        } else {
+          :shifted(:capability_root, new.old_root, new.new_root)
+        },
+      )
+
+      line.replace_field(attribute.field, attribute.encoding.encode(new.value))
+    }
+  }
 }
 
 // Shifts one of a record's two lists, which has an entry on each line.

@@ -104,3 +104,42 @@ test "line endings, and names that aren't UTF-8, are kept" {
 
   expect lenient("") == Rewrite {}
 }
+
+test "capabilities are upgraded or shifted in their own encoding, and other attributes are kept" {
+  out = lenient("""
+    # file: bin/ping
+    security.capability=0sAQAAAgAgAAAAAAAAAAAAAAAAAAA=
+    user.note="owner: 7"
+
+    # file: bin/nested
+    security.capability=0x010000030020000000000000000000000000000007000000
+    """)
+
+  expect out.refusals == []
+  expect out.contents.utf8() == """
+    # file: bin/ping
+    security.capability=0sAQAAAwAgAAAAAAAAAAAAAAAAAACghgEA
+    user.note="owner: 7"
+
+    # file: bin/nested
+    security.capability=0x0100000300200000000000000000000000000000a7860100
+    """
+
+  expect out.change_lines()
+    == ["2: upgraded the capability, with root 100000", "6: shifted capability root 7 to 100007"]
+}
+
+test "a capability whose root has no mapping is dropped, or refused by a strict run" {
+  text = "# file: a\nsecurity.capability=0x0100000300200000000000000000000000000000d0070000\n"
+  expect lenient(text) == Rewrite {
+    contents: copy "# file: a\n".bytes,
+    changes: [LineChange { line: 2, change: :dropped(:capability_root, 2000) }],
+  }
+
+  expect strict(text).refusals == [Refusal { line: 2, reason: :unmapped(:capability_root, 2000) }]
+}
+
+test "a malformed capability is refused" {
+  expect lenient("security.capability=0x01000002").refusals
+    == [Refusal { line: 1, reason: :bad_value }]
+}

@@ -1,39 +1,45 @@
-// Reads single lines of what `getfacl -n` prints. Lines are bytes, since the file names in them
-// needn't be UTF-8.
+// Reads single lines of what `getfacl -n` and `getfattr -d` print. Lines are bytes, since the file
+// names in them needn't be UTF-8.
 import ./acl { Entry, Permissions, Tag }
+import ./attributes { Attribute }
+import ./findings { Reason }
 import ./id_map { Id }
 import ./mapping { IdKind }
 
 // A folder has a second list, which gives the defaults for new files in it.
 pub type Scope = access | default
 
-// `field` is the part of the line that a rewrite replaces.
-pub type Line = record_boundary | comment | ownership(Ownership) | entry(EntryLine)
+pub type Line =
+  | record_boundary
+  | without_ids
+  | ownership(Ownership)
+  | entry(EntryLine)
+  | attribute(Attribute)
 
+// `field` is the part of the line that a rewrite replaces.
 pub data Ownership { kind: IdKind, id: Id, field: [u8] }
 pub data EntryLine { scope: Scope, entry: Entry, field: [u8] }
 
-pub type BadLine = unknown_line | not_an_id
-
-pub fn parse_line(line: [u8]) -> Line fails BadLine {
+pub fn parse_line(line: [u8]) -> Line fails Reason {
   text = line.trim()
   if text.is_empty() { return :record_boundary }
   if text.strip_prefix("#") is some(comment) { return parse_comment(comment.trim_start()) }
-  :entry(parse_entry(text))
+  if not attributes.is_attribute(text) { return :entry(parse_entry(text)) }
+  if attributes.parse(text) is some(attribute) { :attribute(attribute) } else { :without_ids }
 }
 
-fn parse_comment(comment: [u8]) -> Line fails BadLine {
+fn parse_comment(comment: [u8]) -> Line fails Reason {
   if comment.starts_with("file:") { return :record_boundary }
   if comment.strip_prefix("owner:") is some(id) { return parse_ownership(:user, id.trim()) }
   if comment.strip_prefix("group:") is some(id) { return parse_ownership(:group, id.trim()) }
-  :comment
+  :without_ids
 }
 
-fn parse_ownership(kind: IdKind, field: [u8]) -> Line fails BadLine {
+fn parse_ownership(kind: IdKind, field: [u8]) -> Line fails Reason {
   :ownership(Ownership { kind, id: parse_id(field), field })
 }
 
-fn parse_entry(text: [u8]) -> EntryLine fails BadLine {
+fn parse_entry(text: [u8]) -> EntryLine fails Reason {
   whole = text.cut('#').0.trim_end()
   scope: Scope = if whole.starts_with("default:") { :default } else { :access }
   field = whole.strip_prefix("default:") else whole
@@ -42,7 +48,7 @@ fn parse_entry(text: [u8]) -> EntryLine fails BadLine {
   EntryLine { scope, entry: Entry { tag: parse_tag(word, qualifier), permissions }, field }
 }
 
-fn parse_tag(word: [u8], qualifier: [u8]) -> Tag fails BadLine {
+fn parse_tag(word: [u8], qualifier: [u8]) -> Tag fails Reason {
   match (word, qualifier) {
     ("user", []) => :owner
     ("user", id) => :named(:user, parse_id(id))
@@ -63,7 +69,7 @@ fn parse_permissions(letters: [u8]) -> Permissions? {
   }
 }
 
-fn parse_id(digits: [u8]) -> Id fails BadLine {
+fn parse_id(digits: [u8]) -> Id fails Reason {
   // setfacl reads a leading zero as octal, so it isn't clear who 010 is.
   if digits is ['0', _, ..] { fail :not_an_id }
   number = digits.parse_digits(10) else fail :not_an_id

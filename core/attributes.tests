@@ -1,0 +1,25 @@
+test "a value reads back as it was written" (value: List<u8>, encoding: Encoding) {
+  field = encoding.encode(value)
+  expect parse("security.capability={field}") == Attribute { encoding, value, field }
+}
+
+test "an attribute that holds no IDs is passed over" {
+  line =
+    each(`user.note="a=b # user:7:rwx"`, "user.empty", "security.selinux=0x00", `user.a\075b="c"`)
+  expect is_attribute(line) and parse(line) is none
+}
+
+test "an attribute whose IDs can't be shifted is refused" {
+  name = each("system.nfs4_acl", "trusted.SGI_ACL_FILE", `security.cap\141bility`)
+  expect parse("{name}=0x00") fails :unsupported_attribute
+}
+
+test "a value has to be in hex or base64" {
+  expect parse(
+    "security.capability{each("", "=", "=0x1", "=0xzz", "=0s!", `="\001"`)}"
+  ) fails :bad_value
+}
+
+test "what getcap prints isn't mistaken for an attribute" {
+  expect not is_attribute("ping.bin cap_net_raw=ep")
+}
