@@ -1,6 +1,7 @@
 test "a value reads back as it was written" (value: List<u8>, encoding: Encoding) {
   field = encoding.encode(value)
-  expect parse("security.capability={field}") == Attribute { encoding, value, field }
+  expect parse("security.capability={field}")
+    == Attribute { kind: :capability, encoding, value, field }
 }
 
 test "an attribute that holds no IDs is passed over" {

@@ -1,3 +1,4 @@
+import codec
 import ./id_map { Range }
 import ./mapping { Mapping }
 
@@ -8,3 +9,5 @@ pub fn sample_mapping() -> Mapping {
     [Range { source: 0, target: 200_000, count: 1000 }],
   )
 }
+
+pub fn from_hex(hex: Str) -> List<u8> { codec.from_hex(hex.replace(" ", "")) else panic("bad hex") }

@@ -5,6 +5,7 @@ import ./capability
 import ./findings { Change, LineChange, Reason, Refusal, Role }
 import ./id_map { Id }
 import ./mapping { IdKind, Mapping }
+import ./packed_acl
 import ./syntax { EntryLine, Line, Ownership, Scope }
 
 // If there are refusals, `contents` still has IDs of the source host, and mustn't be saved.
@@ -48,7 +49,10 @@ fn Rewrite.add_record(edit self, take record: List<RecordLine>, policy: Policy) 
   for edit line in record {
     match line.parsed {
       :ownership(ownership) => @shift_ownership(edit line, ownership, policy)
-      :attribute(attribute) => @shift_capability(edit line, attribute, policy)
+      :attribute(attribute) => match attribute.kind {
+        :capability => @shift_capability(edit line, attribute, policy)
+        :access_list => @shift_packed_list(edit line, attribute, policy)
+      }
       :entry(_) | :record_boundary | :without_ids => {}
     }
 
@@ -99,6 +103,22 @@ fn Rewrite.shift_capability(
       line.replace_field(attribute.field, attribute.encoding.encode(new.value))
     }
   }
+}
+
+fn Rewrite.shift_packed_list(
+  edit self,
+  edit line: RecordLine,
+  attribute: Attribute,
+  policy: Policy,
+) {
+  entries = packed_acl.decode(attribute.value) else {
+    @refuse(line.number, :bad_value)
+    return
+  }
+
+  kept = @shift_list(entries.map(entry => (line.number, entry)), policy).filter_map(each => each)
+  if kept == entries { return }
+  line.replace_field(attribute.field, attribute.encoding.encode(packed_acl.encode(kept)))
 }
 
 // Shifts one of a record's two lists, which has an entry on each line.

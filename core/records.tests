@@ -139,7 +139,20 @@ test "a capability whose root has no mapping is dropped, or refused by a strict 
   expect strict(text).refusals == [Refusal { line: 2, reason: :unmapped(:capability_root, 2000) }]
 }
 
-test "a malformed capability is refused" {
-  expect lenient("security.capability=0x01000002").refusals
-    == [Refusal { line: 1, reason: :bad_value }]
+test "an access list that getfattr exported is shifted like any other" {
+  name = each("system.posix_acl_access", "system.posix_acl_default")
+  before = "01000600ffffffff 02000400e8030000 04000400ffffffff 08000700e8030000 10000700ffffffff"
+  after = "01000600ffffffff 02000400888a0100 04000400ffffffff 10000400ffffffff"
+  out = lenient("{name}=0x02000000 {before} 20000000ffffffff\n".replace(" ", ""))
+  expect out.contents.utf8() == "{name}=0x02000000 {after} 20000000ffffffff\n".replace(" ", "")
+  expect out.change_lines() == [
+    "1: shifted named user 1000 to 101000",
+    "1: dropped: named group 1000 has no mapping",
+    "1: recomputed the mask from rwx to r--",
+  ]
+}
+
+test "a malformed value is refused" {
+  name = each("security.capability", "system.posix_acl_access")
+  expect lenient("{name}=0x01000002").refusals == [Refusal { line: 1, reason: :bad_value }]
 }
