@@ -6,12 +6,40 @@ pub module
 must be proved
 must only panic explicitly
 
+import grants
+import ./core/acl
+import ./core/findings
+import ./core/folder as folders
 import ./core/id_map
-import ./core/mapping
+import ./core/mapping as mappings
+import ./core/records
+import ./core/report
 
 pub type Id = id_map.Id
 pub type Range = id_map.Range
 pub type RangeProblem = id_map.RangeProblem
-pub type IdKind = mapping.IdKind
-pub type Mapping = mapping.Mapping
-pub type BadMapping = mapping.BadMapping
+pub type IdKind = mappings.IdKind
+pub type Mapping = mappings.Mapping
+pub type BadMapping = mappings.BadMapping
+
+pub type Report = report.Report
+pub type FileReport = report.FileReport
+pub type Status = report.Status
+pub type Halted = report.Halted
+pub type LineChange = findings.LineChange
+pub type Change = findings.Change
+pub type Refusal = findings.Refusal
+pub type Reason = findings.Reason
+pub type Role = findings.Role
+pub type Permissions = acl.Permissions
+
+// Rewrites every file in `folder` and below it. Each has to hold what `getfacl -n` or `getfattr -d`
+// prints.
+//
+// An access-list entry or a capability whose ID has no mapping is dropped, or with `strict` it's
+// refused. If anything is refused, the call fails and no file has changed, unless the disk failed
+// partway through the saves.
+pub fn shift(folder: grants.Writable, mapping: Mapping, strict: Bool = false) -> Report fails Halted
+    uses files {
+  folders.shift(folder, records.Policy { mapping, is_strict: strict })
+}

@@ -1,4 +1,5 @@
-// What a report can say about one line of a file.
+// What a report can say about a file, or one line of it.
+import system
 import ./acl { Permissions }
 import ./id_map { Id }
 
@@ -40,6 +41,8 @@ pub type Reason =
   | unsupported_attribute
   | incomplete_list
   | drop_would_grant_access
+  | not_a_file
+  | disk(system.FsError)
 
 pub Reason is Shown {
   fn text(self) -> Text {
@@ -52,10 +55,15 @@ pub Reason is Shown {
       :incomplete_list => "the list lacks or repeats its user::, group::, mask:: or other:: entry"
       :drop_would_grant_access =>
         "a drop would empty the mask, and Linux would then ignore the list"
+      :not_a_file => "this is a link or a special file"
+      :disk(:too_large) => "it's over the size cap, or would be once it's shifted"
+      :disk(reason) => "it couldn't be read or saved ({reason.name})"
     }
   }
 }
 
 // Lines count from 1, in the file as it was before the run.
 pub data LineChange { line: Int, change: Change }
-pub data Refusal { line: Int, reason: Reason }
+
+// There's no line if the whole file was refused.
+pub data Refusal { line: Int?, reason: Reason }

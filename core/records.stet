@@ -40,7 +40,7 @@ pub fn rewrite(contents: [u8], policy: Policy) -> Rewrite {
 
   out.add_record(record, policy)
   out.changes.sort_by_int(change => change.line)
-  out.refusals.sort_by_int(refusal => refusal.line)
+  out.refusals.sort_by_int(refusal => refusal.line else panic("these are all on a line"))
   out
 }
 

@@ -1,0 +1,41 @@
+import ./findings { LineChange, Refusal }
+
+// `halted` means that the run stopped before it had finished with this file.
+pub type Status = rewritten | nothing_to_change | halted
+
+// `name` is relative to the folder. Only a file that was rewritten has changes.
+pub data FileReport {
+  name: Text,
+  status: Status,
+  changes: List<LineChange> = [],
+  refusals: List<Refusal> = [],
+}
+
+// The files are in order of name, and each one's changes and refusals are in order of line.
+pub data Report { files: List<FileReport> }
+
+// Returns a line such as "etc.acl:2: shifted owner 0 to 100000" for each change and refusal.
+pub fn Report.lines(self) -> List<Text> {
+  @files.flat_map(file => file.change_lines() + file.refusal_lines())
+}
+
+fn FileReport.change_lines(self) -> List<Text> {
+  @changes.map(each => "{@name}:{each.line}: {each.change}")
+}
+
+fn FileReport.refusal_lines(self) -> List<Text> {
+  @refusals.map(each => match each.line {
+    some(line) => "{@name}:{line}: refused: {each.reason}"
+    none => "{@name}: refused: {each.reason}"
+  })
+}
+
+// The run didn't finish, so the folder isn't ready to be restored. The report says why.
+pub data Halted { report: Report }
+
+pub Halted is Shown {
+  fn text(self) -> Text {
+    refused = @report.files.first_where(file => not file.refusals.is_empty())
+    if refused?.refusal_lines().first() is some(first) { "halted at {first}" } else { "halted" }
+  }
+}
