@@ -39,6 +39,9 @@ pub type Permissions = acl.Permissions
 // An access-list entry or a capability whose ID has no mapping is dropped, or with `strict` it's
 // refused. If anything is refused, the call fails and no file has changed, unless the disk failed
 // partway through the saves.
+//
+// A rewritten file gets a comment as its first line, by which a later call with the same mapping
+// knows to leave it alone. So after any failure or crash, it's safe to call this again.
 pub fn shift(folder: grants.Writable, mapping: Mapping, strict: Bool = false) -> Report fails Halted
     uses files {
   folders.shift(folder, records.Policy { mapping, is_strict: strict })

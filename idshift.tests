@@ -1,5 +1,7 @@
 import grants { fake_folder }
+import sim
 import system { FakeDisk }
+import tasks
 import ./core/helpers { sample_mapping }
 
 const list = "# file: a\n# owner: 7\nuser::rw-\nuser:5000:rw-\ngroup::r--\nmask::rw-\nother::---\n"
@@ -17,7 +19,12 @@ fn disk_with_exports() -> FakeDisk {
 
 with Fs, Disk, FileInfo, FileControl = disk_with_exports()
 
-fn text_of(name: Str) -> Text { Fs.files[name].utf8_lossy() }
+// A rewritten file's text, without its stamp.
+fn text_of(name: Str) -> Text {
+  (stamp, records) = Fs.files[name].cut('\n')
+  expect stamp.starts_with("# shifted by idshift ")
+  (records else panic("a stamp is a whole line")).utf8_lossy()
+}
 
 // Runs a shift that should halt, and returns its report's lines.
 fn refusals_of(folder: grants.Writable, strict: Bool = false) -> List<Text> {
@@ -41,7 +48,7 @@ test "every file is rewritten in place, and each change is reported by file and 
 
   expect done.files.map(file => file.status) == [:rewritten, :nothing_to_change, :rewritten]
   expect text_of("etc.acl") == shifted_list and text_of("bin/b.attr") == shifted_capability
-  expect text_of("empty") == "" and Fs.files.size == 3
+  expect Fs.files["empty"].is_empty() and Fs.files.size == 3
 }
 
 test "a strict run that meets an unmapped entry changes no file, not even an earlier one" {
@@ -62,7 +69,7 @@ test "the refusals of every file are reported together" {
 
 test "a file that's over the size cap, or would grow past it, stops the run before any save" {
   Fs.write_file("z", "# owner: 1\n".repeat(30))
-  expect refusals_of(fake_folder().with_max_file_size(each(329, 330, 479)))
+  expect refusals_of(fake_folder().with_max_file_size(each(329, 330, 479, 533)))
     == ["z: refused: it's over the size cap, or would be once it's shifted"]
 }
 
@@ -74,4 +81,98 @@ test "a folder that can't be listed in full isn't shifted in part" {
 test "a halt names its first refusal" {
   message = "{shift(fake_folder(), sample_mapping(), strict: true).files.size}" catch e { "{e}" }
   expect message == "halted at etc.acl:4: refused: named user 5000 has no mapping"
+}
+
+test "a file may grow right up to the size cap" {
+  Fs.write_file("z", "# owner: 1\n".repeat(30))
+  _ = shift(fake_folder().with_max_file_size(534), sample_mapping())
+  expect Fs.files["z"].size == 534
+}
+
+// Its targets are sources too, so a second shift would succeed, and give the wrong IDs.
+fn up_by(step: Int) -> Mapping {
+  Mapping([Range { source: 0, target: step, count: 4000 }], [])
+}
+
+test "a second run shifts only the files that are new" {
+  _ = shift(fake_folder(), up_by(1000))
+  Fs.write_file("new", "# owner: 1007\n")
+  again = shift(fake_folder(), up_by(1000))
+  expect again.lines() == ["new:1: shifted owner 1007 to 2007"]
+  expect again.files.map(file => file.status)
+    == [:already_shifted, :nothing_to_change, :already_shifted, :rewritten]
+
+  expect text_of("etc.acl") == shifted_list.replace("100007", "1007")
+}
+
+test "a file that another mapping shifted, or that has been added to, is refused" {
+  Fs.files.clear()
+  Fs.write_file("a", "# owner: 7\n")
+  _ = shift(fake_folder(), up_by(1000))
+  expect Fs.files["a"].utf8()
+    == "# shifted by idshift 0d82f2e8edaf6c8e6867f0145d25c20b\n# owner: 1007\n"
+
+  is_edited = each(false, true)
+  if is_edited {
+    Fs.write_file("a", concat([Fs.files["a"], "\n# owner: 8\n"]))
+  }
+
+  file = FileReport {
+    name: "a",
+    status: :halted,
+    refusals: [Refusal { line: 1, reason: :shifted_before }],
+  }
+
+  expect shift(fake_folder(), up_by(if is_edited { 1000 } else { 999 })) fails Halted {
+    report: Report { files: [file] },
+  }
+}
+
+fn expect_shifted_once() {
+  expect text_of("etc.acl") == shifted_list.replace("100007", "1007")
+  expect text_of("bin/b.attr")
+    == "# file: b\nsecurity.capability=0sAQAAAwAgAAAAAAAAAAAAAAAAAADoAwAA\n"
+}
+
+test "whatever cuts a run short, running it again shifts each file exactly once" {
+  simulate(() => sim.with_crashes(() => {
+    _ = shift(fake_folder(), up_by(1000)) catch _ { return }
+  }))
+
+  if each(false, true) { Disk.restart(Sim.below(9)) }
+  _ = shift(fake_folder(), up_by(1000))
+  Disk.restart(Sim.below(9))
+  expect_shifted_once()
+}
+
+test "a power cut at any point leaves a folder that the next run finishes" {
+  Fs.power_loss_after = each(0..40)
+  _ = shift(fake_folder(), up_by(1000)) catch _ { Report { files: [] } }
+  Disk.restart(each(0..4))
+  Fs.power_loss_after = -1
+  _ = shift(fake_folder(), up_by(1000))
+  expect_shifted_once()
+}
+
+test "a disk that fails partway is reported with just the changes that were saved" {
+  Fs.failing_changes = [each(0..40)]
+  outcome = shift(fake_folder(), up_by(1000)) catch Halted(halted) {
+    expect halted.report.files.count(file => not file.refusals.is_empty()) == 1
+    halted.report
+  }
+
+  for file in outcome.files {
+    expect file.changes.is_empty() == (file.status != :rewritten)
+    if file.refusals.is_empty() {
+      expect Fs.files[file.name].starts_with("# shifted") == (file.status == :rewritten)
+    }
+  }
+}
+
+test "runs that overlap shift each file exactly once" {
+  simulate(only: [], () => {
+    _ = tasks.map_index(3, _ => shift(fake_folder(), up_by(1000)))
+  })
+
+  expect_shifted_once()
 }

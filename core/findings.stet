@@ -41,6 +41,7 @@ pub type Reason =
   | unsupported_attribute
   | incomplete_list
   | drop_would_grant_access
+  | shifted_before
   | not_a_file
   | disk(system.FsError)
 
@@ -55,6 +56,8 @@ pub Reason is Shown {
       :incomplete_list => "the list lacks or repeats its user::, group::, mask:: or other:: entry"
       :drop_would_grant_access =>
         "a drop would empty the mask, and Linux would then ignore the list"
+      :shifted_before =>
+        "it was shifted by another mapping, or has been edited since it was shifted"
       :not_a_file => "this is a link or a special file"
       :disk(:too_large) => "it's over the size cap, or would be once it's shifted"
       :disk(reason) => "it couldn't be read or saved ({reason.name})"

@@ -4,60 +4,66 @@ import grants
 import io
 import ./findings { LineChange, Reason, Refusal }
 import ./records { Policy }
-import ./report { FileReport, Halted, Report }
+import ./report { FileReport, Halted, Report, Status }
+import ./stamp { Stamper }
 
-// A file's new contents, which haven't been saved yet. `at` is the file's place in the report.
-data Pending { at: Size, contents: List<u8>, changes: List<LineChange> }
+type Plan =
+  | leave(Status)
+  | refuse(List<Refusal>)
+  | save(contents: List<u8>, changes: List<LineChange>)
 
 pub fn shift(folder: grants.Writable, policy: Policy) -> Report fails Halted {
   entries = folder.readable.walk(_ => true) catch e {
-    fail Halted { report: Report { files: [refused(e.path, :disk(e.reason))] } }
+    fail Halted { report: Report { files: [untouched(e.path, refuse_file(:disk(e.reason)))] } }
   }
 
-  var files = List<FileReport>(), pending = List<Pending>()
-  for entry in entries {
-    if entry.stat.kind == :folder { continue }
-    rewrite = prepare(folder, entry, policy) catch reason {
-      files.push(refused(entry.name, reason))
-      continue
-    }
+  stamper = Stamper(policy.mapping)
+  plans = entries.filter(entry => is_export(entry)).map(entry => {
+    (entry.name, plan_for(folder, entry, policy, stamper) catch e { refuse_file(:disk(e.reason)) })
+  })
 
-    if rewrite.changes.is_empty() and rewrite.refusals.is_empty() {
-      files.push(FileReport { name: entry.name, status: :nothing_to_change })
-    } else {
-      pending.push(Pending { at: files.size, contents: rewrite.contents, changes: rewrite.changes })
-      files.push(FileReport { name: entry.name, status: :halted, refusals: rewrite.refusals })
-    }
-  }
+  var files = plans.map(((name, plan)) => untouched(name, plan))
+  if plans.any(((_, plan)) => plan is :refuse(_)) { fail Halted { report: Report { files } } }
 
-  if files.any(file => not file.refusals.is_empty()) { fail Halted { report: Report { files } } }
-
-  for next in take pending {
-    edit file = files.get(next.at) else panic("each pending file is in the report")
-    folder.save(file.name, next.contents) catch e {
-      file = refused(file.name, :disk(e.reason))
+  for at, (name, plan) in take plans {
+    :save(contents, changes) = take plan else continue
+    folder.save(name, contents) catch e {
+      files[at] = untouched(name, refuse_file(:disk(e.reason)))
       fail Halted { report: Report { files } }
     }
 
-    file.status = :rewritten
-    file.changes = next.changes
+    files[at] = FileReport { name, status: :rewritten, changes }
   }
 
   Report { files }
 }
 
-fn prepare(folder: grants.Writable, entry: io.Entry, policy: Policy) -> records.Rewrite
-    fails Reason {
-  // To pass over a link would leave the records behind it unshifted, with nothing said.
-  if entry.stat.kind != :file { fail :not_a_file }
+// A save that's in progress, or was cut off, keeps its data in a hidden file that a handle can't
+// read. The file that it was meant to replace is still whole.
+fn is_export(entry: io.Entry) -> Bool {
+  name = entry.name.cut_last('/').1 else entry.name
+  entry.stat.kind != :folder and not (name.starts_with(".") and name.ends_with(".saving~"))
+}
 
-  {
-    rewrite = records.rewrite(folder.readable.read(entry.name), policy)
-    if not rewrite.changes.is_empty() { rehearse_save(folder, entry.name, rewrite.contents) }
-    rewrite
-  } catch io.Error(e) {
-    fail Reason.disk(e.reason)
+fn plan_for(folder: grants.Writable, entry: io.Entry, policy: Policy, stamper: Stamper) -> Plan
+    fails io.Error {
+  // To pass over a link would leave the records behind it unshifted, with nothing said.
+  if entry.stat.kind != :file { return refuse_file(:not_a_file) }
+
+  before = folder.readable.read(entry.name)
+  if stamper.has_stamped(before) {
+    // The run that saved it may have been cut off before the save was durable.
+    folder.sync_parent(entry.name)
+    return :leave(:already_shifted)
   }
+
+  rewrite = records.rewrite(before, policy)
+  if not rewrite.refusals.is_empty() { return :refuse(rewrite.refusals) }
+  if rewrite.changes.is_empty() { return :leave(:nothing_to_change) }
+
+  after = stamper.stamped(rewrite.contents)
+  rehearse_save(folder, entry.name, after)
+  :save(after, rewrite.changes)
 }
 
 data Abandoned {}
@@ -71,6 +77,13 @@ fn rehearse_save(folder: grants.Writable, name: Str, contents: [u8]) fails io.Er
   }) catch Abandoned(_) {}
 }
 
-fn refused(name: Str, reason: Reason) -> FileReport {
-  FileReport { name, status: :halted, refusals: [Refusal { line: none, reason }] }
+fn refuse_file(reason: Reason) -> Plan { :refuse([Refusal { line: none, reason }]) }
+
+// What to report of a file that this run hasn't saved.
+fn untouched(name: Str, plan: Plan) -> FileReport {
+  match plan {
+    :leave(status) => FileReport { name, status }
+    :refuse(refusals) => FileReport { name, status: :halted, refusals }
+    :save(_, _) => FileReport { name, status: :halted }
+  }
 }

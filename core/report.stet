@@ -1,7 +1,8 @@
 import ./findings { LineChange, Refusal }
 
+// `already_shifted` means that an earlier run with this mapping rewrote the file.
 // `halted` means that the run stopped before it had finished with this file.
-pub type Status = rewritten | nothing_to_change | halted
+pub type Status = rewritten | nothing_to_change | already_shifted | halted
 
 // `name` is relative to the folder. Only a file that was rewritten has changes.
 pub data FileReport {
