@@ -1,0 +1,3 @@
+# file: usr/bin/ping
+security.capability=0x0100000200200000000000000000000000000000
+

@@ -1,0 +1,48 @@
+// A small migration tool that uses the package. It shifts a folder, and prints the report.
+import cli
+import grants
+import idshift { Mapping, Range }
+
+const max_file_size = 256 << 20
+
+// Shifts the IDs in a folder of getfacl and getfattr exports, in place.
+data Options {
+  folder: cli.File,
+  users: List<Text>,   // a range of user IDs, which may be repeated
+  groups: List<Text>,  // a range of group IDs, which may be repeated
+  strict: Bool,        // halt at an unmapped ID, and don't drop its entry
+}
+
+Options is cli.Cli {
+  folder as "FOLDER",
+  users as "--users SOURCE:TARGET:COUNT",
+  groups as "--groups SOURCE:TARGET:COUNT"
+}
+
+fn parse_range(text: Str) -> Range {
+  [some(source), some(target), some(count)] = text.split(':').map(part => part.to_int())
+    else fail cli.invalid("demo", "a range is SOURCE:TARGET:COUNT")
+
+  Range { source, target, count }
+}
+
+fn main() -> u8 {
+  options = cli.read<Options>("demo") catch e { return cli.report(e) }
+  users = options.users.map(text => parse_range(text)) catch e { return cli.report(e) }
+  groups = options.groups.map(text => parse_range(text)) catch e { return cli.report(e) }
+
+  // Without both kinds, every entry of the missing kind would be dropped.
+  if users.is_empty() or groups.is_empty() {
+    return cli.report(cli.invalid("demo", "give both --users and --groups"))
+  }
+
+  mapping = Mapping(users, groups)
+  folder = grants.writable(options.folder.path()).with_max_file_size(max_file_size)
+  report = idshift.shift(folder, mapping, options.strict) catch halted {
+    for line in halted.report.lines() { Console.print(line) }
+    return 1
+  }
+
+  for line in report.lines() { Console.print(line) }
+  0
+}

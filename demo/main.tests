@@ -1,0 +1,47 @@
+import system { FakeDisk, FakeEnv, FakeLog, FakeStdout }
+
+const exports = embed "exports/"
+
+fn disk_with_exports() -> FakeDisk {
+  var disk = FakeDisk.new()
+  for (name, contents) in exports { disk.write_file("exports/{name}", contents) }
+  disk
+}
+
+with Fs, Disk, FileInfo, FileControl = disk_with_exports()
+
+// Returns the exit code and what was printed.
+fn run(arguments: Str) -> (u8, Text) {
+  var stdout = FakeStdout.new()
+  env = FakeEnv { arguments: arguments.words().map(word => "{word}") }
+  code = with Console = edit stdout, Log = FakeLog.new(), Env = env { main() }
+  (code, stdout.out.utf8_lossy())
+}
+
+const ranges = "--users 0:100000:65536 --groups 0:100000:65536"
+
+test "the sample folder is shifted as the README shows" {
+  expect run("exports {ranges}")
+    == (
+      0,
+      """
+        rootfs.acl:2: shifted owner 0 to 100000
+        rootfs.acl:3: shifted owning group 50 to 100050
+        rootfs.acl:6: shifted named user 1000 to 101000
+        rootfs.acl:7: dropped: named user 70000 has no mapping
+        rootfs.acl:9: recomputed the mask from rwx to r-x
+        rootfs.attr:2: upgraded the capability, with root 100000
+
+        """,
+    )
+}
+
+test "a strict run, overlapping ranges or a bad command line changes nothing" {
+  before = copy Fs.files
+  expect run("exports {ranges} --strict")
+    == (1, "rootfs.acl:7: refused: named user 70000 has no mapping\n")
+  expect run("exports {ranges} --users 5:5:1") == (1, "")
+  expect run("exports {ranges} --users 5:5") == (2, "")
+  expect run("exports --users 0:100000:65536") == (2, "")
+  expect Fs.files == before
+}
