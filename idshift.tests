@@ -78,6 +78,12 @@ test "a folder that can't be listed in full isn't shifted in part" {
   expect refusals_of(fake_folder()) == [".: refused: it couldn't be read or saved (denied)"]
 }
 
+test "a file's name can't add a line to the report" {
+  Fs.write_file("a\nb", "hello")
+  expect refusals_of(fake_folder())
+    == [`a\x0ab:1: refused: this isn't a line of an exported record`]
+}
+
 test "a halt names its first refusal" {
   message = "{shift(fake_folder(), sample_mapping(), strict: true).files.size}" catch e { "{e}" }
   expect message == "halted at etc.acl:4: refused: named user 5000 has no mapping"

@@ -1,3 +1,5 @@
+import grants
+import system
 import ./findings { LineChange, Refusal }
 
 // `already_shifted` means that an earlier run with this mapping rewrote the file.
@@ -21,15 +23,19 @@ pub fn Report.lines(self) -> List<Text> {
 }
 
 fn FileReport.change_lines(self) -> List<Text> {
-  @changes.map(each => "{@name}:{each.line}: {each.change}")
+  name = @printable_name()
+  @changes.map(each => "{name}:{each.line}: {each.change}")
 }
 
 fn FileReport.refusal_lines(self) -> List<Text> {
   @refusals.map(each => match each.line {
-    some(line) => "{@name}:{line}: refused: {each.reason}"
-    none => "{@name}: refused: {each.reason}"
+    some(line) => "{@printable_name()}:{line}: refused: {each.reason}"
+    none => "{@printable_name()}: refused: {each.reason}"
   })
 }
+
+// A name with a line break in it could otherwise pass for a line of the report.
+fn FileReport.printable_name(self) -> Text { grants.escaped(@name, system.no_limit) }
 
 // The run didn't finish, so the folder isn't ready to be restored. The report says why.
 pub data Halted { report: Report }
