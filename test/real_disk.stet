@@ -1,0 +1,47 @@
+// Runs the package on a real disk, with a link and with the export of a large tree.
+import file_details
+import grants
+import idshift { Mapping, Range }
+import io
+
+const record_count = 200_000
+
+fn record(user: Int, other_entry: Str, mask: Str) -> Text {
+  "# file: f\n# owner: {user}\nuser::rw-\nuser:{user}:r--\n{other_entry}group::r--\n"
+    + "mask::{mask}\nother::---\n\n"
+}
+
+// Each user has a range of their own, and their order is reversed.
+fn reversing_mapping() -> Mapping {
+  Mapping(
+    List.filled_by(record_count, id => Range { source: id, target: record_count - id, count: 1 }),
+    [],
+  )
+}
+
+fn shifts_a_large_export(dir: Path) {
+  before = List.filled_by(record_count, id => record(id, "group:1:rwx\n", "rwx")).join("")
+  after = List.filled_by(record_count, id => record(record_count - id, "", "r--")).join("")
+  io.save("{dir}/tree.acl", before)
+  _ = idshift.shift(grants.writable(dir), reversing_mapping())
+  if io.read_text("{dir}/tree.acl").cut('\n').1 != after { panic("the export came out wrong") }
+  if io.list_names(dir) != ["tree.acl"] { panic("a file was left behind") }
+}
+
+fn refuses_a_link(dir: Path) {
+  io.make_folders("{dir}/granted")
+  io.save("{dir}/outside", "# owner: 0\n")
+  file_details.make_symlink("{dir}/outside", "{dir}/granted/link")
+  mapping = Mapping([Range { source: 0, target: 1, count: 1 }], [])
+  report = idshift.shift(grants.writable("{dir}/granted"), mapping) catch halted { halted.report }
+  if report.lines() != ["link: refused: this is a link or a special file"] {
+    panic("the link wasn't refused")
+  }
+
+  if io.read_text("{dir}/outside") != "# owner: 0\n" { panic("a file outside the folder changed") }
+}
+
+fn main() {
+  io.with_temp_folder(dir => shifts_a_large_export(dir))
+  io.with_temp_folder(dir => refuses_a_link(dir))
+}
