@@ -15,3 +15,15 @@
 5. An upgraded capability keeps its permitted, inheritable and effective bits, and its root ID is the image of user 0.
 6. A run that refuses anything changes nothing.
 7. No file is shifted twice or left half written, even if a run is cut off and started again.
+
+## Other rules
+- IDs run from 0 to 4294967294. In text they have to be decimal with no leading zero, so an export with user names is refused.
+- A record starts at a blank line or a `# file:` line. Its access list and its default list are separate, and only one that loses an entry has its mask recomputed. The mask stays when the last named entry goes.
+- A list has to have one `user::`, `group::` and `other::` entry, and one mask if it names anyone.
+- `system.posix_acl_access` and `system.posix_acl_default` attributes are shifted like any other list. Their values, and a capability's, have to be in hex or base64, and keep that encoding.
+- Other `system.` attributes and `trusted.SGI_ACL_` ones are refused, since they may hold IDs. The remaining `user.`, `trusted.`, `security.` and `btrfs.` attributes are kept as they are, and so are comments, line endings and the order of entries. Any other line is refused.
+- A file that needs no change isn't rewritten or stamped.
+- A file that another mapping stamped, or that was edited after it was stamped, is refused. To shift it again on purpose, delete its first line.
+- A link or a special file is refused. So is a file that's over the grant's size cap, or would be once it's shifted and stamped.
+- A crash may leave a hidden `.NAME.….saving~` file. Runs pass over these, and they can be deleted.
+- A run that halts goes on reading, so its report has every file's refusals. A report lists only the changes that were saved by its own run, and its line numbers are those from before the run.
