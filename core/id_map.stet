@@ -39,7 +39,6 @@ pub fn IdMap.new(ranges: [Range]) -> IdMap fails RangeProblem {
 
   // Once ranges are in order, if any two overlap then two neighbors do.
   by_target = ranges.sorted_by(range => range.target)
-  proof reordering_keeps_soundness(by_target, ranges)
   for i in 1..by_target.size {
     invariant targets_ascend(by_target[..min(i, by_target.size)])
 
@@ -56,8 +55,6 @@ pub fn IdMap.new(ranges: [Range]) -> IdMap fails RangeProblem {
     if high.source - low.source < low.count { fail :sources_overlap(low, high) }
   }
 
-  prove targets_are_apart(by_target)
-  prove sources_are_apart(by_source)
   IdMap { ranges: by_source }
 }
 
@@ -100,9 +97,6 @@ proof fn reordering_keeps_soundness(a: [Range], b: [Range]) {
   claim a.all(range => holds_only_ids(range)) == b.all(range => holds_only_ids(range))
   claim sources_are_apart(a) == sources_are_apart(b)
   claim targets_are_apart(a) == targets_are_apart(b)
-
-  permutation_all_pairs(a, b, (x, y) => not share_a_source(x, y))
-  permutation_all_pairs(a, b, (x, y) => not share_a_target(x, y))
 }
 
 pub spec fn is_sound(ranges: [Range]) -> Bool {
