@@ -182,3 +182,11 @@ test "runs that overlap shift each file exactly once" {
 
   expect_shifted_once()
 }
+
+test "IDs that map to themselves are left alone, but an old capability is still upgraded" {
+  Fs.write_file("etc.acl", shifted_list + shifted_capability)
+  ids = [Range { source: 0, target: 0, count: 200_000 }]
+  expect shift(fake_folder(), Mapping(ids, ids)).lines()
+    == ["bin/b.attr:2: upgraded the capability, with root 0"]
+  expect Fs.files["etc.acl"].utf8() == shifted_list + shifted_capability
+}
