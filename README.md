@@ -8,7 +8,7 @@ A Stet package for moving a container's file tree between hosts with different u
 It reports every change and refusal by file and line.
 
 ## Using it
-Add it with `stet add PATH/TO/THIS/FOLDER acme/idshift`, and put `may use files` below its entry in your package.stet. It can reach only the folder that you hand it.
+Add it with `stet add PATH/TO/THIS/FOLDER acme/idshift`, and put `may use files` below its entry in your package.stet. If your program has limits, this example also needs `may edit exports`. The package can reach only the folder that you hand it.
 
 ```stet
 import acme/idshift { Mapping, Range }
