@@ -1,11 +1,7 @@
 # Notes
 
 ## Open questions
-1. **May a recomputed mask give anyone more access?** Taken alone, the spec's rule does. With `user:1000:rwx` under `mask::r--`, dropping some other entry would make the mask `rwx`. The spec also says that files mustn't gain privileges, so the remaining entries are first cut down to what the old mask let through (`user:1000:r--`), and the mask is then their union. Each cut is reported. `setfacl -x` would widen the mask instead.
-2. **What if the new mask is empty?** Linux doesn't consult a list whose mask is `---`, so someone shut out by `user:1000:---` would get what `other::` gives. A drop that would do that is refused.
-3. **Is an owner or an owning group an "entry" that can be dropped?** Taken as no. A file has to have both, and without them it would be restored as whoever unpacked it, usually root. One that has no mapping is refused, strict or not.
-4. **May a source range overlap a target range?** Taken as yes, since moving 0..65535 up by 1000 is an ordinary job. Only two sources, or two targets, are refused.
-5. **Which text format?** The spec names none. It's taken to be what `getfacl -n` and `getfattr -d` print.
+None.
 
 ## What must always hold
 1. A mapping whose source ranges or target ranges overlap is refused before any record changes.
@@ -17,6 +13,11 @@
 7. No file is shifted twice or left half written, even if a run is cut off and started again.
 
 ## Other rules
+- Records are in the text formats that `getfacl -n` and `getfattr -d` print.
+- A source range may overlap a target range, as when 0..65535 moves up by 1000. Only two sources, or two targets, are refused.
+- An owner or an owning group is never dropped, since the file would be restored as whoever unpacked it, usually root. One that has no mapping is refused, strict or not.
+- A recomputed mask gives nobody more access. The remaining entries are first cut down to what the old mask let through, so `user:1000:rwx` under `mask::r--` becomes `user:1000:r--`, and the mask is then their union. Each cut is reported.
+- Linux doesn't consult a list whose mask is `---`, so someone shut out by `user:1000:---` gets what `other::` gives. A drop that would let them in that way is refused.
 - IDs run from 0 to 4294967294. In text they have to be decimal with no leading zero, so an export with user names is refused.
 - A record starts at a blank line or a `# file:` line. Its access list and its default list are separate, and only one that loses an entry has its mask recomputed. The mask stays when the last named entry goes.
 - A list has to have one `user::`, `group::` and `other::` entry, and one mask if it names anyone.

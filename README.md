@@ -68,6 +68,6 @@ Those proofs are about a mapping, a list that has been read, and a capability's 
 
 - Reading and writing records, shifting their owners, strict runs and the report, by examples and against a plain model.
 - That a refusal changes nothing, and that no file is shifted twice, under simulated crashes, power cuts, disk failures and overlapping runs.
-- Refusing a drop that would leave an empty mask (NOTES.md, question 2).
+- Refusing a drop that would empty the mask, and so let in someone whom the list shuts out.
 
 The binary layouts were checked against values from Linux and setcap. The package hasn't been tried with getfacl, getfattr or their `--restore` counterparts themselves.
