@@ -3,6 +3,7 @@ import codec
 import grants { fake_folder }
 import idshift { Mapping, Range }
 import system { FakeDisk }
+import ./readers { setfacl, setfattr }
 
 with Fs, Disk, FileInfo, FileControl = FakeDisk.new()
 
@@ -101,6 +102,10 @@ fn Capability.line_with(self, root: Int?) -> Text {
   "security.capability=0x{flags}{value}\n"
 }
 
+fn Capability.shifted_line(self) -> Text {
+  image(user_ranges, @root else 0).map(root => @line_with(root)) else ""
+}
+
 fn Record.before(self) -> Text {
   "# file: f\n# owner: 3\n# group: 3\n"
     + listed("", @access.entries())
@@ -114,7 +119,7 @@ fn Record.after(self) -> Text {
     + listed("", @access.shifted_entries())
     + listed("default:", @default.shifted_entries())
     + packed(@packed.shifted_entries())
-    + (image(user_ranges, @capability.root else 0).map(root => @capability.line_with(root)) else "")
+    + @capability.shifted_line()
 }
 
 fn Record.unmapped_count(self) -> Int {
@@ -140,4 +145,90 @@ test "a folder ends up as the model says" (first: Record, others: List<Record>, 
   expect not strict or unmapped_count == 0
   expect Fs.files["export"].cut('\n').1?.utf8() == records.map(record => record.after()).join("\n")
   expect report.files[0].changes.count(each => each.change is :dropped(_, _)) == unmapped_count
+}
+
+// A piece of an export, as it is before a run and as it should be afterwards.
+data Piece { before: Text, after: Text }
+
+fn unchanged(text: Str) -> Piece { Piece { before: text, after: text } }
+
+fn AccessList.piece(self, prefix: Str) -> Piece {
+  Piece { before: listed(prefix, @entries()), after: listed(prefix, @shifted_entries()) }
+}
+
+const owners = Piece { before: "# owner: 3\n# group: 3\n", after: "# owner: 1\n# group: 4\n" }
+
+// These are odd but real names, which mustn't be taken for a stamp or an attribute.
+const tree: List<Str> = ["f", "shifted by idshift 00", "user.note=1"]
+
+type TreeIndex = Int where 0 <= it <= 2
+type BlankLines = Int where 0 <= it <= 2
+
+data Block<Lines> { gap: BlankLines, file: TreeIndex, lines: Lines }
+data Layout { is_crlf: Bool, final_line_endings: BlankLines }
+
+fn Layout.applied_to(self, text: Str) -> Text {
+  ended = text.trim_end() + "\n".repeat(@final_line_endings)
+  if @is_crlf { ended.replace("\n", "\r\n") } else { ended }
+}
+
+fn Block.heading(self) -> Piece { unchanged("\n".repeat(@gap) + "# file: {tree[@file]}\n") }
+
+// Shifts the export that these pieces make up. Returns it as it was, as the model would shift it,
+// and as it was saved.
+fn shift_pieces(pieces: [Piece], layout: Layout) -> (Text, Text, List<u8>) {
+  before = layout.applied_to(pieces.map(piece => piece.before).join(""))
+  Fs.write_file("export", before)
+  _ = idshift.shift(fake_folder(), Mapping(user_ranges, group_ranges))
+  (before, pieces.map(piece => piece.after).join(""), Fs.files["export"])
+}
+
+// setfattr takes `owners` and `comment` for attributes too.
+type AttributeLine = capability(Capability) | packed(AccessList) | note | owners | comment
+
+fn AttributeLine.piece(self) -> Piece {
+  match self {
+    :capability(held) => Piece { before: held.line_with(held.root), after: held.shifted_line() }
+    :packed(list) => Piece { before: packed(list.entries()), after: packed(list.shifted_entries()) }
+    :note => unchanged("user.note=\"hi\"\n")
+    :owners => owners
+    :comment => unchanged("# by hand\n")
+  }
+}
+
+test "setfattr sets just what an export's shifted records say" (
+  blocks: List<Block<List<AttributeLine>>>,
+  layout: Layout,
+) {
+  // With no attribute at all, it isn't an export of attributes.
+  if blocks.all(block => block.lines.all(line => line is :owners | :comment)) { return }
+  pieces = blocks.flat_map(block => {
+    [block.heading()] + block.lines.map(line => line.piece()) + [unchanged("\n")]
+  })
+
+  (before, after, saved) = shift_pieces(pieces, layout)
+  expect setfattr(before) is not none
+  expect setfattr(saved) is some(set) and set == setfattr(after)
+}
+
+data AccessLines { has_owners: Bool, has_comment: Bool, access: AccessList, default: AccessList? }
+
+fn AccessLines.pieces(self) -> List<Piece> {
+  [
+    if @has_owners { owners } else { unchanged("") },
+    unchanged(if @has_comment { "# user.note=1\n" } else { "" }),
+    @access.piece(""),
+    @default?.piece("default:") else unchanged(""),
+    unchanged("\n"),
+  ]
+}
+
+test "setfacl sets just what an export's shifted records say" (
+  blocks: List<Block<AccessLines>>,
+  layout: Layout,
+) {
+  pieces = blocks.flat_map(block => [block.heading()] + block.lines.pieces())
+  (before, after, saved) = shift_pieces(pieces, layout)
+  expect setfacl(before, tree) is not none
+  expect setfacl(saved, tree) is some(set) and set == setfacl(after, tree)
 }
