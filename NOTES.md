@@ -1,7 +1,7 @@
 # Notes
 
 ## Open questions
-None.
+1. **Does setfattr "accept" an export that has no attributes?** By its assumed rules it wouldn't abort at getfacl's output, but would try to set `# owner: 0` and `user::rwx` as attributes. Taken as no, since Linux allows no such names. No stamp line suits both tools, so such a file gets setfacl's.
 
 ## What must always hold
 1. A mapping whose source ranges or target ranges overlap is refused before any record changes.
@@ -11,6 +11,7 @@ None.
 5. An upgraded capability keeps its permitted, inheritable and effective bits, and its root ID is the image of user 0.
 6. A run that refuses anything changes nothing.
 7. No file is shifted twice or left half written, even if a run is cut off and started again.
+8. An export that `setfacl --restore` or `setfattr --restore` accepted before a run is accepted by it afterwards, with no editing, and sets only what its own shifted records say.
 
 ## Other rules
 - Records are in the text formats that `getfacl -n` and `getfattr -d` print.
@@ -23,6 +24,8 @@ None.
 - A list has to have one `user::`, `group::` and `other::` entry, and one mask if it names anyone.
 - `system.posix_acl_access` and `system.posix_acl_default` attributes are shifted like any other list. Their values, and a capability's, have to be in hex or base64, and keep that encoding.
 - Other `system.` attributes and `trusted.SGI_ACL_` ones are refused, since they may hold IDs. The remaining `user.`, `trusted.`, `security.` and `btrfs.` attributes are kept as they are, and so are comments, line endings and the order of entries. Any other line is refused.
+- A file that had any attribute before the run is stamped for setfattr, with an empty block: `# file: /dev/null/shifted by idshift …` and a blank line, 71 bytes in all. Any other file is stamped for setfacl, with the 54-byte comment `# shifted by idshift …`.
+- Either stamp counts on any file. So an attribute export that an earlier version gave the comment is already shifted, and is left as it is.
 - A file that needs no change isn't rewritten or stamped.
 - A file that another mapping stamped, or that was edited after it was stamped, is refused. To shift it again on purpose, delete its first line.
 - A link or a special file is refused. So is a file that's over the grant's size cap, or would be once it's shifted and stamped.

@@ -40,8 +40,9 @@ pub type Permissions = acl.Permissions
 // refused. If anything is refused, the call fails and no file has changed, unless the disk failed
 // partway through the saves.
 //
-// A rewritten file gets a comment as its first line, by which a later call with the same mapping
-// knows to leave it alone. So after any failure or crash, it's safe to call this again.
+// A rewritten file begins with a stamp, by which a later call with the same mapping knows to leave
+// it alone. So after any failure or crash, it's safe to call this again. The tool that restores the
+// file passes over the stamp.
 pub fn shift(folder: grants.Writable, mapping: Mapping, strict: Bool = false) -> Report fails Halted
     uses files {
   folders.shift(folder, records.Policy { mapping, is_strict: strict })

@@ -19,11 +19,18 @@ fn disk_with_exports() -> FakeDisk {
 
 with Fs, Disk, FileInfo, FileControl = disk_with_exports()
 
+// What comes before and after the digest in a file's stamp.
+fn stamp_of(name: Str) -> (Str, Str) {
+  if name.ends_with(".attr") { return ("# file: /dev/null/shifted by idshift ", "\n\n") }
+  ("# shifted by idshift ", "\n")
+}
+
 // A rewritten file's text, without its stamp.
 fn text_of(name: Str) -> Text {
-  (stamp, records) = Fs.files[name].cut('\n')
-  expect stamp.starts_with("# shifted by idshift ")
-  (records else panic("a stamp is a whole line")).utf8_lossy()
+  (opening, ending) = stamp_of(name)
+  (stamp, records) = Fs.files[name].cut_bytes(ending)
+  expect stamp.starts_with(opening) and stamp.size == opening.size + 32
+  (records else panic("a stamp has its ending")).utf8_lossy()
 }
 
 // Runs a shift that should halt, and returns its report's lines.
@@ -170,7 +177,7 @@ test "a disk that fails partway is reported with just the changes that were save
   for file in outcome.files {
     expect file.changes.is_empty() == (file.status != :rewritten)
     if file.refusals.is_empty() {
-      expect Fs.files[file.name].starts_with("# shifted") == (file.status == :rewritten)
+      expect Fs.files[file.name].starts_with(stamp_of(file.name).0) == (file.status == :rewritten)
     }
   }
 }

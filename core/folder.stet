@@ -61,7 +61,7 @@ fn plan_for(folder: grants.Writable, entry: io.Entry, policy: Policy, stamper: S
   if not rewrite.refusals.is_empty() { return :refuse(rewrite.refusals) }
   if rewrite.changes.is_empty() { return :leave(:nothing_to_change) }
 
-  after = stamper.stamped(rewrite.contents)
+  after = stamper.stamped(rewrite.contents, stamp.form_for(before))
   rehearse_save(folder, entry.name, after)
   :save(after, rewrite.changes)
 }

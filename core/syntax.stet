@@ -30,7 +30,7 @@ pub fn parse_line(line: [u8]) -> Line fails Reason {
 }
 
 fn parse_comment(comment: [u8]) -> Line fails Reason {
-  if comment.starts_with(stamp.label) { fail :shifted_before }
+  if stamp.is_stamp(comment) { fail :shifted_before }
   if comment.starts_with("file:") { return :record_boundary }
   if comment.strip_prefix("owner:") is some(id) { return parse_ownership(:user, id.trim()) }
   if comment.strip_prefix("group:") is some(id) { return parse_ownership(:group, id.trim()) }

@@ -143,7 +143,9 @@ test "a folder ends up as the model says" (first: Record, others: List<Record>, 
   }
 
   expect not strict or unmapped_count == 0
-  expect Fs.files["export"].cut('\n').1?.utf8() == records.map(record => record.after()).join("\n")
+  after = records.map(record => record.after()).join("\n")
+  expect Fs.files["export"].cut_bytes("\n\n").1?.utf8() == after
+  expect setfattr(Fs.files["export"]) is some(set) and set == setfattr(after)
   expect report.files[0].changes.count(each => each.change is :dropped(_, _)) == unmapped_count
 }
 
