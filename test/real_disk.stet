@@ -1,4 +1,4 @@
-// Runs the package on a real disk, with a link and with the export of a large tree.
+// Runs the package on a real disk, with a link and with the exports of a large tree.
 import file_details
 import grants
 import idshift { Mapping, Range }
@@ -28,6 +28,22 @@ fn shifts_a_large_export(dir: Path) {
   if io.list_names(dir) != ["tree.acl"] { panic("a file was left behind") }
 }
 
+fn shifts_a_large_attribute_export_once(dir: Path) {
+  before = "# file: f\nsecurity.capability=0sAQAAAgAgAAAAAAAAAAAAAAAAAAA=\n\n"
+  after = "# file: f\nsecurity.capability=0sAQAAAwAgAAAAAAAAAAAAAAAAAADoAwAA\n\n"
+  io.save("{dir}/tree.attr", before.repeat(record_count))
+  mapping = Mapping([Range { source: 0, target: 1000, count: 65_536 }], [])
+  for _ in 0..2 { _ = idshift.shift(grants.writable(dir), mapping) }
+
+  saved = io.read_text("{dir}/tree.attr")
+  (stamp, records) = saved.cut_text("\n\n")
+  if not stamp.starts_with("# file: ") or stamp.has('\n') {
+    panic("the stamp isn't an empty block")
+  }
+
+  if records != after.repeat(record_count) { panic("the attribute export came out wrong") }
+}
+
 fn refuses_a_link(dir: Path) {
   io.make_folders("{dir}/granted")
   io.save("{dir}/outside", "# owner: 0\n")
@@ -43,5 +59,6 @@ fn refuses_a_link(dir: Path) {
 
 fn main() {
   io.with_temp_folder(dir => shifts_a_large_export(dir))
+  io.with_temp_folder(dir => shifts_a_large_attribute_export_once(dir))
   io.with_temp_folder(dir => refuses_a_link(dir))
 }
