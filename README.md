@@ -30,14 +30,33 @@ fn main() -> u8 {
 ```
 `report.files` has the same as data: each file's `name`, `status`, `changes` and `refusals`.
 
-Every file in the folder, and below it, has to hold the output of one or both of these:
+Every file in the folder, and below it, has to hold the output of one of these. A file that has both is shifted too, but setfacl can't restore it.
 
     getfacl -R -n rootfs > exports/rootfs.acl
     getfattr -R -h -d -m - -e hex rootfs > exports/rootfs.attr
 
-**If anything is refused, `shift` fails and no file changes.** Only a crash or a disk failure can stop it between two saves, and then you call it again with the same mapping. Each rewritten file begins with a `# shifted by idshift …` comment, so none is shifted twice. Don't run two different mappings on one folder at the same time.
+**If anything is refused, `shift` fails and no file changes.** Only a crash or a disk failure can stop it between two saves, and then you call it again with the same mapping. Each rewritten file begins with a stamp that says `shifted by idshift …`, so none is shifted twice. Don't run two different mappings on one folder at the same time.
 
 The new contents and the report are held in memory, so allow about four times the folder's size.
+
+## Restoring
+Hand the shifted files to the tools as they are. Run these as root, in the folder that holds rootfs:
+
+    setfacl --restore=exports/rootfs.acl
+    setfattr -h --restore=exports/rootfs.attr
+
+**Keep that order.** The first sets the owners, and Linux clears a file's capability when its owner is set.
+
+These rules of the two readers are assumed, and haven't been tried:
+
+- `setfacl --restore` skips comments that it doesn't know. It looks up every `# file:` name, and fails on a missing file or an incomplete list. So an access-list export's stamp is a comment.
+- `setfattr --restore` reads blocks, set apart by blank lines, and aborts at one that doesn't begin with `# file: `. It takes every further line of a block as an attribute, even one that begins with `#`, and a block with no further line does nothing. So an attribute export's stamp is such a block, `# file: /dev/null/shifted by idshift …`.
+
+An attribute export that begins with `# shifted by idshift` is from an earlier version. `shift` leaves it alone, and setfattr aborts at that line. The line keeps it from being shifted twice, so skip it without deleting it:
+
+    tail -n +2 exports/rootfs.attr | setfattr -h --restore=-
+
+Don't run an earlier version on files that this one shifted. It doesn't know the new stamp, and would shift an attribute export again.
 
 ## The demo
 demo/main.stet is a small tool that uses the package. It changes its folder, so try it on a copy:
@@ -67,6 +86,7 @@ It prints:
 Those proofs are about a mapping, a list that has been read, and a capability's bytes. The rest is tested:
 
 - Reading and writing records, shifting their owners, strict runs and the report, by examples and against a plain model.
+- That a shifted export still restores, and sets only what its records say, against models of the two readers' assumed rules.
 - That a refusal changes nothing, and that no file is shifted twice, under simulated crashes, power cuts, disk failures and overlapping runs.
 - Refusing a drop that would empty the mask, and so let in someone whom the list shuts out.
 
