@@ -1,0 +1,172 @@
+// A plain model of a run, which shares no code with the package. It writes an export a line at a
+// time, each with what a run should make of it.
+import codec
+import idshift { Change, Permissions, Range, Reason, Role }
+
+// `after` is empty for a line that's dropped. The changes and refusals are a lenient run's.
+pub data Line { before: Text, after: Text, changes: List<Change> = [], refusals: List<Reason> = [] }
+
+pub fn unchanged(text: Str) -> Line { Line { before: text, after: text } }
+
+pub fn refused(text: Str, reason: Reason) -> Line { Line { ..unchanged(text), refusals: [reason] } }
+
+pub fn Line.refusals_if(self, strict: Bool) -> List<Reason> {
+  if not strict { return @refusals }
+  @changes.filter_map(change => {
+    :dropped(role, id) = change else return none
+    Reason.unmapped(role, id)
+  }) + @refusals
+}
+
+// Few IDs, so that many are mapped and many aren't.
+pub type SmallId = Int where 0 <= it <= 5
+pub type Bits = Int where 0 <= it <= 7
+
+pub const user_ranges: List<Range> = [
+  Range { source: 3, target: 1, count: 2 },
+  Range { source: 0, target: 70, count: 2 },
+]
+
+pub const group_ranges: List<Range> = [Range { source: 1, target: 2, count: 4 }]
+
+fn image(role: Role, id: Int) -> Int? {
+  for range in if role is :owning_group | :named_group { group_ranges } else { user_ranges } {
+    if range.source <= id < range.source + range.count { return id - range.source + range.target }
+  }
+
+  none
+}
+
+fn changes_to(role: Role, id: Int) -> List<Change> {
+  new = image(role, id) else return [:dropped(role, id)]
+  if new == id { [] } else { [:shifted(role, id, new)] }
+}
+
+pub fn ownership_line(role: Role, id: Int) -> Line {
+  word = if role == :owner { "owner" } else { "group" }
+  before = "# {word}: {id}\n"
+  new = image(role, id) else return refused(before, :unmapped(role, id))
+  Line { before, after: "# {word}: {new}\n", changes: changes_to(role, id) }
+}
+
+// `tag` is Linux's number for the kind of entry.
+data Entry { tag: Int, id: Int?, bits: Int }
+
+fn Entry.role(self) -> Role {
+  if @tag == 2 { :named_user } else { :named_group }
+}
+
+fn Entry.permissions(self) -> Permissions {
+  Permissions { can_read: @bits >= 4, can_write: @bits % 4 >= 2, can_execute: @bits % 2 == 1 }
+}
+
+fn Entry.changes(self, after: Entry?) -> List<Change> {
+  of_id = if @id is some(id) { changes_to(@role(), id) } else { [] }
+  kept = after else return of_id
+  if kept.bits == @bits { return of_id }
+  (from, to) = (@permissions(), kept.permissions())
+  of_id + [if @tag == 16 { :mask_recomputed(from, to) } else { :limited_to_old_mask(from, to) }]
+}
+
+fn Entry.text(self, prefix: Str) -> Text {
+  letters = ["---", "--x", "-w-", "-wx", "r--", "r-x", "rw-", "rwx"]
+  word = match @tag {
+    1 | 2 => "user"
+    4 | 8 => "group"
+    16 => "mask"
+    else => "other"
+  }
+
+  "{prefix}{word}:{@id.map(id => "{id}") else ""}:{letters[@bits]}\n"
+}
+
+// What each entry becomes, with none for one that's dropped.
+fn shifted(entries: [Entry]) -> List<Entry?> {
+  var after = entries.map(entry => {
+    id = entry.id else return some(entry)
+    image(entry.role(), id).map(new => Entry { ..entry, id: new })
+  })
+
+  if not after.has(none) { return after }
+  old_mask = entries.first_where(entry => entry.tag == 16)?.bits else panic("it names someone")
+  var union = 0
+  for edit kept in after {
+    edit entry = kept else continue
+    if entry.tag is 2 | 4 | 8 {
+      entry.bits &= old_mask
+      union |= entry.bits
+    }
+
+    if entry.tag == 16 { entry.bits = union }
+  }
+
+  after
+}
+
+fn four_bytes(number: Int) -> List<u8> { List.filled_by(4, at => u8((number >> (8 * at)) % 256)) }
+
+fn packed(entries: [Entry]) -> Text {
+  var value = four_bytes(2)
+  for entry in entries {
+    value.extend([u8(entry.tag), 0, u8(entry.bits), 0])
+    value.extend(four_bytes(entry.id else 0xffff_ffff))
+  }
+
+  "system.posix_acl_access=0s{codec.base64(value)}\n"
+}
+
+pub data AccessList {
+  users: List<(SmallId, Bits)>,
+  groups: List<(SmallId, Bits)>,
+  group: Bits,
+  mask: Bits,
+}
+
+fn AccessList.entries(self) -> List<Entry> {
+  [Entry { tag: 1, id: none, bits: 6 }]
+    + @users.map(((id, bits)) => Entry { tag: 2, id, bits })
+    + [Entry { tag: 4, id: none, bits: @group }]
+    + @groups.map(((id, bits)) => Entry { tag: 8, id, bits })
+    + [Entry { tag: 16, id: none, bits: @mask }, Entry { tag: 32, id: none, bits: 0 }]
+}
+
+// As getfacl prints it.
+pub fn AccessList.lines(self, prefix: Str) -> List<Line> {
+  before = @entries()
+  after = shifted(before)
+  List.filled_by(before.size, at => Line {
+    before: before[at].text(prefix),
+    after: after[at]?.text(prefix) else "",
+    changes: before[at].changes(after[at]),
+  })
+}
+
+// As getfattr prints it.
+pub fn AccessList.packed_line(self) -> Line {
+  Line {
+    before: packed(@entries()),
+    after: packed(shifted(@entries()).filter_map(kept => kept)),
+    changes: @lines("").flat_map(line => line.changes),
+  }
+}
+
+// An old-style one has no root.
+pub data Capability { is_effective: Bool, sets: [u8; 16], root: SmallId? }
+
+fn Capability.text(self, root: Int?) -> Text {
+  flags = if @is_effective { "010000" } else { "000000" }
+  sets = codec.hex(@sets)
+  value = if root is some(id) { "03{sets}{codec.hex(four_bytes(id))}" } else { "02{sets}" }
+  "security.capability=0x{flags}{value}\n"
+}
+
+pub fn Capability.line(self) -> Line {
+  before = @text(@root)
+  changes = changes_to(:capability_root, @root else 0)
+  new = image(:capability_root, @root else 0) else return Line { before, after: "", changes }
+  Line {
+    before,
+    after: @text(new),
+    changes: if @root is none { [:upgraded(new)] } else { changes },
+  }
+}
