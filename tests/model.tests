@@ -2,7 +2,8 @@
 import grants { fake_folder }
 import idshift { FileReport, LineChange, Mapping, Refusal, Report }
 import system { FakeDisk }
-import ./plain { AccessList, Capability, Line, refused, unchanged }
+import ./drawn { Mapped, Someone, Spans }
+import ./plain { AccessList, Capability, Line, Ranges, refused, unchanged }
 import ./readers { setfacl, setfattr }
 
 with Fs, Disk, FileInfo, FileControl = FakeDisk.new()
@@ -35,12 +36,12 @@ fn finished_report(name: Str, lines: [Line]) -> FileReport {
 const names: List<Str> = ["a.txt", "a/export", "b"]
 
 // Shifts a folder of these files, and checks every byte of it, and the whole report.
-fn expect_run(files: [List<Line>], strict: Bool) {
+fn expect_run(files: [List<Line>], ranges: Ranges, strict: Bool) {
   for at, lines in files { Fs.write_file(names[at], text_before(lines)) }
   disk_before = copy Fs.files
   should_halt = files.any(lines => lines.any(line => not line.refusals_if(strict).is_empty()))
 
-  mapping = Mapping(plain.user_ranges, plain.group_ranges)
+  mapping = Mapping(ranges.users, ranges.groups)
   report = idshift.shift(fake_folder(), mapping, strict) catch halted {
     expect should_halt and Fs.files == disk_before
     expect halted.report.files
@@ -59,31 +60,61 @@ fn expect_run(files: [List<Line>], strict: Bool) {
   }
 }
 
-fn owners() -> List<Line> {
-  [plain.ownership_line(:owner, 3), plain.ownership_line(:owning_group, 3)]
+// Most runs would halt if these could be anyone, so owners with no mapping have a test of their
+// own.
+data Owners { user: Mapped, group: Mapped }
+
+fn Owners.lines(self, ranges: Ranges) -> List<Line> {
+  [
+    plain.ownership_line(:owner, :mapped(@user), ranges),
+    plain.ownership_line(:owning_group, :mapped(@group), ranges),
+  ]
 }
 
-data Record { access: AccessList, default: AccessList, packed: AccessList, capability: Capability }
+data Record {
+  owners: Owners,
+  access: AccessList,
+  default: AccessList,
+  packed: AccessList,
+  capability: Capability,
+}
 
-fn Record.lines(self) -> List<Line> {
+fn Record.lines(self, ranges: Ranges) -> List<Line> {
   [unchanged("# file: f\n")]
-    + owners()
-    + @access.lines("")
-    + @default.lines("default:")
-    + [@packed.packed_line(), @capability.line(), unchanged("\n")]
+    + @owners.lines(ranges)
+    + @access.lines("", ranges)
+    + @default.lines("default:", ranges)
+    + [@packed.packed_line(ranges), @capability.line(ranges), unchanged("\n")]
 }
 
 type Files = List<List<Record>> where it.size <= 2
 
-fn lines_of(records: [Record]) -> List<Line> { records.flat_map(record => record.lines()) }
+fn lines_of(records: [Record], ranges: Ranges) -> List<Line> {
+  records.flat_map(record => record.lines(ranges))
+}
 
 test "a folder and its report end up as the model says" (
+  users: Spans,
+  groups: Spans,
   first: Record,
   others: List<Record>,
   more: Files,
   strict: Bool,
 ) {
-  expect_run([lines_of([first] + others)] + more.map(records => lines_of(records)), strict)
+  ranges = Ranges(users, groups)
+  files = ([[first] + others] + more).map(records => lines_of(records, ranges))
+  expect_run(files, ranges, strict)
+}
+
+test "an owner or an owning group is shifted, or else halts the run" (
+  users: Spans,
+  groups: Spans,
+  who: Someone,
+  strict: Bool,
+) {
+  ranges = Ranges(users, groups)
+  line = plain.ownership_line(each(:owner, :owning_group), who, ranges)
+  expect_run([[unchanged("# file: f\n"), line, unchanged("user.note=1\n")]], ranges, strict)
 }
 
 fn bad_lines() -> List<Line> {
@@ -101,18 +132,21 @@ fn bad_lines() -> List<Line> {
 type Flaw = Int where 0 <= it <= 6
 
 test "a bad line anywhere halts the run, and each is reported where it is" (
+  users: Spans,
+  groups: Spans,
   records: [List<Record>; 3],
   first: (Size, Size, Flaw),
   others: List<(Size, Size, Flaw)>,
   strict: Bool,
 ) {
-  var files = records.map(each => lines_of(each))
+  ranges = Ranges(users, groups)
+  var files = records.map(each => lines_of(each, ranges))
   for (file, at, flaw) in [first] + others {
     edit lines = files[file % 3]
     lines.insert(at % (lines.size + 1), bad_lines()[flaw])
   }
 
-  expect_run(files, strict)
+  expect_run(files, ranges, strict)
 }
 
 // These are odd but real names, which mustn't be taken for a stamp or an attribute.
@@ -138,53 +172,60 @@ fn Block.around(self, lines: [Line]) -> List<Line> {
 
 // Shifts the export that these lines make up. Returns it as it was, as the model would shift it,
 // and as it was saved.
-fn shift_lines(lines: [Line], layout: Layout) -> (Text, Text, List<u8>) {
+fn shift_lines(lines: [Line], ranges: Ranges, layout: Layout) -> (Text, Text, List<u8>) {
   before = layout.applied_to(text_before(lines))
   Fs.write_file("export", before)
-  report = idshift.shift(fake_folder(), Mapping(plain.user_ranges, plain.group_ranges))
+  report = idshift.shift(fake_folder(), Mapping(ranges.users, ranges.groups))
   expect report.files == [finished_report("export", lines)]
   (before, text_after(lines), Fs.files["export"])
 }
 
 // setfattr takes `owners` and `comment` for attributes too.
-type AttributeLine = capability(Capability) | packed(AccessList) | note | owners | comment
+type AttributeLine = capability(Capability) | packed(AccessList) | note | owners(Owners) | comment
 
-fn AttributeLine.lines(self) -> List<Line> {
+fn AttributeLine.lines(self, ranges: Ranges) -> List<Line> {
   match self {
-    :capability(held) => [held.line()]
-    :packed(list) => [list.packed_line()]
+    :capability(held) => [held.line(ranges)]
+    :packed(list) => [list.packed_line(ranges)]
     :note => [unchanged("user.note=\"hi\"\n")]
-    :owners => owners()
+    :owners(owners) => owners.lines(ranges)
     :comment => [unchanged("# by hand\n")]
   }
 }
 
 test "setfattr sets just what an export's shifted records say" (
+  users: Spans,
+  groups: Spans,
   blocks: List<Block<List<AttributeLine>>>,
   layout: Layout,
 ) {
+  ranges = Ranges(users, groups)
+
   // With no attribute at all, it isn't an export of attributes.
-  if blocks.all(block => block.lines.all(line => line is :owners | :comment)) { return }
-  lines = blocks.flat_map(block => block.around(block.lines.flat_map(line => line.lines())))
-  (before, after, saved) = shift_lines(lines, layout)
+  if blocks.all(block => block.lines.all(line => line is :owners(_) | :comment)) { return }
+  lines = blocks.flat_map(block => block.around(block.lines.flat_map(line => line.lines(ranges))))
+  (before, after, saved) = shift_lines(lines, ranges, layout)
   expect setfattr(before) is not none
   expect setfattr(saved) is some(set) and set == setfattr(after)
 }
 
-data AccessLines { has_owners: Bool, has_comment: Bool, access: AccessList, default: AccessList? }
+data AccessLines { owners: Owners?, has_comment: Bool, access: AccessList, default: AccessList? }
 
-fn AccessLines.lines(self) -> List<Line> {
-  var lines = if @has_owners { owners() } else { [] }
+fn AccessLines.lines(self, ranges: Ranges) -> List<Line> {
+  var lines = @owners?.lines(ranges) else []
   if @has_comment { lines.push(unchanged("# user.note=1\n")) }
-  lines + @access.lines("") + (@default?.lines("default:") else [])
+  lines + @access.lines("", ranges) + (@default?.lines("default:", ranges) else [])
 }
 
 test "setfacl sets just what an export's shifted records say" (
+  users: Spans,
+  groups: Spans,
   blocks: List<Block<AccessLines>>,
   layout: Layout,
 ) {
-  lines = blocks.flat_map(block => block.around(block.lines.lines()))
-  (before, after, saved) = shift_lines(lines, layout)
+  ranges = Ranges(users, groups)
+  lines = blocks.flat_map(block => block.around(block.lines.lines(ranges)))
+  (before, after, saved) = shift_lines(lines, ranges, layout)
   expect setfacl(before, tree) is not none
   expect setfacl(saved, tree) is some(set) and set == setfacl(after, tree)
 }

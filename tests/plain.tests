@@ -2,6 +2,7 @@
 // time, each with what a run should make of it.
 import codec
 import idshift { Change, Permissions, Range, Reason, Role }
+import ./drawn { Someone, Spans }
 
 // `after` is empty for a line that's dropped. The changes and refusals are a lenient run's.
 pub data Line { before: Text, after: Text, changes: List<Change> = [], refusals: List<Reason> = [] }
@@ -18,36 +19,35 @@ pub fn Line.refusals_if(self, strict: Bool) -> List<Reason> {
   }) + @refusals
 }
 
-// Few IDs, so that many are mapped and many aren't.
-pub type SmallId = Int where 0 <= it <= 5
-pub type Bits = Int where 0 <= it <= 7
+pub data Ranges { users: List<Range>, groups: List<Range> }
 
-pub const user_ranges: List<Range> = [
-  Range { source: 3, target: 1, count: 2 },
-  Range { source: 0, target: 70, count: 2 },
-]
-
-pub const group_ranges: List<Range> = [Range { source: 1, target: 2, count: 4 }]
-
-fn image(role: Role, id: Int) -> Int? {
-  for range in if role is :owning_group | :named_group { group_ranges } else { user_ranges } {
-    if range.source <= id < range.source + range.count { return id - range.source + range.target }
-  }
-
-  none
+pub fn Ranges.new(users: Spans, groups: Spans) -> Ranges {
+  Ranges { users: users.ranges(), groups: groups.ranges() }
 }
 
-fn changes_to(role: Role, id: Int) -> List<Change> {
-  new = image(role, id) else return [:dropped(role, id)]
+fn Ranges.of(self, role: Role) -> [Range] {
+  if role is :owning_group | :named_group { @groups } else { @users }
+}
+
+fn Ranges.image(self, role: Role, id: Int) -> Int? {
+  range = try @of(role).first_where(range => range.source <= id < range.source + range.count)
+  id - range.source + range.target
+}
+
+fn Ranges.changes(self, role: Role, id: Int) -> List<Change> {
+  new = @image(role, id) else return [:dropped(role, id)]
   if new == id { [] } else { [:shifted(role, id, new)] }
 }
 
-pub fn ownership_line(role: Role, id: Int) -> Line {
+pub fn ownership_line(role: Role, who: Someone, ranges: Ranges) -> Line {
   word = if role == :owner { "owner" } else { "group" }
+  id = who.id(ranges.of(role))
   before = "# {word}: {id}\n"
-  new = image(role, id) else return refused(before, :unmapped(role, id))
-  Line { before, after: "# {word}: {new}\n", changes: changes_to(role, id) }
+  new = ranges.image(role, id) else return refused(before, :unmapped(role, id))
+  Line { before, after: "# {word}: {new}\n", changes: ranges.changes(role, id) }
 }
+
+pub type Bits = Int where 0 <= it <= 7
 
 // `tag` is Linux's number for the kind of entry.
 data Entry { tag: Int, id: Int?, bits: Int }
@@ -60,8 +60,8 @@ fn Entry.permissions(self) -> Permissions {
   Permissions { can_read: @bits >= 4, can_write: @bits % 4 >= 2, can_execute: @bits % 2 == 1 }
 }
 
-fn Entry.changes(self, after: Entry?) -> List<Change> {
-  of_id = if @id is some(id) { changes_to(@role(), id) } else { [] }
+fn Entry.changes(self, after: Entry?, ranges: Ranges) -> List<Change> {
+  of_id = if @id is some(id) { ranges.changes(@role(), id) } else { [] }
   kept = after else return of_id
   if kept.bits == @bits { return of_id }
   (from, to) = (@permissions(), kept.permissions())
@@ -81,10 +81,10 @@ fn Entry.text(self, prefix: Str) -> Text {
 }
 
 // What each entry becomes, with none for one that's dropped.
-fn shifted(entries: [Entry]) -> List<Entry?> {
+fn shifted(entries: [Entry], ranges: Ranges) -> List<Entry?> {
   var after = entries.map(entry => {
     id = entry.id else return some(entry)
-    image(entry.role(), id).map(new => Entry { ..entry, id: new })
+    ranges.image(entry.role(), id).map(new => Entry { ..entry, id: new })
   })
 
   if not after.has(none) { return after }
@@ -116,42 +116,42 @@ fn packed(entries: [Entry]) -> Text {
 }
 
 pub data AccessList {
-  users: List<(SmallId, Bits)>,
-  groups: List<(SmallId, Bits)>,
+  users: List<(Someone, Bits)>,
+  groups: List<(Someone, Bits)>,
   group: Bits,
   mask: Bits,
 }
 
-fn AccessList.entries(self) -> List<Entry> {
+fn AccessList.entries(self, ranges: Ranges) -> List<Entry> {
   [Entry { tag: 1, id: none, bits: 6 }]
-    + @users.map(((id, bits)) => Entry { tag: 2, id, bits })
+    + @users.map(((who, bits)) => Entry { tag: 2, id: who.id(ranges.users), bits })
     + [Entry { tag: 4, id: none, bits: @group }]
-    + @groups.map(((id, bits)) => Entry { tag: 8, id, bits })
+    + @groups.map(((who, bits)) => Entry { tag: 8, id: who.id(ranges.groups), bits })
     + [Entry { tag: 16, id: none, bits: @mask }, Entry { tag: 32, id: none, bits: 0 }]
 }
 
 // As getfacl prints it.
-pub fn AccessList.lines(self, prefix: Str) -> List<Line> {
-  before = @entries()
-  after = shifted(before)
+pub fn AccessList.lines(self, prefix: Str, ranges: Ranges) -> List<Line> {
+  before = @entries(ranges)
+  after = shifted(before, ranges)
   List.filled_by(before.size, at => Line {
     before: before[at].text(prefix),
     after: after[at]?.text(prefix) else "",
-    changes: before[at].changes(after[at]),
+    changes: before[at].changes(after[at], ranges),
   })
 }
 
 // As getfattr prints it.
-pub fn AccessList.packed_line(self) -> Line {
+pub fn AccessList.packed_line(self, ranges: Ranges) -> Line {
   Line {
-    before: packed(@entries()),
-    after: packed(shifted(@entries()).filter_map(kept => kept)),
-    changes: @lines("").flat_map(line => line.changes),
+    before: packed(@entries(ranges)),
+    after: packed(shifted(@entries(ranges), ranges).filter_map(kept => kept)),
+    changes: @lines("", ranges).flat_map(line => line.changes),
   }
 }
 
 // An old-style one has no root.
-pub data Capability { is_effective: Bool, sets: [u8; 16], root: SmallId? }
+pub data Capability { is_effective: Bool, sets: [u8; 16], root: Someone? }
 
 fn Capability.text(self, root: Int?) -> Text {
   flags = if @is_effective { "010000" } else { "000000" }
@@ -160,10 +160,11 @@ fn Capability.text(self, root: Int?) -> Text {
   "security.capability=0x{flags}{value}\n"
 }
 
-pub fn Capability.line(self) -> Line {
-  before = @text(@root)
-  changes = changes_to(:capability_root, @root else 0)
-  new = image(:capability_root, @root else 0) else return Line { before, after: "", changes }
+pub fn Capability.line(self, ranges: Ranges) -> Line {
+  root = @root?.id(ranges.users)
+  before = @text(root)
+  changes = ranges.changes(:capability_root, root else 0)
+  new = ranges.image(:capability_root, root else 0) else return Line { before, after: "", changes }
   Line {
     before,
     after: @text(new),
