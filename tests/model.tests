@@ -1,6 +1,6 @@
 // Compares the package, as its users see it, with the plain model in plain.tests.
 import grants { fake_folder }
-import idshift { FileReport, LineChange, Mapping, Refusal, Report }
+import idshift { FileReport, Halted, LineChange, Mapping, Refusal, Report }
 import system { FakeDisk }
 import ./drawn { Mapped, Someone, Spans }
 import ./plain { AccessList, Capability, Line, Ranges, refused, unchanged }
@@ -171,11 +171,17 @@ fn Block.around(self, lines: [Line]) -> List<Line> {
 }
 
 // Shifts the export that these lines make up. Returns it as it was, as the model would shift it,
-// and as it was saved.
-fn shift_lines(lines: [Line], ranges: Ranges, layout: Layout) -> (Text, Text, List<u8>) {
+// and as it was saved, or none if the run rightly halted.
+fn shift_lines(lines: [Line], ranges: Ranges, layout: Layout) -> (Text, Text, List<u8>)? {
   before = layout.applied_to(text_before(lines))
   Fs.write_file("export", before)
-  report = idshift.shift(fake_folder(), Mapping(ranges.users, ranges.groups))
+  report = idshift.shift(fake_folder(), Mapping(ranges.users, ranges.groups)) catch Halted(halted) {
+    expect lines.any(line => not line.refusals.is_empty())
+    expect halted.report.files == [halted_report("export", lines, strict: false)]
+    return none
+  }
+
+  expect lines.all(line => line.refusals.is_empty())
   expect report.files == [finished_report("export", lines)]
   (before, text_after(lines), Fs.files["export"])
 }
@@ -204,7 +210,7 @@ test "setfattr sets just what an export's shifted records say" (
   // With no attribute at all, it isn't an export of attributes.
   if blocks.all(block => block.lines.all(line => line is :owners(_) | :comment)) { return }
   lines = blocks.flat_map(block => block.around(block.lines.flat_map(line => line.lines(ranges))))
-  (before, after, saved) = shift_lines(lines, ranges, layout)
+  (before, after, saved) = shift_lines(lines, ranges, layout) else return
   expect setfattr(before) is not none
   expect setfattr(saved) is some(set) and set == setfattr(after)
 }
@@ -225,7 +231,7 @@ test "setfacl sets just what an export's shifted records say" (
 ) {
   ranges = Ranges(users, groups)
   lines = blocks.flat_map(block => block.around(block.lines.lines(ranges)))
-  (before, after, saved) = shift_lines(lines, ranges, layout)
+  (before, after, saved) = shift_lines(lines, ranges, layout) else return
   expect setfacl(before, tree) is not none
   expect setfacl(saved, tree) is some(set) and set == setfacl(after, tree)
 }

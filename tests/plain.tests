@@ -16,7 +16,7 @@ pub fn Line.refusals_if(self, strict: Bool) -> List<Reason> {
   @changes.filter_map(change => {
     :dropped(role, id) = change else return none
     Reason.unmapped(role, id)
-  }) + @refusals
+  }) + @refusals.filter(reason => reason != :drop_would_grant_access)
 }
 
 pub data Ranges { users: List<Range>, groups: List<Range> }
@@ -118,16 +118,25 @@ fn packed(entries: [Entry]) -> Text {
 pub data AccessList {
   users: List<(Someone, Bits)>,
   groups: List<(Someone, Bits)>,
+  owner: Bits,
   group: Bits,
   mask: Bits,
+  other: Bits,
 }
 
 fn AccessList.entries(self, ranges: Ranges) -> List<Entry> {
-  [Entry { tag: 1, id: none, bits: 6 }]
+  [Entry { tag: 1, id: none, bits: @owner }]
     + @users.map(((who, bits)) => Entry { tag: 2, id: who.id(ranges.users), bits })
     + [Entry { tag: 4, id: none, bits: @group }]
     + @groups.map(((who, bits)) => Entry { tag: 8, id: who.id(ranges.groups), bits })
-    + [Entry { tag: 16, id: none, bits: @mask }, Entry { tag: 32, id: none, bits: 0 }]
+    + [Entry { tag: 16, id: none, bits: @mask }, Entry { tag: 32, id: none, bits: @other }]
+}
+
+fn AccessList.refusals(self, ranges: Ranges) -> List<Reason> {
+  kept = shifted(@entries(ranges), ranges).filter_map(kept => kept)
+  is_emptied = @mask != 0 and kept.has(Entry { tag: 16, id: none, bits: 0 })
+  names_anyone = kept.any(entry => entry.id is not none)
+  if is_emptied and names_anyone and @other != 0 { [:drop_would_grant_access] } else { [] }
 }
 
 // As getfacl prints it.
@@ -138,6 +147,7 @@ pub fn AccessList.lines(self, prefix: Str, ranges: Ranges) -> List<Line> {
     before: before[at].text(prefix),
     after: after[at]?.text(prefix) else "",
     changes: before[at].changes(after[at], ranges),
+    refusals: if at == 0 { @refusals(ranges) } else { [] },
   })
 }
 
@@ -147,6 +157,7 @@ pub fn AccessList.packed_line(self, ranges: Ranges) -> Line {
     before: packed(@entries(ranges)),
     after: packed(shifted(@entries(ranges), ranges).filter_map(kept => kept)),
     changes: @lines("", ranges).flat_map(line => line.changes),
+    refusals: @refusals(ranges),
   }
 }
 

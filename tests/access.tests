@@ -1,0 +1,176 @@
+// Asks who may do what with a file, before a run and after it, in the way that Linux decides. None
+// of this knows how a mask is recomputed, or when a drop is refused.
+import codec
+import grants { fake_folder }
+import idshift { Halted, Mapping, Range }
+import system { FakeDisk }
+
+with Fs, Disk, FileInfo, FileControl = FakeDisk.new()
+
+type Bits = Int where 0 <= it <= 7
+
+// `tag` and `bits` are as Linux numbers them. Only a named entry has a use for `id`.
+data Entry { tag: Int, id: Int = 0xffff_ffff, bits: Int }
+
+data Person { is_owner: Bool, is_in_owning_group: Bool, user: Int, groups: List<Int> }
+
+fn bits_of(list: [Entry], tag: Int) -> Int {
+  list.first_where(entry => entry.tag == tag)?.bits else panic("the list is complete")
+}
+
+// This follows acl_permission_check and posix_acl_permission. The mask is the mode's group bits.
+fn allows(list: [Entry], person: Person, wanted: Int) -> Bool {
+  mask = bits_of(list, 16)
+  if person.is_owner { return covers(bits_of(list, 1), wanted) }
+  if mask == 0 {
+    return not person.is_in_owning_group and covers(bits_of(list, 32), wanted)
+  }
+
+  var is_in_a_group = false
+  for entry in list {
+    if entry.tag == 2 and entry.id == person.user { return covers(entry.bits & mask, wanted) }
+    if (entry.tag == 4 and person.is_in_owning_group)
+        or (entry.tag == 8 and person.groups.has(entry.id)) {
+      if covers(entry.bits, wanted) { return covers(entry.bits & mask, wanted) }
+      is_in_a_group = true
+    }
+  }
+
+  not is_in_a_group and covers(bits_of(list, 32), wanted)
+}
+
+fn covers(bits: Int, wanted: Int) -> Bool { (bits & wanted) == wanted }
+
+// IDs 0 to 2 move up by one, and 3 has no mapping. So there's a 3 on each host, who aren't the
+// same.
+type SmallId = Int where 0 <= it <= 3
+
+const ids: List<Range> = [Range { source: 0, target: 1, count: 3 }]
+
+fn Person.moved(self) -> Person {
+  Person { ..self, user: @user + 1, groups: @groups.map(group => group + 1) }
+}
+
+// Everyone whose IDs all have a mapping.
+fn everyone() -> List<Person> {
+  List.filled_by(2 * 2 * 8 * 3, n => Person {
+    is_owner: n % 2 == 1,
+    is_in_owning_group: n / 2 % 2 == 1,
+    groups: [0, 1, 2].filter(group => (n >> (2 + group)) % 2 == 1),
+    user: n / 32,
+  })
+}
+
+fn gives_the_same_access(before: [Entry], after: [Entry]) -> Bool {
+  everyone().all(person => {
+    moved = person.moved()
+    [1, 2, 3, 4, 5, 6, 7].all(
+      wanted => allows(before, person, wanted) == allows(after, moved, wanted)
+    )
+  })
+}
+
+type Form = listed | packed
+
+const letters: List<Str> = ["---", "--x", "-w-", "-wx", "r--", "r-x", "rw-", "rwx"]
+const words: List<Str> = ["user", "user", "group", "group", "mask", "other"]
+
+fn Form.write(self, list: [Entry]) -> Text {
+  var text = "", value: List<u8> = [2, 0, 0, 0]
+  for entry in list {
+    word = words[[1, 2, 4, 8, 16, 32].find(entry.tag) else panic("it's a tag")]
+    text.add("{word}:{if entry.tag is 2 | 8 { "{entry.id}" } else { "" }}:{letters[entry.bits]}\n")
+    value.extend([u8(entry.tag), 0, u8(entry.bits), 0])
+    value.put_le32(u32(entry.id))
+  }
+
+  if self == :listed { text } else { "system.posix_acl_access=0x{codec.hex(value)}\n" }
+}
+
+fn Form.read_back(self, saved: Str) -> List<Entry>? {
+  lines = saved.lines().filter(line => line != "" and not line.starts_with("#"))
+  var list = List<Entry>()
+  if self == :listed {
+    for line in lines {
+      [word, id, bits] = line.split(':').list() else return none
+      tag = 1 << ((try words.find(word)) + if id == "" { 0 } else { 1 })
+      list.push(Entry { tag, id: id.to_int() else 0xffff_ffff, bits: try letters.find(bits) })
+    }
+  } else {
+    value = try codec.from_hex(try lines[0].strip_prefix("system.posix_acl_access=0x02000000"))
+    for bytes in value.chunks(8) {
+      list.push(Entry { tag: try bytes.le16(0), id: try bytes.le32(4), bits: try bytes.le16(2) })
+    }
+  }
+
+  list
+}
+
+// Returns the list as it's saved, or none if the run halts.
+fn shifted(list: [Entry], form: Form) -> List<Entry>? {
+  Fs.write_file("export", form.write(list))
+  _ = idshift.shift(fake_folder(), Mapping(ids, ids)) catch Halted(halted) {
+    expect halted.report.files[0].refusals.map(each => each.reason) == [:drop_would_grant_access]
+    return none
+  }
+
+  saved = form.read_back(Fs.files["export"].utf8_lossy())
+  expect saved is not none
+  saved
+}
+
+// What a refused run would have saved, had it only dropped entries and emptied the mask.
+fn with_empty_mask(list: [Entry]) -> List<Entry> {
+  list.filter(entry => entry.id != 3).map(entry => match entry.tag {
+    2 | 8 => Entry { ..entry, id: entry.id + 1 }
+    16 => Entry { ..entry, bits: 0 }
+    else => entry
+  })
+}
+
+fn expect_same_access(list: [Entry], form: Form) {
+  if shifted(list, form) is some(after) {
+    expect gives_the_same_access(list, after)
+  } else {
+    // No run is refused for nothing: the mask had to be empty, and that would have let someone in.
+    expect list.all(
+      entry => entry.tag is not 2 | 4 | 8 or entry.id == 3 or (entry.bits & bits_of(list, 16)) == 0
+    )
+    expect not gives_the_same_access(list, with_empty_mask(list))
+  }
+}
+
+fn list_of(
+  owner: Int,
+  users: [Entry],
+  group: Int,
+  groups: [Entry],
+  mask: Int,
+  other: Int,
+) -> List<Entry> {
+  [Entry { tag: 1, bits: owner }]
+    + users
+    + [Entry { tag: 4, bits: group }]
+    + groups
+    + [Entry { tag: 16, bits: mask }, Entry { tag: 32, bits: other }]
+}
+
+test "nobody whose IDs have a mapping gains or loses access" (
+  users: List<(SmallId, Bits)>,
+  groups: List<(SmallId, Bits)>,
+  base: [Bits; 4],
+  form: Form,
+) {
+  named_users = users.map(((id, bits)) => Entry { tag: 2, id, bits })
+  named_groups = groups.map(((id, bits)) => Entry { tag: 8, id, bits })
+  expect_same_access(list_of(base[0], named_users, base[1], named_groups, base[2], base[3]), form)
+}
+
+test "access is the same when one named entry stays and one is dropped" {
+  tag = each(2, 8)
+  named = [Entry { tag, id: 0, bits: each(0, 1, 6) }, Entry { tag, id: 3, bits: each(0, 7) }]
+  users = named.filter(entry => entry.tag == 2)
+  groups = named.filter(entry => entry.tag == 8)
+  list = list_of(6, users, each(0, 1, 4), groups, each(0, 1, 6, 7), each(0, 1, 2, 4))
+  expect_same_access(list, each(Form.all))
+}
