@@ -102,9 +102,15 @@ fn union_of(entries: [Entry?]) -> Permissions {
   }
 }
 
+// Whether a list can't be saved as `shift` left it, since someone whom it shuts out would get in.
+pub fn drop_would_grant_access(entries: [Entry], shifted: [Entry?]) -> Bool {
+  lets_named_pass_as_others(shifted.filter_map(kept => kept))
+    and not lets_named_pass_as_others(entries)
+}
+
 // Linux doesn't consult a list whose mask is empty. Those whom it names then get what others get,
 // though their entries give them nothing.
-pub fn lets_named_pass_as_others(entries: [Entry]) -> Bool {
+fn lets_named_pass_as_others(entries: [Entry]) -> Bool {
   entries.any(entry => entry.tag == :mask and entry.permissions == no_access)
     and entries.any(entry => entry.tag is :named(_, _))
     and entries.any(entry => entry.tag == :other and entry.permissions != no_access)
@@ -112,7 +118,7 @@ pub fn lets_named_pass_as_others(entries: [Entry]) -> Bool {
 
 // The claims above are written in these terms, which share no code with `shift`.
 
-spec fn shifted_tag(tag: Tag, mapping: Mapping) -> Tag? {
+pub spec fn shifted_tag(tag: Tag, mapping: Mapping) -> Tag? {
   :named(kind, id) = tag else return tag
   if mapping.image(kind, id) is some(image) { Tag.named(kind, image) } else { none }
 }

@@ -4,6 +4,7 @@ import ./attributes { Attribute }
 import ./capability
 import ./findings { Change, LineChange, Reason, Refusal, Role }
 import ./id_map { Id }
+import ./linux
 import ./mapping { IdKind, Mapping }
 import ./packed_acl
 import ./syntax { EntryLine, Line, Ownership, Scope }
@@ -148,17 +149,33 @@ fn Rewrite.shift_list(edit self, numbered: [(Int, Entry)], policy: Policy) -> Li
   require not numbered.is_empty()
   claim result.size == numbered.size
 
+  // Unless the list is refused, nobody whose IDs have a mapping gains or loses access.
+  claim if @refusals.size == old @refusals.size {
+    linux.keeps_access(numbered.map(((_, entry)) => entry), result, policy.mapping)
+  }
+
   first_line = numbered[0].0
   entries = numbered.map(((_, entry)) => entry)
   shifted = acl.shift(entries, policy.mapping)
-  for i, (line, entry) in numbered { @note_entry(line, entry, shifted[i], policy) }
+  for i, (line, entry) in numbered {
+    invariant @refusals.size >= old @refusals.size
+    invariant if policy.is_strict and @refusals.size == old @refusals.size {
+      every kept in shifted[..i] { kept is not none }
+    }
+
+    @note_entry(line, entry, shifted[i], policy)
+  }
 
   if not acl.is_complete(entries) {
     @refuse(first_line, :incomplete_list)
-  } else if not policy.is_strict
-      and acl.lets_named_pass_as_others(shifted.filter_map(kept => kept))
-      and not acl.lets_named_pass_as_others(entries) {
+  } else if not policy.is_strict and acl.drop_would_grant_access(entries, shifted) {
     @refuse(first_line, :drop_would_grant_access)
+  }
+
+  prove if @refusals.size == old @refusals.size {
+    linux.keeps_access(entries, shifted, policy.mapping)
+  } by {
+    linux.shift_keeps_access(entries, shifted, policy.mapping)
   }
 
   shifted
