@@ -4,6 +4,7 @@ import ./attributes { Attribute }
 import ./capability
 import ./findings { Change, LineChange, Reason, Refusal, Role }
 import ./id_map { Id }
+import ./lines
 import ./linux
 import ./mapping { IdKind, Mapping }
 import ./packed_acl
@@ -25,6 +26,7 @@ pub fn rewrite(contents: [u8], policy: Policy) -> Rewrite {
   var out = Rewrite {}, record = List<RecordLine>(), rest = contents, number = 0
   while not rest.is_empty() {
     decreases rest.size
+    invariant every line in record { line.is_as_read() }
 
     size = min(rest.find_or_end('\n') + 1, rest.size)
     text = rest[..size]
@@ -46,8 +48,17 @@ pub fn rewrite(contents: [u8], policy: Policy) -> Rewrite {
 }
 
 fn Rewrite.add_record(edit self, take record: List<RecordLine>, policy: Policy) {
-  for scope in Scope.all { @shift_listed_entries(edit record, scope, policy) }
-  for edit line in record {
+  proved require every line in record { line.is_as_read() }
+
+  for scope in Scope.all {
+    invariant every line in record { line.is_as_read() }
+
+    @shift_listed_entries(edit record, scope, policy)
+  }
+
+  for at, edit line in record {
+    invariant every i in at..record.size { record[i].is_as_read() }
+
     match line.parsed {
       :ownership(ownership) => @shift_ownership(edit line, ownership, policy)
       :attribute(attribute) => match attribute.kind {
@@ -62,6 +73,13 @@ fn Rewrite.add_record(edit self, take record: List<RecordLine>, policy: Policy) 
 }
 
 fn Rewrite.shift_ownership(edit self, edit line: RecordLine, ownership: Ownership, policy: Policy) {
+  proved require syntax.says(line.text, :ownership(ownership))
+  claim if policy.mapping.image(ownership.kind, ownership.id) is some(image) {
+    syntax.says_ownership(line.text, ownership.kind, image) and @refusals == old @refusals
+  } else {
+    @refusals.size > old @refusals.size
+  }
+
   role: Role = match ownership.kind {
     :user => :owner
     :group => :owning_group
@@ -75,6 +93,7 @@ fn Rewrite.shift_ownership(edit self, edit line: RecordLine, ownership: Ownershi
 
   if image == ownership.id { return }
   @note(line.number, :shifted(role, ownership.id, image))
+  proof syntax.an_owner_can_be_replaced(line.text, ownership.kind, ownership.id, image)
   line.replace_field(ownership.field, "{image}")
 }
 
@@ -129,14 +148,24 @@ fn Rewrite.shift_listed_entries(
   scope: Scope,
   policy: Policy,
 ) {
+  claim every i, line in old record {
+    if line.parsed is :entry(_) { record[i].parsed == line.parsed } else { record[i] == line }
+  }
+
   var listed = List<(Size, EntryLine)>()
   for at, line in record {
+    invariant every (i, found) in listed { i < at and record[i].parsed == :entry(found) }
+
     if line.parsed is :entry(found) and found.scope == scope { listed.push((at, found)) }
   }
 
   if listed.is_empty() { return }
   shifted = @shift_list(listed.map(((at, found)) => (record[at].number, found.entry)), policy)
   for i, (at, found) in listed {
+    invariant every j, line in old record {
+      if line.parsed is :entry(_) { record[j].parsed == line.parsed } else { record[j] == line }
+    }
+
     match shifted[i] {
       none => record[at].text.clear()
       some(entry) => record[at].replace_field(found.field, syntax.entry_text(entry))
@@ -219,6 +248,10 @@ fn Rewrite.refuse(edit self, line: Int, reason: Reason) { @refusals.push(Refusal
 
 // Only the first match is the field. A later one would be in a comment.
 fn RecordLine.replace_field(edit self, field: [u8], replacement: [u8]) {
+  claim @text == lines.replaced(old @text, field, replacement)
+
   (before, after) = @text.cut_bytes(field)
   @text = concat([before, replacement, after else panic("a field is part of its line")])
 }
+
+spec fn RecordLine.is_as_read(self) -> Bool { syntax.says(@text, @parsed) }

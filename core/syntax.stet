@@ -1,9 +1,12 @@
 // Reads single lines of what `getfacl -n` and `getfattr -d` print. Lines are bytes, since the file
 // names in them needn't be UTF-8.
+part proofs/syntax
+
 import ./acl { Entry, Permissions, Tag }
 import ./attributes { Attribute }
 import ./findings { Reason }
 import ./id_map { Id }
+import ./lines
 import ./mapping { IdKind }
 import ./stamp
 
@@ -22,9 +25,11 @@ pub data Ownership { kind: IdKind, id: Id, field: [u8] }
 pub data EntryLine { scope: Scope, entry: Entry, field: [u8] }
 
 pub fn parse_line(line: [u8]) -> Line fails Reason {
+  claim if succeeds { says(line, result) }
+
   text = line.trim()
   if text.is_empty() { return :record_boundary }
-  if text.strip_prefix("#") is some(comment) { return parse_comment(comment.trim_start()) }
+  if text.strip_prefix("#") is some(comment) { return parse_comment(comment.trim()) }
   if not attributes.is_attribute(text) { return :entry(parse_entry(text)) }
   if attributes.parse(text) is some(attribute) { :attribute(attribute) } else { :without_ids }
 }
@@ -72,6 +77,13 @@ fn parse_permissions(letters: [u8]) -> Permissions? {
 }
 
 fn parse_id(digits: [u8]) -> Id fails Reason {
+  claim if succeeds { digits == decimal(result) }
+  claim every id: Id {
+    if digits == decimal(id) { succeeds and result == id }
+  }
+
+  proof one_decimal(digits)
+
   // setfacl reads a leading zero as octal, so it isn't clear who 010 is.
   if digits is ['0', _, ..] { fail :not_an_id }
   number = digits.parse_digits(10) else fail :not_an_id
@@ -87,4 +99,33 @@ pub fn entry_text(entry: Entry) -> Text {
     :mask => "mask::{entry.permissions}"
     :other => "other::{entry.permissions}"
   }
+}
+
+pub proof fn an_owner_reads_back(line: [u8], kind: IdKind, id: Id) {
+  require says_ownership(line, kind, id)
+
+  claim parse_line(line) is :ownership(found) and found.kind == kind and found.id == id
+}
+
+// The claims above are written in these terms, which share no code with the reader or the writer.
+
+pub spec fn says(line: [u8], parsed: Line) -> Bool {
+  match parsed {
+    :ownership(found) =>
+      says_ownership(line, found.kind, found.id) and found.field == decimal(found.id)
+    else => true
+  }
+}
+
+pub spec fn says_ownership(line: [u8], kind: IdKind, id: Id) -> Bool {
+  ownership_value(line, kind) == some(decimal(id))
+}
+
+spec fn ownership_value(line: [u8], kind: IdKind) -> [u8]? {
+  comment = try line.trim().strip_prefix("#")
+  (try comment.trim().strip_prefix(ownership_word(kind))).trim()
+}
+
+spec fn ownership_word(kind: IdKind) -> [u8] {
+  if kind == :user { "owner:" } else { "group:" }
 }

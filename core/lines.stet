@@ -1,0 +1,40 @@
+// Terms and lemmas about the bytes of a line, for the claims on what's read and written.
+// Nothing here is built into a program.
+
+// The line with `new` in place of the first match of `field`.
+pub spec fn replaced(line: [u8], field: [u8], new: [u8]) -> [u8] {
+  at = line.find_bytes(field) else return line
+  line[..at] + new + line[at + field.size..]
+}
+
+pub spec fn is_blank(bytes: [u8]) -> Bool {
+  every byte in bytes { byte.is_space() }
+}
+
+pub spec fn is_trimmed(bytes: [u8]) -> Bool {
+  bytes.size > 0 and not bytes[0].is_space() and not bytes[bytes.size - 1].is_space()
+}
+
+// What `trim` takes off each end.
+pub spec fn margins(bytes: [u8]) -> ([u8], [u8]) {
+  claim bytes == result.0 + bytes.trim() + result.1
+  claim is_blank(result.0) and is_blank(result.1)
+
+  start = spaces_from(bytes, 0)
+  (bytes[..start], bytes[start + bytes.trim().size..])
+}
+
+pub proof fn trims_to(left: [u8], middle: [u8], right: [u8]) {
+  require is_blank(left), is_trimmed(middle), is_blank(right)
+
+  claim (left + middle + right).trim() == middle
+}
+
+pub proof fn replaces_first(left: [u8], field: [u8], right: [u8], new: [u8]) {
+  require every at in 0..left.size { not appears_at(left + field + right, field, at) }
+
+  claim (left + field + right).find_bytes(field) == left.size
+  claim replaced(left + field + right, field, new) == left + new + right
+
+  prove appears_at(left + field + right, field, left.size)
+}
