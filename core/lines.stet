@@ -38,3 +38,18 @@ pub proof fn replaces_first(left: [u8], field: [u8], right: [u8], new: [u8]) {
 
   prove appears_at(left + field + right, field, left.size)
 }
+
+pub proof fn three_parts_join(bytes: [u8], separator: u8) {
+  claim if bytes.parts(separator) is [a, b, c] { bytes == a + [separator] + b + [separator] + c }
+
+  parts_three(bytes, separator)
+  cut_is(bytes, separator)
+  if bytes.cut(separator).1 is some(rest) { cut_is(rest, separator) }
+}
+
+pub proof fn trimmed_line_starts_with_head(line: [u8], separator: u8) {
+  claim line.trim().starts_with(line.cut(separator).0.trim())
+
+  spec head = line.cut(separator).0
+  if head.trim().size > 0 { prove spaces_from(line, 0) == spaces_from(head, 0) }
+}

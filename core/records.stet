@@ -50,14 +50,10 @@ pub fn rewrite(contents: [u8], policy: Policy) -> Rewrite {
 fn Rewrite.add_record(edit self, take record: List<RecordLine>, policy: Policy) {
   proved require every line in record { line.is_as_read() }
 
-  for scope in Scope.all {
-    invariant every line in record { line.is_as_read() }
-
-    @shift_listed_entries(edit record, scope, policy)
-  }
-
+  @shift_listed_entries(edit record, :access, policy)
+  @shift_listed_entries(edit record, :default, policy)
   for at, edit line in record {
-    invariant every i in at..record.size { record[i].is_as_read() }
+    invariant every i in at..record.size { record[i].parsed is :entry(_) or record[i].is_as_read() }
 
     match line.parsed {
       :ownership(ownership) => @shift_ownership(edit line, ownership, policy)
@@ -148,13 +144,29 @@ fn Rewrite.shift_listed_entries(
   scope: Scope,
   policy: Policy,
 ) {
+  proved require every line in record {
+    if line.is_in(scope) { line.is_as_read() }
+  }
+
+  spec places = places_in(old record, scope)
+  spec entries = places.map(place => place.1.entry)
+
   claim every i, line in old record {
-    if line.parsed is :entry(_) { record[i].parsed == line.parsed } else { record[i] == line }
+    record[i].parsed == line.parsed and (line.is_in(scope) or record[i].text == line.text)
+  }
+
+  // Each line is left saying what `acl.shift` made of its entry.
+  claim every i, place in places {
+    record[place.0].shows(scope, acl.shift(entries, policy.mapping)[i])
+  }
+
+  claim if @refusals.size == old @refusals.size and not places.is_empty() {
+    linux.keeps_access(entries, acl.shift(entries, policy.mapping), policy.mapping)
   }
 
   var listed = List<(Size, EntryLine)>()
   for at, line in record {
-    invariant every (i, found) in listed { i < at and record[i].parsed == :entry(found) }
+    invariant listed == places_in(record[..at], scope)
 
     if line.parsed is :entry(found) and found.scope == scope { listed.push((at, found)) }
   }
@@ -163,12 +175,18 @@ fn Rewrite.shift_listed_entries(
   shifted = @shift_list(listed.map(((at, found)) => (record[at].number, found.entry)), policy)
   for i, (at, found) in listed {
     invariant every j, line in old record {
-      if line.parsed is :entry(_) { record[j].parsed == line.parsed } else { record[j] == line }
+      record[j].parsed == line.parsed and (line.is_in(scope) or record[j].text == line.text)
     }
+
+    invariant every k in 0..i { record[listed[k].0].shows(scope, shifted[k]) }
+    invariant every k in i..listed.size { record[listed[k].0] == (old record)[listed[k].0] }
 
     match shifted[i] {
       none => record[at].text.clear()
-      some(entry) => record[at].replace_field(found.field, syntax.entry_text(entry))
+      some(entry) => {
+        proof syntax.an_entry_can_be_replaced(record[at].text, scope, found.entry, entry)
+        record[at].replace_field(found.field, syntax.entry_text(entry))
+      }
     }
   }
 }
@@ -177,6 +195,7 @@ fn Rewrite.shift_listed_entries(
 fn Rewrite.shift_list(edit self, numbered: [(Int, Entry)], policy: Policy) -> List<Entry?> {
   require not numbered.is_empty()
   claim result.size == numbered.size
+  claim result == acl.shift(numbered.map(((_, entry)) => entry), policy.mapping)
 
   // Unless the list is refused, nobody whose IDs have a mapping gains or loses access.
   claim if @refusals.size == old @refusals.size {
@@ -255,3 +274,36 @@ fn RecordLine.replace_field(edit self, field: [u8], replacement: [u8]) {
 }
 
 spec fn RecordLine.is_as_read(self) -> Bool { syntax.says(@text, @parsed) }
+
+spec fn RecordLine.is_in(self, scope: Scope) -> Bool {
+  @parsed is :entry(found) and found.scope == scope
+}
+
+spec fn RecordLine.shows(self, scope: Scope, kept: Entry?) -> Bool {
+  if kept is some(entry) { syntax.says_entry(@text, scope, entry) } else { @text.size == 0 }
+}
+
+// The entries of one of a record's lists, in order, and where each is.
+spec fn places_in(record: [RecordLine], scope: Scope) -> List<(Int, EntryLine)> {
+  claim every (at, found) in result {
+    0 <= at < record.size and record[at].parsed == :entry(found) and found.scope == scope
+  }
+
+  claim every i in 0..result.size {
+    every j in 0..i { result[j].0 < result[i].0 }
+  }
+
+  claim every at, line in record {
+    if line.is_in(scope) {
+      any place in result { place.0 == at }
+    }
+  }
+
+  last = record.last() else return []
+  earlier = places_in(record[..record.size - 1], scope)
+  if last.parsed is :entry(found) and found.scope == scope {
+    earlier + [(record.size - 1, found)]
+  } else {
+    earlier
+  }
+}

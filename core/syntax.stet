@@ -30,7 +30,7 @@ pub fn parse_line(line: [u8]) -> Line fails Reason {
   text = line.trim()
   if text.is_empty() { return :record_boundary }
   if text.strip_prefix("#") is some(comment) { return parse_comment(comment.trim()) }
-  if not attributes.is_attribute(text) { return :entry(parse_entry(text)) }
+  if not attributes.is_attribute(text) { return :entry(parse_entry(line)) }
   if attributes.parse(text) is some(attribute) { :attribute(attribute) } else { :without_ids }
 }
 
@@ -46,16 +46,27 @@ fn parse_ownership(kind: IdKind, field: [u8]) -> Line fails Reason {
   :ownership(Ownership { kind, id: parse_id(field), field })
 }
 
-fn parse_entry(text: [u8]) -> EntryLine fails Reason {
-  whole = text.cut('#').0.trim_end()
+fn parse_entry(line: [u8]) -> EntryLine fails Reason {
+  claim if succeeds { says(line, :entry(result)) }
+
+  whole = line.cut('#').0.trim()
   scope: Scope = if whole.starts_with("default:") { :default } else { :access }
   field = whole.strip_prefix("default:") else whole
   [word, qualifier, letters] = field.split(':').list() else fail :unknown_line
+  proof lines.three_parts_join(field, ':')
   permissions = parse_permissions(letters) else fail :unknown_line
   EntryLine { scope, entry: Entry { tag: parse_tag(word, qualifier), permissions }, field }
 }
 
 fn parse_tag(word: [u8], qualifier: [u8]) -> Tag fails Reason {
+  claim if succeeds {
+    word == word_of(result) and qualifier == qualifier_of(result)
+  }
+
+  claim every tag: Tag {
+    if word == word_of(tag) and qualifier == qualifier_of(tag) { succeeds and result == tag }
+  }
+
   match (word, qualifier) {
     ("user", []) => :owner
     ("user", id) => :named(:user, parse_id(id))
@@ -68,6 +79,11 @@ fn parse_tag(word: [u8], qualifier: [u8]) -> Tag fails Reason {
 }
 
 fn parse_permissions(letters: [u8]) -> Permissions? {
+  claim if result is some(permissions) { letters == letters_of(permissions) }
+  claim every permissions: Permissions {
+    if letters == letters_of(permissions) { result == permissions }
+  }
+
   ['r' | '-', 'w' | '-', 'x' | '-'] = letters else return none
   Permissions {
     can_read: letters[0] == 'r',
@@ -92,6 +108,8 @@ fn parse_id(digits: [u8]) -> Id fails Reason {
 
 // Writes the `field` of an EntryLine.
 pub fn entry_text(entry: Entry) -> Text {
+  claim result == spelling(entry)
+
   match entry.tag {
     :owner => "user::{entry.permissions}"
     :named(kind, id) => "{kind.name}:{id}:{entry.permissions}"
@@ -107,12 +125,29 @@ pub proof fn an_owner_reads_back(line: [u8], kind: IdKind, id: Id) {
   claim parse_line(line) is :ownership(found) and found.kind == kind and found.id == id
 }
 
+pub proof fn an_entry_reads_back(line: [u8], scope: Scope, entry: Entry) {
+  require says_entry(line, scope, entry)
+
+  claim parse_line(line) is :entry(found) and found.scope == scope and found.entry == entry
+
+  spelling_splits(entry)
+  lines.trimmed_line_starts_with_head(line, '#')
+  prove line.cut('#').0.trim().starts_with("default:") == (scope == :default)
+  prove parse_entry(line)
+    == EntryLine { scope, entry, field: line.cut('#').0.trim()[prefix_of(scope).size..] }
+  prove line.trim()
+    .starts_with(if scope == :default { "default:" } else { word_of(entry.tag) + ":" })
+  prove not attributes.is_attribute(line.trim())
+}
+
 // The claims above are written in these terms, which share no code with the reader or the writer.
 
 pub spec fn says(line: [u8], parsed: Line) -> Bool {
   match parsed {
     :ownership(found) =>
       says_ownership(line, found.kind, found.id) and found.field == decimal(found.id)
+    :entry(found) =>
+      says_entry(line, found.scope, found.entry) and found.field == spelling(found.entry)
     else => true
   }
 }
@@ -128,4 +163,38 @@ spec fn ownership_value(line: [u8], kind: IdKind) -> [u8]? {
 
 spec fn ownership_word(kind: IdKind) -> [u8] {
   if kind == :user { "owner:" } else { "group:" }
+}
+
+// A comment may follow the entry.
+pub spec fn says_entry(line: [u8], scope: Scope, entry: Entry) -> Bool {
+  line.cut('#').0.trim() == prefix_of(scope) + spelling(entry)
+}
+
+spec fn prefix_of(scope: Scope) -> [u8] {
+  if scope == :default { "default:" } else { "" }
+}
+
+pub spec fn spelling(entry: Entry) -> [u8] {
+  word_of(entry.tag) + ":" + qualifier_of(entry.tag) + ":" + letters_of(entry.permissions)
+}
+
+spec fn word_of(tag: Tag) -> [u8] {
+  match tag {
+    :owner | :named(:user, _) => "user"
+    :owning_group | :named(:group, _) => "group"
+    :mask => "mask"
+    :other => "other"
+  }
+}
+
+spec fn qualifier_of(tag: Tag) -> [u8] {
+  if tag is :named(_, id) { decimal(id) } else { "" }
+}
+
+spec fn letters_of(permissions: Permissions) -> [u8] {
+  [
+    if permissions.can_read { 'r' } else { '-' },
+    if permissions.can_write { 'w' } else { '-' },
+    if permissions.can_execute { 'x' } else { '-' },
+  ]
 }
