@@ -1,6 +1,9 @@
 // Reads single lines of what `getfattr -d` prints, which have the form NAME=VALUE.
+part proofs/attributes
+
 import codec
 import ./findings { Reason }
+import ./lines
 
 pub type Kind = capability | access_list
 pub type Encoding = hex | base64
@@ -10,12 +13,22 @@ pub data Attribute { kind: Kind, encoding: Encoding, value: List<u8>, field: [u8
 
 const namespaces: List<Text> = ["user.", "trusted.", "security.", "system.", "btrfs."]
 
-pub fn is_attribute(text: [u8]) -> Bool { namespaces.any(namespace => text.starts_with(namespace)) }
+pub fn is_attribute(text: [u8]) -> Bool {
+  claim result == has_namespace(text)
+
+  namespaces.any(namespace => text.starts_with(namespace))
+}
 
 // Returns none for an attribute that holds no IDs, such as an SELinux label.
-pub fn parse(text: [u8]) -> Attribute? fails Reason {
-  (name, value) = text.cut('=')
-  kind: Kind = match name.trim_end() {
+pub fn parse(line: [u8]) -> Attribute? fails Reason {
+  claim if succeeds { (result is none) == (kind_of(line) is none) }
+  claim if succeeds and result is some(found) {
+    says(line, found.kind, found.value) and field_of(line) == found.field
+  }
+
+  (head, value) = line.cut('=')
+  name = head.trim()
+  kind: Kind = match name {
     "security.capability" => :capability
     "system.posix_acl_access" | "system.posix_acl_default" => :access_list
     else => if may_hold_ids(name) { fail :unsupported_attribute } else { return none }
@@ -34,6 +47,11 @@ fn may_hold_ids(name: [u8]) -> Bool {
 
 // The third encoding, quoted text, is refused because getfattr leaves a final zero byte out of it.
 fn decode(kind: Kind, field: [u8]) -> Attribute fails Reason {
+  claim succeeds == (decoded(field) is not none)
+  claim if succeeds {
+    result.kind == kind and result.field == field and decoded(field) == result.value
+  }
+
   (encoding, value) = match field {
     ['0', 'x' | 'X', ..] => (Encoding.hex, codec.from_hex(field[2..]))
     ['0', 's' | 'S', ..] => (Encoding.base64, codec.from_base64(field[2..]))
@@ -44,8 +62,43 @@ fn decode(kind: Kind, field: [u8]) -> Attribute fails Reason {
 }
 
 pub fn Encoding.encode(self, value: [u8]) -> Text {
+  claim decoded(result) == value
+  claim not result.bytes.any(byte => byte.is_space())
+
   match self {
     :hex => "0x{codec.hex(value)}"
     :base64 => "0s{codec.base64(value)}"
   }
+}
+
+// The claims above are written in these terms, which share no code with `parse` or `encode`.
+
+pub spec fn says(line: [u8], kind: Kind, value: [u8]) -> Bool {
+  kind_of(line) == kind and decoded(field_of(line)) == some(value)
+}
+
+pub spec fn has_namespace(text: [u8]) -> Bool {
+  text.starts_with("user.")
+    or text.starts_with("trusted.")
+    or text.starts_with("security.")
+    or text.starts_with("system.")
+    or text.starts_with("btrfs.")
+}
+
+pub spec fn kind_of(line: [u8]) -> Kind? {
+  name = line.cut('=').0.trim()
+  if name == "security.capability" { return :capability }
+  if name == "system.posix_acl_access" or name == "system.posix_acl_default" { return :access_list }
+  none
+}
+
+pub spec fn field_of(line: [u8]) -> [u8] { (line.cut('=').1 else []).trim() }
+
+pub spec fn decoded(field: [u8]) -> [u8]? {
+  if field.starts_with("0x") or field.starts_with("0X") { return codec.hex_decoded(field[2..]) }
+  if field.starts_with("0s") or field.starts_with("0S") {
+    return codec.base64_decoded_across_lines(field[2..])
+  }
+
+  none
 }

@@ -16,19 +16,8 @@ pub type Outcome = shifted(Shifted) | unmapped(Id) | malformed
 // The result is always of revision 3.
 pub fn shift(value: [u8], mapping: Mapping) -> Outcome {
   claim (result is :malformed) == not is_well_formed(value)
-  claim if is_well_formed(value) {
-    (result is :unmapped(_)) == (mapping.image(:user, Id(root(value))) is none)
-  }
-
-  claim if result is :shifted(new) {
-    is_well_formed(new.value)
-      and new.value[3] == 3
-      and is_effective(new.value) == is_effective(value)
-      and permitted(new.value) == permitted(value)
-      and inheritable(new.value) == inheritable(value)
-      and mapping.image(:user, Id(root(value))) is some(image)
-      and root(new.value) == image
-  }
+  claim (result is :unmapped(_)) == has_unmapped_root(value, mapping)
+  claim if result is :shifted(new) { is_shifted(value, new.value, mapping) }
 
   old_root = read_root(value) else return :malformed
   new_root = mapping.image(:user, old_root) else return :unmapped(old_root)
@@ -52,6 +41,21 @@ fn read_root(value: [u8]) -> Id? {
 }
 
 // The claims above are written in these terms, which share no code with `shift`.
+
+pub spec fn is_shifted(before: [u8], after: [u8], mapping: Mapping) -> Bool {
+  is_well_formed(before)
+    and is_well_formed(after)
+    and after[3] == 3
+    and is_effective(after) == is_effective(before)
+    and permitted(after) == permitted(before)
+    and inheritable(after) == inheritable(before)
+    and mapping.image(:user, Id(root(before))) is some(image)
+    and root(after) == image
+}
+
+pub spec fn has_unmapped_root(value: [u8], mapping: Mapping) -> Bool {
+  is_well_formed(value) and mapping.image(:user, Id(root(value))) is none
+}
 
 // A word that an older revision lacks is 0, so it has no high capabilities, and its root is user 0.
 spec fn word(value: [u8], at: Size) -> Int { Int(value.le32(at) else 0) }

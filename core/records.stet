@@ -99,6 +99,11 @@ fn Rewrite.shift_capability(
   attribute: Attribute,
   policy: Policy,
 ) {
+  proved require syntax.says(line.text, :attribute(attribute)) and attribute.kind == :capability
+  claim if @refusals.size == old @refusals.size {
+    shows_shifted_capability(line.text, attribute.value, policy.mapping)
+  }
+
   match capability.shift(attribute.value, policy.mapping) {
     :malformed => @refuse(line.number, :bad_value)
     :unmapped(root) => {
@@ -116,7 +121,7 @@ fn Rewrite.shift_capability(
         },
       )
 
-      line.replace_field(attribute.field, attribute.encoding.encode(new.value))
+      line.replace_value(attribute, new.value)
     }
   }
 }
@@ -127,6 +132,13 @@ fn Rewrite.shift_packed_list(
   attribute: Attribute,
   policy: Policy,
 ) {
+  proved require syntax.says(line.text, :attribute(attribute)) and attribute.kind == :access_list
+  claim if @refusals.size == old @refusals.size {
+    packed_acl.decode(attribute.value) is some(entries)
+      and shows_packed_list(line.text, acl.shift(entries, policy.mapping))
+      and linux.keeps_access(entries, acl.shift(entries, policy.mapping), policy.mapping)
+  }
+
   entries = packed_acl.decode(attribute.value) else {
     @refuse(line.number, :bad_value)
     return
@@ -134,7 +146,7 @@ fn Rewrite.shift_packed_list(
 
   kept = @shift_list(entries.map(entry => (line.number, entry)), policy).filter_map(each => each)
   if kept == entries { return }
-  line.replace_field(attribute.field, attribute.encoding.encode(packed_acl.encode(kept)))
+  line.replace_value(attribute, packed_acl.encode(kept))
 }
 
 // Shifts one of a record's two lists, which has an entry on each line.
@@ -265,6 +277,15 @@ fn Rewrite.note_unmapped(edit self, line: Int, role: Role, id: Id, policy: Polic
 fn Rewrite.note(edit self, line: Int, change: Change) { @changes.push(LineChange { line, change }) }
 fn Rewrite.refuse(edit self, line: Int, reason: Reason) { @refusals.push(Refusal { line, reason }) }
 
+fn RecordLine.replace_value(edit self, attribute: Attribute, value: [u8]) {
+  proved require syntax.says(@text, :attribute(attribute))
+  claim attributes.says(@text, attribute.kind, value)
+
+  field = attribute.encoding.encode(value)
+  proof attributes.a_value_can_be_replaced(@text, field)
+  @replace_field(attribute.field, field)
+}
+
 // Only the first match is the field. A later one would be in a comment.
 fn RecordLine.replace_field(edit self, field: [u8], replacement: [u8]) {
   claim @text == lines.replaced(old @text, field, replacement)
@@ -281,6 +302,19 @@ spec fn RecordLine.is_in(self, scope: Scope) -> Bool {
 
 spec fn RecordLine.shows(self, scope: Scope, kept: Entry?) -> Bool {
   if kept is some(entry) { syntax.says_entry(@text, scope, entry) } else { @text.size == 0 }
+}
+
+spec fn shows_shifted_capability(line: [u8], before: [u8], mapping: Mapping) -> Bool {
+  if capability.has_unmapped_root(before, mapping) { return line.size == 0 }
+  attributes.kind_of(line) == :capability
+    and attributes.decoded(attributes.field_of(line)) is some(after)
+    and capability.is_shifted(before, after, mapping)
+}
+
+spec fn shows_packed_list(line: [u8], shifted: [Entry?]) -> Bool {
+  attributes.kind_of(line) == :access_list
+    and attributes.decoded(attributes.field_of(line)) is some(value)
+    and packed_acl.spells(value, shifted.filter_map(kept => kept))
 }
 
 // The entries of one of a record's lists, in order, and where each is.

@@ -31,7 +31,7 @@ pub fn parse_line(line: [u8]) -> Line fails Reason {
   if text.is_empty() { return :record_boundary }
   if text.strip_prefix("#") is some(comment) { return parse_comment(comment.trim()) }
   if not attributes.is_attribute(text) { return :entry(parse_entry(line)) }
-  if attributes.parse(text) is some(attribute) { :attribute(attribute) } else { :without_ids }
+  if attributes.parse(line) is some(attribute) { :attribute(attribute) } else { :without_ids }
 }
 
 fn parse_comment(comment: [u8]) -> Line fails Reason {
@@ -140,6 +140,15 @@ pub proof fn an_entry_reads_back(line: [u8], scope: Scope, entry: Entry) {
   prove not attributes.is_attribute(line.trim())
 }
 
+pub proof fn an_attribute_reads_back(line: [u8], kind: attributes.Kind, value: [u8]) {
+  require attributes.says(line, kind, value)
+
+  claim parse_line(line) is :attribute(found) and found.kind == kind and found.value == value
+
+  lines.trimmed_line_starts_with_head(line, '=')
+  prove line.trim().starts_with("security.") or line.trim().starts_with("system.")
+}
+
 // The claims above are written in these terms, which share no code with the reader or the writer.
 
 pub spec fn says(line: [u8], parsed: Line) -> Bool {
@@ -148,8 +157,20 @@ pub spec fn says(line: [u8], parsed: Line) -> Bool {
       says_ownership(line, found.kind, found.id) and found.field == decimal(found.id)
     :entry(found) =>
       says_entry(line, found.scope, found.entry) and found.field == spelling(found.entry)
-    else => true
+    :attribute(found) =>
+      attributes.says(line, found.kind, found.value) and found.field == attributes.field_of(line)
+    :record_boundary | :without_ids => holds_no_ids(line)
   }
+}
+
+// Whether the line is blank, or is a comment or an attribute that isn't one of those with IDs.
+spec fn holds_no_ids(line: [u8]) -> Bool {
+  text = line.trim()
+  if text.starts_with("#") {
+    return ownership_value(line, :user) is none and ownership_value(line, :group) is none
+  }
+
+  text.size == 0 or (attributes.has_namespace(text) and attributes.kind_of(line) is none)
 }
 
 pub spec fn says_ownership(line: [u8], kind: IdKind, id: Id) -> Bool {
