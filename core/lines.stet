@@ -53,3 +53,43 @@ pub proof fn trimmed_line_starts_with_head(line: [u8], separator: u8) {
   spec head = line.cut(separator).0
   if head.trim().size > 0 { prove spaces_from(line, 0) == spaces_from(head, 0) }
 }
+
+// Whether the bytes end where a line may begin.
+pub spec fn is_ended(bytes: [u8]) -> Bool { bytes.size == 0 or bytes[bytes.size - 1] == '\n' }
+
+// A line includes its ending, if it has one.
+pub spec fn is_line(bytes: [u8]) -> Bool {
+  bytes.size > 0 and every at in 0..bytes.size - 1 { bytes[at] != '\n' }
+}
+
+// Whether `after` can stand where the line `before` did, without joining or splitting any lines.
+pub spec fn can_replace(after: [u8], before: [u8]) -> Bool {
+  not is_line(before) or after.size == 0 or (is_line(after) and is_ended(after) == is_ended(before))
+}
+
+// Returns all the lines but the last, and the last.
+pub spec fn cut_last_line(bytes: [u8]) -> ([u8], [u8]) {
+  require bytes.size > 0
+  claim bytes == result.0 + result.1 and is_ended(result.0) and is_line(result.1)
+
+  front = bytes[..bytes.size - 1]
+  if is_ended(front) { return (front, bytes[front.size..]) }
+  (earlier, last) = cut_last_line(front)
+  (earlier, last + bytes[front.size..])
+}
+
+pub proof fn last_line_is(earlier: [u8], line: [u8]) {
+  require is_ended(earlier), is_line(line)
+
+  claim cut_last_line(earlier + line).0 == earlier and cut_last_line(earlier + line).1 == line
+
+  spec (front, last) = cut_last_line(earlier + line)
+  prove if front.size < earlier.size { last[earlier.size - 1 - front.size] == '\n' }
+  prove if front.size > earlier.size { line[front.size - 1 - earlier.size] == '\n' }
+}
+
+pub proof fn replacing_keeps_a_line(line: [u8], field: [u8], new: [u8]) {
+  claim if is_trimmed(field) and new.size > 0 and not new.has('\n') {
+    can_replace(replaced(line, field, new), line)
+  }
+}

@@ -1,4 +1,6 @@
 // Rewrites the records in one file's contents. Every byte that needn't change is kept.
+part proofs/records
+
 import ./acl { Entry }
 import ./attributes { Attribute }
 import ./capability
@@ -23,10 +25,19 @@ pub data Policy { mapping: read Mapping, is_strict: Bool }
 data RecordLine { number: Int, text: List<u8>, parsed: Line }
 
 pub fn rewrite(contents: [u8], policy: Policy) -> Rewrite {
+  claim if result.refusals.is_empty() { is_shifted_text(contents, result.contents, policy.mapping) }
+
+  spec var done = contents[..0]
   var out = Rewrite {}, record = List<RecordLine>(), rest = contents, number = 0
   while not rest.is_empty() {
     decreases rest.size
-    invariant every line in record { line.is_as_read() }
+    invariant are_lines_as_read(record)
+      and (rest.is_empty() or every line in record { lines.is_ended(line.text) })
+    invariant if out.refusals.is_empty() {
+      contents == done + text_of(record) + rest
+        and is_shifted_text(done, out.contents, policy.mapping)
+        and lines.is_ended(done)
+    }
 
     size = min(rest.find_or_end('\n') + 1, rest.size)
     text = rest[..size]
@@ -37,23 +48,42 @@ pub fn rewrite(contents: [u8], policy: Policy) -> Rewrite {
       continue
     }
 
-    if parsed is :record_boundary { out.add_record(replace(edit record, []), policy) }
+    if parsed is :record_boundary {
+      spec (saved, text_read) = (out.contents, text_of(record))
+      out.add_record(replace(edit record, []), policy)
+      proof shifted_texts_join(done, saved, text_read, out.contents[saved.size..], policy.mapping)
+      spec done = done + text_read
+    }
+
     record.push(RecordLine { number, text, parsed })
   }
 
+  spec (saved, text_read) = (out.contents, text_of(record))
   out.add_record(record, policy)
+  proof shifted_texts_join(done, saved, text_read, out.contents[saved.size..], policy.mapping)
   out.changes.sort_by_int(change => change.line)
   out.refusals.sort_by_int(refusal => refusal.line else panic("these are all on a line"))
   out
 }
 
 fn Rewrite.add_record(edit self, take record: List<RecordLine>, policy: Policy) {
-  proved require every line in record { line.is_as_read() }
+  proved require are_lines_as_read(record)
+  claim @refusals.size >= old @refusals.size and (old @contents).is_prefix_of(@contents)
+  claim if @refusals.size == old @refusals.size {
+    is_shifted_text(text_of(old record), @contents[old @contents.size..], policy.mapping)
+  }
 
   @shift_listed_entries(edit record, :access, policy)
   @shift_listed_entries(edit record, :default, policy)
   for at, edit line in record {
-    invariant every i in at..record.size { record[i].parsed is :entry(_) or record[i].is_as_read() }
+    invariant every i in at..record.size {
+      record[i].has_only_entry_shifted((old record)[i], policy.mapping)
+    }
+
+    invariant @refusals.size >= old @refusals.size and (old @contents).is_prefix_of(@contents)
+    invariant if @refusals.size == old @refusals.size {
+      is_shifted_text(text_of((old record)[..at]), @contents[old @contents.size..], policy.mapping)
+    }
 
     match line.parsed {
       :ownership(ownership) => @shift_ownership(edit line, ownership, policy)
@@ -64,6 +94,17 @@ fn Rewrite.add_record(edit self, take record: List<RecordLine>, policy: Policy) 
       :entry(_) | :record_boundary | :without_ids => {}
     }
 
+    prove if @refusals.size == old @refusals.size {
+      is_shifted_line((old record)[at].text, line.text, policy.mapping)
+    }
+
+    proof one_more_line(
+      text_of((old record)[..at]),
+      @contents[old @contents.size..],
+      (old record)[at].text,
+      line.text,
+      policy.mapping,
+    )
     @contents.extend(line.text)
   }
 }
@@ -75,6 +116,8 @@ fn Rewrite.shift_ownership(edit self, edit line: RecordLine, ownership: Ownershi
   } else {
     @refusals.size > old @refusals.size
   }
+
+  claim lines.can_replace(line.text, old line.text)
 
   role: Role = match ownership.kind {
     :user => :owner
@@ -103,6 +146,8 @@ fn Rewrite.shift_capability(
   claim if @refusals.size == old @refusals.size {
     shows_shifted_capability(line.text, attribute.value, policy.mapping)
   }
+
+  claim lines.can_replace(line.text, old line.text)
 
   match capability.shift(attribute.value, policy.mapping) {
     :malformed => @refuse(line.number, :bad_value)
@@ -139,6 +184,8 @@ fn Rewrite.shift_packed_list(
       and linux.keeps_access(entries, acl.shift(entries, policy.mapping), policy.mapping)
   }
 
+  claim lines.can_replace(line.text, old line.text)
+
   entries = packed_acl.decode(attribute.value) else {
     @refuse(line.number, :bad_value)
     return
@@ -164,7 +211,9 @@ fn Rewrite.shift_listed_entries(
   spec entries = places.map(place => place.1.entry)
 
   claim every i, line in old record {
-    record[i].parsed == line.parsed and (line.is_in(scope) or record[i].text == line.text)
+    record[i].parsed == line.parsed
+      and (line.is_in(scope) or record[i].text == line.text)
+      and lines.can_replace(record[i].text, line.text)
   }
 
   // Each line is left saying what `acl.shift` made of its entry.
@@ -172,6 +221,13 @@ fn Rewrite.shift_listed_entries(
     record[place.0].shows(scope, acl.shift(entries, policy.mapping)[i])
   }
 
+  claim every i, line in old record {
+    if line.is_in(scope) and line.parsed is :entry(found) {
+      shows_shifted_entry(record[i].text, found, policy.mapping)
+    }
+  }
+
+  claim @refusals.size >= old @refusals.size
   claim if @refusals.size == old @refusals.size and not places.is_empty() {
     linux.keeps_access(entries, acl.shift(entries, policy.mapping), policy.mapping)
   }
@@ -187,7 +243,9 @@ fn Rewrite.shift_listed_entries(
   shifted = @shift_list(listed.map(((at, found)) => (record[at].number, found.entry)), policy)
   for i, (at, found) in listed {
     invariant every j, line in old record {
-      record[j].parsed == line.parsed and (line.is_in(scope) or record[j].text == line.text)
+      record[j].parsed == line.parsed
+        and (line.is_in(scope) or record[j].text == line.text)
+        and lines.can_replace(record[j].text, line.text)
     }
 
     invariant every k in 0..i { record[listed[k].0].shows(scope, shifted[k]) }
@@ -196,6 +254,8 @@ fn Rewrite.shift_listed_entries(
     match shifted[i] {
       none => record[at].text.clear()
       some(entry) => {
+        proof syntax.spelling_is_one_word(found.entry)
+        proof syntax.spelling_is_one_word(entry)
         proof syntax.an_entry_can_be_replaced(record[at].text, scope, found.entry, entry)
         record[at].replace_field(found.field, syntax.entry_text(entry))
       }
@@ -279,7 +339,7 @@ fn Rewrite.refuse(edit self, line: Int, reason: Reason) { @refusals.push(Refusal
 
 fn RecordLine.replace_value(edit self, attribute: Attribute, value: [u8]) {
   proved require syntax.says(@text, :attribute(attribute))
-  claim attributes.says(@text, attribute.kind, value)
+  claim attributes.says(@text, attribute.kind, value) and lines.can_replace(@text, old @text)
 
   field = attribute.encoding.encode(value)
   proof attributes.a_value_can_be_replaced(@text, field)
@@ -289,9 +349,59 @@ fn RecordLine.replace_value(edit self, attribute: Attribute, value: [u8]) {
 // Only the first match is the field. A later one would be in a comment.
 fn RecordLine.replace_field(edit self, field: [u8], replacement: [u8]) {
   claim @text == lines.replaced(old @text, field, replacement)
+  claim if lines.is_trimmed(field) and replacement.size > 0 and not replacement.has('\n') {
+    lines.can_replace(@text, old @text)
+  }
 
+  proof lines.replacing_keeps_a_line(@text, field, replacement)
   (before, after) = @text.cut_bytes(field)
   @text = concat([before, replacement, after else panic("a field is part of its line")])
+}
+
+// Whether `after` has the lines of `before`, in order, each of them shifted or dropped.
+pub spec fn is_shifted_text(before: [u8], after: [u8], mapping: Mapping) -> Bool {
+  decreases before.size
+  claim if result and lines.is_ended(before) { lines.is_ended(after) }
+
+  if before.size == 0 { return after.size == 0 }
+  (earlier, line) = lines.cut_last_line(before)
+  if is_shifted_line(line, [], mapping) and is_shifted_text(earlier, after, mapping) { return true }
+  after.size > 0
+    and is_shifted_line(line, lines.cut_last_line(after).1, mapping)
+    and is_shifted_text(earlier, lines.cut_last_line(after).0, mapping)
+}
+
+// `after` is empty if the line is dropped.
+spec fn is_shifted_line(before: [u8], after: [u8], mapping: Mapping) -> Bool {
+  lines.can_replace(after, before) and any parsed: Line {
+    syntax.says(before, parsed) and shows_shifted(before, parsed, after, mapping)
+  }
+}
+
+spec fn shows_shifted(before: [u8], parsed: Line, after: [u8], mapping: Mapping) -> Bool {
+  match parsed {
+    :record_boundary | :without_ids => after == before
+    :ownership(found) => mapping.image(found.kind, found.id) is some(image)
+      and syntax.says_ownership(after, found.kind, image)
+    :entry(found) => shows_shifted_entry(after, found, mapping)
+    :attribute(found) => match found.kind {
+      :capability => shows_shifted_capability(after, found.value, mapping)
+      :access_list => any entries: List<Entry> {
+        packed_acl.spells(found.value, entries) and any shifted: List<Entry?> {
+          shows_packed_list(after, shifted)
+            and shifted.size == entries.size
+            and every i, entry in entries { shifted[i]?.tag == acl.shifted_tag(entry.tag, mapping) }
+        }
+      }
+    }
+  }
+}
+
+spec fn shows_shifted_entry(line: [u8], before: EntryLine, mapping: Mapping) -> Bool {
+  tag = acl.shifted_tag(before.entry.tag, mapping) else return line.size == 0
+  any entry: Entry {
+    entry.tag == tag and syntax.says_entry(line, before.scope, entry)
+  }
 }
 
 spec fn RecordLine.is_as_read(self) -> Bool { syntax.says(@text, @parsed) }

@@ -38,7 +38,7 @@ proof fn spelling_splits(entry: Entry) {
   parts_join(word_of(entry.tag) + ":" + qualifier_of(entry.tag), ':', letters_of(entry.permissions))
 }
 
-proof fn spelling_is_one_word(entry: Entry) {
+pub proof fn spelling_is_one_word(entry: Entry) {
   claim lines.is_trimmed(spelling(entry))
   claim not spelling(entry).has('#') and not spelling(entry).has('\n')
   claim spelling(entry).starts_with(word_of(entry.tag))
