@@ -13,14 +13,35 @@ type Plan =
   | save(contents: List<u8>, changes: List<LineChange>)
 
 pub fn shift(folder: grants.Writable, policy: Policy) -> Report fails Halted {
+  // A refusal comes before any save, and rules them all out. Only what was planned is saved.
+  claim before grants.Writable.save(_, _, _) {
+    plan_for never failed and every plan_for(_, _, _, _) returned plan { plan is not :refuse(_) }
+  }
+
+  claim before plan_for(_, _, _, _) { grants.Writable.save never called }
+  claim before grants.Writable.save(_, name, contents) { was_planned(name, contents, policy) }
+  claim never uses files except [
+    files.read,
+    grants.Writable.save,
+    grants.Writable.sync_parent,
+    rehearse_save,
+  ]
+
   entries = folder.readable.walk(_ => true) catch e {
     fail Halted { report: Report { files: [untouched(e.path, refuse_file(:disk(e.reason)))] } }
   }
 
   stamper = Stamper(policy.mapping)
-  plans = entries.filter(entry => is_export(entry)).map(entry => {
-    (entry.name, plan_for(folder, entry, policy, stamper) catch e { refuse_file(:disk(e.reason)) })
-  })
+  var plans = List<(Str, Plan)>()
+  for entry in entries {
+    invariant every (name, plan) in plans {
+      if plan is :save(contents, _) { was_planned(name, contents, policy) }
+    }
+
+    if not is_export(entry) { continue }
+    plan = plan_for(folder, entry, policy, stamper) catch e { refuse_file(:disk(e.reason)) }
+    plans.push((entry.name, plan))
+  }
 
   var files = plans.map(((name, plan)) => untouched(name, plan))
   if plans.any(((_, plan)) => plan is :refuse(_)) { fail Halted { report: Report { files } } }
@@ -47,6 +68,12 @@ fn is_export(entry: io.Entry) -> Bool {
 
 fn plan_for(folder: grants.Writable, entry: io.Entry, policy: Policy, stamper: Stamper) -> Plan
     fails io.Error {
+  claim if succeeds and result is :save(contents, _) {
+    any grants.Readable.read(_, name) returned held {
+      name == entry.name and is_saved_for(held, contents, policy, stamper)
+    }
+  }
+
   // To pass over a link would leave the records behind it unshifted, with nothing said.
   if entry.stat.kind != :file { return refuse_file(:not_a_file) }
 
@@ -71,6 +98,9 @@ data Abandoned {}
 // Starts a save and abandons it. Shifted IDs are often longer, so a file can outgrow the grant's
 // size cap, and a handle has no other way to tell what that is.
 fn rehearse_save(folder: grants.Writable, name: Str, contents: [u8]) fails io.Error {
+  claim never uses files except [grants.Writable.save_with]
+  claim grants.Writable.save_with never returned _
+
   folder.save_with(name, add => {
     add(contents)
     fail Abandoned {}
@@ -85,5 +115,23 @@ fn untouched(name: Str, plan: Plan) -> FileReport {
     :leave(status) => FileReport { name, status }
     :refuse(refusals) => FileReport { name, status: :halted, refusals }
     :save(_, _) => FileReport { name, status: :halted }
+  }
+}
+
+// Whether `contents` is what may replace a file that held `held`.
+spec fn is_saved_for(held: [u8], contents: [u8], policy: Policy, stamper: Stamper) -> Bool {
+  not stamper.has_stamped(held) and any shifted: List<u8> {
+    records.is_shifted_text(held, shifted, policy.mapping)
+      and any form: stamp.Form { contents == stamper.stamped(shifted, form) }
+  }
+}
+
+spec fn was_planned(name: Str, contents: [u8], policy: Policy) -> Bool {
+  any plan_for(_, entry, used, stamper) returned plan {
+    entry.name == name
+      and identical(used, policy)
+      and stamper == Stamper(policy.mapping)
+      and plan is :save(planned, _)
+      and planned == contents
   }
 }

@@ -4,6 +4,7 @@ import codec
 import sha256
 import ./attributes
 import ./id_map { IdMap }
+import ./lines
 import ./mapping { Mapping }
 
 const label = "shifted by idshift"
@@ -45,6 +46,8 @@ fn listed(map: IdMap) -> Text {
 }
 
 pub fn Stamper.stamped(self, records: [u8], form: Form) -> List<u8> {
+  claim result == form.opening + @digest_of(records) + form.ending + records
+
   concat([form.opening, @digest_of(records), form.ending, records])
 }
 
@@ -60,8 +63,23 @@ pub fn Stamper.has_stamped(self, contents: [u8]) -> Bool {
 
 // The records are hashed too, so that ones which are appended later don't pass as shifted.
 fn Stamper.digest_of(self, records: [u8]) -> Text {
+  claim not result.bytes.has('\n')
+
   var hash = sha256.Sha256.new()
   hash.add(@mapping_digest)
   hash.add(records)
   codec.hex(hash.digest()[..16])
+}
+
+// Otherwise a run that was cut off couldn't be finished.
+pub proof fn what_is_stamped_is_recognized(stamper: Stamper, records: [u8], form: Form) {
+  claim stamper.has_stamped(stamper.stamped(records, form))
+
+  spec digest = stamper.digest_of(records)
+  prove stamper.stamped(records, form).strip_prefix(form.opening)
+    == some(digest + form.ending + records)
+  prove every at in 0..digest.size { (digest + form.ending + records)[at] != form.ending[0] }
+  lines.replaces_first(digest, form.ending, records, [])
+  spec rest = stamper.stamped(records, form)[form.opening.size..]
+  prove rest.cut_bytes(form.ending).0 == digest and rest.cut_bytes(form.ending).1 == some(records)
 }
