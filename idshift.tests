@@ -197,3 +197,37 @@ test "IDs that map to themselves are left alone, but an old capability is still 
     == ["bin/b.attr:2: upgraded the capability, with root 0"]
   expect Fs.files["etc.acl"].utf8() == shifted_list + shifted_capability
 }
+
+test "each refusal is worded for an administrator" {
+  Fs.files.clear()
+  Fs.write_file(
+    "a",
+    """
+      # shifted by idshift 00
+      # owner: root
+      security.capability="text"
+      system.nfs4_acl=0x00
+
+      user::rw-
+      user:2000:rw-
+      group::r--
+      other::---
+
+      user::rw-
+      user:7:---
+      user:2000:rw-
+      group::---
+      mask::rw-
+      other::r--
+      """,
+  )
+
+  expect refusals_of(fake_folder()) == [
+    "a:1: refused: it was shifted by another mapping, or has been edited since it was shifted",
+    "a:2: refused: expected a numeric ID, as getfacl -n writes",
+    "a:3: refused: the value is malformed, or isn't in hex or base64",
+    "a:4: refused: this attribute may hold IDs, in a form that can't be shifted",
+    "a:6: refused: the list lacks or repeats its user::, group::, mask:: or other:: entry",
+    "a:11: refused: a drop would empty the mask, and Linux would then ignore the list",
+  ]
+}
