@@ -14,6 +14,7 @@ pub Permissions is Shown {
 }
 
 const no_access = Permissions { can_read: false, can_write: false, can_execute: false }
+const full_access = Permissions { can_read: true, can_write: true, can_execute: true }
 
 fn Permissions.limited_to(self, mask: Permissions) -> Permissions {
   Permissions {
@@ -22,6 +23,9 @@ fn Permissions.limited_to(self, mask: Permissions) -> Permissions {
     can_execute: @can_execute and mask.can_execute,
   }
 }
+
+// A folder has a second list, which gives the defaults for new files in it.
+pub type Scope = access | default
 
 pub type Tag = owner | named(IdKind, Id) | owning_group | mask | other
 pub data Entry { tag: Tag, permissions: Permissions }
@@ -103,17 +107,36 @@ fn union_of(entries: [Entry?]) -> Permissions {
 }
 
 // Whether a list can't be saved as `shift` left it, since someone whom it shuts out would get in.
-pub fn drop_would_grant_access(entries: [Entry], shifted: [Entry?]) -> Bool {
-  lets_named_pass_as_others(shifted.filter_map(kept => kept))
-    and not lets_named_pass_as_others(entries)
+pub fn drop_would_grant_access(entries: [Entry], shifted: [Entry?], scope: Scope) -> Bool {
+  kept = shifted.filter_map(each => each)
+  match scope {
+    :access => is_opened(entries, kept, full_access)
+    :default => creation_modes.any(mode => is_opened(entries, kept, mode))
+  }
+}
+
+// A new file gets its folder's default list, with the mask and `other` cut down to the mode that
+// it's created with. These are what 0644, 0755, 0666 and 0777 give to both. A mode that gives
+// others less, such as 0664, can't let in anyone whom these don't.
+const creation_modes: List<Permissions> = [
+  Permissions { can_read: true, can_write: false, can_execute: false },
+  Permissions { can_read: true, can_write: false, can_execute: true },
+  Permissions { can_read: true, can_write: true, can_execute: false },
+  full_access,
+]
+
+internal fn is_opened(before: [Entry], after: [Entry], mode: Permissions) -> Bool {
+  lets_named_pass_as_others(after, mode) and not lets_named_pass_as_others(before, mode)
 }
 
 // Linux doesn't consult a list whose mask is empty. Those whom it names then get what others get,
 // though their entries give them nothing.
-fn lets_named_pass_as_others(entries: [Entry]) -> Bool {
-  entries.any(entry => entry.tag == :mask and entry.permissions == no_access)
+fn lets_named_pass_as_others(entries: [Entry], mode: Permissions = full_access) -> Bool {
+  entries.any(entry => entry.tag == :mask and entry.permissions.limited_to(mode) == no_access)
     and entries.any(entry => entry.tag is :named(_, _))
-    and entries.any(entry => entry.tag == :other and entry.permissions != no_access)
+    and entries.any(
+      entry => entry.tag == :other and entry.permissions.limited_to(mode) != no_access
+    )
 }
 
 // The claims above are written in these terms, which share no code with `shift`.

@@ -2,10 +2,11 @@
 part proofs/attributes
 
 import codec
+import ./acl { Scope }
 import ./findings { Reason }
 import ./lines
 
-pub type Kind = capability | access_list
+pub type Kind = capability | access_list(Scope)
 pub type Encoding = hex | base64
 
 // An attribute that holds IDs. `field` is its value as the line spells it.
@@ -30,7 +31,8 @@ pub fn parse(line: [u8]) -> Attribute? fails Reason {
   name = head.trim()
   kind: Kind = match name {
     "security.capability" => :capability
-    "system.posix_acl_access" | "system.posix_acl_default" => :access_list
+    "system.posix_acl_access" => :access_list(:access)
+    "system.posix_acl_default" => :access_list(:default)
     else => if may_hold_ids(name) { fail :unsupported_attribute } else { return none }
   }
 
@@ -88,7 +90,8 @@ pub spec fn has_namespace(text: [u8]) -> Bool {
 pub spec fn kind_of(line: [u8]) -> Kind? {
   name = line.cut('=').0.trim()
   if name == "security.capability" { return :capability }
-  if name == "system.posix_acl_access" or name == "system.posix_acl_default" { return :access_list }
+  if name == "system.posix_acl_access" { return :access_list(:access) }
+  if name == "system.posix_acl_default" { return :access_list(:default) }
   none
 }
 

@@ -1,20 +1,37 @@
 // Says how Linux decides access by a list, and proves that a shift doesn't change its answers.
 // Nothing here is built into a program.
-import ./acl { Entry, Permissions, Tag }
+import ./acl { Entry, Permissions, Scope, Tag }
 import ./id_map { Id }
 import ./mapping { Mapping }
 
 pub data Person { is_owner: Bool, is_in_owning_group: Bool, user: Id, groups: List<Id> }
 
-// This follows acl_permission_check and posix_acl_permission. A dropped entry is none.
-spec fn allows(list: [Entry?], person: Person, wanted: Permissions) -> Bool {
-  if person.is_owner { return gives(list, :owner, wanted) }
-  if has_empty_mask(list) {
-    return not person.is_in_owning_group and gives(list, :other, wanted)
-  }
+// The most that a file's mode gives to its group class and to others. Its owner's part is left out,
+// since a shift doesn't touch the owner's entry.
+pub data Mode { group: Permissions, other: Permissions }
 
-  if not has_entry_for(list, person) { return gives(list, :other, wanted) }
-  any at, _ in list { decides(list, at, person) and lets_through(list, at, wanted) }
+// An access list is used as it stands. A default list is first cut down to the mode that a new file
+// is created with. Any mode counts that lets the group read, and gives others no more than that
+// group.
+spec fn is_used_with(scope: Scope, mode: Mode) -> Bool {
+  match scope {
+    :access => mode.other == mode.group
+      and mode.group.can_read
+      and mode.group.can_write
+      and mode.group.can_execute
+    :default => mode.group.can_read and covers(mode.group, mode.other)
+  }
+}
+
+// This follows posix_acl_create_masq, acl_permission_check and posix_acl_permission. A dropped
+// entry is none.
+spec fn allows(list: [Entry?], mode: Mode, person: Person, wanted: Permissions) -> Bool {
+  if person.is_owner { return gives(list, :owner, wanted) }
+  others_may = gives(list, :other, wanted) and covers(mode.other, wanted)
+  if has_empty_mask(list, mode) { return others_may and not person.is_in_owning_group }
+  if not has_entry_for(list, person) { return others_may }
+  covers(mode.group, wanted)
+    and any at, _ in list { decides(list, at, person) and lets_through(list, at, wanted) }
 }
 
 spec fn covers(held: Permissions, wanted: Permissions) -> Bool {
@@ -29,13 +46,13 @@ spec fn gives(list: [Entry?], tag: Tag, wanted: Permissions) -> Bool {
   }
 }
 
-spec fn is_empty(held: Permissions) -> Bool {
-  not (held.can_read or held.can_write or held.can_execute)
+spec fn overlap(a: Permissions, b: Permissions) -> Bool {
+  (a.can_read and b.can_read) or (a.can_write and b.can_write) or (a.can_execute and b.can_execute)
 }
 
-spec fn has_empty_mask(list: [Entry?]) -> Bool {
+spec fn has_empty_mask(list: [Entry?], mode: Mode) -> Bool {
   any kept in list {
-    kept is some(entry) and entry.tag == :mask and is_empty(entry.permissions)
+    kept is some(entry) and entry.tag == :mask and not overlap(entry.permissions, mode.group)
   }
 }
 
@@ -80,58 +97,68 @@ spec fn is_moved(before: Person, after: Person, mapping: Mapping) -> Bool {
     and every i, group in before.groups { mapping.image(:group, group) == after.groups[i] }
 }
 
+// One person's request for a file, with who they are on each host.
+pub data Request { before: Person, after: Person, mode: Mode, wanted: Permissions }
+
+spec fn Request.is_possible(self, scope: Scope, mapping: Mapping) -> Bool {
+  is_moved(@before, @after, mapping)
+    and is_used_with(scope, @mode)
+    and (@wanted.can_read or @wanted.can_write or @wanted.can_execute)
+}
+
+spec fn Request.has_one_answer(self, entries: [Entry], shifted: [Entry?]) -> Bool {
+  allows(shifted, @mode, @after, @wanted)
+    == allows(entries.map(entry => some(entry)), @mode, @before, @wanted)
+}
+
 // Whether Linux gives everyone who moves the same answer to every request.
-pub spec fn keeps_access(entries: [Entry], shifted: [Entry?], mapping: Mapping) -> Bool {
-  every before: Person {
-    every after: Person {
-      every wanted: Permissions {
-        if is_moved(before, after, mapping) and not is_empty(wanted) {
-          allows(shifted, after, wanted)
-            == allows(entries.map(entry => some(entry)), before, wanted)
-        }
-      }
-    }
+pub spec fn keeps_access(
+  entries: [Entry],
+  shifted: [Entry?],
+  scope: Scope,
+  mapping: Mapping,
+) -> Bool {
+  every request: Request {
+    if request.is_possible(scope, mapping) { request.has_one_answer(entries, shifted) }
   }
 }
 
-pub proof fn shift_keeps_access(entries: [Entry], shifted: [Entry?], mapping: Mapping) {
+pub proof fn shift_keeps_access(
+  entries: [Entry],
+  shifted: [Entry?],
+  scope: Scope,
+  mapping: Mapping,
+) {
   require acl.is_complete(entries),
     acl.shift(entries, mapping) returns _,
     shifted == acl.shift(entries, mapping)
-  require not acl.drop_would_grant_access(entries, shifted)
+  require not acl.drop_would_grant_access(entries, shifted, scope)
 
-  claim keeps_access(entries, shifted, mapping)
+  claim keeps_access(entries, shifted, scope, mapping)
 
-  spec list = entries.map(entry => some(entry))
-  prove every before: Person {
-    every after: Person {
-      every wanted: Permissions {
-        if is_moved(before, after, mapping) and not is_empty(wanted) {
-          allows(shifted, after, wanted) == allows(list, before, wanted)
-        }
-      }
-    }
+  prove every request: Request {
+    if request.is_possible(scope, mapping) { request.has_one_answer(entries, shifted) }
   } by {
-    answer_is_kept(entries, shifted, mapping, before, after, wanted)
+    answer_is_kept(entries, shifted, scope, mapping, request)
   }
 }
 
 proof fn answer_is_kept(
   entries: [Entry],
   shifted: [Entry?],
+  scope: Scope,
   mapping: Mapping,
-  before: Person,
-  after: Person,
-  wanted: Permissions,
+  request: Request,
 ) {
   require acl.is_complete(entries),
     acl.shift(entries, mapping) returns _,
     shifted == acl.shift(entries, mapping)
-  require not acl.drop_would_grant_access(entries, shifted)
-  require is_moved(before, after, mapping), not is_empty(wanted)
+  require not acl.drop_would_grant_access(entries, shifted, scope)
+  require request.is_possible(scope, mapping)
 
-  claim allows(shifted, after, wanted) == allows(entries.map(entry => some(entry)), before, wanted)
+  claim request.has_one_answer(entries, shifted)
 
+  spec (before, after, mode, wanted) = (request.before, request.after, request.mode, request.wanted)
   spec list = entries.map(entry => some(entry))
   prove every i, entry in entries {
     names_user(shifted[i], after) == names_user(entry, before)
@@ -150,26 +177,29 @@ proof fn answer_is_kept(
     }
   }
 
-  prove if has_empty_mask(list) { has_empty_mask(shifted) }
+  prove if has_empty_mask(list, mode) { has_empty_mask(shifted, mode) }
 
   // If the drop emptied the mask, no entry under it gave anything, and nor does `other` to those
   // whom the list names.
-  if has_empty_mask(shifted) and not has_empty_mask(list) {
+  if has_empty_mask(shifted, mode) and not has_empty_mask(list, mode) {
     prove every i, _ in entries {
-      if decides(shifted, i, after) { not lets_through(shifted, i, wanted) }
+      if decides(shifted, i, after) and covers(mode.group, wanted) {
+        not lets_through(shifted, i, wanted)
+      }
     }
 
     prove any kept in shifted { kept?.tag is some(:owning_group) }
     spec remaining = shifted.filter_map(kept => kept)
+    prove not acl.is_opened(entries, remaining, mode.group)
     prove every kept in shifted {
       if kept is some(entry) { remaining.has(entry) }
     }
 
-    prove if gives(shifted, :other, wanted) {
+    prove if gives(shifted, :other, wanted) and covers(mode.other, wanted) {
       every kept in shifted { kept?.tag is not some(:named(_, _)) }
     }
 
-    prove if gives(shifted, :other, wanted) {
+    prove if gives(shifted, :other, wanted) and covers(mode.other, wanted) {
       has_entry_for(shifted, after) == after.is_in_owning_group
     }
   }

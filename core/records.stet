@@ -1,7 +1,7 @@
 // Rewrites the records in one file's contents. Every byte that needn't change is kept.
 part proofs/records
 
-import ./acl { Entry }
+import ./acl { Entry, Scope }
 import ./attributes { Attribute }
 import ./capability
 import ./findings { Change, LineChange, Reason, Refusal, Role }
@@ -10,7 +10,7 @@ import ./lines
 import ./linux
 import ./mapping { IdKind, Mapping }
 import ./packed_acl
-import ./syntax { EntryLine, Line, Ownership, Scope }
+import ./syntax { EntryLine, Line, Ownership }
 
 // If there are refusals, `contents` still has IDs of the source host, and mustn't be saved.
 pub data Rewrite {
@@ -89,7 +89,7 @@ fn Rewrite.add_record(edit self, take record: List<RecordLine>, policy: Policy) 
       :ownership(ownership) => @shift_ownership(edit line, ownership, policy)
       :attribute(attribute) => match attribute.kind {
         :capability => @shift_capability(edit line, attribute, policy)
-        :access_list => @shift_packed_list(edit line, attribute, policy)
+        :access_list(scope) => @shift_packed_list(edit line, attribute, scope, policy)
       }
       :entry(_) | :record_boundary | :without_ids => {}
     }
@@ -175,13 +175,15 @@ fn Rewrite.shift_packed_list(
   edit self,
   edit line: RecordLine,
   attribute: Attribute,
+  scope: Scope,
   policy: Policy,
 ) {
-  proved require syntax.says(line.text, :attribute(attribute)) and attribute.kind == :access_list
+  proved require syntax.says(line.text, :attribute(attribute))
+  proved require attribute.kind == :access_list(scope)
   claim if @refusals.size == old @refusals.size {
     packed_acl.decode(attribute.value) is some(entries)
-      and shows_packed_list(line.text, acl.shift(entries, policy.mapping))
-      and linux.keeps_access(entries, acl.shift(entries, policy.mapping), policy.mapping)
+      and shows_packed_list(line.text, scope, acl.shift(entries, policy.mapping))
+      and linux.keeps_access(entries, acl.shift(entries, policy.mapping), scope, policy.mapping)
   }
 
   claim lines.can_replace(line.text, old line.text)
@@ -191,7 +193,8 @@ fn Rewrite.shift_packed_list(
     return
   }
 
-  kept = @shift_list(entries.map(entry => (line.number, entry)), policy).filter_map(each => each)
+  kept =
+    @shift_list(entries.map(entry => (line.number, entry)), scope, policy).filter_map(each => each)
   if kept == entries { return }
   line.replace_value(attribute, packed_acl.encode(kept))
 }
@@ -229,7 +232,7 @@ fn Rewrite.shift_listed_entries(
 
   claim @refusals.size >= old @refusals.size
   claim if @refusals.size == old @refusals.size and not places.is_empty() {
-    linux.keeps_access(entries, acl.shift(entries, policy.mapping), policy.mapping)
+    linux.keeps_access(entries, acl.shift(entries, policy.mapping), scope, policy.mapping)
   }
 
   var listed = List<(Size, EntryLine)>()
@@ -240,7 +243,8 @@ fn Rewrite.shift_listed_entries(
   }
 
   if listed.is_empty() { return }
-  shifted = @shift_list(listed.map(((at, found)) => (record[at].number, found.entry)), policy)
+  shifted =
+    @shift_list(listed.map(((at, found)) => (record[at].number, found.entry)), scope, policy)
   for i, (at, found) in listed {
     invariant every j, line in old record {
       record[j].parsed == line.parsed
@@ -264,14 +268,19 @@ fn Rewrite.shift_listed_entries(
 }
 
 // Takes each entry with its line number, and returns what it becomes, as `acl.shift` does.
-fn Rewrite.shift_list(edit self, numbered: [(Int, Entry)], policy: Policy) -> List<Entry?> {
+fn Rewrite.shift_list(
+  edit self,
+  numbered: [(Int, Entry)],
+  scope: Scope,
+  policy: Policy,
+) -> List<Entry?> {
   require not numbered.is_empty()
   claim result.size == numbered.size
   claim result == acl.shift(numbered.map(((_, entry)) => entry), policy.mapping)
 
   // Unless the list is refused, nobody whose IDs have a mapping gains or loses access.
   claim if @refusals.size == old @refusals.size {
-    linux.keeps_access(numbered.map(((_, entry)) => entry), result, policy.mapping)
+    linux.keeps_access(numbered.map(((_, entry)) => entry), result, scope, policy.mapping)
   }
 
   first_line = numbered[0].0
@@ -288,14 +297,14 @@ fn Rewrite.shift_list(edit self, numbered: [(Int, Entry)], policy: Policy) -> Li
 
   if not acl.is_complete(entries) {
     @refuse(first_line, :incomplete_list)
-  } else if not policy.is_strict and acl.drop_would_grant_access(entries, shifted) {
+  } else if not policy.is_strict and acl.drop_would_grant_access(entries, shifted, scope) {
     @refuse(first_line, :drop_would_grant_access)
   }
 
   prove if @refusals.size == old @refusals.size {
-    linux.keeps_access(entries, shifted, policy.mapping)
+    linux.keeps_access(entries, shifted, scope, policy.mapping)
   } by {
-    linux.shift_keeps_access(entries, shifted, policy.mapping)
+    linux.shift_keeps_access(entries, shifted, scope, policy.mapping)
   }
 
   shifted
@@ -386,9 +395,9 @@ spec fn shows_shifted(before: [u8], parsed: Line, after: [u8], mapping: Mapping)
     :entry(found) => shows_shifted_entry(after, found, mapping)
     :attribute(found) => match found.kind {
       :capability => shows_shifted_capability(after, found.value, mapping)
-      :access_list => any entries: List<Entry> {
+      :access_list(scope) => any entries: List<Entry> {
         packed_acl.spells(found.value, entries) and any shifted: List<Entry?> {
-          shows_packed_list(after, shifted)
+          shows_packed_list(after, scope, shifted)
             and shifted.size == entries.size
             and every i, entry in entries { shifted[i]?.tag == acl.shifted_tag(entry.tag, mapping) }
         }
@@ -421,8 +430,8 @@ spec fn shows_shifted_capability(line: [u8], before: [u8], mapping: Mapping) -> 
     and capability.is_shifted(before, after, mapping)
 }
 
-spec fn shows_packed_list(line: [u8], shifted: [Entry?]) -> Bool {
-  attributes.kind_of(line) == :access_list
+spec fn shows_packed_list(line: [u8], scope: Scope, shifted: [Entry?]) -> Bool {
+  attributes.kind_of(line) == :access_list(scope)
     and attributes.decoded(attributes.field_of(line)) is some(value)
     and packed_acl.spells(value, shifted.filter_map(kept => kept))
 }

@@ -97,6 +97,15 @@ test "a drop that would let in someone whom the list shuts out is refused" {
   ).refusals == []
 }
 
+test "a drop that would let someone into a folder's new files is refused" {
+  entries = ["user::rwx", "user:7:---", "user:2000:rwx", "group::--x", "mask::rwx", "other::r-x"]
+
+  // A file that's created with mode 0666 would get this list's new mask without its x.
+  expect lenient(entries.map(entry => "default:{entry}\n").join("")).refusals
+    == [Refusal { line: 1, reason: :drop_would_grant_access }]
+  expect lenient(entries.join("\n")).refusals == []
+}
+
 test "line endings, and names that aren't UTF-8, are kept" {
   name = concat(["# file: caf", [0xe9], "\r\n"])
   expect lenient(concat([name, "# owner: 1\r\n# group: 1"])).contents

@@ -2,16 +2,13 @@
 // names in them needn't be UTF-8.
 part proofs/syntax
 
-import ./acl { Entry, Permissions, Tag }
+import ./acl { Entry, Permissions, Scope, Tag }
 import ./attributes { Attribute }
 import ./findings { Reason }
 import ./id_map { Id }
 import ./lines
 import ./mapping { IdKind }
 import ./stamp
-
-// A folder has a second list, which gives the defaults for new files in it.
-pub type Scope = access | default
 
 pub type Line =
   | record_boundary

@@ -1,5 +1,5 @@
 // Asks who may do what with a file, before a run and after it, in the way that Linux decides. None
-// of this knows how a mask is recomputed, or when a drop is refused.
+// of this knows when a drop is refused.
 import codec
 import grants { fake_folder }
 import idshift { Halted, Mapping, Range }
@@ -61,6 +61,25 @@ fn everyone() -> List<Person> {
   })
 }
 
+// What a file gets from its folder's default list when it's created with this mode.
+fn inherited(list: [Entry], mode: Int) -> List<Entry> {
+  list.map(entry => match entry.tag {
+    1 => Entry { ..entry, bits: entry.bits & (mode >> 6) }
+    16 => Entry { ..entry, bits: entry.bits & (mode >> 3) }
+    32 => Entry { ..entry, bits: entry.bits & mode }
+    else => entry
+  })
+}
+
+type Scope = access | default
+
+fn Scope.keeps_access(self, before: [Entry], after: [Entry]) -> Bool {
+  if self == :access { return gives_the_same_access(before, after) }
+  [0o600, 0o640, 0o644, 0o664, 0o666, 0o700, 0o755, 0o775, 0o777].all(
+    mode => gives_the_same_access(inherited(before, mode), inherited(after, mode))
+  )
+}
+
 fn gives_the_same_access(before: [Entry], after: [Entry]) -> Bool {
   everyone().all(person => {
     moved = person.moved()
@@ -75,29 +94,32 @@ type Form = listed | packed
 const letters: List<Str> = ["---", "--x", "-w-", "-wx", "r--", "r-x", "rw-", "rwx"]
 const words: List<Str> = ["user", "user", "group", "group", "mask", "other"]
 
-fn Form.write(self, list: [Entry]) -> Text {
+fn Form.write(self, list: [Entry], scope: Scope) -> Text {
   var text = "", value: List<u8> = [2, 0, 0, 0]
   for entry in list {
     word = words[[1, 2, 4, 8, 16, 32].find(entry.tag) else panic("it's a tag")]
+    if scope == :default { text.add("default:") }
     text.add("{word}:{if entry.tag is 2 | 8 { "{entry.id}" } else { "" }}:{letters[entry.bits]}\n")
     value.extend([u8(entry.tag), 0, u8(entry.bits), 0])
     value.put_le32(u32(entry.id))
   }
 
-  if self == :listed { text } else { "system.posix_acl_access=0x{codec.hex(value)}\n" }
+  if self == :listed { text } else { "system.posix_acl_{scope.name}=0x{codec.hex(value)}\n" }
 }
 
-fn Form.read_back(self, saved: Str) -> List<Entry>? {
+fn Form.read_back(self, saved: Str, scope: Scope) -> List<Entry>? {
   lines = saved.lines().filter(line => line != "" and not line.starts_with("#"))
   var list = List<Entry>()
   if self == :listed {
+    prefix = if scope == :default { "default:" } else { "" }
     for line in lines {
-      [word, id, bits] = line.split(':').list() else return none
+      [word, id, bits] = (try line.strip_prefix(prefix)).split(':').list() else return none
       tag = 1 << ((try words.find(word)) + if id == "" { 0 } else { 1 })
       list.push(Entry { tag, id: id.to_int() else 0xffff_ffff, bits: try letters.find(bits) })
     }
   } else {
-    value = try codec.from_hex(try lines[0].strip_prefix("system.posix_acl_access=0x02000000"))
+    value =
+      try codec.from_hex(try lines[0].strip_prefix("system.posix_acl_{scope.name}=0x02000000"))
     for bytes in value.chunks(8) {
       list.push(Entry { tag: try bytes.le16(0), id: try bytes.le32(4), bits: try bytes.le16(2) })
     }
@@ -107,36 +129,39 @@ fn Form.read_back(self, saved: Str) -> List<Entry>? {
 }
 
 // Returns the list as it's saved, or none if the run halts.
-fn shifted(list: [Entry], form: Form) -> List<Entry>? {
-  Fs.write_file("export", form.write(list))
+fn shifted(list: [Entry], form: Form, scope: Scope) -> List<Entry>? {
+  Fs.write_file("export", form.write(list, scope))
   _ = idshift.shift(fake_folder(), Mapping(ids, ids)) catch Halted(halted) {
     expect halted.report.files[0].refusals.map(each => each.reason) == [:drop_would_grant_access]
     return none
   }
 
-  saved = form.read_back(Fs.files["export"].utf8_lossy())
+  saved = form.read_back(Fs.files["export"].utf8_lossy(), scope)
   expect saved is not none
   saved
 }
 
-// What a refused run would have saved, had it only dropped entries and emptied the mask.
-fn with_empty_mask(list: [Entry]) -> List<Entry> {
-  list.filter(entry => entry.id != 3).map(entry => match entry.tag {
+// What a refused run would have saved, by the rule for a mask.
+fn if_not_refused(list: [Entry]) -> List<Entry> {
+  kept = list.filter(entry => entry.id != 3)
+  var union = 0
+  for entry in kept {
+    if entry.tag is 2 | 4 | 8 { union |= entry.bits }
+  }
+
+  kept.map(entry => match entry.tag {
     2 | 8 => Entry { ..entry, id: entry.id + 1 }
-    16 => Entry { ..entry, bits: 0 }
+    16 => Entry { ..entry, bits: entry.bits & union }
     else => entry
   })
 }
 
-fn expect_same_access(list: [Entry], form: Form) {
-  if shifted(list, form) is some(after) {
-    expect gives_the_same_access(list, after)
+fn expect_same_access(list: [Entry], form: Form, scope: Scope) {
+  if shifted(list, form, scope) is some(after) {
+    expect scope.keeps_access(list, after)
   } else {
-    // No run is refused for nothing: the mask had to be empty, and that would have let someone in.
-    expect list.all(
-      entry => entry.tag is not 2 | 4 | 8 or entry.id == 3 or (entry.bits & bits_of(list, 16)) == 0
-    )
-    expect not gives_the_same_access(list, with_empty_mask(list))
+    // No run is refused for nothing.
+    expect list.any(entry => entry.id == 3) and not scope.keeps_access(list, if_not_refused(list))
   }
 }
 
@@ -160,10 +185,15 @@ test "nobody whose IDs have a mapping gains or loses access" (
   groups: List<(SmallId, Bits)>,
   base: [Bits; 4],
   form: Form,
+  scope: Scope,
 ) {
   named_users = users.map(((id, bits)) => Entry { tag: 2, id, bits })
   named_groups = groups.map(((id, bits)) => Entry { tag: 8, id, bits })
-  expect_same_access(list_of(base[0], named_users, base[1], named_groups, base[2], base[3]), form)
+  expect_same_access(
+    list_of(base[0], named_users, base[1], named_groups, base[2], base[3]),
+    form,
+    scope,
+  )
 }
 
 test "access is the same when one named entry stays and one is dropped" {
@@ -172,5 +202,5 @@ test "access is the same when one named entry stays and one is dropped" {
   users = named.filter(entry => entry.tag == 2)
   groups = named.filter(entry => entry.tag == 8)
   list = list_of(6, users, each(0, 1, 4), groups, each(0, 1, 6, 7), each(0, 1, 2, 4))
-  expect_same_access(list, each(Form.all))
+  expect_same_access(list, each(Form.all), each(Scope.all))
 }

@@ -132,11 +132,16 @@ fn AccessList.entries(self, ranges: Ranges) -> List<Entry> {
     + [Entry { tag: 16, id: none, bits: @mask }, Entry { tag: 32, id: none, bits: @other }]
 }
 
-fn AccessList.refusals(self, ranges: Ranges) -> List<Reason> {
+fn AccessList.refusals(self, ranges: Ranges, is_default: Bool) -> List<Reason> {
   kept = shifted(@entries(ranges), ranges).filter_map(kept => kept)
-  is_emptied = @mask != 0 and kept.has(Entry { tag: 16, id: none, bits: 0 })
-  names_anyone = kept.any(entry => entry.id is not none)
-  if is_emptied and names_anyone and @other != 0 { [:drop_would_grant_access] } else { [] }
+  mask = kept[kept.size - 2].bits
+  modes: List<Int> = if is_default { [4, 5, 6, 7] } else { [7] }
+  is_opened = modes.any(mode => (@mask & mode) != 0 and (mask & mode) == 0 and (@other & mode) != 0)
+  if is_opened and kept.any(entry => entry.id is not none) {
+    [:drop_would_grant_access]
+  } else {
+    []
+  }
 }
 
 // As getfacl prints it.
@@ -147,7 +152,7 @@ pub fn AccessList.lines(self, prefix: Str, ranges: Ranges) -> List<Line> {
     before: before[at].text(prefix),
     after: after[at]?.text(prefix) else "",
     changes: before[at].changes(after[at], ranges),
-    refusals: if at == 0 { @refusals(ranges) } else { [] },
+    refusals: if at == 0 { @refusals(ranges, is_default: prefix != "") } else { [] },
   })
 }
 
@@ -157,7 +162,7 @@ pub fn AccessList.packed_line(self, ranges: Ranges) -> Line {
     before: packed(@entries(ranges)),
     after: packed(shifted(@entries(ranges), ranges).filter_map(kept => kept)),
     changes: @lines("", ranges).flat_map(line => line.changes),
-    refusals: @refusals(ranges),
+    refusals: @refusals(ranges, is_default: false),
   }
 }
 
