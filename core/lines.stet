@@ -41,17 +41,10 @@ pub proof fn replaces_first(left: [u8], field: [u8], right: [u8], new: [u8]) {
 
 pub proof fn three_parts_join(bytes: [u8], separator: u8) {
   claim if bytes.parts(separator) is [a, b, c] { bytes == a + [separator] + b + [separator] + c }
-
-  parts_three(bytes, separator)
-  cut_is(bytes, separator)
-  if bytes.cut(separator).1 is some(rest) { cut_is(rest, separator) }
 }
 
 pub proof fn trimmed_line_starts_with_head(line: [u8], separator: u8) {
   claim line.trim().starts_with(line.cut(separator).0.trim())
-
-  spec head = line.cut(separator).0
-  if head.trim().size > 0 { prove spaces_from(line, 0) == spaces_from(head, 0) }
 }
 
 // Whether the bytes end where a line may begin.
@@ -82,14 +75,4 @@ pub proof fn last_line_is(earlier: [u8], line: [u8]) {
   require is_ended(earlier), is_line(line)
 
   claim cut_last_line(earlier + line).0 == earlier and cut_last_line(earlier + line).1 == line
-
-  spec (front, last) = cut_last_line(earlier + line)
-  prove if front.size < earlier.size { last[earlier.size - 1 - front.size] == '\n' }
-  prove if front.size > earlier.size { line[front.size - 1 - earlier.size] == '\n' }
-}
-
-pub proof fn replacing_keeps_a_line(line: [u8], field: [u8], new: [u8]) {
-  claim if is_trimmed(field) and new.size > 0 and not new.has('\n') {
-    can_replace(replaced(line, field, new), line)
-  }
 }

@@ -20,7 +20,6 @@ pub fn decode(value: [u8]) -> List<Entry>? {
   for packed in value[header_size..].chunks(entry_size) {
     invariant 4 + 8 * entries.size <= value.size
     invariant _rest.remaining() == value[4 + 8 * entries.size..].chunks(8).remaining()
-    invariant every i, entry in entries { spells_entry(value[4 + 8 * i..12 + 8 * i], entry) }
 
     entries.push(try decode_entry(packed))
   }
@@ -61,9 +60,7 @@ pub fn encode(entries: [Entry]) -> List<u8> {
 
   var value = List<u8>()
   value.put_le32(version)
-  for at, entry in entries {
-    invariant spells(value, entries[..at])
-
+  for entry in entries {
     value.put_le16(tag_code(entry.tag))
     value.put_le16(permission_bits(entry.permissions))
     value.put_le32(if entry.tag is :named(_, id) { u32(id) } else { no_id })

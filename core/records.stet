@@ -80,7 +80,6 @@ fn Rewrite.add_record(edit self, take record: List<RecordLine>, policy: Policy) 
       record[i].has_only_entry_shifted((old record)[i], policy.mapping)
     }
 
-    invariant @refusals.size >= old @refusals.size and (old @contents).is_prefix_of(@contents)
     invariant if @refusals.size == old @refusals.size {
       is_shifted_text(text_of((old record)[..at]), @contents[old @contents.size..], policy.mapping)
     }
@@ -92,10 +91,6 @@ fn Rewrite.add_record(edit self, take record: List<RecordLine>, policy: Policy) 
         :access_list(scope) => @shift_packed_list(edit line, attribute, scope, policy)
       }
       :entry(_) | :record_boundary | :without_ids => {}
-    }
-
-    prove if @refusals.size == old @refusals.size {
-      is_shifted_line((old record)[at].text, line.text, policy.mapping)
     }
 
     proof one_more_line(
@@ -258,7 +253,6 @@ fn Rewrite.shift_listed_entries(
     match shifted[i] {
       none => record[at].text.clear()
       some(entry) => {
-        proof syntax.spelling_is_one_word(found.entry)
         proof syntax.spelling_is_one_word(entry)
         proof syntax.an_entry_can_be_replaced(record[at].text, scope, found.entry, entry)
         record[at].replace_field(found.field, syntax.entry_text(entry))
@@ -362,7 +356,6 @@ fn RecordLine.replace_field(edit self, field: [u8], replacement: [u8]) {
     lines.can_replace(@text, old @text)
   }
 
-  proof lines.replacing_keeps_a_line(@text, field, replacement)
   (before, after) = @text.cut_bytes(field)
   @text = concat([before, replacement, after else panic("a field is part of its line")])
 }

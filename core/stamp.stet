@@ -76,9 +76,6 @@ pub proof fn what_is_stamped_is_recognized(stamper: Stamper, records: [u8], form
   claim stamper.has_stamped(stamper.stamped(records, form))
 
   spec digest = stamper.digest_of(records)
-  prove stamper.stamped(records, form).strip_prefix(form.opening)
-    == some(digest + form.ending + records)
-  prove every at in 0..digest.size { (digest + form.ending + records)[at] != form.ending[0] }
   lines.replaces_first(digest, form.ending, records, [])
   spec rest = stamper.stamped(records, form)[form.opening.size..]
   prove rest.cut_bytes(form.ending).0 == digest and rest.cut_bytes(form.ending).1 == some(records)

@@ -142,7 +142,6 @@ pub proof fn an_attribute_reads_back(line: [u8], kind: attributes.Kind, value: [
 
   claim parse_line(line) is :attribute(found) and found.kind == kind and found.value == value
 
-  lines.trimmed_line_starts_with_head(line, '=')
   prove line.trim().starts_with("security.") or line.trim().starts_with("system.")
 }
 

@@ -19,9 +19,7 @@ pub proof fn a_value_can_be_replaced(line: [u8], new: [u8]) {
   // A value begins with a 0, and there's none in the name.
   prove not name.trim().has('0')
   prove not (indent + name.trim() + after_name).has('0')
-  prove every at in 0..left.size { line[at] != field[0] }
   lines.replaces_first(left, field, ending, new)
   prove left + new + ending == name + "=" + (gap + new + ending)
-  cut_join(name, '=', gap + new + ending)
   lines.trims_to(gap, new, ending)
 }

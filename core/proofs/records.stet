@@ -24,7 +24,6 @@ proof fn one_more_line(before: [u8], after: [u8], line: [u8], shifted: [u8], map
   }
 
   if lines.is_ended(before) and lines.is_line(line) { lines.last_line_is(before, line) }
-  if lines.is_ended(after) and lines.is_line(shifted) { lines.last_line_is(after, shifted) }
 }
 
 proof fn shifted_texts_join(
@@ -45,12 +44,10 @@ proof fn shifted_texts_join(
   spec (earlier, line) = lines.cut_last_line(more)
   shifted_texts_join(before, after, earlier, shifted, mapping)
   one_more_line(before + earlier, after + shifted, line, [], mapping)
-  prove before + earlier + line == before + more
   if shifted.size == 0 { return }
   spec (front, last) = lines.cut_last_line(shifted)
   shifted_texts_join(before, after, earlier, front, mapping)
   one_more_line(before + earlier, after + front, line, last, mapping)
-  prove after + front + last == after + shifted
 }
 
 // How a line stands once both of its record's lists have been shifted.

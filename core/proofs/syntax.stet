@@ -14,17 +14,12 @@ pub proof fn an_owner_can_be_replaced(line: [u8], kind: IdKind, id: Id, new: Id)
   spec (space, after_value) = lines.margins(value)
   spec left = indent + "#" + gap + word + space
   spec right = after_value + after_comment + ending
-  prove line.trim() == "#" + comment
-  prove comment.trim() == word + value
   prove line == left + decimal(id) + right
   prove every byte in left { not byte.is_digit() }
-  prove decimal(id)[0].is_digit()
-  prove every at in 0..left.size { (left + decimal(id) + right)[at] != decimal(id)[0] }
   lines.replaces_first(left, decimal(id), right, decimal(new))
   lines.trims_to(indent, "#" + gap + word + space + decimal(new), right)
   lines.trims_to(gap, word + space + decimal(new), [])
   lines.trims_to(space, decimal(new), [])
-  prove (left + decimal(new) + right).trim() == "#" + gap + word + space + decimal(new)
   prove (left + decimal(new) + right).trim().strip_prefix("#")
     == some(gap + word + space + decimal(new))
   prove (gap + word + space + decimal(new)).trim().strip_prefix(word) == some(space + decimal(new))
@@ -33,9 +28,6 @@ pub proof fn an_owner_can_be_replaced(line: [u8], kind: IdKind, id: Id, new: Id)
 proof fn spelling_splits(entry: Entry) {
   claim spelling(entry).parts(':')
     == [word_of(entry.tag), qualifier_of(entry.tag), letters_of(entry.permissions)]
-
-  parts_join(word_of(entry.tag), ':', qualifier_of(entry.tag))
-  parts_join(word_of(entry.tag) + ":" + qualifier_of(entry.tag), ':', letters_of(entry.permissions))
 }
 
 pub proof fn spelling_is_one_word(entry: Entry) {
@@ -55,8 +47,6 @@ pub proof fn an_entry_can_be_replaced(line: [u8], scope: Scope, entry: Entry, ne
   spec (indent, gap) = lines.margins(head)
   spec left = indent + prefix_of(scope)
   spec right = gap + comment
-  spelling_is_one_word(entry)
-  spelling_is_one_word(new)
   prove line == left + spelling(entry) + right
 
   // No entry begins with two letters that are in "default:".
@@ -67,7 +57,6 @@ pub proof fn an_entry_can_be_replaced(line: [u8], scope: Scope, entry: Entry, ne
   lines.replaces_first(left, spelling(entry), right, spelling(new))
   spec new_head = indent + (prefix_of(scope) + spelling(new)) + gap
   prove not new_head.has('#')
-  prove left + spelling(new) + right == new_head + comment
   if comment.size > 0 { cut_join(new_head, '#', comment[1..]) }
   prove (new_head + comment).cut('#').0 == new_head
   lines.trims_to(indent, prefix_of(scope) + spelling(new), gap)
