@@ -231,3 +231,25 @@ test "each refusal is worded for an administrator" {
     "a:11: refused: a drop would empty the mask, and Linux would then ignore the list",
   ]
 }
+
+test "only what a save left behind is passed over, and not other hidden files" {
+  Fs.files.clear()
+  names: List<Str> = [".a", "a.saving~", "d/.b"]
+  for name in names + [".a.1.saving~", "d/.b.1.saving~"] { Fs.write_file(name, "# owner: 7\n") }
+  expect shift(fake_folder(), sample_mapping()).lines()
+    == names.map(name => "{name}:1: shifted owner 7 to 100007")
+}
+
+// The digest was worked out apart from this package.
+test "a stamp depends on the whole of every range" {
+  users = [
+    Range { source: 3_000_000_000, target: 7, count: 1_234_567_890 },
+    Range { source: 0, target: 4_000_000_000, count: 10 },
+  ]
+  groups = [Range { source: 5, target: 2_147_483_648, count: 2_000_000_000 }]
+  Fs.files.clear()
+  Fs.write_file("a", "# owner: 7\n")
+  _ = shift(fake_folder(), Mapping(users, groups))
+  expect Fs.files["a"].utf8()
+    == "# shifted by idshift 84edb9b5cc92b638d9a6753e61ff1800\n# owner: 4000000007\n"
+}

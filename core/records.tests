@@ -165,3 +165,19 @@ test "a malformed value is refused" {
   name = each("security.capability", "system.posix_acl_access")
   expect lenient("{name}=0x01000002").refusals == [Refusal { line: 1, reason: :bad_value }]
 }
+
+test "the spaces and the comment around what's changed are kept" {
+  (left, right) = (each("", " ", "\t "), each("\n", "  \n", " \t\r\n"))
+  (before, after) = each(
+    ("#  owner:  7", "#  owner:  100007"),
+    ("user:7:r-- # user:7:r--", "user:100007:r-- # user:7:r--"),
+    (
+      "security.capability = 0sAQAAAgAgAAAAAAAAAAAAAAAAAAA=",
+      "security.capability = 0sAQAAAwAgAAAAAAAAAAAAAAAAAACghgEA",
+    ),
+  )
+
+  list = "user::rw-\ngroup::r--\nmask::r--\nother::---\n"
+  out = lenient("{list}{left}{before}{right}")
+  expect out.refusals == [] and out.contents.utf8() == "{list}{left}{after}{right}"
+}
