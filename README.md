@@ -37,7 +37,7 @@ Every file in the folder, and below it, has to hold the output of one of these. 
 
 **If anything is refused, `shift` fails and no file changes.** Only a crash or a disk failure can stop it between two saves, and then you call it again with the same mapping. Each rewritten file begins with a stamp that says `shifted by idshift …`, so none is shifted twice. Don't run two different mappings on one folder at the same time.
 
-The new contents and the report are held in memory, so allow about four times the folder's size.
+The new contents and the report are held in memory, so allow four to six times the folder's size.
 
 ## Restoring
 Hand the shifted files to the tools as they are. Run these as root, in the folder that holds rootfs:
@@ -75,19 +75,42 @@ It prints:
     rootfs.attr:2: upgraded the capability, with root 100000
 
 ## What's proved
+Of the mapping:
+
 - A mapping is accepted exactly when each range is a non-empty run of valid IDs, and no two user ranges, or two group ranges, share a source or a target. `shift` can't be called without one.
 - An ID has an image exactly when a source range holds it. The image is at the same offset in that range's target, and no other ID has it.
-- An access-list entry is dropped exactly when its ID has no image, and every other named entry gets its image.
-- After a drop, the list's mask is the union of its remaining named users, owning group and named groups. With no drop, no permissions change.
-- In a list with one mask, each entry that stays gives the same access as before, once that mask is applied.
-- A well-formed capability whose root has an image comes out in the new form, with the same permitted, inheritable and effective bits, and that image as its root. An old-style one's root is user 0.
+
+Of the text that's saved:
+
+- A saved file is a stamp, and then the lines that were read from that file, in order. Each owner, owning group, named entry and capability root is written as the image of the ID that was there, in a packed list too. Only an entry or a capability whose ID has no image is left out, and a line with no IDs is kept byte for byte.
+- An owner's line, a line of a list, an attribute's value and a packed list each read back as they were written.
+- A capability is saved in the new form, with the same permitted, inheritable and effective bits. An old-style one's root is the image of user 0.
+
+Of a list that isn't refused, packed or not, as its lines are rewritten:
+
+- After a drop, its mask is the union of its remaining named users, owning group and named groups. With no drop, no permissions change.
+- Each entry that stays gives the same access as before, once the mask is applied.
+- Linux gives the same answer as before to every request, by anyone whose user and groups all have a mapping. For a default list, that's on a new file whose mode lets its group read, and gives others no more than the group, as 0666 and 0755 do. This says nothing of a later `chmod`, or of someone in a group that has no mapping.
+
+Those three stop at the list's own lines. Which lines make up a record, and that their permissions then reach the file unchanged, is only tested.
+
+Of a run:
+
+- It saves no file if it has refused one that it looked at, or couldn't read it, and it looks at none after its first save.
+- A file that it stamps is recognized by the same mapping, and a file that's recognized isn't saved again.
+
+The proofs take Linux's way of deciding access from core/linux.stet, and the formats from the definitions at the ends of core/syntax.stet, attributes.stet, packed_acl.stet and capability.stet. Those were written by hand. The proofs also assume the claims of Stet's standard library.
 
 ## What's only tested
-Those proofs are about a mapping, a list that has been read, and a capability's bytes. The rest is tested:
+A run that refused every file, or passed over one, would still meet the claims about saved text, lists and runs. These are tested:
 
-- Reading and writing records, shifting their owners, strict runs and the report, by examples and against a plain model.
+- That a good export is accepted and rewritten, that strict runs and bad lines halt, and that the report has every change and refusal by file and line. Whole folders are compared with a plain model, under drawn mappings and IDs of any size.
+- That a drop is refused for granting access only when it would, against a second model of Linux's decision.
+- That the rest of a changed line, such as its comment, is kept, and that attributes which may hold IDs in other forms are refused. These have examples.
+- That a file is refused if another mapping stamped it, or its records have been edited since.
 - That a shifted export still restores, and sets only what its records say, against models of the two readers' assumed rules.
-- That a refusal changes nothing, and that no file is shifted twice, under simulated crashes, power cuts, disk failures and overlapping runs.
-- Refusing a drop that would empty the mask, and so let in someone whom the list shuts out.
+- That no file is shifted twice or left half written, under simulated crashes, power cuts, disk failures and overlapping runs.
 
-The binary layouts were checked against values from Linux and setcap. The package hasn't been tried with getfacl, getfattr or their `--restore` counterparts themselves.
+Two things are checked as it runs, and would panic: that a field is found in its own line, and that a record's refusal has a line number.
+
+The binary layouts were checked against values from Linux and setcap. The models of Linux's decision haven't been compared with a running kernel, and the package hasn't been tried with getfacl, getfattr or their `--restore` counterparts themselves.
