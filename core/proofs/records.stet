@@ -23,6 +23,7 @@ proof fn one_more_line(before: [u8], after: [u8], line: [u8], shifted: [u8], map
     is_shifted_text(before + line, after + shifted, mapping)
   }
 
+  // `is_shifted_text` works back from the last line, which is the one that was added.
   if lines.is_ended(before) and lines.is_line(line) { lines.last_line_is(before, line) }
 }
 

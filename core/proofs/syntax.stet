@@ -15,6 +15,8 @@ pub proof fn an_owner_can_be_replaced(line: [u8], kind: IdKind, id: Id, new: Id)
   spec left = indent + "#" + gap + word + space
   spec right = after_value + after_comment + ending
   prove line == left + decimal(id) + right
+
+  // No digit comes before the ID, so its first match is the right one.
   prove every byte in left { not byte.is_digit() }
   lines.replaces_first(left, decimal(id), right, decimal(new))
   lines.trims_to(indent, "#" + gap + word + space + decimal(new), right)
