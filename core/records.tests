@@ -106,6 +106,19 @@ test "a drop that would let someone into a folder's new files is refused" {
   expect lenient(entries.join("\n")).refusals == []
 }
 
+test "a drop that would let someone into a new 0711 folder is refused" {
+  entries = ["user::rwx", "user:7:---", "user:2000:rwx", "group::r--", "mask::rwx", "other::--x"]
+
+  // The folder would get this list's new mask without its r.
+  expect lenient(entries.map(entry => "default:{entry}\n").join("")).refusals
+    == [Refusal { line: 1, reason: :drop_would_grant_access }]
+}
+
+test "a drop that only takes write from a default list's mask is accepted" {
+  entries = ["user::rwx", "user:7:---", "user:2000:rwx", "group::r-x", "mask::rwx", "other::r-x"]
+  expect lenient(entries.map(entry => "default:{entry}\n").join("")).refusals == []
+}
+
 test "line endings, and names that aren't UTF-8, are kept" {
   name = concat(["# file: caf", [0xe9], "\r\n"])
   expect lenient(concat([name, "# owner: 1\r\n# group: 1"])).contents
