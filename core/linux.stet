@@ -11,15 +11,14 @@ pub data Person { is_owner: Bool, is_in_owning_group: Bool, user: Id, groups: Li
 pub data Mode { group: Permissions, other: Permissions }
 
 // An access list is used as it stands. A default list is first cut down to the mode that a new file
-// is created with. Any mode counts that lets the group read, and gives others no more than that
-// group.
+// is created with. Any mode counts that gives others no more than the group, or the group nothing.
 spec fn is_used_with(scope: Scope, mode: Mode) -> Bool {
   match scope {
     :access => mode.other == mode.group
       and mode.group.can_read
       and mode.group.can_write
       and mode.group.can_execute
-    :default => mode.group.can_read and covers(mode.group, mode.other)
+    :default => covers(mode.group, mode.other) or not gives_anything(mode.group)
   }
 }
 
@@ -38,6 +37,10 @@ spec fn covers(held: Permissions, wanted: Permissions) -> Bool {
   (held.can_read or not wanted.can_read)
     and (held.can_write or not wanted.can_write)
     and (held.can_execute or not wanted.can_execute)
+}
+
+spec fn gives_anything(permissions: Permissions) -> Bool {
+  permissions.can_read or permissions.can_write or permissions.can_execute
 }
 
 spec fn gives(list: [Entry?], tag: Tag, wanted: Permissions) -> Bool {
@@ -101,9 +104,7 @@ spec fn is_moved(before: Person, after: Person, mapping: Mapping) -> Bool {
 pub data Request { before: Person, after: Person, mode: Mode, wanted: Permissions }
 
 spec fn Request.is_possible(self, scope: Scope, mapping: Mapping) -> Bool {
-  is_moved(@before, @after, mapping)
-    and is_used_with(scope, @mode)
-    and (@wanted.can_read or @wanted.can_write or @wanted.can_execute)
+  is_moved(@before, @after, mapping) and is_used_with(scope, @mode) and gives_anything(@wanted)
 }
 
 spec fn Request.has_one_answer(self, entries: [Entry], shifted: [Entry?]) -> Bool {

@@ -71,13 +71,20 @@ fn inherited(list: [Entry], mode: Int) -> List<Entry> {
   })
 }
 
+// Every mode that gives others no more than the group, or the group nothing. The owner's part has
+// no bearing on anyone else, so it takes turns at being 6 and 7.
+fn creation_modes() -> List<Int> {
+  List
+    .filled_by(0o100, bits => (if bits % 2 == 0 { 0o600 } else { 0o700 }) + bits)
+    .filter(mode => covers(mode >> 3, mode & 7) or (mode & 0o070) == 0)
+}
+
 type Scope = access | default
 
 fn Scope.keeps_access(self, before: [Entry], after: [Entry]) -> Bool {
   if self == :access { return gives_the_same_access(before, after) }
-  [0o600, 0o640, 0o644, 0o664, 0o666, 0o700, 0o755, 0o775, 0o777].all(
-    mode => gives_the_same_access(inherited(before, mode), inherited(after, mode))
-  )
+  creation_modes()
+    .all(mode => gives_the_same_access(inherited(before, mode), inherited(after, mode)))
 }
 
 fn gives_the_same_access(before: [Entry], after: [Entry]) -> Bool {
