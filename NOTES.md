@@ -2,7 +2,7 @@
 
 ## Open questions
 1. **Does setfattr "accept" an export that has no attributes?** By its assumed rules it wouldn't abort at getfacl's output, but would try to set `# owner: 0` and `user::rwx` as attributes. Taken as no, since Linux allows no such names. No stamp line suits both tools, so such a file gets setfacl's.
-2. **For which new files does a default list have to keep its access?** A new file's mask is the default list's, cut down to the mode that the file is created with, so a smaller mask can come out empty. Taken as any mode that lets the group read and gives others no more than the group, such as 0666, 0777, 0644 and 0755. A mode such as 0711 can still empty the mask. To cover every mode would refuse ordinary drops, such as one that takes `mask::rwx` to `r-x` beside `other::r-x`.
+2. **For which new files does a default list have to keep its access?** A new file's mask is the default list's, cut down to the mode that the file is created with, so a smaller mask can come out empty. Taken as any mode that gives others no more than the group, such as 0666, 0755 and 0711, or gives the group nothing. Under any other, such as 0745, someone whom the list shuts out can still get what `other::` gives. To cover every mode would refuse ordinary drops, such as one that takes `mask::rwx` to `r-x` beside `other::r-x`.
 
 ## What must always hold
 1. A mapping whose source ranges or target ranges overlap is refused before any record changes.

@@ -116,12 +116,15 @@ pub fn drop_would_grant_access(entries: [Entry], shifted: [Entry?], scope: Scope
 }
 
 // A new file gets its folder's default list, with the mask and `other` cut down to the mode that
-// it's created with. These are what 0644, 0755, 0666 and 0777 give to both. A mode that gives
-// others less, such as 0664, can't let in anyone whom these don't.
+// it's created with. These are all that a mode can give to both. One that gives others less, such
+// as 0664, can't let in anyone whom these don't.
 const creation_modes: List<Permissions> = [
-  Permissions { can_read: true, can_write: false, can_execute: false },
-  Permissions { can_read: true, can_write: false, can_execute: true },
-  Permissions { can_read: true, can_write: true, can_execute: false },
+  Permissions { ..no_access, can_read: true },
+  Permissions { ..no_access, can_write: true },
+  Permissions { ..no_access, can_execute: true },
+  Permissions { ..full_access, can_read: false },
+  Permissions { ..full_access, can_write: false },
+  Permissions { ..full_access, can_execute: false },
   full_access,
 ]
 

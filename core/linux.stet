@@ -189,15 +189,10 @@ proof fn answer_is_kept(
       }
     }
 
-    prove any kept in shifted { kept?.tag is some(:owning_group) }
-    spec remaining = shifted.filter_map(kept => kept)
-    prove not acl.is_opened(entries, remaining, mode.group)
-    prove every kept in shifted {
-      if kept is some(entry) { remaining.has(entry) }
-    }
-
-    prove if gives(shifted, :other, wanted) and covers(mode.other, wanted) {
-      every kept in shifted { kept?.tag is not some(:named(_, _)) }
+    owning_group_stays(entries, shifted, mapping)
+    prove any kept in list { kept?.tag is some(:mask) }
+    if gives(shifted, :other, wanted) and covers(mode.other, wanted) {
+      emptied_list_names_nobody(entries, shifted, scope, mode, wanted)
     }
 
     prove if gives(shifted, :other, wanted) and covers(mode.other, wanted) {
@@ -217,4 +212,33 @@ proof fn same_entries_apply(
 
   claim names_user(kept, after) == names_user(entry, before)
   claim names_group(kept, after) == names_group(entry, before)
+}
+
+proof fn owning_group_stays(entries: [Entry], shifted: [Entry?], mapping: Mapping) {
+  require acl.is_complete(entries), shifted.size == entries.size
+  require every i, entry in entries { shifted[i]?.tag == acl.shifted_tag(entry.tag, mapping) }
+
+  claim any kept in shifted { kept?.tag is some(:owning_group) }
+}
+
+// Whoever it named would get what others get, so the drop would have been refused.
+proof fn emptied_list_names_nobody(
+  entries: [Entry],
+  shifted: [Entry?],
+  scope: Scope,
+  mode: Mode,
+  wanted: Permissions,
+) {
+  require not acl.drop_would_grant_access(entries, shifted, scope)
+  require is_used_with(scope, mode), gives_anything(mode.group), gives_anything(wanted)
+  require has_empty_mask(shifted, mode), not has_empty_mask(entries.map(entry => some(entry)), mode)
+  require gives(shifted, :other, wanted), covers(mode.other, wanted)
+
+  claim every kept in shifted { kept?.tag is not some(:named(_, _)) }
+
+  spec remaining = shifted.filter_map(kept => kept)
+  prove not acl.is_opened(entries, remaining, mode.group)
+  prove every kept in shifted {
+    if kept is some(entry) { remaining.has(entry) }
+  }
 }

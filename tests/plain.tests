@@ -135,7 +135,7 @@ fn AccessList.entries(self, ranges: Ranges) -> List<Entry> {
 fn AccessList.refusals(self, ranges: Ranges, is_default: Bool) -> List<Reason> {
   kept = shifted(@entries(ranges), ranges).filter_map(kept => kept)
   mask = kept[kept.size - 2].bits
-  modes: List<Int> = if is_default { [4, 5, 6, 7] } else { [7] }
+  modes: List<Int> = if is_default { [1, 2, 3, 4, 5, 6, 7] } else { [7] }
   is_opened = modes.any(mode => (@mask & mode) != 0 and (mask & mode) == 0 and (@other & mode) != 0)
   if is_opened and kept.any(entry => entry.id is not none) {
     [:drop_would_grant_access]
