@@ -182,6 +182,22 @@ test "a disk that fails partway is reported with just the changes that were save
   }
 }
 
+test "a drop is reported even if its file's save fails at the last step" {
+  Fs.files.clear()
+  Fs.write_file("etc.acl", list)
+
+  // The new contents are synced and renamed into place, and then the folder can't be synced.
+  Fs.syncs_before_failure = 1
+  outcome = shift(fake_folder(), sample_mapping()) catch Halted(halted) { halted.report }
+  expect text_of("etc.acl") == shifted_list
+  expect outcome.lines() == [
+    "etc.acl:2: shifted owner 7 to 100007",
+    "etc.acl:4: dropped: named user 5000 has no mapping",
+    "etc.acl:6: recomputed the mask from rw- to r--",
+    "etc.acl: refused: it couldn't be read or saved (other)",
+  ]
+}
+
 test "runs that overlap shift each file exactly once" {
   simulate(only: [], () => {
     _ = tasks.map_index(3, _ => shift(fake_folder(), up_by(1000)))
