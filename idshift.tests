@@ -167,6 +167,29 @@ test "a power cut at any point leaves a folder that the next run finishes" {
   expect_shifted_once()
 }
 
+fn report_of_one_run() -> Report {
+  shift(fake_folder(), up_by(1000)) catch Halted(halted) { halted.report }
+}
+
+// The changes that a whole run makes to each file.
+fn all_changes() -> Map<Text, List<LineChange>> {
+  var disk = disk_with_exports()
+  done = with Fs, Disk, FileInfo, FileControl = edit disk { shift(fake_folder(), up_by(1000)) }
+  Map.of(done.files, file => (file.name, file.changes))
+}
+
+fn is_changed(name: Str) -> Bool { Fs.files[name] != disk_with_exports().files[name] }
+
+fn changes_to(name: Str, outcome: Report) -> List<LineChange> {
+  outcome.files.first_where(file => file.name == name)?.changes else []
+}
+
+fn expect_just_what_was_saved(outcome: Report) {
+  for name, changes in all_changes() {
+    expect changes_to(name, outcome) == if is_changed(name) { changes } else { [] }
+  }
+}
+
 test "a disk that fails partway is reported with just the changes that were saved" {
   Fs.failing_changes = [each(0..40)]
   outcome = shift(fake_folder(), up_by(1000)) catch Halted(halted) {
@@ -174,11 +197,30 @@ test "a disk that fails partway is reported with just the changes that were save
     halted.report
   }
 
+  expect_just_what_was_saved(outcome)
   for file in outcome.files {
-    expect file.changes.is_empty() == (file.status != :rewritten)
     if file.refusals.is_empty() {
       expect Fs.files[file.name].starts_with(stamp_of(file.name).0) == (file.status == :rewritten)
+    } else {
+      expect file.status == :halted
     }
+  }
+}
+
+test "a run that's canceled is reported with just the changes that were saved" {
+  outcome = simulate(only: [:cancel], () => tasks.isolated(() => report_of_one_run()))
+  expect_just_what_was_saved(outcome)
+}
+
+test "no change that was saved goes unreported, even if the disk never works again" {
+  good_calls = each(0..=200)
+  Fs.failing_calls = [good_calls] + List.filled(100, 0)
+  outcome = report_of_one_run()
+
+  // The last try is a whole run, so the disk has failed at every call.
+  if good_calls == 200 { expect outcome.files.all(file => file.refusals.is_empty()) }
+  for name, changes in all_changes() {
+    if is_changed(name) { expect changes_to(name, outcome) == changes }
   }
 }
 
