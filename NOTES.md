@@ -32,3 +32,4 @@
 - A link or a special file is refused. So is a file that's over the grant's size cap, or would be once it's shifted and stamped.
 - A crash may leave a hidden `.NAME.….saving~` file. Runs pass over these, and they can be deleted.
 - A run that halts goes on reading, so its report has every file's refusals. A report lists only the changes that were saved by its own run, and its line numbers are those from before the run.
+- A save can fail after the file has been replaced. That file is then `halted`, with both its changes and the refusal. If it can't be read back to find out, its changes are listed all the same.

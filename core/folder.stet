@@ -49,7 +49,14 @@ pub fn shift(folder: grants.Writable, policy: Policy) -> Report fails Halted {
   for at, (name, plan) in take plans {
     :save(contents, changes) = take plan else continue
     folder.save(name, contents) catch e {
-      files[at] = untouched(name, refuse_file(:disk(e.reason)))
+      // A save can fail once the file is replaced, and no later run would report these changes.
+      files[at] = FileReport {
+        name,
+        status: :halted,
+        changes: if may_hold(folder, name, contents) { changes } else { [] },
+        refusals: [Refusal { line: none, reason: :disk(e.reason) }],
+      }
+
       fail Halted { report: Report { files } }
     }
 
@@ -105,6 +112,11 @@ fn rehearse_save(folder: grants.Writable, name: Str, contents: [u8]) fails io.Er
     add(contents)
     fail Abandoned {}
   }) catch Abandoned(_) {}
+}
+
+// It's true if the file can't be read. A canceled task can still read it, as a cleanup.
+fn may_hold(folder: grants.Writable, name: Str, contents: [u8]) -> Bool {
+  as_cleanup(() => folder.readable.read(name) == contents) catch _ { true }
 }
 
 fn refuse_file(reason: Reason) -> Plan { :refuse([Refusal { line: none, reason }]) }

@@ -6,7 +6,8 @@ import ./findings { LineChange, Refusal }
 // `halted` means that the run stopped before it had finished with this file.
 pub type Status = rewritten | nothing_to_change | already_shifted | halted
 
-// `name` is relative to the folder. Only a file that was rewritten has changes.
+// `name` is relative to the folder. A file has changes if it was rewritten, or if it halted at a
+// save that failed too late to leave it as it was.
 pub data FileReport {
   name: Text,
   status: Status,
