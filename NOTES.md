@@ -10,7 +10,7 @@
 3. After a drop, the list's mask is the union of its remaining named users, owning group and named groups.
 4. Nobody who stays on an access list gains or loses access. For a default list, that's on the files that are created under it (question 2).
 5. An upgraded capability keeps its permitted, inheritable and effective bits, and its root ID is the image of user 0.
-6. A run that refuses anything changes nothing.
+6. A run that refuses anything changes nothing, unless a save itself fails.
 7. No file is shifted twice or left half written, even if a run is cut off and started again.
 8. An export that `setfacl --restore` or `setfattr --restore` accepted before a run is accepted by it afterwards, with no editing, and sets only what its own shifted records say.
 
@@ -29,7 +29,7 @@
 - Either stamp counts on any file. So an attribute export that an earlier version gave the comment is already shifted, and is left as it is.
 - A file that needs no change isn't rewritten or stamped.
 - A file that another mapping stamped, or that was edited after it was stamped, is refused. To shift it again on purpose, delete its first line.
-- A link or a special file is refused. So is a file that's over the grant's size cap, or would be once it's shifted and stamped.
+- A link or a special file is refused. So is a file that's over the grant's size cap, or would be once it's shifted and stamped, and one that needs a change but can't be opened for writing.
 - A crash may leave a hidden `.NAME.….saving~` file. Runs pass over these, and they can be deleted.
 - A run that halts goes on reading, so its report has every file's refusals. A report lists only the changes that were saved by its own run, and its line numbers are those from before the run.
 - A save can fail after the file has been replaced. That file is then `halted`, with both its changes and the refusal. If it can't be read back to find out, its changes are listed all the same.

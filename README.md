@@ -35,7 +35,7 @@ Every file in the folder, and below it, has to hold the output of one of these. 
     getfacl -R -n rootfs > exports/rootfs.acl
     getfattr -R -h -d -m - -e hex rootfs > exports/rootfs.attr
 
-**If anything is refused, `shift` fails and no file changes.** Only a crash or a disk failure can stop it between two saves, and then you call it again with the same mapping. Each rewritten file begins with a stamp that says `shifted by idshift …`, so none is shifted twice. Don't run two different mappings on one folder at the same time.
+**If anything is refused, `shift` fails and no file changes.** It can still stop between two saves: at a crash, a cancel or a failing or full disk, or at a rare file that can be written but not replaced, as in an append-only folder. Then you call it again with the same mapping. Each rewritten file begins with a stamp that says `shifted by idshift …`, so none is shifted twice. Don't run two different mappings on one folder at the same time.
 
 The new contents and the report are held in memory, so allow four to six times the folder's size.
 

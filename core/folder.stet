@@ -105,9 +105,11 @@ data Abandoned {}
 // Starts a save and abandons it. Shifted IDs are often longer, so a file can outgrow the grant's
 // size cap, and a handle has no other way to tell what that is.
 fn rehearse_save(folder: grants.Writable, name: Str, contents: [u8]) fails io.Error {
-  claim never uses files except [grants.Writable.save_with]
+  claim never uses files except [grants.Writable.save_with, grants.Writable.with_open]
   claim grants.Writable.save_with never returned _
 
+  // A save only finds out at its last step that a file is immutable or append-only.
+  folder.with_open(name, durable: false, _ => {})
   folder.save_with(name, add => {
     add(contents)
     fail Abandoned {}
