@@ -11,7 +11,12 @@ test "an attribute that holds no IDs is passed over" {
 }
 
 test "an attribute whose IDs can't be shifted is refused" {
-  name = each("system.nfs4_acl", "trusted.SGI_ACL_FILE", `security.cap\141bility`)
+  name = each(
+    "system.nfs4_acl",
+    "trusted.SGI_ACL_FILE",
+    "trusted.SGI_ACL_DEFAULT",
+    `security.cap\141bility`,
+  )
   expect parse("{name}=0x00") fails :unsupported_attribute
 }
 
