@@ -3,12 +3,17 @@
 ## Open questions
 1. **Does setfattr "accept" an export that has no attributes?** By its assumed rules it wouldn't abort at getfacl's output, but would try to set `# owner: 0` and `user::rwx` as attributes. Taken as no, since Linux allows no such names. No stamp line suits both tools, so such a file gets setfacl's.
 2. **For which new files does a default list have to keep its access?** A new file's mask is the default list's, cut down to the mode that the file is created with, so a smaller mask can come out empty. Taken as any mode that gives others no more than the group, such as 0666, 0755 and 0711, or gives the group nothing. Under any other, such as 0745, someone whom the list shuts out can still get what `other::` gives. To cover every mode would refuse ordinary drops, such as one that takes `mask::rwx` to `r-x` beside `other::r-x`.
+3. **May an entry that shuts people out be dropped?** With `group:70000:---` beside `other::r--`, dropping the entry lets that group's members read the file, even those whose users have a mapping. Taken as yes, since the spec drops any entry with no mapping, and the group doesn't exist on the target. The report calls it an ordinary drop. The alternative is to refuse to drop an entry that gives less than its holder would then get.
+4. **Does a killed run's report have to survive?** A report exists only once `shift` returns, so the drops that a killed run saved are never reported, and their old text is gone. Taken as no. The alternatives are a dry run whose report the caller saves first, or a journal in the folder.
+5. **May anything else write to the folder during a run?** Taken as no. Every file is read before any is saved, so what's written to one in between is overwritten, and the run succeeds. Reading each again before its save would catch most such writes, but would halt a run that has already saved other files.
+6. **Which other attributes hold IDs?** Only the names below are refused. `security.nfs4_acl`, `security.NTACL` and `user.containers.override_stat` are kept with their IDs as they were, and so is `security.evm`, which signs the old owner. The opposite case is XFS, whose `trusted.SGI_ACL_` copies of each list halt a run, though they could be dropped.
+7. **Should an export that was cut short be refused?** It is if the cut leaves a bad line or an incomplete list. Otherwise it's shifted, even if it ends in `# owner: 10` that was `# owner: 1000`. To ask for the blank line that ends each record would catch most cuts, but refuse some exports that were made by hand.
 
 ## What must always hold
 1. A mapping whose source ranges or target ranges overlap is refused before any record changes.
 2. Every ID that's written lies in a target range, and is the image of exactly one source ID.
 3. After a drop, the list's mask is the union of its remaining named users, owning group and named groups.
-4. Nobody who stays on an access list gains or loses access. For a default list, that's on the files that are created under it (question 2).
+4. Nobody who stays on an access list gains or loses access, if their groups all have a mapping (question 3). For a default list, that's on the files that are created under it (question 2).
 5. An upgraded capability keeps its permitted, inheritable and effective bits, and its root ID is the image of user 0.
 6. A run that refuses anything changes nothing, unless a save itself fails.
 7. No file is shifted twice or left half written, even if a run is cut off and started again.

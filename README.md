@@ -35,9 +35,13 @@ Every file in the folder, and below it, has to hold the output of one of these. 
     getfacl -R -n rootfs > exports/rootfs.acl
     getfattr -R -h -d -m - -e hex rootfs > exports/rootfs.attr
 
-**If anything is refused, `shift` fails and no file changes.** It can still stop between two saves: at a crash, a cancel or a failing or full disk, or at a rare file that can be written but not replaced, as in an append-only folder. Then you call it again with the same mapping. Each rewritten file begins with a stamp that says `shifted by idshift …`, so none is shifted twice. Don't run two different mappings on one folder at the same time.
+**If anything is refused, `shift` fails and no file changes.** It can still stop between two saves: at a crash, a cancel or a failing or full disk, or at a rare file that can be written but not replaced, as in an append-only folder. Then you call it again with the same mapping. Each rewritten file begins with a stamp that says `shifted by idshift …`, so none is shifted twice.
 
-The new contents and the report are held in memory, so allow four to six times the folder's size.
+**Keep a copy of the exports.** A dropped entry is gone from its file, and a run that's killed returns no report of what it had dropped by then.
+
+**Let nothing else write to the folder during a run,** including a run with another mapping. What it writes may be overwritten without warning.
+
+The new contents and the report are held in memory, so allow up to seven times the folder's size. A large file that isn't an export can take far more, since each of its lines is reported.
 
 ## Restoring
 Hand the shifted files to the tools as they are. Run these as root, in the folder that holds rootfs:
@@ -46,6 +50,8 @@ Hand the shifted files to the tools as they are. Run these as root, in the folde
     setfattr -h --restore=exports/rootfs.attr
 
 **Keep that order.** The first sets the owners, and Linux clears a file's capability when its owner is set.
+
+`getfacl -R` passes over symbolic links, so their owners aren't in the export, and have to be shifted some other way.
 
 These rules of the two readers are assumed, and haven't been tried:
 
@@ -106,11 +112,12 @@ A run that refused every file, or passed over one, would still meet the claims a
 
 - That a good export is accepted and rewritten, that strict runs and bad lines halt, and that the report has every change and refusal by file and line. Whole folders are compared with a plain model, under drawn mappings and IDs of any size.
 - That a drop is refused for granting access only when it would, against a second model of Linux's decision.
-- That the rest of a changed line, such as its comment, is kept, and that attributes which may hold IDs in other forms are refused. These have examples.
+- That the rest of a changed line, such as its comment, is kept, and that NFS's and XFS's own access lists are refused. These have examples. NOTES.md says which attributes are kept as they are.
 - That a file is refused if another mapping stamped it, or its records have been edited since.
 - That a shifted export still restores, and sets only what its records say, against models of the two readers' assumed rules.
 - That no file is shifted twice or left half written, under simulated crashes, power cuts, disk failures and overlapping runs.
+- That a run which is canceled, or whose disk fails, reports every change that it saved, and that an immutable or append-only file is refused before any save.
 
 Two things are checked as it runs, and would panic: that a field is found in its own line, and that a record's refusal has a line number.
 
-The binary layouts were checked against values from Linux and setcap. The models of Linux's decision haven't been compared with a running kernel, and the package hasn't been tried with getfacl, getfattr or their `--restore` counterparts themselves.
+The binary layouts were checked against values from Linux and setcap. A running kernel gave one user the same answers before and after a shift, on 800 small packed lists, each used as an access list and as a default list. That was done by hand, and leaves out the lists that were refused. The package hasn't been tried with getfacl, getfattr or their `--restore` counterparts themselves.
