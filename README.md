@@ -120,4 +120,4 @@ A run that refused every file, or passed over one, would still meet the claims a
 
 Two things are checked as it runs, and would panic: that a field is found in its own line, and that a record's refusal has a line number.
 
-The binary layouts were checked against values from Linux and setcap. A running kernel gave one user the same answers before and after a shift, on 800 small packed lists, each used as an access list and as a default list. That was done by hand, and leaves out the lists that were refused. The package hasn't been tried with getfacl, getfattr or their `--restore` counterparts themselves.
+The binary layouts were checked against values from Linux and setcap. A running kernel gave one user the same answers before and after a shift, on 800 small packed lists, each used as an access list, and as a default list under 14 of the modes above. That was done by hand, and leaves out the lists that were refused. The package hasn't been tried with getfacl, getfattr or their `--restore` counterparts themselves.
