@@ -37,8 +37,8 @@ pub type Permissions = acl.Permissions
 // prints.
 //
 // An access-list entry or a capability whose ID has no mapping is dropped, or with `strict` it's
-// refused. If anything is refused, the call fails and no file has changed, unless the disk failed
-// partway through the saves.
+// refused. If anything is refused, the call fails and no file has changed, unless it was a save
+// that failed. The failure's report then has the changes that were made.
 //
 // A rewritten file begins with a stamp, by which a later call with the same mapping knows to leave
 // it alone. So after any failure or crash, it's safe to call this again. The tool that restores the
