@@ -53,6 +53,8 @@ Hand the shifted files to the tools as they are. Run these as root, in the folde
 
 `getfacl -R` passes over symbolic links, so their owners aren't in the export, and have to be shifted some other way.
 
+**IDs inside other attributes aren't shifted.** `security.nfs4_acl`, `security.NTACL`, `user.containers.override_stat` and their like are kept as they are. So is `security.evm`, whose signature has to be made again after the move.
+
 These rules of the two readers are assumed, and haven't been tried:
 
 - `setfacl --restore` skips comments that it doesn't know. It looks up every `# file:` name, and fails on a missing file or an incomplete list. So an access-list export's stamp is a comment.

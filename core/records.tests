@@ -151,6 +151,13 @@ test "capabilities are upgraded or shifted in their own encoding, and other attr
     == ["2: upgraded the capability, with root 100000", "6: shifted capability root 7 to 100007"]
 }
 
+test "other programs' attributes are kept as they are, even if they hold IDs" {
+  name =
+    each("security.nfs4_acl", "security.NTACL", "user.containers.override_stat", "security.evm")
+  text = "# file: a\n{name}={each("0x00000007", `"7:7:0755"`)}\n"
+  expect strict(text) == Rewrite { contents: copy text.bytes }
+}
+
 test "a capability whose root has no mapping is dropped, or refused by a strict run" {
   text = "# file: a\nsecurity.capability=0x0100000300200000000000000000000000000000d0070000\n"
   expect lenient(text) == Rewrite {
