@@ -100,7 +100,7 @@ Of a list that isn't refused, packed or not, as its lines are rewritten:
 - Each entry that stays gives the same access as before, once the mask is applied.
 - Linux gives the same answer as before to every request, by anyone whose user and groups all have a mapping. For a default list, that's on a new file whose mode gives others no more than its group, as 0666, 0755 and 0711 do, or gives its group nothing. This says nothing of a later `chmod`, or of someone in a group that has no mapping.
 
-Those three stop at the list's own lines. Which lines make up a record, and that their permissions then reach the file unchanged, is only tested.
+Those three stop at the list's own lines. It's proved that a list never runs on past a blank line or a `# file:` line, however long the path. That it has all of its record's entries, and that their permissions then reach the file unchanged, is only tested.
 
 Of a run:
 

@@ -31,6 +31,7 @@ pub fn rewrite(contents: [u8], policy: Policy) -> Rewrite {
   var out = Rewrite {}, record = List<RecordLine>(), rest = contents, number = 0
   while not rest.is_empty() {
     decreases rest.size
+    invariant is_one_record(record)
     invariant are_lines_as_read(record)
       and (rest.is_empty() or every line in record { lines.is_ended(line.text) })
     invariant if out.refusals.is_empty() {
@@ -67,7 +68,7 @@ pub fn rewrite(contents: [u8], policy: Policy) -> Rewrite {
 }
 
 fn Rewrite.add_record(edit self, take record: List<RecordLine>, policy: Policy) {
-  proved require are_lines_as_read(record)
+  proved require are_lines_as_read(record) and is_one_record(record)
   claim @refusals.size >= old @refusals.size and (old @contents).is_prefix_of(@contents)
   claim if @refusals.size == old @refusals.size {
     is_shifted_text(text_of(old record), @contents[old @contents.size..], policy.mapping)
@@ -404,6 +405,11 @@ spec fn shows_shifted_entry(line: [u8], before: EntryLine, mapping: Mapping) -> 
   any entry: Entry {
     entry.tag == tag and syntax.says_entry(line, before.scope, entry)
   }
+}
+
+// The lines of two files are never taken together.
+spec fn is_one_record(record: [RecordLine]) -> Bool {
+  every at in 1..record.size { not syntax.starts_record(record[at].text) }
 }
 
 spec fn RecordLine.is_as_read(self) -> Bool { syntax.says(@text, @parsed) }

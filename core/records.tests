@@ -74,6 +74,18 @@ test "each record has its own lists, whichever way it's set apart" {
     == ["2: dropped: named user 2000 has no mapping", "4: recomputed the mask from rwx to r--"]
 }
 
+test "a path of any length starts a record" {
+  // The tools write some bytes of a path as four.
+  byte = each("a", `\012`)
+  first = "user::rw-\nuser:2000:rwx\ngroup::r--\nmask::rwx\nother::---\n"
+  first_shifted = "user::rw-\ngroup::r--\nmask::r--\nother::---\n"
+  for size in 1..=4096 {
+    second = "# file: {byte.repeat(size)}\nuser::rw-\ngroup::r--\nmask::rwx\nother::---\n"
+    out = lenient(first + second)
+    expect out.refusals == [] and out.contents.utf8() == first_shifted + second
+  }
+}
+
 test "an owner or an owning group with no mapping is never dropped" {
   expect lenient("# owner: 2000\n# group: 1000\n").refusals == [
     Refusal { line: 1, reason: :unmapped(:owner, 2000) },

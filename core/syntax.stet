@@ -22,7 +22,9 @@ pub data Ownership { kind: IdKind, id: Id, field: [u8] }
 pub data EntryLine { scope: Scope, entry: Entry, field: [u8] }
 
 pub fn parse_line(line: [u8]) -> Line fails Reason {
-  claim if succeeds { says(line, result) }
+  claim if succeeds {
+    says(line, result) and (result is :record_boundary) == starts_record(line)
+  }
 
   text = line.trim()
   if text.is_empty() { return :record_boundary }
@@ -155,18 +157,24 @@ pub spec fn says(line: [u8], parsed: Line) -> Bool {
       says_entry(line, found.scope, found.entry) and found.field == spelling(found.entry)
     :attribute(found) =>
       attributes.says(line, found.kind, found.value) and found.field == attributes.field_of(line)
-    :record_boundary | :without_ids => holds_no_ids(line)
+    :record_boundary => starts_record(line)
+    :without_ids => holds_no_ids(line) and not starts_record(line)
   }
 }
 
-// Whether the line is blank, or is a comment or an attribute that isn't one of those with IDs.
+pub spec fn starts_record(line: [u8]) -> Bool {
+  line.trim().size == 0
+    or (line.trim().strip_prefix("#") is some(comment) and comment.trim().starts_with("file:"))
+}
+
+// Whether the line is a comment or an attribute that isn't one of those with IDs.
 spec fn holds_no_ids(line: [u8]) -> Bool {
   text = line.trim()
   if text.starts_with("#") {
     return ownership_value(line, :user) is none and ownership_value(line, :group) is none
   }
 
-  text.size == 0 or (attributes.has_namespace(text) and attributes.kind_of(line) is none)
+  attributes.has_namespace(text) and attributes.kind_of(line) is none
 }
 
 pub spec fn says_ownership(line: [u8], kind: IdKind, id: Id) -> Bool {
