@@ -1,7 +1,8 @@
 // Shifts particular exports, and checks the report's text and what's saved.
 import grants { fake_folder }
-import idshift { Mapping, Range }
+import idshift { Halted, Mapping, Range }
 import system { FakeDisk }
+import ./readers { SetAttribute, setfattr }
 
 with Fs, Disk, FileInfo, FileControl = FakeDisk.new()
 
@@ -10,7 +11,22 @@ fn mapping() -> Mapping {
   Mapping(ids, ids)
 }
 
-fn changes() -> List<Text> { idshift.shift(fake_folder(), mapping()).lines() }
+fn changes(strict: Bool = false) -> List<Text> {
+  idshift.shift(fake_folder(), mapping(), strict).lines()
+}
+
+// Runs a shift that should halt, and change nothing.
+fn halt() -> Halted {
+  before = copy Fs.files
+  _ = changes() catch Halted(halted) {
+    expect Fs.files == before
+    return halted
+  }
+
+  panic("the run didn't halt")
+}
+
+fn refusals() -> List<Text> { halt().report.lines() }
 
 test "a long path starts a record, with no blank line before it" {
   second = "# file: {"d/".repeat(150)}b\nuser::rw-\nuser:5:rwx\ngroup::r--\nmask::r--\nother::---\n"
@@ -26,4 +42,95 @@ test "a long path starts a record, with no blank line before it" {
   ]
 
   expect Fs.files["a.acl"].ends_with(second.replace("user:5:", "user:100005:"))
+}
+
+// A list with group:4:r-x, before and after the shift, and as XFS keeps it.
+const old_list =
+  "0x0200000001000700ffffffff04000500ffffffff080005000400000010000500ffffffff20000500ffffffff"
+
+const new_list =
+  "0x0200000001000700ffffffff04000500ffffffff08000500a486010010000500ffffffff20000500ffffffff"
+
+const xfs_list = "0x0000000500000001ffffffff0007000000000004ffffffff0005000000000008000000040005000000000010ffffffff0005000000000020ffffffff00050000"
+
+const unsupported = "refused: this attribute may hold IDs, in a form that can't be shifted"
+
+test "an export from XFS is shifted without its copies, strict or not" {
+  strict = each(false, true)
+  file = "rootfs/var/log/journal"
+  Fs.write_file(
+    "rootfs.attr",
+    """
+      # file: {file}
+      system.posix_acl_access={old_list}
+      system.posix_acl_default={old_list}
+      trusted.SGI_ACL_DEFAULT={xfs_list}
+      trusted.SGI_ACL_FILE={xfs_list}
+
+
+      """,
+  )
+
+  expect changes(strict) == [
+    "rootfs.attr:2: shifted named group 4 to 100004",
+    "rootfs.attr:3: shifted named group 4 to 100004",
+    "rootfs.attr:4: left out XFS's copy of the list",
+    "rootfs.attr:5: left out XFS's copy of the list",
+  ]
+
+  expect setfattr(Fs.files["rootfs.attr"]) == [
+    SetAttribute { file, name: "system.posix_acl_access", value: new_list },
+    SetAttribute { file, name: "system.posix_acl_default", value: new_list },
+  ]
+
+  shifted = copy Fs.files
+  expect changes(strict) == [] and Fs.files == shifted
+}
+
+const copy_first =
+  "# file: a\ntrusted.SGI_ACL_FILE={xfs_list}\nsystem.posix_acl_access={old_list}\n"
+
+test "XFS's copy may come before its list" {
+  Fs.write_file("a.attr", copy_first)
+  expect changes()
+    == ["a.attr:2: left out XFS's copy of the list", "a.attr:3: shifted named group 4 to 100004"]
+
+  expect setfattr(Fs.files["a.attr"])
+    == [SetAttribute { file: "a", name: "system.posix_acl_access", value: new_list }]
+}
+
+test "XFS's copy is left out even if its list doesn't change" {
+  Fs.write_file("a.attr", copy_first)
+  same_groups = Mapping(
+    [Range { source: 0, target: 100_000, count: 65_536 }],
+    [Range { source: 0, target: 0, count: 65_536 }],
+  )
+
+  expect idshift.shift(fake_folder(), same_groups).lines()
+    == ["a.attr:2: left out XFS's copy of the list"]
+
+  expect setfattr(Fs.files["a.attr"])
+    == [SetAttribute { file: "a", name: "system.posix_acl_access", value: old_list }]
+}
+
+test "XFS's copy is refused if its own record lacks the list that it copies" {
+  Fs.write_file(
+    "a.attr",
+    """
+      # file: a
+      system.posix_acl_access={old_list}
+      trusted.SGI_ACL_DEFAULT={xfs_list}
+
+      # file: b
+      trusted.SGI_ACL_FILE={xfs_list}
+
+      """,
+  )
+
+  expect refusals() == ["a.attr:3: {unsupported}", "a.attr:6: {unsupported}"]
+}
+
+test "a malformed list is refused, and XFS's copy of it isn't blamed" {
+  Fs.write_file("a.attr", copy_first.replace(old_list, each("0x02", "0x0", `"text"`)))
+  expect refusals() == ["a.attr:3: refused: the value is malformed, or isn't in hex or base64"]
 }
