@@ -20,6 +20,7 @@ pub type Change =
   | upgraded(Id)
   | mask_recomputed(Permissions, Permissions)
   | limited_to_old_mask(Permissions, Permissions)
+  | left_out_xfs_copy
 
 pub Change is Shown {
   fn text(self) -> Text {
@@ -29,6 +30,7 @@ pub Change is Shown {
       :upgraded(root) => "upgraded the capability, with root {root}"
       :mask_recomputed(from, to) => "recomputed the mask from {from} to {to}"
       :limited_to_old_mask(from, to) => "limited {from} to {to}, as the old mask did"
+      :left_out_xfs_copy => "left out XFS's copy of the list"
     }
   }
 }

@@ -125,11 +125,12 @@ fn bad_lines() -> List<Line> {
     refused("security.capability=0x01000002\n", :bad_value),
     refused("system.posix_acl_default=0x02000000\n", :bad_value),
     refused("system.nfs4_acl=0x00\n", :unsupported_attribute),
+    refused("trusted.SGI_ACL_FILES=0x00\n", :unsupported_attribute),
     refused("# shifted by idshift 00\n", :shifted_before),
   ]
 }
 
-type Flaw = Int where 0 <= it <= 6
+type Flaw = Int where 0 <= it <= 7
 
 test "a bad line anywhere halts the run, and each is reported where it is" (
   users: Spans,
@@ -147,6 +148,39 @@ test "a bad line anywhere halts the run, and each is reported where it is" (
   }
 
   expect_run(files, ranges, strict)
+}
+
+// The Bool is true for a default list.
+type XfsLine = list(Bool, AccessList) | xfs_copy(Bool, Text?) | note | comment
+data XfsRecord { lines: List<XfsLine>, has_gap: Bool }
+
+fn XfsRecord.has_list(self, is_default: Bool) -> Bool {
+  @lines.any(line => line is :list(which, _) and which == is_default)
+}
+
+fn XfsRecord.written(self, ranges: Ranges) -> List<Line> {
+  attributes = @lines.map(line => match line {
+    :list(is_default, list) => list.packed_line(ranges, is_default)
+    :xfs_copy(is_default, value) => plain.xfs_copy_line(is_default, value, @has_list(is_default))
+    :note => unchanged("user.system.posix_acl_access=trusted.SGI_ACL_FILE\n")
+    :comment => unchanged("# system.posix_acl_default=0x02000000\n")
+  })
+
+  [unchanged("# file: f\n")] + attributes + if @has_gap { [unchanged("\n")] } else { [] }
+}
+
+test "XFS's copy is left out just where its own record has the list, and else halts the run" (
+  users: Spans,
+  groups: Spans,
+  records: List<XfsRecord>,
+  strict: Bool,
+) {
+  ranges = Ranges(users, groups)
+  lines = records.flat_map(record => record.written(ranges))
+
+  // Most of these halt, so each is tried without its refused lines too.
+  accepted = lines.filter(line => not line.refusals.has(:unsupported_attribute))
+  expect_run([each(lines, accepted)], ranges, strict)
 }
 
 // These are odd but real names, which mustn't be taken for a stamp or an attribute.

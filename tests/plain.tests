@@ -105,14 +105,14 @@ fn shifted(entries: [Entry], ranges: Ranges) -> List<Entry?> {
 
 fn four_bytes(number: Int) -> List<u8> { List.filled_by(4, at => u8((number >> (8 * at)) % 256)) }
 
-fn packed(entries: [Entry]) -> Text {
+fn packed(entries: [Entry], is_default: Bool) -> Text {
   var value = four_bytes(2)
   for entry in entries {
     value.extend([u8(entry.tag), 0, u8(entry.bits), 0])
     value.extend(four_bytes(entry.id else 0xffff_ffff))
   }
 
-  "system.posix_acl_access=0s{codec.base64(value)}\n"
+  "system.posix_acl_{if is_default { "default" } else { "access" }}=0s{codec.base64(value)}\n"
 }
 
 pub data AccessList {
@@ -157,13 +157,21 @@ pub fn AccessList.lines(self, prefix: Str, ranges: Ranges) -> List<Line> {
 }
 
 // As getfattr prints it.
-pub fn AccessList.packed_line(self, ranges: Ranges) -> Line {
+pub fn AccessList.packed_line(self, ranges: Ranges, is_default: Bool = false) -> Line {
   Line {
-    before: packed(@entries(ranges)),
-    after: packed(shifted(@entries(ranges), ranges).filter_map(kept => kept)),
+    before: packed(@entries(ranges), is_default),
+    after: packed(shifted(@entries(ranges), ranges).filter_map(kept => kept), is_default),
     changes: @lines("", ranges).flat_map(line => line.changes),
-    refusals: @refusals(ranges, is_default: false),
+    refusals: @refusals(ranges, is_default),
   }
+}
+
+// `has_list` says whether its record has the attribute that it copies.
+pub fn xfs_copy_line(is_default: Bool, value: Str?, has_list: Bool) -> Line {
+  name = if is_default { "trusted.SGI_ACL_DEFAULT" } else { "trusted.SGI_ACL_FILE" }
+  before = if value is some(text) { "{name}={text.replace("\n", "")}\n" } else { "{name}\n" }
+  if not has_list { return refused(before, :unsupported_attribute) }
+  Line { before, after: "", changes: [:left_out_xfs_copy] }
 }
 
 // An old-style one has no root.
