@@ -12,6 +12,7 @@ None.
 6. A run that refuses anything changes nothing, unless a save itself fails.
 7. No file is shifted twice or left half written, even if a run is cut off and started again.
 8. An export that `setfacl --restore` or `setfattr --restore` accepted before a run is accepted by it afterwards, with no editing, and sets only what its own shifted records say.
+9. No copy of a list carries the old host's IDs into a shifted export, and no list is lost by leaving out its copy.
 
 ## Other rules
 - Records are in the text formats that `getfacl -n` and `getfattr -d` print.
@@ -25,6 +26,7 @@ None.
 - A record starts at a blank line or a `# file:` line. Its access list and its default list are separate, and only one that loses an entry has its mask recomputed. The mask stays when the last named entry goes.
 - A list has to have one `user::`, `group::` and `other::` entry, and one mask if it names anyone.
 - `system.posix_acl_access` and `system.posix_acl_default` attributes are shifted like any other list. Their values, and a capability's, have to be in hex or base64, and keep that encoding.
+- `trusted.SGI_ACL_FILE` is XFS's copy of `system.posix_acl_access`, and `trusted.SGI_ACL_DEFAULT` of `system.posix_acl_default`. A copy is left out if its own record has that attribute, before or after it, whatever the copy's value and in a strict run too. Otherwise it's refused. If the list's value is malformed, only the list is refused.
 - Other `system.` attributes and `trusted.SGI_ACL_` ones are refused, as is a `security.` one with an escape in its name, since they may hold IDs. The remaining `user.`, `trusted.`, `security.` and `btrfs.` attributes are kept as they are, and so are comments, line endings and the order of entries. Any other line is refused.
 - `security.nfs4_acl`, `security.NTACL`, `user.containers.override_stat`, `security.evm` and their like are among those that are kept, whatever IDs they hold.
 - A file that had any attribute before the run is stamped for setfattr, with an empty block: `# file: /dev/null/shifted by idshift …` and a blank line, 71 bytes in all. Any other file is stamped for setfacl, with the 54-byte comment `# shifted by idshift …`.

@@ -4,6 +4,7 @@ A Stet package for moving a container's file tree between hosts with different u
 - Owners, groups and named access-list entries are shifted.
 - An old-style file capability is upgraded to the form that carries the ID of the namespace's root, and a new-style one has its root shifted.
 - An entry or a capability whose ID has no mapping is dropped, or with `strict: true` halts the run. A list that loses an entry has its mask recomputed.
+- XFS's second copy of a list, `trusted.SGI_ACL_FILE` or `trusted.SGI_ACL_DEFAULT`, is left out, since the `system.` attribute in the same record restores the list. A copy without that attribute halts the run.
 
 It reports every change and refusal by file and line.
 
@@ -28,7 +29,7 @@ fn main() -> u8 {
   0
 }
 ```
-`report.files` has the same as data: each file's `name`, `status`, `changes` and `refusals`.
+`report.files` has the same as data: each file's `name`, `status`, `changes` and `refusals`. A copy that's left out is the change `:left_out_xfs_copy`, and never `:dropped`.
 
 Every file in the folder, and below it, has to hold the output of one of these. A file that has both is shifted too, but setfacl can't restore it.
 
@@ -90,7 +91,8 @@ Of the mapping:
 
 Of the text that's saved:
 
-- A saved file is a stamp, and then the lines that were read from that file, in order. Each owner, owning group, named entry and capability root is written as the image of the ID that was there, in a packed list too. Only an entry or a capability whose ID has no image is left out, and a line with no IDs is kept byte for byte.
+- A saved file is a stamp, and then the lines that were read from that file, in order. Each owner, owning group, named entry and capability root is written as the image of the ID that was there, in a packed list too. Only XFS's copy of a list, and an entry or a capability whose ID has no image, is left out. A line with no IDs is kept byte for byte.
+- No attribute whose name is spelled `trusted.SGI_ACL_…` is saved. A record with a copy is refused unless it has the `system.` attribute of that same list, which is never left out.
 - An owner's line, a line of a list, an attribute's value and a packed list each read back as they were written.
 - A capability is saved in the new form, with the same permitted, inheritable and effective bits. An old-style one's root is the image of user 0.
 
@@ -113,8 +115,9 @@ The proofs take Linux's way of deciding access from core/linux.stet, and the for
 A run that refused every file, or passed over one, would still meet the claims about saved text, lists and runs. These are tested:
 
 - That a good export is accepted and rewritten, that strict runs and bad lines halt, and that the report has every change and refusal by file and line. Whole folders are compared with a plain model, under drawn mappings and IDs of any size.
+- That XFS's copy is accepted and reported wherever its record has the list, against the same model. No real XFS was tried.
 - That a drop is refused for granting access only when it would, against a second model of Linux's decision.
-- That the rest of a changed line, such as its comment, is kept, and that NFS's and XFS's own access lists are refused. These have examples. NOTES.md says which attributes are kept as they are.
+- That the rest of a changed line, such as its comment, is kept, and that NFS's own access lists are refused. These have examples. NOTES.md says which attributes are kept as they are.
 - That a file is refused if another mapping stamped it, or its records have been edited since.
 - That a shifted export still restores, and sets only what its records say, against models of the two readers' assumed rules.
 - That no file is shifted twice or left half written, under simulated crashes, power cuts, disk failures and overlapping runs.

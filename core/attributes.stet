@@ -22,21 +22,50 @@ pub fn is_attribute(text: [u8]) -> Bool {
 
 // Returns none for an attribute that holds no IDs, such as an SELinux label.
 pub fn parse(line: [u8]) -> Attribute? fails Reason {
-  claim if succeeds { (result is none) == (kind_of(line) is none) }
+  claim if succeeds {
+    (result is none) == (kind_of(line) is none) and not is_from_xfs(line)
+  }
+
   claim if succeeds and result is some(found) {
     says(line, found.kind, found.value) and field_of(line) == found.field
   }
 
   (head, value) = line.cut('=')
   name = head.trim()
-  kind: Kind = match name {
-    "security.capability" => :capability
-    "system.posix_acl_access" => :access_list(:access)
-    "system.posix_acl_default" => :access_list(:default)
-    else => if may_hold_ids(name) { fail :unsupported_attribute } else { return none }
+  kind = kind_named(name) else {
+    if may_hold_ids(name) { fail :unsupported_attribute }
+    return none
   }
 
   decode(kind, value?.trim() else fail :bad_value)
+}
+
+fn kind_named(name: [u8]) -> Kind? {
+  match name {
+    "security.capability" => :capability
+    "system.posix_acl_access" => :access_list(:access)
+    "system.posix_acl_default" => :access_list(:default)
+    else => none
+  }
+}
+
+// Whether the line is this list's attribute, even if its value is malformed.
+pub fn is_list(line: [u8], scope: Scope) -> Bool {
+  claim result == (kind_of(line) == :access_list(scope))
+
+  kind_named(line.cut('=').0.trim()) == :access_list(scope)
+}
+
+// XFS shows root each list a second time, in a form of its own. Returns which list this line is
+// such a copy of.
+pub fn copied_list(line: [u8]) -> Scope? {
+  claim every scope: Scope { (result == scope) == is_copy_of(line, scope) }
+
+  match line.cut('=').0.trim() {
+    "trusted.SGI_ACL_FILE" => :access
+    "trusted.SGI_ACL_DEFAULT" => :default
+    else => none
+  }
 }
 
 // To pass one of these through would restore the source host's IDs. They're the access lists of
@@ -93,6 +122,15 @@ pub spec fn kind_of(line: [u8]) -> Kind? {
   if name == "system.posix_acl_access" { return :access_list(:access) }
   if name == "system.posix_acl_default" { return :access_list(:default) }
   none
+}
+
+pub spec fn is_from_xfs(line: [u8]) -> Bool {
+  line.cut('=').0.trim().starts_with("trusted.SGI_ACL_")
+}
+
+pub spec fn is_copy_of(line: [u8], scope: Scope) -> Bool {
+  name = line.cut('=').0.trim()
+  if scope == :access { name == "trusted.SGI_ACL_FILE" } else { name == "trusted.SGI_ACL_DEFAULT" }
 }
 
 pub spec fn field_of(line: [u8]) -> [u8] { (line.cut('=').1 else []).trim() }

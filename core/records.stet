@@ -45,8 +45,13 @@ pub fn rewrite(contents: [u8], policy: Policy) -> Rewrite {
     rest = rest[size..]
     number += 1
     parsed = syntax.parse_line(text) catch reason {
-      out.refuse(number, reason)
-      continue
+      // Junk and stamps are no part of any record.
+      if reason is :unknown_line | :shifted_before {
+        out.refuse(number, reason)
+        continue
+      }
+
+      Line.refused(reason)
     }
 
     if parsed is :record_boundary {
@@ -74,6 +79,12 @@ fn Rewrite.add_record(edit self, take record: List<RecordLine>, policy: Policy) 
     is_shifted_text(text_of(old record), @contents[old @contents.size..], policy.mapping)
   }
 
+  claim if @refusals.size == old @refusals.size {
+    every scope: Scope { has_list_for_copies(old record, scope) }
+  }
+
+  @note_xfs_copies(record, :access)
+  @note_xfs_copies(record, :default)
   @shift_listed_entries(edit record, :access, policy)
   @shift_listed_entries(edit record, :default, policy)
   for at, edit line in record {
@@ -91,6 +102,8 @@ fn Rewrite.add_record(edit self, take record: List<RecordLine>, policy: Policy) 
         :capability => @shift_capability(edit line, attribute, policy)
         :access_list(scope) => @shift_packed_list(edit line, attribute, scope, policy)
       }
+      :xfs_copy(_) => line.text.clear()
+      :refused(reason) => @refuse(line.number, reason)
       :entry(_) | :record_boundary | :without_ids => {}
     }
 
@@ -103,6 +116,34 @@ fn Rewrite.add_record(edit self, take record: List<RecordLine>, policy: Policy) 
     )
     @contents.extend(line.text)
   }
+}
+
+// A copy has the source host's IDs, so it's never saved. That loses nothing, even in a strict run,
+// if the record has the attribute that restores the list.
+fn Rewrite.note_xfs_copies(edit self, record: [RecordLine], scope: Scope) {
+  proved require are_lines_as_read(record)
+  claim @refusals.size >= old @refusals.size
+  claim if @refusals.size == old @refusals.size { has_list_for_copies(record, scope) }
+
+  if not record.any(line => line.is_copy_of(scope)) { return }
+  has_list = record.any(line => attributes.is_list(line.text, scope))
+  for at, line in record {
+    invariant @refusals.size >= old @refusals.size
+    invariant if @refusals.size == old @refusals.size and not has_list {
+      every earlier in record[..at] { not earlier.is_copy_of(scope) }
+    }
+
+    if not line.is_copy_of(scope) { continue }
+    if has_list {
+      @note(line.number, :left_out_xfs_copy)
+    } else {
+      @refuse(line.number, :unsupported_attribute)
+    }
+  }
+}
+
+fn RecordLine.is_copy_of(self, scope: Scope) -> Bool {
+  @parsed is :xfs_copy(copied) and copied == scope
 }
 
 fn Rewrite.shift_ownership(edit self, edit line: RecordLine, ownership: Ownership, policy: Policy) {
@@ -384,6 +425,8 @@ spec fn is_shifted_line(before: [u8], after: [u8], mapping: Mapping) -> Bool {
 spec fn shows_shifted(before: [u8], parsed: Line, after: [u8], mapping: Mapping) -> Bool {
   match parsed {
     :record_boundary | :without_ids => after == before
+    :xfs_copy(_) => after.size == 0
+    :refused(_) => false
     :ownership(found) => mapping.image(found.kind, found.id) is some(image)
       and syntax.says_ownership(after, found.kind, image)
     :entry(found) => shows_shifted_entry(after, found, mapping)
@@ -410,6 +453,15 @@ spec fn shows_shifted_entry(line: [u8], before: EntryLine, mapping: Mapping) -> 
 // The lines of two files are never taken together.
 spec fn is_one_record(record: [RecordLine]) -> Bool {
   every at in 1..record.size { not syntax.starts_record(record[at].text) }
+}
+
+// No list is lost by leaving out its copy, since a packed list's own line is never dropped.
+spec fn has_list_for_copies(record: [RecordLine], scope: Scope) -> Bool {
+  if any line in record { attributes.is_copy_of(line.text, scope) } {
+    any line in record { attributes.kind_of(line.text) == :access_list(scope) }
+  } else {
+    true
+  }
 }
 
 spec fn RecordLine.is_as_read(self) -> Bool { syntax.says(@text, @parsed) }

@@ -10,12 +10,15 @@ import ./lines
 import ./mapping { IdKind }
 import ./stamp
 
+// A line is `refused` if it's a comment, an entry or an attribute, but its value can't be shifted.
 pub type Line =
   | record_boundary
   | without_ids
   | ownership(Ownership)
   | entry(EntryLine)
   | attribute(Attribute)
+  | xfs_copy(Scope)
+  | refused(Reason)
 
 // `field` is the part of the line that a rewrite replaces.
 pub data Ownership { kind: IdKind, id: Id, field: [u8] }
@@ -26,10 +29,15 @@ pub fn parse_line(line: [u8]) -> Line fails Reason {
     says(line, result) and (result is :record_boundary) == starts_record(line)
   }
 
+  claim every scope: Scope {
+    if attributes.is_copy_of(line, scope) { succeeds and result == :xfs_copy(scope) }
+  }
+
   text = line.trim()
   if text.is_empty() { return :record_boundary }
   if text.strip_prefix("#") is some(comment) { return parse_comment(comment.trim()) }
   if not attributes.is_attribute(text) { return :entry(parse_entry(line)) }
+  if attributes.copied_list(line) is some(scope) { return :xfs_copy(scope) }
   if attributes.parse(line) is some(attribute) { :attribute(attribute) } else { :without_ids }
 }
 
@@ -157,6 +165,8 @@ pub spec fn says(line: [u8], parsed: Line) -> Bool {
       says_entry(line, found.scope, found.entry) and found.field == spelling(found.entry)
     :attribute(found) =>
       attributes.says(line, found.kind, found.value) and found.field == attributes.field_of(line)
+    :xfs_copy(scope) => attributes.is_copy_of(line, scope)
+    :refused(_) => every scope: Scope { not attributes.is_copy_of(line, scope) }
     :record_boundary => starts_record(line)
     :without_ids => holds_no_ids(line) and not starts_record(line)
   }
@@ -174,7 +184,9 @@ spec fn holds_no_ids(line: [u8]) -> Bool {
     return ownership_value(line, :user) is none and ownership_value(line, :group) is none
   }
 
-  attributes.has_namespace(text) and attributes.kind_of(line) is none
+  attributes.has_namespace(text)
+    and attributes.kind_of(line) is none
+    and not attributes.is_from_xfs(line)
 }
 
 pub spec fn says_ownership(line: [u8], kind: IdKind, id: Id) -> Bool {
