@@ -134,3 +134,9 @@ test "a malformed list is refused, and XFS's copy of it isn't blamed" {
   Fs.write_file("a.attr", copy_first.replace(old_list, each("0x02", "0x0", `"text"`)))
   expect refusals() == ["a.attr:3: refused: the value is malformed, or isn't in hex or base64"]
 }
+
+// setfattr reads \137 as _.
+test "XFS's copy can't get through by an escape in its name" {
+  Fs.write_file("a.attr", copy_first.replace("SGI_", `SGI\137`))
+  expect refusals() == ["a.attr:2: {unsupported}"]
+}
