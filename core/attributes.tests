@@ -29,3 +29,26 @@ test "a value has to be in hex or base64" {
 test "what getcap prints isn't mistaken for an attribute" {
   expect not is_attribute("ping.bin cap_net_raw=ep")
 }
+
+// Writes the bytes that are picked as setfattr's escapes. The namespace is left plain, since a line
+// isn't an attribute without it.
+fn trusted_name(name: Str, picked: [Size]) -> Text {
+  var spelled = "trusted."
+  for at, byte in name.bytes {
+    is_picked = picked.any(each => each % name.size == at)
+    spelled.add(if is_picked { "\\{Int(byte).to_radix(8, 3)}" } else { "{Char(byte)}" })
+  }
+
+  spelled
+}
+
+test "escapes neither hide one of XFS's names, nor make another name into one" (
+  picked: List<Size>,
+) {
+  xfs = trusted_name(each("SGI_ACL_FILE", "SGI_ACL_DEFAULT", "SGI_ACL_"), picked)
+  expect parse("{xfs}=0x00") fails :unsupported_attribute
+
+  for other in ["SGI_ACL", "SGI_CAP_FILE", "xSGI_ACL_FILE", "overlay.opaque", `SGI\`, `SGI\13`] {
+    expect parse("{trusted_name(other, picked)}=0x00") is none
+  }
+}
