@@ -27,7 +27,7 @@ None.
 - A list has to have one `user::`, `group::` and `other::` entry, and one mask if it names anyone.
 - `system.posix_acl_access` and `system.posix_acl_default` attributes are shifted like any other list. Their values, and a capability's, have to be in hex or base64, and keep that encoding.
 - `trusted.SGI_ACL_FILE` is XFS's copy of `system.posix_acl_access`, and `trusted.SGI_ACL_DEFAULT` of `system.posix_acl_default`. A copy is left out if its own record has that attribute, before or after it, whatever the copy's value and in a strict run too. Otherwise it's refused. If the list's value is malformed, only the list is refused.
-- Other `system.` attributes and `trusted.SGI_ACL_` ones are refused, as is a `security.` one with an escape in its name, since they may hold IDs. The remaining `user.`, `trusted.`, `security.` and `btrfs.` attributes are kept as they are, and so are comments, line endings and the order of entries. Any other line is refused.
+- Other `system.` attributes and `trusted.SGI_ACL_` ones are refused, since they may hold IDs. So is a `security.` one with an escape in its name, and a `trusted.SGI_ACL_` one that's spelled with an escape, even beside its list. The remaining `user.`, `trusted.`, `security.` and `btrfs.` attributes are kept as they are, and so are comments, line endings and the order of entries. Any other line is refused.
 - `security.nfs4_acl`, `security.NTACL`, `user.containers.override_stat`, `security.evm` and their like are among those that are kept, whatever IDs they hold.
 - A file that had any attribute before the run is stamped for setfattr, with an empty block: `# file: /dev/null/shifted by idshift …` and a blank line, 71 bytes in all. Any other file is stamped for setfacl, with the 54-byte comment `# shifted by idshift …`.
 - For rule 8, setfattr doesn't count as accepting an export that has no attributes.

@@ -73,7 +73,19 @@ pub fn copied_list(line: [u8]) -> Scope? {
 fn may_hold_ids(name: [u8]) -> Bool {
   name.starts_with("system.")
     or name.starts_with("trusted.SGI_ACL_")
-    or (name.starts_with("security.") and name.has('\\'))
+    or (name.has('\\')
+      and (name.starts_with("security.") or spells_prefix(name, "trusted.SGI_ACL_")))
+}
+
+// Whether the name begins with `prefix`, any byte of which may be written as an octal escape.
+fn spells_prefix(name: [u8], prefix: [u8]) -> Bool {
+  var rest = name
+  for byte in prefix {
+    escape = "\\{Int(byte).to_radix(8, 3)}"
+    rest = rest.strip_prefix([byte]) else rest.strip_prefix(escape) else return false
+  }
+
+  true
 }
 
 // The third encoding, quoted text, is refused because getfattr leaves a final zero byte out of it.
