@@ -140,3 +140,38 @@ test "XFS's copy can't get through by an escape in its name" {
   Fs.write_file("a.attr", copy_first.replace("SGI_", `SGI\137`))
   expect refusals() == ["a.attr:2: {unsupported}"]
 }
+
+const whole_record = "# file: a\n# owner: 0\n# group: 0\nuser::rw-\ngroup::r--\nother::r--\n"
+const cut_short = "refused: the export ends before this record's list"
+
+test "an export that ends before its last record's list halts the run" {
+  Fs.write_file("0.acl", whole_record)
+  ending = each("# owner: 10", "# owner: 1000\n# group: 1000\n# flags: s--\n")
+  Fs.write_file("a.acl", "{whole_record}\n# file: b\n{ending}")
+  expect refusals() == ["a.acl:8: {cut_short}"]
+}
+
+test "an export with no sign of a cut is shifted" {
+  (before, after) = each(
+    (whole_record.trim_end(), whole_record.trim_end().replace(": 0", ": 100000")),
+    (
+      "# file: b\n# owner: 1000\n# group: 1000\n\n",
+      "# file: b\n# owner: 101000\n# group: 101000\n\n",
+    ),
+    ("# owner: 1000", "# owner: 101000"),
+  )
+
+  Fs.write_file("a.acl", before)
+  _ = changes()
+  expect Fs.files["a.acl"].cut('\n').1?.utf8() == after
+}
+
+// An earlier version saved these bytes.
+test "an export that was cut short, and is already shifted, stays so" {
+  shifted = "# shifted by idshift 5c2bafcfaab2e26a7380365950711855\n# file: b\n# owner: 100010"
+  Fs.write_file("a.acl", shifted)
+  expect idshift.shift(fake_folder(), mapping()).files.map(file => file.status)
+    == [:already_shifted]
+
+  expect Fs.files["a.acl"].utf8() == shifted
+}
