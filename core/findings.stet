@@ -42,6 +42,7 @@ pub type Reason =
   | bad_value
   | unsupported_attribute
   | incomplete_list
+  | cut_short
   | drop_would_grant_access
   | shifted_before
   | not_a_file
@@ -56,6 +57,7 @@ pub Reason is Shown {
       :bad_value => "the value is malformed, or isn't in hex or base64"
       :unsupported_attribute => "this attribute may hold IDs, in a form that can't be shifted"
       :incomplete_list => "the list lacks or repeats its user::, group::, mask:: or other:: entry"
+      :cut_short => "the export ends before this record's list"
       :drop_would_grant_access =>
         "a drop would empty the mask, and Linux would then ignore the list"
       :shifted_before =>

@@ -213,3 +213,42 @@ test "the spaces and the comment around what's changed are kept" {
   out = lenient("{list}{left}{before}{right}")
   expect out.refusals == [] and out.contents.utf8() == "{list}{left}{after}{right}"
 }
+
+type Sort = blank | file | ownership | listed | other
+
+// What a line counts as doesn't depend on whether its value is refused.
+const sample_lines: List<(Sort, Str)> = [
+  (:blank, " \r"),
+  (:file, "# file: a"),
+  (:ownership, "# owner: 7"),
+  (:ownership, "#group:"),
+  (:listed, "default:user::rw-"),
+  (:listed, "user:alice:rw-"),
+  (:listed, "user.note=1"),
+  (:listed, "system.nfs4_acl=0x00"),
+  (:other, "# flags: s--"),
+  (:other, "user::r"),
+]
+
+// Returns the line that the export should be refused at.
+fn cut_at(sorts: [Sort]) -> Int? {
+  start = try sorts.find_last_where(sort => sort == :file)
+  last = sorts[start..]
+  if last.has(:ownership) and not last.has(:listed) and not last.has(:blank) {
+    start + 1
+  } else {
+    none
+  }
+}
+
+test "of all exports of up to four lines, just those that end before a list are cut short" {
+  ending = each("", "\n")
+  for size in 1..=4 {
+    for choice in 0..10.pow(size) {
+      chosen = List.filled_by(size, at => sample_lines[choice / 10.pow(at) % 10])
+      out = lenient(chosen.map(line => line.1).join("\n") + ending)
+      cuts = out.refusals.filter(refusal => refusal.reason == :cut_short)
+      expect cuts.size <= 1 and cuts.first()?.line == cut_at(chosen.map(line => line.0))
+    }
+  }
+}

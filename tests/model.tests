@@ -270,6 +270,35 @@ test "setfacl sets just what an export's shifted records say" (
   expect setfacl(saved, tree) is some(set) and set == setfacl(after, tree)
 }
 
+fn owners_in(contents: [u8]) -> List<Text> {
+  text = contents.utf8_lossy()
+  text.lines().filter_map(line => {
+    if line.cut(':').0 is "# owner" | "# group" and line.has(':') { some("{line}") } else { none }
+  })
+}
+
+test "wherever an export is cut, no file gets another owner or group than its own" (
+  users: Spans,
+  groups: Spans,
+  owners: [Owners; 2],
+  has_gap: Bool,
+) {
+  ranges = Ranges(users, groups)
+  list = [unchanged("user::rw-\ngroup::r--\nother::---\n{if has_gap { "\n" } else { "" }}")]
+  lines = owners.flat_map(each => [unchanged("# file: f\n")] + each.lines(ranges) + list)
+  (whole, right) = (text_before(lines), owners_in(text_after(lines)))
+  for size in 0..=whole.size {
+    Fs.write_file("export", whole[..size])
+    _ = idshift.shift(fake_folder(), Mapping(ranges.users, ranges.groups)) catch Halted(_) {
+      expect size < whole.size and Fs.files["export"].utf8() == whole[..size]
+      continue
+    }
+
+    saved = owners_in(Fs.files["export"])
+    expect saved == right[..saved.size]
+  }
+}
+
 fn expect_refused_at_stamp(mapping: Mapping) {
   before = copy Fs.files
   _ = idshift.shift(fake_folder(), mapping) catch Halted(halted) {
