@@ -24,6 +24,7 @@ None.
 - An entry with no mapping is dropped even if it shuts people out, and is reported as an ordinary drop. Without `group:70000:---`, that group's members get what `other::` gives.
 - IDs run from 0 to 4294967294. In text they have to be decimal with no leading zero, so an export with user names is refused.
 - A record starts at a blank line or a `# file:` line. Its access list and its default list are separate, and only one that loses an entry has its mask recomputed. The mask stays when the last named entry goes.
+- A file is refused as cut short, on its last record's `# file:` line, if that record has an `# owner:` or `# group:` line, no entry or attribute, and no blank line after it. Such lines count even if their values are refused, and half an entry doesn't. A file that's already shifted stays so.
 - A list has to have one `user::`, `group::` and `other::` entry, and one mask if it names anyone.
 - `system.posix_acl_access` and `system.posix_acl_default` attributes are shifted like any other list. Their values, and a capability's, have to be in hex or base64, and keep that encoding.
 - `trusted.SGI_ACL_FILE` is XFS's copy of `system.posix_acl_access`, and `trusted.SGI_ACL_DEFAULT` of `system.posix_acl_default`. A copy is left out if its own record has that attribute, before or after it, whatever the copy's value and in a strict run too. Otherwise it's refused. If the list's value is malformed, only the list is refused.

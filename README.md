@@ -38,6 +38,8 @@ Every file in the folder, and below it, has to hold the output of one of these. 
 
 **If anything is refused, `shift` fails and no file changes.** It can still stop between two saves: at a crash, a cancel or a failing or full disk, or at a rare file that can be written but not replaced, as in an append-only folder. Then you call it again with the same mapping. Each rewritten file begins with a stamp that says `shifted by idshift …`, so none is shifted twice.
 
+**Check that the exports were written in full.** One that was cut short halts the run if its last record has a `# file:` line and an owner or a group, and ends before its list, with no blank line. So does one that ends in a bad line or an incomplete list. Other cuts, such as one between two records, two attributes or a file's two lists, can't be told from whole exports, and what's left is shifted.
+
 **Keep a copy of the exports.** A dropped entry is gone from its file, and a run that's killed returns no report of what it had dropped by then.
 
 **Let nothing else write to the folder during a run,** including a run with another mapping. What it writes may be overwritten without warning.
@@ -116,6 +118,7 @@ A run that refused every file, or passed over one, would still meet the claims a
 
 - That a good export is accepted and rewritten, that strict runs and bad lines halt, and that the report has every change and refusal by file and line. Whole folders are compared with a plain model, under drawn mappings and IDs of any size.
 - That XFS's copy is accepted and reported wherever its record has the list, against the same model. No real XFS was tried. That a copy whose name is spelled with escapes is refused has its own test.
+- That an export which ends before its last record's list is refused, and that no cut of a getfacl export gives a file the wrong owner or group. Drawn exports are cut at every byte.
 - That a drop is refused for granting access only when it would, against a second model of Linux's decision.
 - That the rest of a changed line, such as its comment, is kept, and that NFS's own access lists are refused. These have examples. NOTES.md says which attributes are kept as they are.
 - That a file is refused if another mapping stamped it, or its records have been edited since.

@@ -64,6 +64,11 @@ pub fn rewrite(contents: [u8], policy: Policy) -> Rewrite {
     record.push(RecordLine { number, text, parsed })
   }
 
+  // An owner's ID that has lost its last digits is still an ID, but someone else's.
+  if record is [first, ..] and syntax.is_only_header(record.map(line => line.text[..])) {
+    out.refuse(first.number, :cut_short)
+  }
+
   spec (saved, text_read) = (out.contents, text_of(record))
   out.add_record(record, policy)
   proof shifted_texts_join(done, saved, text_read, out.contents[saved.size..], policy.mapping)

@@ -132,9 +132,10 @@ test "a drop that only takes write from a default list's mask is accepted" {
 }
 
 test "line endings, and names that aren't UTF-8, are kept" {
-  name = concat(["# file: caf", [0xe9], "\r\n"])
-  expect lenient(concat([name, "# owner: 1\r\n# group: 1"])).contents
-    == concat([name, "# owner: 100001\r\n# group: 200001"])
+  start = concat(["# file: caf", [0xe9], "\r\nuser.note=1\r\n"])
+  out = lenient(concat([start, "# owner: 1\r\n# group: 1"]))
+  expect out.refusals == []
+    and out.contents == concat([start, "# owner: 100001\r\n# group: 200001"])
 
   expect lenient("") == Rewrite {}
 }

@@ -113,6 +113,15 @@ fn parse_id(digits: [u8]) -> Id fails Reason {
   Id.of(number) else fail :not_an_id
 }
 
+// Whether a record names a file and its owner or group, and has no entry or attribute. It goes by
+// the text, since an owner's line counts even if its ID is refused.
+pub fn is_only_header(record: [[u8]]) -> Bool {
+  comments = record.filter_map(line => line.trim().strip_prefix("#")?.trim())
+  comments.size == record.size
+    and comments.any(comment => comment.starts_with("file:"))
+    and comments.any(comment => comment.starts_with("owner:") or comment.starts_with("group:"))
+}
+
 // Writes the `field` of an EntryLine.
 pub fn entry_text(entry: Entry) -> Text {
   claim result == spelling(entry)

@@ -243,7 +243,18 @@ test "setfattr sets just what an export's shifted records say" (
 
   // With no attribute at all, it isn't an export of attributes.
   if blocks.all(block => block.lines.all(line => line is :owners(_) | :comment)) { return }
-  lines = blocks.flat_map(block => block.around(block.lines.flat_map(line => line.lines(ranges))))
+  var lines =
+    blocks.flat_map(block => block.around(block.lines.flat_map(line => line.lines(ranges))))
+  last = blocks[blocks.size - 1].lines
+  has_owners = last.any(line => line is :owners(_))
+  if has_owners
+      and last.all(line => line is :owners(_) | :comment)
+      and layout.final_line_endings < 2 {
+    at = lines.find_last_where(line => line.before.starts_with("# file:"))
+      else panic("a block has one")
+    lines[at].refusals.push(:cut_short)
+  }
+
   (before, after, saved) = shift_lines(lines, ranges, layout) else return
   expect setfattr(before) is not none
   expect setfattr(saved) is some(set) and set == setfattr(after)
@@ -313,7 +324,7 @@ fn expect_refused_at_stamp(mapping: Mapping) {
 // Saves an export in either form, and shifts it. Returns whether that rewrote it.
 fn is_rewritten(owners: Owners, has_attribute: Bool, ranges: Ranges) -> Bool {
   attribute = if has_attribute { "user.note=1\n" } else { "" }
-  Fs.write_file("export", "# file: f\n{text_before(owners.lines(ranges))}{attribute}")
+  Fs.write_file("export", "# file: f\n{text_before(owners.lines(ranges))}{attribute}\n")
   report = idshift.shift(fake_folder(), Mapping(ranges.users, ranges.groups))
   report.files[0].status == :rewritten
 }
