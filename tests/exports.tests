@@ -175,3 +175,23 @@ test "an export that was cut short, and is already shifted, stays so" {
 
   expect Fs.files["a.acl"].utf8() == shifted
 }
+
+test "a name that isn't UTF-8 is reported by its own bytes" {
+  (name, shown) = each((concat(["caf", [0xe9]]), `caf\xe9`), (copy "café".bytes, "café"))
+  Fs.write_file(system.decode_file_name(name), "{whole_record}\n")
+  expect changes()
+    == ["{shown}:2: shifted owner 0 to 100000", "{shown}:3: shifted owning group 0 to 100000"]
+}
+
+test "a refusal and its failure show such a name in the same way" {
+  Fs.write_file(system.decode_file_name([0xff, 0x0a, 0x61]), "junk\n")
+  line = `\xff\x0aa:1: refused: this isn't a line of an exported record`
+  expect refusals() == [line] and "{halt()}" == "halted at {line}"
+}
+
+test "a folder that can't be listed is reported by its own bytes too" {
+  folder = system.decode_file_name([0xe9])
+  Fs.write_file("{folder}/a", "")
+  Fs.denied.push("{folder}/a")
+  expect refusals() == [`\xe9: refused: it couldn't be read or saved (denied)`]
+}
