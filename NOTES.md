@@ -1,7 +1,7 @@
 # Notes
 
 ## Open questions
-None.
+1. **Should a name that really has a backslash, `x` and two digits be told from an escape?** Files named `caf\xe9`, in those seven characters, and `caf` with the byte E9 look the same in the report's text. Taken as no, since names that are valid UTF-8 keep the way they're shown. `report.files` tells them apart. The alternative is to show every backslash as `\x5c`.
 
 ## What must always hold
 1. A mapping whose source ranges or target ranges overlap is refused before any record changes.
@@ -38,6 +38,7 @@ None.
 - A link or a special file is refused. So is a file that's over the grant's size cap, or would be once it's shifted and stamped, and one that needs a change but can't be opened for writing.
 - A crash may leave a hidden `.NAME.….saving~` file. Runs pass over these, and they can be deleted.
 - A run that halts goes on reading, so its report has every file's refusals. A report lists only the changes that were saved by its own run, and its line numbers are those from before the run.
+- In the text of a report or a failure, each byte of a name that isn't part of valid UTF-8 is shown as `\x` and its own two digits, as in `caf\xe9`. So are the bytes of a character that's unsafe to print, such as a line feed, and a backslash that doesn't begin such an escape.
 - A report exists only once `shift` returns, so the changes that a killed run saved are never reported.
 - Nothing else may write to the folder during a run. What's written to a file between its read and its save is overwritten, and the run succeeds.
 - A save can fail after the file has been replaced. That file is then `halted`, with both its changes and the refusal. If it can't be read back to find out, its changes are listed all the same.

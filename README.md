@@ -119,6 +119,7 @@ A run that refused every file, or passed over one, would still meet the claims a
 - That a good export is accepted and rewritten, that strict runs and bad lines halt, and that the report has every change and refusal by file and line. Whole folders are compared with a plain model, under drawn mappings and IDs of any size.
 - That XFS's copy is accepted and reported wherever its record has the list, against the same model. No real XFS was tried. That a copy whose name is spelled with escapes is refused has its own test.
 - That an export which ends before its last record's list is refused, and that no cut of a getfacl export gives a file the wrong owner or group. Drawn exports are cut at every byte.
+- That the report's text shows each byte of a name that isn't UTF-8 as `\x` and its own two digits.
 - That a drop is refused for granting access only when it would, against a second model of Linux's decision.
 - That the rest of a changed line, such as its comment, is kept, and that NFS's own access lists are refused. These have examples. NOTES.md says which attributes are kept as they are.
 - That a file is refused if another mapping stamped it, or its records have been edited since.

@@ -6,8 +6,9 @@ import ./findings { LineChange, Refusal }
 // `halted` means that the run stopped before it had finished with this file.
 pub type Status = rewritten | nothing_to_change | already_shifted | halted
 
-// `name` is relative to the folder. A file has changes if it was rewritten, or if it halted at a
-// save that failed too late to leave it as it was.
+// `name` is relative to the folder, and `system.raw_name_bytes` gives its bytes if it isn't UTF-8.
+// A file has changes if it was rewritten, or if it halted at a save that failed too late to leave
+// it as it was.
 pub data FileReport {
   name: Text,
   status: Status,
@@ -29,14 +30,30 @@ fn FileReport.change_lines(self) -> List<Text> {
 }
 
 fn FileReport.refusal_lines(self) -> List<Text> {
+  name = @printable_name()
   @refusals.map(each => match each.line {
-    some(line) => "{@printable_name()}:{line}: refused: {each.reason}"
-    none => "{@printable_name()}: refused: {each.reason}"
+    some(line) => "{name}:{line}: refused: {each.reason}"
+    none => "{name}: refused: {each.reason}"
   })
 }
 
-// A name with a line break in it could otherwise pass for a line of the report.
-fn FileReport.printable_name(self) -> Text { grants.escaped(@name, system.no_limit) }
+fn FileReport.printable_name(self) -> Text {
+  bytes = system.raw_name_bytes(@name)
+  var text = "", at = 0
+  while at < bytes.size {
+    if bytes.decode_char(at) is some((char, size)) {
+      text.push_char(char)
+      at += size
+    } else {
+      text.add("\\x{Int(bytes[at]).hex(2)}")
+      at += 1
+    }
+  }
+
+  // A name with a line break in it could otherwise pass for a line of the report. This leaves the
+  // escapes above as they are.
+  grants.escaped(text, system.no_limit)
+}
 
 // The run didn't finish, so the folder isn't ready to be restored. The report says why.
 pub data Halted { report: Report }

@@ -1,8 +1,9 @@
-// Runs the package on a real disk, with a link and with the exports of a large tree.
+// Runs the package on a real disk, with a link, an odd name and the exports of a large tree.
 import file_details
 import grants
 import idshift { Mapping, Range }
 import io
+import system
 
 const record_count = 200_000
 
@@ -57,8 +58,17 @@ fn refuses_a_link(dir: Path) {
   if io.read_text("{dir}/outside") != "# owner: 0\n" { panic("a file outside the folder changed") }
 }
 
+fn reports_a_name_by_its_bytes(dir: Path) {
+  io.save("{dir}/{system.decode_file_name(concat(["caf", [0xe9]]))}", "# owner: 0\n")
+  mapping = Mapping([Range { source: 0, target: 1, count: 1 }], [])
+  if idshift.shift(grants.writable(dir), mapping).lines() != [`caf\xe9:1: shifted owner 0 to 1`] {
+    panic("the name was garbled")
+  }
+}
+
 fn main() {
   io.with_temp_folder(dir => shifts_a_large_export(dir))
   io.with_temp_folder(dir => shifts_a_large_attribute_export_once(dir))
   io.with_temp_folder(dir => refuses_a_link(dir))
+  io.with_temp_folder(dir => reports_a_name_by_its_bytes(dir))
 }
