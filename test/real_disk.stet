@@ -45,6 +45,18 @@ fn shifts_a_large_attribute_export_once(dir: Path) {
   if records != after.repeat(record_count) { panic("the attribute export came out wrong") }
 }
 
+// A search of the whole record for each copy's list would take minutes.
+fn leaves_out_many_copies(dir: Path) {
+  list = "system.posix_acl_access=0x0200000001000700ffffffff04000500ffffffff20000500ffffffff\n"
+  copies = "trusted.SGI_ACL_FILE=0x00\n".repeat(record_count)
+  io.save("{dir}/tree.attr", "# file: f\n{copies}{list}")
+  report = idshift.shift(grants.writable(dir), Mapping([], []))
+  if report.lines().size != record_count { panic("a copy wasn't reported") }
+  if io.read_text("{dir}/tree.attr").cut_text("\n\n").1 != "# file: f\n{list}" {
+    panic("the export from XFS came out wrong")
+  }
+}
+
 fn refuses_a_link(dir: Path) {
   io.make_folders("{dir}/granted")
   io.save("{dir}/outside", "# owner: 0\n")
@@ -69,6 +81,7 @@ fn reports_a_name_by_its_bytes(dir: Path) {
 fn main() {
   io.with_temp_folder(dir => shifts_a_large_export(dir))
   io.with_temp_folder(dir => shifts_a_large_attribute_export_once(dir))
+  io.with_temp_folder(dir => leaves_out_many_copies(dir))
   io.with_temp_folder(dir => refuses_a_link(dir))
   io.with_temp_folder(dir => reports_a_name_by_its_bytes(dir))
 }
