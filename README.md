@@ -38,7 +38,7 @@ Every file in the folder, and below it, has to hold the output of one of these. 
 
 **If anything is refused, `shift` fails and no file changes.** It can still stop between two saves: at a crash, a cancel or a failing or full disk, or at a rare file that can be written but not replaced, as in an append-only folder. Then you call it again with the same mapping. Each rewritten file begins with a stamp that says `shifted by idshift …`, so none is shifted twice.
 
-**Check that the exports were written in full.** One that was cut short halts the run if its last record has a `# file:` line and an owner or a group, and ends before its list, with no blank line. So does one that ends in a bad line or an incomplete list. Other cuts, such as one between two records, two attributes or a file's two lists, can't be told from whole exports, and what's left is shifted.
+**Check that the exports were written in full.** One that was cut short halts the run if its last record has a `# file:` line and an owner or a group, and ends before its list, with no blank line. So does one that ends in a bad line or an incomplete list. Other cuts, such as one between two records, before a record's owner, between a file's two lists or in the value of an attribute that's kept, can't be told from whole exports. What's left is shifted, and the files that it leaves out keep the old host's IDs.
 
 **Keep a copy of the exports.** A dropped entry is gone from its file, and a run that's killed returns no report of what it had dropped by then.
 
@@ -117,8 +117,8 @@ The proofs take Linux's way of deciding access from core/linux.stet, and the for
 A run that refused every file, or passed over one, would still meet the claims about saved text, lists and runs. These are tested:
 
 - That a good export is accepted and rewritten, that strict runs and bad lines halt, and that the report has every change and refusal by file and line. Whole folders are compared with a plain model, under drawn mappings and IDs of any size.
-- That XFS's copy is accepted and reported wherever its record has the list, against the same model. No real XFS was tried. That a copy whose name is spelled with escapes is refused has its own test.
-- That an export which ends before its last record's list is refused, and that no cut of a getfacl export gives a file the wrong owner or group. Drawn exports are cut at every byte.
+- That XFS's copy is accepted and reported wherever its record has the list, against the same model. Also that a copy is refused if its name is spelled with escapes. No real XFS was tried.
+- That an export which ends before its last record's list is refused, and that no cut of a getfacl export gets the wrong owner or group saved. Drawn exports are cut at every byte.
 - That the report's text shows each byte of a name that isn't UTF-8 as `\x` and its own two digits.
 - That a drop is refused for granting access only when it would, against a second model of Linux's decision.
 - That the rest of a changed line, such as its comment, is kept, and that NFS's own access lists are refused. These have examples. NOTES.md says which attributes are kept as they are.
