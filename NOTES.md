@@ -1,7 +1,7 @@
 # Notes
 
 ## Open questions
-1. **Should a name that really has a backslash, `x` and two digits be told from an escape?** Files named `caf\xe9`, in those seven characters, and `caf` with the byte E9 look the same in the report's text. Taken as no, since names that are valid UTF-8 keep the way they're shown. `report.files` tells them apart. The alternative is to show every backslash as `\x5c`.
+1. **May a path be shown differently where it would pass for another line?** A `may gain` line begins with its path, so a file named `no mapping for user 0: 1 file, first a` could forge a line without any line break. Taken as yes: where a path, or a name that stands for one, begins such a line with `exports: `, `changes: ` or `no mapping for `, its first letter is shown as an escape, as in `\x6eo mapping for …`.
 
 ## What must always hold
 1. A mapping whose source ranges or target ranges overlap is refused before any record changes.
@@ -13,6 +13,9 @@
 7. No file is shifted twice or left half written, even if a run is cut off and started again.
 8. An export that `setfacl --restore` or `setfattr --restore` accepted before a run is accepted by it afterwards, with no editing, and sets only what its own shifted records say.
 9. No copy of a list carries the old host's IDs into a shifted export, and no list is lost by leaving out its copy.
+10. A preview writes nothing. A run straight after it reports the same changes and refusals, but for what only writing can show.
+11. If a drop gives more access to anyone whose user has a mapping, the summary has a `may gain` line for that file. For a default list, that's under the modes of rule 4.
+12. No path can pass for another line of the summary.
 
 ## Other rules
 - Records are in the text formats that `getfacl -n` and `getfattr -d` print.
@@ -21,7 +24,7 @@
 - A recomputed mask gives nobody more access. The remaining entries are first cut down to what the old mask let through, so `user:1000:rwx` under `mask::r--` becomes `user:1000:r--`, and the mask is then their union. Each cut is reported.
 - Linux doesn't consult a list whose mask is `---`, so someone shut out by `user:1000:---` gets what `other::` gives. A drop that would let them in that way is refused. So is one that would let them into a default list's new files, as when the mask becomes `--x` beside `other::r-x`.
 - A drop isn't refused for what it does under any other mode than those of rule 4. Under 0745, say, someone whom a default list shuts out can still get what `other::` gives.
-- An entry with no mapping is dropped even if it shuts people out, and is reported as an ordinary drop. Without `group:70000:---`, that group's members get what `other::` gives.
+- An entry with no mapping is dropped even if it shuts people out, and the report's line is that of an ordinary drop. Without `group:70000:---`, that group's members get what `other::` gives, which the summary says.
 - IDs run from 0 to 4294967294. In text they have to be decimal with no leading zero, so an export with user names is refused.
 - A record starts at a blank line or a `# file:` line. Its access list and its default list are separate, and only one that loses an entry has its mask recomputed. The mask stays when the last named entry goes.
 - A file is refused as cut short, on its last record's `# file:` line, if that record has an `# owner:` or `# group:` line, no entry or attribute, and no blank line after it. Such lines count even if their values are refused, and half an entry doesn't. A file that's already shifted stays so.
@@ -37,8 +40,13 @@
 - A file that another mapping stamped, or that was edited after it was stamped, is refused. To shift it again on purpose, delete its first line.
 - A link or a special file is refused. So is a file that's over the grant's size cap, or would be once it's shifted and stamped, and one that needs a change but can't be opened for writing.
 - A crash may leave a hidden `.NAME.….saving~` file. Runs pass over these, and they can be deleted.
-- A run that halts goes on reading, so its report has every file's refusals. A report lists only the changes that were saved by its own run, and its line numbers are those from before the run.
-- In the text of a report or a failure, each byte of a name that isn't part of valid UTF-8 is shown as `\x` and its own two digits, as in `caf\xe9`. So are the bytes of a character that's unsafe to print, such as a line feed, and a backslash that doesn't begin such an escape.
+- A run that halts goes on reading, so its report has every file's refusals. A run's report lists only the changes that it saved, and its line numbers are those from before the run. So a preview that halts lists no changes, and its summary has no `may gain` lines.
+- In the text of a report, a summary or a failure, each byte of a name or a path that isn't part of valid UTF-8 is shown as `\x` and its own two digits, as in `caf\xe9`. So are the bytes of a character that's unsafe to print, such as a line feed, and a backslash that doesn't begin such an escape. So one that really has the characters `\xe9` looks the same as one with the byte E9, and only the data tells them apart.
+- A change's or a refusal's path is what follows `# file: `, up to the LF or CR LF, on the nearest such line at or above its own, with no blank line between. A stamp isn't such a line. Any other line that starts a record is, however it's spaced, as in `#file:a`, and just one space after the colon is left out.
+- In a path, two backslashes stand for one, and a backslash with three octal digits up to 377 for that byte. Any other backslash is kept.
+- A summary counts the report's exports by status, and its lines as changes and refusals. Drops are among the changes, and leaving out XFS's copy isn't one.
+- A summary lists each ID that the report drops, or refuses for having no mapping: users and then groups, each by rising ID. Owners and capability roots are users. A path counts once, by its bytes, however many lines or exports have it, and the first is the first in the report. Where there's no path, the export's name and the line stand for it, so each such line counts as a file.
+- A summary has a `may gain` line for each dropped named group whose list's `other::` gives something that its entry, under the old mask, didn't, unless that mask was `---`. They're in the report's order, and identical lines are given once. Two files that only look the same share a line, and each is in the summary's data.
 - A report exists only once `shift` returns, so the changes that a killed run saved are never reported.
 - Nothing else may write to the folder during a run. What's written to a file between its read and its save is overwritten, and the run succeeds.
 - A save can fail after the file has been replaced. That file is then `halted`, with both its changes and the refusal. If it can't be read back to find out, its changes are listed all the same.
