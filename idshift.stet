@@ -47,3 +47,13 @@ pub fn shift(folder: grants.Writable, mapping: Mapping, strict: Bool = false) ->
     uses files {
   folders.shift(folder, records.Policy { mapping, is_strict: strict })
 }
+
+// Returns the report that `shift` would, or fails as it would, and only reads the folder. An export
+// that would be rewritten has the status `to_rewrite`.
+//
+// What only writing can show is left to `shift`, such as a locked export, or one that would outgrow
+// the size cap.
+pub fn preview(folder: grants.Readable, mapping: Mapping, strict: Bool = false) -> Report
+    fails Halted uses files.read {
+  folders.preview(folder, records.Policy { mapping, is_strict: strict })
+}

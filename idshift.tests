@@ -137,7 +137,7 @@ test "a file that another mapping shifted, or that has been added to, is refused
   }
 
   expect shift(fake_folder(), up_by(if is_edited { 1000 } else { 999 })) fails Halted {
-    report: Report { files: [file] },
+    report: Report { files: [file], is_preview: false },
   }
 }
 
@@ -310,4 +310,37 @@ test "a stamp depends on the whole of every range" {
   _ = shift(fake_folder(), Mapping(users, groups))
   expect Fs.files["a"].utf8()
     == "# shifted by idshift 84edb9b5cc92b638d9a6753e61ff1800\n# owner: 4000000007\n"
+}
+
+fn refusals_of_preview(folder: grants.Readable) -> List<Text> {
+  _ = preview(folder, sample_mapping()) catch Halted(halted) {
+    expect halted.report.is_preview
+    return halted.report.lines()
+  }
+
+  panic("the preview didn't halt")
+}
+
+test "a preview refuses a folder that can't be listed, as a run does" {
+  Fs.denied.push("empty")
+  expect refusals_of_preview(fake_folder().readable) == refusals_of(fake_folder())
+}
+
+test "a preview refuses a file that's over the size cap, and not one that would outgrow it" {
+  Fs.write_file("z", "# owner: 1\n".repeat(30))
+  tight = fake_folder().with_max_file_size(329)
+  expect refusals_of_preview(tight.readable) == refusals_of(tight)
+
+  enough_to_read = fake_folder().with_max_file_size(330)
+  expect preview(enough_to_read.readable, sample_mapping()).files[3].status == :to_rewrite
+}
+
+test "a preview doesn't even sync a file that's already shifted" {
+  _ = shift(fake_folder(), sample_mapping())
+  Fs.write_file(".a.1.saving~", "junk")
+  changes_tried = Fs.changes_tried
+  expect preview(fake_folder().readable, sample_mapping()).files.map(file => file.status)
+    == [:already_shifted, :nothing_to_change, :already_shifted]
+
+  expect Fs.changes_tried == changes_tried
 }

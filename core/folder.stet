@@ -27,10 +27,7 @@ pub fn shift(folder: grants.Writable, policy: Policy) -> Report fails Halted {
     rehearse_save,
   ]
 
-  entries = folder.readable.walk(_ => true) catch e {
-    fail Halted { report: Report { files: [untouched(e.path, refuse_file(:disk(e.reason)))] } }
-  }
-
+  entries = list_exports(folder.readable, is_preview: false)
   stamper = Stamper(policy.mapping)
   var plans = List<(Str, Plan)>()
   for entry in entries {
@@ -38,7 +35,6 @@ pub fn shift(folder: grants.Writable, policy: Policy) -> Report fails Halted {
       if plan is :save(contents, _) { was_planned(name, contents, policy) }
     }
 
-    if not is_export(entry) { continue }
     plan = plan_for(folder, entry, policy, stamper) catch e { refuse_file(:disk(e.reason)) }
     plans.push((entry.name, plan))
   }
@@ -66,6 +62,36 @@ pub fn shift(folder: grants.Writable, policy: Policy) -> Report fails Halted {
   Report { files }
 }
 
+pub fn preview(folder: grants.Readable, policy: Policy) -> Report fails Halted {
+  stamper = Stamper(policy.mapping)
+  var files = List<FileReport>()
+  for entry in list_exports(folder, is_preview: true) {
+    plan = read_plan(folder, entry, policy, stamper) catch e { refuse_file(:disk(e.reason)) }
+    files.push(match take plan {
+      :save(_, changes) => FileReport { name: entry.name, status: :to_rewrite, changes }
+      other => untouched(entry.name, other)
+    })
+  }
+
+  if files.all(file => file.status != :halted) { return Report { files, is_preview: true } }
+
+  // A run would halt before its first save, and so have no changes to report.
+  for edit file in files {
+    if file.status == :to_rewrite { file = FileReport { name: file.name, status: :halted } }
+  }
+
+  fail Halted { report: Report { files, is_preview: true } }
+}
+
+fn list_exports(folder: grants.Readable, is_preview: Bool) -> List<io.Entry> fails Halted {
+  entries = folder.walk(_ => true) catch e {
+    files = [untouched(e.path, refuse_file(:disk(e.reason)))]
+    fail Halted { report: Report { files, is_preview } }
+  }
+
+  entries.filter(entry => is_export(entry))
+}
+
 // A save that's in progress, or was cut off, keeps its data in a hidden file that a handle can't
 // read. The file that it was meant to replace is still whole.
 fn is_export(entry: io.Entry) -> Bool {
@@ -73,6 +99,7 @@ fn is_export(entry: io.Entry) -> Bool {
   entry.stat.kind != :folder and not (name.starts_with(".") and name.ends_with(".saving~"))
 }
 
+// Adds the checks that only writing can make.
 fn plan_for(folder: grants.Writable, entry: io.Entry, policy: Policy, stamper: Stamper) -> Plan
     fails io.Error {
   claim if succeeds and result is :save(contents, _) {
@@ -81,23 +108,31 @@ fn plan_for(folder: grants.Writable, entry: io.Entry, policy: Policy, stamper: S
     }
   }
 
+  plan = read_plan(folder.readable, entry, policy, stamper)
+  match plan {
+    // The run that saved it may have been cut off before the save was durable.
+    :leave(:already_shifted) => folder.sync_parent(entry.name)
+    :save(contents, _) => rehearse_save(folder, entry.name, contents)
+    :leave(_) | :refuse(_) => {}
+  }
+
+  plan
+}
+
+// A run and a preview both go by this.
+fn read_plan(folder: grants.Readable, entry: io.Entry, policy: Policy, stamper: Stamper) -> Plan
+    fails io.Error {
   // To pass over a link would leave the records behind it unshifted, with nothing said.
   if entry.stat.kind != :file { return refuse_file(:not_a_file) }
 
-  before = folder.readable.read(entry.name)
-  if stamper.has_stamped(before) {
-    // The run that saved it may have been cut off before the save was durable.
-    folder.sync_parent(entry.name)
-    return :leave(:already_shifted)
-  }
+  before = folder.read(entry.name)
+  if stamper.has_stamped(before) { return :leave(:already_shifted) }
 
   rewrite = records.rewrite(before, policy)
   if not rewrite.refusals.is_empty() { return :refuse(rewrite.refusals) }
   if rewrite.changes.is_empty() { return :leave(:nothing_to_change) }
 
-  after = stamper.stamped(rewrite.contents, stamp.form_for(before))
-  rehearse_save(folder, entry.name, after)
-  :save(after, rewrite.changes)
+  :save(stamper.stamped(rewrite.contents, stamp.form_for(before)), rewrite.changes)
 }
 
 data Abandoned {}

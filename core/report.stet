@@ -2,13 +2,14 @@ import grants
 import system
 import ./findings { LineChange, Refusal }
 
+// `to_rewrite` is what a preview says in place of `rewritten`.
 // `already_shifted` means that an earlier run with this mapping rewrote the file.
 // `halted` means that the run stopped before it had finished with this file.
-pub type Status = rewritten | nothing_to_change | already_shifted | halted
+pub type Status = rewritten | to_rewrite | nothing_to_change | already_shifted | halted
 
 // `name` is relative to the folder, and `system.raw_name_bytes` gives its bytes if it isn't UTF-8.
-// A file has changes if it was rewritten, or if it halted at a save that failed too late to leave
-// it as it was.
+// A file has changes if it was rewritten or would be, or if it halted at a save that failed too
+// late to leave it as it was.
 pub data FileReport {
   name: Text,
   status: Status,
@@ -17,7 +18,7 @@ pub data FileReport {
 }
 
 // The files are in order of name, and each one's changes and refusals are in order of line.
-pub data Report { files: List<FileReport> }
+pub data Report { files: List<FileReport>, is_preview: Bool = false }
 
 // Returns a line such as "etc.acl:2: shifted owner 0 to 100000" for each change and refusal.
 pub fn Report.lines(self) -> List<Text> {

@@ -1,4 +1,5 @@
-// A small migration tool that uses the package. It shifts a folder, and prints the report.
+// A small migration tool that uses the package. It shifts a folder or previews that, and prints
+// the report.
 import cli
 import grants
 import idshift { Mapping, Range }
@@ -11,6 +12,7 @@ data Options {
   users: List<Text>,   // a range of user IDs, which may be repeated
   groups: List<Text>,  // a range of group IDs, which may be repeated
   strict: Bool,        // halt at an unmapped ID, and don't drop its entry
+  preview: Bool,       // report what a run would do, and change nothing
 }
 
 Options is cli.Cli {
@@ -38,7 +40,13 @@ fn main() -> u8 {
 
   mapping = Mapping(users, groups)
   folder = grants.writable(options.folder.path()).with_max_file_size(max_file_size)
-  report = idshift.shift(folder, mapping, options.strict) catch halted {
+  report = {
+    if options.preview {
+      idshift.preview(folder.readable, mapping, options.strict)
+    } else {
+      idshift.shift(folder, mapping, options.strict)
+    }
+  } catch halted {
     for line in halted.report.lines() { Console.print(line) }
     return 1
   }

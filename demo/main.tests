@@ -45,3 +45,11 @@ test "a strict run, overlapping ranges or a bad command line changes nothing" {
   expect run("exports --users 0:100000:65536") == (2, "")
   expect Fs.files == before
 }
+
+test "a preview prints what the run then does, and changes nothing" {
+  command = "exports {ranges} {each("", "--strict")}"
+  before = copy Fs.files
+  previewed = run("{command} --preview")
+  expect Fs.files == before
+  expect run(command) == previewed
+}

@@ -35,22 +35,46 @@ fn finished_report(name: Str, lines: [Line]) -> FileReport {
 // In order of name, as in a report.
 const names: List<Str> = ["a.txt", "a/export", "b"]
 
-// Shifts a folder of these files, and checks every byte of it, and the whole report.
+// Checks that a preview writes nothing, and gives what the model expects of a run.
+fn expect_preview(mapping: Mapping, strict: Bool, should_halt: Bool, of_run: [FileReport]) {
+  changes_tried = Fs.changes_tried
+  (has_halted, report) = (
+    false,
+    idshift.preview(fake_folder().readable, mapping, strict),
+  ) catch Halted(halted) {
+    (true, halted.report)
+  }
+
+  expect has_halted == should_halt and report.is_preview and Fs.changes_tried == changes_tried
+  expect report.files == of_run.map(file => {
+    if file.status == :rewritten { FileReport { ..file, status: :to_rewrite } } else { file }
+  })
+}
+
+// Previews and shifts a folder of these files, and checks every byte of it, and the whole report.
 fn expect_run(files: [List<Line>], ranges: Ranges, strict: Bool) {
   for at, lines in files { Fs.write_file(names[at], text_before(lines)) }
   disk_before = copy Fs.files
   should_halt = files.any(lines => lines.any(line => not line.refusals_if(strict).is_empty()))
 
+  expected = List.filled_by(files.size, at => {
+    if should_halt {
+      halted_report(names[at], files[at], strict)
+    } else {
+      finished_report(names[at], files[at])
+    }
+  })
+
   mapping = Mapping(ranges.users, ranges.groups)
+  expect_preview(mapping, strict, should_halt, expected)
   report = idshift.shift(fake_folder(), mapping, strict) catch halted {
     expect should_halt and Fs.files == disk_before
-    expect halted.report.files
-      == List.filled_by(files.size, at => halted_report(names[at], files[at], strict))
+    expect halted.report.files == expected
     return
   }
 
   expect not should_halt and Fs.files.size == files.size
-  expect report.files == List.filled_by(files.size, at => finished_report(names[at], files[at]))
+  expect report.files == expected
   for at, lines in files {
     saved = Fs.files[names[at]]
     after = text_after(lines)

@@ -89,7 +89,10 @@ fn expect_shifted_before(mapping: Mapping, line: Int) {
   before = copy Fs.files
   refusals = [Refusal { line, reason: :shifted_before }]
   file = FileReport { name: "rootfs.attr", status: :halted, refusals }
-  expect idshift.shift(fake_folder(), mapping) fails Halted { report: Report { files: [file] } }
+  expect idshift.shift(fake_folder(), mapping) fails Halted {
+    report: Report { files: [file], is_preview: false },
+  }
+
   expect Fs.files == before
 }
 
