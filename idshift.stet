@@ -12,6 +12,7 @@ import ./core/findings
 import ./core/folder as folders
 import ./core/id_map
 import ./core/mapping as mappings
+import ./core/paths
 import ./core/records
 import ./core/report
 
@@ -26,6 +27,7 @@ pub type Report = report.Report
 pub type FileReport = report.FileReport
 pub type Status = report.Status
 pub type Halted = report.Halted
+pub type FilePath = paths.FilePath
 pub type LineChange = findings.LineChange
 pub type Change = findings.Change
 pub type Refusal = findings.Refusal

@@ -2,6 +2,7 @@
 import system
 import ./acl { Permissions }
 import ./id_map { Id }
+import ./paths { FilePath }
 
 // What an ID stood for in its record.
 pub table Role    | description: Str {
@@ -69,8 +70,9 @@ pub Reason is Shown {
   }
 }
 
-// Lines count from 1, in the file as it was before the run.
-pub data LineChange { line: Int, change: Change }
+// Lines count from 1, in the file as it was before the run. There's no path if the line's record
+// has no `# file:` line.
+pub data LineChange { line: Int, change: Change, path: FilePath? = none }
 
-// There's no line if the whole file was refused.
-pub data Refusal { line: Int?, reason: Reason }
+// There's no line or path if the whole file was refused.
+pub data Refusal { line: Int?, reason: Reason, path: FilePath? = none }

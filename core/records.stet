@@ -10,13 +10,16 @@ import ./lines
 import ./linux
 import ./mapping { IdKind, Mapping }
 import ./packed_acl
+import ./paths { FilePath }
 import ./syntax { EntryLine, Line, Ownership }
 
 // If there are refusals, `contents` still has IDs of the source host, and mustn't be saved.
+// `path` is that of the record that's being read, and is none at the end.
 pub data Rewrite {
   contents: List<u8> = [],
   changes: List<LineChange> = [],
   refusals: List<Refusal> = [],
+  path: FilePath? = none,
 }
 
 pub data Policy { mapping: read Mapping, is_strict: Bool }
@@ -59,6 +62,7 @@ pub fn rewrite(contents: [u8], policy: Policy) -> Rewrite {
       out.add_record(replace(edit record, []), policy)
       proof shifted_texts_join(done, saved, text_read, out.contents[saved.size..], policy.mapping)
       spec done = done + text_read
+      out.path = paths.of_record(text)
     }
 
     record.push(RecordLine { number, text, parsed })
@@ -72,6 +76,7 @@ pub fn rewrite(contents: [u8], policy: Policy) -> Rewrite {
   spec (saved, text_read) = (out.contents, text_of(record))
   out.add_record(record, policy)
   proof shifted_texts_join(done, saved, text_read, out.contents[saved.size..], policy.mapping)
+  out.path = none
   out.changes.sort_by_int(change => change.line)
   out.refusals.sort_by_int(refusal => refusal.line else panic("these are all on a line"))
   out
@@ -384,8 +389,13 @@ fn Rewrite.note_unmapped(edit self, line: Int, role: Role, id: Id, policy: Polic
   }
 }
 
-fn Rewrite.note(edit self, line: Int, change: Change) { @changes.push(LineChange { line, change }) }
-fn Rewrite.refuse(edit self, line: Int, reason: Reason) { @refusals.push(Refusal { line, reason }) }
+fn Rewrite.note(edit self, line: Int, change: Change) {
+  @changes.push(LineChange { line, change, path: @path })
+}
+
+fn Rewrite.refuse(edit self, line: Int, reason: Reason) {
+  @refusals.push(Refusal { line, reason, path: @path })
+}
 
 fn RecordLine.replace_value(edit self, attribute: Attribute, value: [u8]) {
   proved require syntax.says(@text, :attribute(attribute))

@@ -8,6 +8,8 @@ fn strict(text: [u8]) -> Rewrite {
   rewrite(text, Policy { mapping: sample_mapping(), is_strict: true })
 }
 
+fn path_of(text: [u8]) -> FilePath { Frozen.of(copy text) }
+
 fn Rewrite.change_lines(self) -> List<Text> { @changes.map(each => "{each.line}: {each.change}") }
 
 const shared_folder = """
@@ -62,7 +64,7 @@ test "a record's IDs are shifted, and only the list that loses an entry gets a n
 
 test "a strict run refuses an entry that it would have dropped" {
   expect strict(shared_folder).refusals
-    == [Refusal { line: 8, reason: :unmapped(:named_group, 5000) }]
+    == [Refusal { line: 8, reason: :unmapped(:named_group, 5000), path: path_of("srv/shared") }]
 }
 
 test "each record has its own lists, whichever way it's set apart" {
@@ -175,10 +177,11 @@ test "a capability whose root has no mapping is dropped, or refused by a strict 
   text = "# file: a\nsecurity.capability=0x0100000300200000000000000000000000000000d0070000\n"
   expect lenient(text) == Rewrite {
     contents: copy "# file: a\n".bytes,
-    changes: [LineChange { line: 2, change: :dropped(:capability_root, 2000) }],
+    changes: [LineChange { line: 2, change: :dropped(:capability_root, 2000), path: path_of("a") }],
   }
 
-  expect strict(text).refusals == [Refusal { line: 2, reason: :unmapped(:capability_root, 2000) }]
+  expect strict(text).refusals
+    == [Refusal { line: 2, reason: :unmapped(:capability_root, 2000), path: path_of("a") }]
 }
 
 test "an access list that getfattr exported is shifted like any other" {
@@ -250,6 +253,41 @@ test "of all exports of up to four lines, just those that end before a list are 
       out = lenient(chosen.map(line => line.1).join("\n") + ending)
       cuts = out.refusals.filter(refusal => refusal.reason == :cut_short)
       expect cuts.size <= 1 and cuts.first()?.line == cut_at(chosen.map(line => line.0))
+    }
+  }
+}
+
+// Each line but the first two is reported, as a change or as a refusal.
+const lines_near_paths: List<Str> = [
+  " ",
+  "# file: ",
+  "# file: /dev/null/shifted by idshift 00",
+  "# shifted by idshift 00",
+  "# owner: 7",
+  "# group: 5000",
+  "junk: a",
+]
+
+// Each `# file:` line's path is its own number.
+fn nearest_path(chosen: [Int], line: Int) -> FilePath? {
+  at = try chosen[..line].find_last_where(which => which < 2)
+  if chosen[at] == 1 { path_of("{at + 1}") } else { none }
+}
+
+test "in all exports of five lines, what's reported has the nearest path above it" {
+  ending = each("\n", "\r\n")
+  for choice in 0..7.pow(5) {
+    chosen = List.filled_by(5, at => choice / 7.pow(at) % 7)
+    var text = ""
+    for at, which in chosen {
+      text.add("{lines_near_paths[which]}{if which == 1 { "{at + 1}" } else { "" }}{ending}")
+    }
+
+    out = lenient(text)
+    expect out.changes.size + out.refusals.size >= chosen.count(which => which >= 2)
+    for each in out.changes { expect each.path == nearest_path(chosen, each.line) }
+    for each in out.refusals {
+      expect each.line is some(line) and each.path == nearest_path(chosen, line)
     }
   }
 }

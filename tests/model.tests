@@ -1,6 +1,6 @@
 // Compares the package, as its users see it, with the plain model in plain.tests.
 import grants { fake_folder }
-import idshift { FileReport, Halted, LineChange, Mapping, Range, Refusal }
+import idshift { FilePath, FileReport, Halted, LineChange, Mapping, Range, Refusal }
 import system { FakeDisk }
 import ./drawn { Mapped, Someone, Spans }
 import ./plain { AccessList, Capability, Line, Ranges, refused, unchanged }
@@ -11,11 +11,25 @@ with Fs, Disk, FileInfo, FileControl = FakeDisk.new()
 fn text_before(lines: [Line]) -> Text { lines.map(line => line.before).join("") }
 fn text_after(lines: [Line]) -> Text { lines.map(line => line.after).join("") }
 
+// The paths in these tests have no escapes.
+fn path_at(lines: [Line], at: Int) -> FilePath? {
+  for line in reverse lines[..at + 1] {
+    if line.before.is_blank() { return none }
+    if line.before.strip_prefix("# file: ") is some(path) {
+      return Frozen.of(copy path.trim_suffix("\n").bytes)
+    }
+  }
+
+  none
+}
+
 // What a run that saves nothing should say of a file.
 fn halted_report(name: Str, lines: [Line], strict: Bool) -> FileReport {
   var refusals = List<Refusal>()
   for at, line in lines {
-    for reason in line.refusals_if(strict) { refusals.push(Refusal { line: at + 1, reason }) }
+    for reason in line.refusals_if(strict) {
+      refusals.push(Refusal { line: at + 1, reason, path: path_at(lines, at) })
+    }
   }
 
   is_done = refusals.is_empty() and text_before(lines) == text_after(lines)
@@ -25,7 +39,9 @@ fn halted_report(name: Str, lines: [Line], strict: Bool) -> FileReport {
 fn finished_report(name: Str, lines: [Line]) -> FileReport {
   var changes = List<LineChange>()
   for at, line in lines {
-    for change in line.changes { changes.push(LineChange { line: at + 1, change }) }
+    for change in line.changes {
+      changes.push(LineChange { line: at + 1, change, path: path_at(lines, at) })
+    }
   }
 
   is_same = text_before(lines) == text_after(lines)
