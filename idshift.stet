@@ -15,6 +15,7 @@ import ./core/mapping as mappings
 import ./core/paths
 import ./core/records
 import ./core/report
+import ./core/summary
 
 pub type Id = id_map.Id
 pub type Range = id_map.Range
@@ -34,6 +35,11 @@ pub type Refusal = findings.Refusal
 pub type Reason = findings.Reason
 pub type Role = findings.Role
 pub type Permissions = acl.Permissions
+
+pub type Summary = summary.Summary
+pub type SummaryLines = summary.SummaryLines
+pub type UnmappedId = summary.UnmappedId
+pub type Place = summary.Place
 
 // Rewrites every file in `folder` and below it. Each has to hold what `getfacl -n` or `getfattr -d`
 // prints.

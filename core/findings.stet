@@ -2,15 +2,16 @@
 import system
 import ./acl { Permissions }
 import ./id_map { Id }
+import ./mapping { IdKind }
 import ./paths { FilePath }
 
 // What an ID stood for in its record.
-pub table Role    | description: Str {
-  owner           | "owner"
-  owning_group    | "owning group"
-  named_user      | "named user"
-  named_group     | "named group"
-  capability_root | "capability root"
+pub table Role    | description: Str  | kind: IdKind {
+  owner           | "owner"           | :user
+  owning_group    | "owning group"    | :group
+  named_user      | "named user"      | :user
+  named_group     | "named group"     | :group
+  capability_root | "capability root" | :user
 }
 
 // Where a case has two values, they're the old one and the new one. `upgraded` has the root ID

@@ -1,6 +1,7 @@
 import grants
 import system
 import ./findings { LineChange, Refusal }
+import ./summary { Summary }
 
 // `to_rewrite` is what a preview says in place of `rewritten`.
 // `already_shifted` means that an earlier run with this mapping rewrote the file.
@@ -25,21 +26,25 @@ pub fn Report.lines(self) -> List<Text> {
   @files.flat_map(file => file.change_lines() + file.refusal_lines())
 }
 
+pub fn Report.summary(self) -> Summary { summary.of(self) }
+
 fn FileReport.change_lines(self) -> List<Text> {
-  name = @printable_name()
+  name = printable_name(@name)
   @changes.map(each => "{name}:{each.line}: {each.change}")
 }
 
 fn FileReport.refusal_lines(self) -> List<Text> {
-  name = @printable_name()
+  name = printable_name(@name)
   @refusals.map(each => match each.line {
     some(line) => "{name}:{line}: refused: {each.reason}"
     none => "{name}: refused: {each.reason}"
   })
 }
 
-fn FileReport.printable_name(self) -> Text {
-  bytes = system.raw_name_bytes(@name)
+pub fn printable_name(name: Str) -> Text { printable(system.raw_name_bytes(name)) }
+
+// Shows the bytes of a name or a path.
+pub fn printable(bytes: [u8]) -> Text {
   var text = "", at = 0
   while at < bytes.size {
     if bytes.decode_char(at) is some((char, size)) {

@@ -1,8 +1,8 @@
 // A small migration tool that uses the package. It shifts a folder or previews that, and prints
-// the report.
+// the report or its summary.
 import cli
 import grants
-import idshift { Mapping, Range }
+import idshift { Mapping, Range, Report }
 
 const max_file_size = 256 << 20
 
@@ -13,6 +13,7 @@ data Options {
   groups: List<Text>,  // a range of group IDs, which may be repeated
   strict: Bool,        // halt at an unmapped ID, and don't drop its entry
   preview: Bool,       // report what a run would do, and change nothing
+  summary: Bool,       // print a summary in place of the report
 }
 
 Options is cli.Cli {
@@ -26,6 +27,14 @@ fn parse_range(text: Str) -> Range {
     else fail cli.invalid("demo", "a range is SOURCE:TARGET:COUNT")
 
   Range { source, target, count }
+}
+
+fn print(report: Report, as_summary: Bool) {
+  if as_summary {
+    for line in report.summary().lines() { Console.print(line) }
+  } else {
+    for line in report.lines() { Console.print(line) }
+  }
 }
 
 fn main() -> u8 {
@@ -47,10 +56,10 @@ fn main() -> u8 {
       idshift.shift(folder, mapping, options.strict)
     }
   } catch halted {
-    for line in halted.report.lines() { Console.print(line) }
+    print(halted.report, options.summary)
     return 1
   }
 
-  for line in report.lines() { Console.print(line) }
+  print(report, options.summary)
   0
 }

@@ -53,3 +53,20 @@ test "a preview prints what the run then does, and changes nothing" {
   expect Fs.files == before
   expect run(command) == previewed
 }
+
+test "a summary is printed in place of the report, as the README shows" {
+  unmapped = "no mapping for user 70000: 1 file, first srv/shared\n"
+  expect run("exports {ranges} --preview --strict --summary")
+    == (
+      1,
+      "exports: 0 to rewrite, 0 unchanged, 0 already shifted, 2 halted\n"
+        + "changes: 0, drops: 0, refusals: 1\n{unmapped}",
+    )
+
+  expect run("exports {ranges} --summary")
+    == (
+      0,
+      "exports: 2 rewritten, 0 unchanged, 0 already shifted, 0 halted\n"
+        + "changes: 6, drops: 1, refusals: 0\n{unmapped}",
+    )
+}

@@ -1,0 +1,137 @@
+// Sums up a report by ID and by file.
+import ./findings { Role }
+import ./id_map { Id }
+import ./mapping { IdKind }
+import ./paths { FilePath }
+import ./report { FileReport, Report }
+
+// The first four numbers count exports, and in a preview `rewritten` has those that would be. The
+// other three count the report's lines, and drops are among the changes.
+pub data Summary {
+  is_preview: Bool,
+  rewritten: Int,
+  unchanged: Int,
+  already_shifted: Int,
+  halted: Int,
+  changes: Int,
+  drops: Int,
+  refusals: Int,
+  unmapped: List<UnmappedId>,  // users and then groups, each by rising ID
+}
+
+// An ID that was dropped or refused for having no mapping. `files` counts the places that have it.
+pub data UnmappedId { kind: IdKind, id: Id, files: Int, first: Place }
+
+// A file of the tree. Where a record has no path, the export's name and the line stand for it.
+pub type Place = path(FilePath) | line(Frozen<Text>, Int)
+
+pub Place is Shown {
+  fn text(self) -> Text {
+    match self {
+      :path(path) => report.printable(path.value)
+      :line(name, line) => "{report.printable_name(name.value)}:{line}"
+    }
+  }
+}
+
+pub fn of(whole: Report) -> Summary {
+  files = whole.files
+  Summary {
+    is_preview: whole.is_preview,
+    rewritten: files.count(file => file.status is :rewritten | :to_rewrite),
+    unchanged: files.count(file => file.status == :nothing_to_change),
+    already_shifted: files.count(file => file.status == :already_shifted),
+    halted: files.count(file => file.status == :halted),
+    changes: total(files, file => file.changes.size),
+    drops: total(files, file => file.changes.count(each => each.change is :dropped(_, _))),
+    refusals: total(files, file => file.refusals.size),
+    unmapped: unmapped_ids(files),
+  }
+}
+
+fn total(files: [FileReport], count: fn(FileReport) -> Int) -> Int {
+  var sum = 0
+  for file in files { sum += count(file) }
+  sum
+}
+
+fn unmapped_ids(files: [FileReport]) -> List<UnmappedId> {
+  var tally = Tally {}
+  for file in files {
+    name = Frozen.of(file.name)
+    for each in file.changes {
+      :dropped(role, id) = each.change else continue
+      tally.add(role, id, place_of(each.path, name, each.line))
+    }
+
+    for each in file.refusals {
+      :unmapped(role, id) = each.reason else continue
+      line = each.line else panic("an ID is on a line")
+      tally.add(role, id, place_of(each.path, name, line))
+    }
+  }
+
+  var ids = tally.ids.values()
+  ids.sort_by(each => (each.kind == :group, each.id))
+  ids
+}
+
+fn place_of(path: FilePath?, name: Frozen<Text>, line: Int) -> Place {
+  if path is some(known) { :path(known) } else { :line(name, line) }
+}
+
+type Tally {
+  ids: Map<(IdKind, Id), UnmappedId> = Map(),
+  places: Places = Places {},
+  counted: Set<(Int, u32, IdKind)> = Set(),
+}
+
+fn Tally.add(edit self, role: Role, id: Id, place: Place) {
+  kind = role.kind
+  if not @counted.add((@places.number(place), u32(id), kind)) { return }
+  edit found = @ids.get_or_insert((kind, id), UnmappedId { kind, id, files: 0, first: place })
+  found.files += 1
+}
+
+// Gives equal places the same number. It remembers the last, so that a long path is hashed once for
+// its record, and not for each entry.
+type Places { numbers: Map<Place, Int> = Map(), last: (Place, Int)? = none }
+
+fn Places.number(edit self, place: Place) -> Int {
+  number = match @last {
+    some((last, known)) if last == place => known
+    else => @numbers.get_or_insert(place, @numbers.size)
+  }
+
+  @last = (place, number)
+  number
+}
+
+// Makes the lines one at a time. Many may show the same long path, so together they can be far
+// larger than the folder.
+pub fn Summary.lines(self) -> SummaryLines { SummaryLines { summary: self } }
+
+pub type SummaryLines { summary: read Summary, at: Size = 0 }
+
+pub SummaryLines is Iterator {
+  fn next(edit self) -> Text? {
+    line = match @at {
+      0 => @summary.exports_line()
+      1 => "changes: {@summary.changes}, drops: {@summary.drops}, refusals: {@summary.refusals}"
+      else => (try @summary.unmapped.get(@at - 2)).line()
+    }
+
+    @at += 1
+    line
+  }
+}
+
+fn Summary.exports_line(self) -> Text {
+  "exports: {@rewritten} {if @is_preview { "to rewrite" } else { "rewritten" }}, "
+    + "{@unchanged} unchanged, {@already_shifted} already shifted, {@halted} halted"
+}
+
+fn UnmappedId.line(self) -> Text {
+  noun = if @files == 1 { "file" } else { "files" }
+  "no mapping for {@kind} {@id}: {@files} {noun}, first {@first}"
+}

@@ -1,0 +1,205 @@
+// Previews and shifts particular folders, and checks their summaries.
+import file_details
+import grants { fake_folder }
+import idshift { FilePath, Halted, Mapping, Range, Report }
+import io
+import system { FakeDisk }
+
+with Fs, Disk, FileInfo, FileControl = FakeDisk.new()
+
+fn mapping(first_user: Int = 100_000) -> Mapping {
+  Mapping(
+    [Range { source: 0, target: first_user, count: 65_536 }],
+    [Range { source: 0, target: 100_000, count: 65_536 }],
+  )
+}
+
+fn preview(strict: Bool = false) -> Report {
+  idshift.preview(fake_folder().readable, mapping(), strict)
+}
+
+fn run() -> Report { idshift.shift(fake_folder(), mapping()) }
+
+fn halted(call: fn() -> Report fails Halted | idshift.BadMapping) -> Report {
+  _ = call() catch Halted(e) { return e.report }
+  panic("the call didn't halt")
+}
+
+fn summed(report: Report) -> List<Text> { report.summary().lines().list() }
+
+fn path_of(bytes: [u8]) -> FilePath? { Frozen.of(copy bytes) }
+
+const pay = """
+  # file: rootfs/srv/pay
+  # owner: 0
+  # group: 0
+  user::rw-
+  user:70000:rw-
+  group::r--
+  group:70001:---
+  mask::rw-
+  other::r--
+
+
+  """
+
+const pay_lines: List<Text> = [
+  "rootfs.acl:2: shifted owner 0 to 100000",
+  "rootfs.acl:3: shifted owning group 0 to 100000",
+  "rootfs.acl:5: dropped: named user 70000 has no mapping",
+  "rootfs.acl:7: dropped: named group 70001 has no mapping",
+  "rootfs.acl:8: recomputed the mask from rw- to r--",
+]
+
+const pay_summary: List<Text> = [
+  "changes: 5, drops: 2, refusals: 0",
+  "no mapping for user 70000: 1 file, first rootfs/srv/pay",
+  "no mapping for group 70001: 1 file, first rootfs/srv/pay",
+]
+
+test "a folder that may only be read is previewed, and stays as it was" {
+  Fs.write_file("rootfs.acl", pay)
+  file_details.chmod("rootfs.acl", 0o444)
+  file_details.chmod(".", 0o555)
+  Fs.time += 1_000_000_000
+  before = (copy Fs.files, io.stat("."), io.stat("rootfs.acl"))
+
+  report = preview()
+  expect (Fs.files, io.stat("."), io.stat("rootfs.acl")) == before
+  expect report.lines() == pay_lines and report.files[0].status == :to_rewrite
+  expect report.files[0].changes.all(each => each.path == path_of("rootfs/srv/pay"))
+  expect summed(report)
+    == ["exports: 1 to rewrite, 0 unchanged, 0 already shifted, 0 halted"] + pay_summary
+
+  expect halted(() => run()).lines()
+    == ["rootfs.acl: refused: it couldn't be read or saved (denied)"]
+}
+
+test "a run has the same summary, and leaves nothing for a preview" {
+  Fs.write_file("rootfs.acl", pay)
+  expect summed(run())
+    == ["exports: 1 rewritten, 0 unchanged, 0 already shifted, 0 halted"] + pay_summary
+
+  // The version before previews saved these bytes.
+  expect Fs.files["rootfs.acl"].utf8() == """
+    # shifted by idshift 258b2741f6cca45876b13985664ef39e
+    # file: rootfs/srv/pay
+    # owner: 100000
+    # group: 100000
+    user::rw-
+    group::r--
+    mask::r--
+    other::r--
+
+
+    """
+
+  expect summed(preview()) == [
+    "exports: 0 to rewrite, 0 unchanged, 1 already shifted, 0 halted",
+    "changes: 0, drops: 0, refusals: 0",
+  ]
+
+  other = mapping(first_user: 200_000)
+  refused = halted(() => idshift.preview(fake_folder().readable, other)).files
+  expect refused == halted(() => idshift.shift(fake_folder(), other)).files
+  expect refused[0].refusals[0] == idshift.Refusal { line: 1, reason: :shifted_before, path: none }
+}
+
+test "a strict preview finds the IDs that need ranges" {
+  Fs.write_file("rootfs.acl", pay)
+  report = halted(() => preview(strict: true))
+  expect report.files[0].refusals.filter_map(each => each.line) == [5, 7]
+  expect summed(report) == [
+    "exports: 0 to rewrite, 0 unchanged, 0 already shifted, 1 halted",
+    "changes: 0, drops: 0, refusals: 2",
+    "no mapping for user 70000: 1 file, first rootfs/srv/pay",
+    "no mapping for group 70001: 1 file, first rootfs/srv/pay",
+  ]
+}
+
+test "a file counts once, though both kinds of export have its list" {
+  Fs.write_file("rootfs.acl", pay)
+  Fs.write_file(
+    "rootfs.attr",
+    """
+      # file: rootfs/srv/pay
+      system.posix_acl_access=0x0200000001000600ffffffff020006007011010004000400ffffffff080000007111010010000600ffffffff20000400ffffffff
+
+      # file: rootfs/bin/ping
+      security.capability=0x010000030020000000000000000000000000000070110100
+
+      """,
+  )
+
+  expect summed(preview()) == [
+    "exports: 2 to rewrite, 0 unchanged, 0 already shifted, 0 halted",
+    "changes: 9, drops: 5, refusals: 0",
+    "no mapping for user 70000: 2 files, first rootfs/srv/pay",
+    "no mapping for group 70001: 1 file, first rootfs/srv/pay",
+  ]
+}
+
+test "a preview that halts sums up its refusals, by rising ID" {
+  list = "# group: 1200001\nuser::rw-\ngroup::r--\nother::r--\n\n"
+  Fs.write_file("rootfs.acl", pay)
+  Fs.write_file("empty", "")
+  Fs.write_file(
+    "home.acl",
+    "# file: h/z\n# owner: 1200001\n{list}# file: h/my\\040a\n# owner: 80000\n{list}",
+  )
+
+  expect summed(halted(() => preview())) == [
+    "exports: 0 to rewrite, 1 unchanged, 0 already shifted, 2 halted",
+    "changes: 0, drops: 0, refusals: 4",
+    "no mapping for user 80000: 1 file, first h/my a",
+    "no mapping for user 1200001: 1 file, first h/z",
+    "no mapping for group 1200001: 2 files, first h/z",
+  ]
+}
+
+test "a path counts once however it's spelled, and a line stands for a missing one" {
+  lines = [
+    `# file: a\012b\\c\351`,
+    "# owner: 70000",
+    "",
+    `# file: a\012b\134c\351`,
+    "# owner: 70000",
+    "",
+    "# group: 70000",
+  ]
+
+  ending = each("\n", "\r\n")
+  Fs.write_file("a.acl", lines.join(ending) + ending)
+  report = halted(() => run())
+  path = path_of([0x61, 0x0a, 0x62, 0x5c, 0x63, 0xe9])
+  expect report.files[0].refusals.map(each => each.path) == [path, path, none]
+  expect summed(report) == [
+    "exports: 0 rewritten, 0 unchanged, 0 already shifted, 1 halted",
+    "changes: 0, drops: 0, refusals: 3",
+    `no mapping for user 70000: 1 file, first a\x0ab\x5cc\xe9`,
+    "no mapping for group 70000: 1 file, first a.acl:7",
+  ]
+}
+
+test "a preview refuses a link as a run does" {
+  Fs.write_file("rootfs.acl", pay)
+  file_details.make_symlink("rootfs.acl", "link")
+  report = halted(() => preview())
+  expect report.files == halted(() => run()).files
+  expect report.files[0].refusals == [idshift.Refusal { line: none, reason: :not_a_file }]
+  expect summed(report) == [
+    "exports: 0 to rewrite, 0 unchanged, 0 already shifted, 2 halted",
+    "changes: 0, drops: 0, refusals: 1",
+  ]
+}
+
+test "an empty folder's summary still says whether it's a preview's" {
+  expect summed(preview())[0] == "exports: 0 to rewrite, 0 unchanged, 0 already shifted, 0 halted"
+  expect summed(run())[0] == "exports: 0 rewritten, 0 unchanged, 0 already shifted, 0 halted"
+}
+
+test "leaving out XFS's copy is a change, and not a drop" {
+  list = "system.posix_acl_access=0x0200000001000700ffffffff04000500ffffffff20000500ffffffff"
+  Fs.write_file("a.attr", "# file: a\n{list}\ntrusted.SGI_ACL_FILE=0x00\n")
+  expect summed(run())[1..] == ["changes: 1, drops: 0, refusals: 0"]
+}
