@@ -35,10 +35,13 @@ pub type Refusal = findings.Refusal
 pub type Reason = findings.Reason
 pub type Role = findings.Role
 pub type Permissions = acl.Permissions
+pub type Gain = acl.Gain
+pub type Scope = acl.Scope
 
 pub type Summary = summary.Summary
 pub type SummaryLines = summary.SummaryLines
 pub type UnmappedId = summary.UnmappedId
+pub type GroupGain = summary.GroupGain
 pub type Place = summary.Place
 
 // Rewrites every file in `folder` and below it. Each has to hold what `getfacl -n` or `getfattr -d`

@@ -24,6 +24,14 @@ fn Permissions.limited_to(self, mask: Permissions) -> Permissions {
   }
 }
 
+fn Permissions.without(self, others: Permissions) -> Permissions {
+  Permissions {
+    can_read: @can_read and not others.can_read,
+    can_write: @can_write and not others.can_write,
+    can_execute: @can_execute and not others.can_execute,
+  }
+}
+
 // A folder has a second list, which gives the defaults for new files in it.
 pub type Scope = access | default
 
@@ -104,6 +112,29 @@ fn union_of(entries: [Entry?]) -> Permissions {
       kept => kept is some(e) and e.is_masked() and e.permissions.can_execute
     ),
   }
+}
+
+// What the members of a dropped group may get from `other`, that their entry didn't give them. For
+// a default list, it's on new files.
+pub data Gain { permissions: Permissions, scope: Scope }
+
+// Returns the gain from dropping each entry, in the same order, with none where there's no gain.
+pub fn gains(entries: [Entry], shifted: [Entry?], scope: Scope) -> List<Gain?> {
+  require shifted.size == entries.size
+
+  mask = entries.first_where(entry => entry.tag == :mask)
+  other = entries.first_where(entry => entry.tag == :other)
+  List.filled_by(entries.size, at => {
+    if shifted[at] is not none { return none }
+    entries[at].gain_if_dropped((try mask).permissions, (try other).permissions, scope)
+  })
+}
+
+fn Entry.gain_if_dropped(self, mask: Permissions, other: Permissions, scope: Scope) -> Gain? {
+  // Linux already ignored a list whose mask was empty.
+  if @tag is not :named(:group, _) or mask == no_access { return none }
+  permissions = other.without(@permissions.limited_to(mask))
+  if permissions == no_access { none } else { Gain { permissions, scope } }
 }
 
 // Whether a list can't be saved as `shift` left it, since someone whom it shuts out would get in.

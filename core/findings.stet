@@ -1,6 +1,6 @@
 // What a report can say about a file, or one line of it.
 import system
-import ./acl { Permissions }
+import ./acl { Gain, Permissions }
 import ./id_map { Id }
 import ./mapping { IdKind }
 import ./paths { FilePath }
@@ -72,8 +72,8 @@ pub Reason is Shown {
 }
 
 // Lines count from 1, in the file as it was before the run. There's no path if the line's record
-// has no `# file:` line.
-pub data LineChange { line: Int, change: Change, path: FilePath? = none }
+// has no `# file:` line. Only the drop of a named group can have a gain.
+pub data LineChange { line: Int, change: Change, path: FilePath? = none, gain: Gain? = none }
 
 // There's no line or path if the whole file was refused.
 pub data Refusal { line: Int?, reason: Reason, path: FilePath? = none }

@@ -1,7 +1,7 @@
 // Rewrites the records in one file's contents. Every byte that needn't change is kept.
 part proofs/records
 
-import ./acl { Entry, Scope }
+import ./acl { Entry, Gain, Scope }
 import ./attributes { Attribute }
 import ./capability
 import ./findings { Change, LineChange, Reason, Refusal, Role }
@@ -332,13 +332,14 @@ fn Rewrite.shift_list(
   first_line = numbered[0].0
   entries = numbered.map(((_, entry)) => entry)
   shifted = acl.shift(entries, policy.mapping)
+  gains = acl.gains(entries, shifted, scope)
   for i, (line, entry) in numbered {
     invariant @refusals.size >= old @refusals.size
     invariant if policy.is_strict and @refusals.size == old @refusals.size {
       every kept in shifted[..i] { kept is not none }
     }
 
-    @note_entry(line, entry, shifted[i], policy)
+    @note_entry(line, entry, shifted[i], gains[i], policy)
   }
 
   if not acl.is_complete(entries) {
@@ -356,14 +357,21 @@ fn Rewrite.shift_list(
   shifted
 }
 
-fn Rewrite.note_entry(edit self, line: Int, before: Entry, after: Entry?, policy: Policy) {
+fn Rewrite.note_entry(
+  edit self,
+  line: Int,
+  before: Entry,
+  after: Entry?,
+  gain: Gain?,
+  policy: Policy,
+) {
   if before.tag is :named(kind, id) {
     role: Role = match kind {
       :user => :named_user
       :group => :named_group
     }
 
-    if after is none { @note_unmapped(line, role, id, policy) }
+    if after is none { @note_unmapped(line, role, id, policy, gain) }
     if after?.tag is some(:named(_, image)) and image != id {
       @note(line, :shifted(role, id, image))
     }
@@ -381,16 +389,23 @@ fn Rewrite.note_entry(edit self, line: Int, before: Entry, after: Entry?, policy
   }
 }
 
-fn Rewrite.note_unmapped(edit self, line: Int, role: Role, id: Id, policy: Policy) {
+fn Rewrite.note_unmapped(
+  edit self,
+  line: Int,
+  role: Role,
+  id: Id,
+  policy: Policy,
+  gain: Gain? = none,
+) {
   if policy.is_strict {
     @refuse(line, :unmapped(role, id))
   } else {
-    @note(line, :dropped(role, id))
+    @note(line, :dropped(role, id), gain)
   }
 }
 
-fn Rewrite.note(edit self, line: Int, change: Change) {
-  @changes.push(LineChange { line, change, path: @path })
+fn Rewrite.note(edit self, line: Int, change: Change, gain: Gain? = none) {
+  @changes.push(LineChange { line, change, path: @path, gain })
 }
 
 fn Rewrite.refuse(edit self, line: Int, reason: Reason) {

@@ -1,4 +1,5 @@
 // Sums up a report by ID and by file.
+import ./acl { Gain }
 import ./findings { Role }
 import ./id_map { Id }
 import ./mapping { IdKind }
@@ -17,10 +18,13 @@ pub data Summary {
   drops: Int,
   refusals: Int,
   unmapped: List<UnmappedId>,  // users and then groups, each by rising ID
+  gains: List<GroupGain>,      // in the report's order, each of them once
 }
 
 // An ID that was dropped or refused for having no mapping. `files` counts the places that have it.
 pub data UnmappedId { kind: IdKind, id: Id, files: Int, first: Place }
+
+pub data GroupGain { place: Place, group: Id, gain: Gain }
 
 // A file of the tree. Where a record has no path, the export's name and the line stand for it.
 pub type Place = path(FilePath) | line(Frozen<Text>, Int)
@@ -46,6 +50,7 @@ pub fn of(whole: Report) -> Summary {
     drops: total(files, file => file.changes.count(each => each.change is :dropped(_, _))),
     refusals: total(files, file => file.refusals.size),
     unmapped: unmapped_ids(files),
+    gains: group_gains(files),
   }
 }
 
@@ -74,6 +79,22 @@ fn unmapped_ids(files: [FileReport]) -> List<UnmappedId> {
   var ids = tally.ids.values()
   ids.sort_by(each => (each.kind == :group, each.id))
   ids
+}
+
+fn group_gains(files: [FileReport]) -> List<GroupGain> {
+  var gains = List<GroupGain>(), places = Places {}, listed = Set<(Int, u32, Gain)>()
+  for file in files {
+    name = Frozen.of(file.name)
+    for each in file.changes {
+      (:dropped(_, group), some(gain)) = (each.change, each.gain) else continue
+      place = place_of(each.path, name, each.line)
+      if listed.add((places.number(place), u32(group), gain)) {
+        gains.push(GroupGain { place, group, gain })
+      }
+    }
+  }
+
+  gains
 }
 
 fn place_of(path: FilePath?, name: Frozen<Text>, line: Int) -> Place {
@@ -118,7 +139,8 @@ pub SummaryLines is Iterator {
     line = match @at {
       0 => @summary.exports_line()
       1 => "changes: {@summary.changes}, drops: {@summary.drops}, refusals: {@summary.refusals}"
-      else => (try @summary.unmapped.get(@at - 2)).line()
+      at if at - 2 < @summary.unmapped.size => @summary.unmapped[at - 2].line()
+      at => (try @summary.gains.get(at - 2 - @summary.unmapped.size)).line()
     }
 
     @at += 1
@@ -134,4 +156,9 @@ fn Summary.exports_line(self) -> Text {
 fn UnmappedId.line(self) -> Text {
   noun = if @files == 1 { "file" } else { "files" }
   "no mapping for {@kind} {@id}: {@files} {noun}, first {@first}"
+}
+
+fn GroupGain.line(self) -> Text {
+  ending = if @gain.scope == :default { " on new files" } else { "" }
+  "{@place}: members of group {@group} may gain {@gain.permissions}{ending}"
 }

@@ -211,3 +211,59 @@ test "access is the same when one named entry stays and one is dropped" {
   list = list_of(6, users, each(0, 1, 4), groups, each(0, 1, 6, 7), each(0, 1, 2, 4))
   expect_same_access(list, each(Form.all), each(Scope.all))
 }
+
+// Everyone whose user has a mapping and who is in group 3, which has none.
+fn members_of_dropped_group() -> List<(Person, Person)> {
+  everyone().map(person => (Person { ..person, groups: person.groups + [3] }, person.moved()))
+}
+
+// Each request that someone is granted only after the run has to have a part that's in `announced`.
+fn expect_announced(before: [Entry], after: [Entry], announced: Int) {
+  for (person, moved) in members_of_dropped_group() {
+    for wanted in 1..=7 {
+      if allows(after, moved, wanted) and not allows(before, person, wanted) {
+        expect (announced & wanted) != 0
+      }
+    }
+  }
+}
+
+fn expect_gains_announced(list: [Entry], form: Form, scope: Scope) {
+  Fs.write_file("export", "# file: f\n{form.write(list, scope)}")
+  report = idshift.preview(fake_folder().readable, Mapping(ids, ids)) catch Halted(_) {
+    expect shifted(list, form, scope) is none
+    return
+  }
+
+  lines = report.summary().lines().list()
+  ending = if scope == :default { " on new files" } else { "" }
+  var announced = 0
+  for bits, shown in letters {
+    if lines.has("f: members of group 3 may gain {shown}{ending}") { announced |= bits }
+  }
+
+  after = shifted(list, form, scope) else panic("the preview didn't halt")
+  if scope == :access { return expect_announced(list, after, announced) }
+  for mode in creation_modes() {
+    expect_announced(inherited(list, mode), inherited(after, mode), announced)
+  }
+}
+
+test "whatever a member of a dropped group gains, the preview's summary has said so" (
+  users: List<(SmallId, Bits)>,
+  groups: List<(SmallId, Bits)>,
+  dropped: Bits,
+  base: [Bits; 4],
+  form: Form,
+  scope: Scope,
+) {
+  named_users = users.map(((id, bits)) => Entry { tag: 2, id, bits })
+  named_groups = (groups + [(3, dropped)]).map(((id, bits)) => Entry { tag: 8, id, bits })
+  list = list_of(base[0], named_users, base[1], named_groups, base[2], base[3])
+  expect_gains_announced(list, form, scope)
+}
+
+test "a gain is announced whatever the dropped entry, the mask and other give" {
+  list = list_of(6, [], 4, [Entry { tag: 8, id: 3, bits: each(0..8) }], each(0..8), each(0..8))
+  expect_gains_announced(list, :listed, each(Scope.all))
+}

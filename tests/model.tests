@@ -39,8 +39,9 @@ fn halted_report(name: Str, lines: [Line], strict: Bool) -> FileReport {
 fn finished_report(name: Str, lines: [Line]) -> FileReport {
   var changes = List<LineChange>()
   for at, line in lines {
-    for change in line.changes {
-      changes.push(LineChange { line: at + 1, change, path: path_at(lines, at) })
+    for i, change in line.changes {
+      gain = if line.gains.is_empty() { none } else { line.gains[i] }
+      changes.push(LineChange { line: at + 1, change, path: path_at(lines, at), gain })
     }
   }
 

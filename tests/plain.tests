@@ -1,11 +1,18 @@
 // A plain model of a run, which shares no code with the package. It writes an export a line at a
 // time, each with what a run should make of it.
 import codec
-import idshift { Change, Permissions, Range, Reason, Role }
+import idshift { Change, Gain, Permissions, Range, Reason, Role }
 import ./drawn { Someone, Spans }
 
 // `after` is empty for a line that's dropped. The changes and refusals are a lenient run's.
-pub data Line { before: Text, after: Text, changes: List<Change> = [], refusals: List<Reason> = [] }
+// `gains` has one for each change, if the line is part of a list.
+pub data Line {
+  before: Text,
+  after: Text,
+  changes: List<Change> = [],
+  gains: List<Gain?> = [],
+  refusals: List<Reason> = [],
+}
 
 pub fn unchanged(text: Str) -> Line { Line { before: text, after: text } }
 
@@ -144,6 +151,15 @@ fn AccessList.refusals(self, ranges: Ranges, is_default: Bool) -> List<Reason> {
   }
 }
 
+fn AccessList.gain(self, entry: Entry, change: Change, is_default: Bool) -> Gain? {
+  bits = @other - (@other & entry.bits & @mask)
+  if change is not :dropped(:named_group, _) or bits == 0 or @mask == 0 { return none }
+  Gain {
+    permissions: Entry { ..entry, bits }.permissions(),
+    scope: if is_default { :default } else { :access },
+  }
+}
+
 // As getfacl prints it.
 pub fn AccessList.lines(self, prefix: Str, ranges: Ranges) -> List<Line> {
   before = @entries(ranges)
@@ -152,6 +168,8 @@ pub fn AccessList.lines(self, prefix: Str, ranges: Ranges) -> List<Line> {
     before: before[at].text(prefix),
     after: after[at]?.text(prefix) else "",
     changes: before[at].changes(after[at], ranges),
+    gains: before[at].changes(after[at], ranges)
+      .map(change => @gain(before[at], change, is_default: prefix != "")),
     refusals: if at == 0 { @refusals(ranges, is_default: prefix != "") } else { [] },
   })
 }
@@ -162,6 +180,7 @@ pub fn AccessList.packed_line(self, ranges: Ranges, is_default: Bool = false) ->
     before: packed(@entries(ranges), is_default),
     after: packed(shifted(@entries(ranges), ranges).filter_map(kept => kept), is_default),
     changes: @lines("", ranges).flat_map(line => line.changes),
+    gains: @lines(if is_default { "default:" } else { "" }, ranges).flat_map(line => line.gains),
     refusals: @refusals(ranges, is_default),
   }
 }

@@ -55,6 +55,7 @@ const pay_summary: List<Text> = [
   "changes: 5, drops: 2, refusals: 0",
   "no mapping for user 70000: 1 file, first rootfs/srv/pay",
   "no mapping for group 70001: 1 file, first rootfs/srv/pay",
+  "rootfs/srv/pay: members of group 70001 may gain r--",
 ]
 
 test "a folder that may only be read is previewed, and stays as it was" {
@@ -136,6 +137,7 @@ test "a file counts once, though both kinds of export have its list" {
     "changes: 9, drops: 5, refusals: 0",
     "no mapping for user 70000: 2 files, first rootfs/srv/pay",
     "no mapping for group 70001: 1 file, first rootfs/srv/pay",
+    "rootfs/srv/pay: members of group 70001 may gain r--",
   ]
 }
 
@@ -155,6 +157,51 @@ test "a preview that halts sums up its refusals, by rising ID" {
     "no mapping for user 1200001: 1 file, first h/z",
     "no mapping for group 1200001: 2 files, first h/z",
   ]
+}
+
+test "a gain goes by the old mask, and there's none under an empty one" {
+  Fs.write_file(
+    "a.acl",
+    """
+      # file: d
+      user::rwx
+      group::r-x
+      group:70002:rwx
+      mask::rwx
+      other::r-x
+      default:user::rwx
+      default:group::r--
+      default:group:70001:r-x
+      default:mask::r--
+      default:other::r-x
+
+      # file: e
+      user::rw-
+      group::---
+      group:70001:r--
+      mask::---
+      other::r--
+
+      """,
+  )
+
+  expect summed(run()) == [
+    "exports: 1 rewritten, 0 unchanged, 0 already shifted, 0 halted",
+    "changes: 4, drops: 3, refusals: 0",
+    "no mapping for group 70001: 2 files, first d",
+    "no mapping for group 70002: 1 file, first d",
+    "d: members of group 70001 may gain --x on new files",
+  ]
+}
+
+test "a gain is summed up even if its file's save fails at the last step" {
+  Fs.write_file("rootfs.acl", pay)
+  Fs.syncs_before_failure = 1
+  expect summed(halted(() => run()))
+    == [
+      "exports: 0 rewritten, 0 unchanged, 0 already shifted, 1 halted",
+      "changes: 5, drops: 2, refusals: 1",
+    ] + pay_summary[1..]
 }
 
 test "a path counts once however it's spelled, and a line stands for a missing one" {
