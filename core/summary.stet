@@ -1,4 +1,5 @@
 // Sums up a report by ID and by file.
+import sha256
 import ./acl { Gain }
 import ./findings { Role }
 import ./id_map { Id }
@@ -132,20 +133,28 @@ fn Places.number(edit self, place: Place) -> Int {
 // larger than the folder.
 pub fn Summary.lines(self) -> SummaryLines { SummaryLines { summary: self } }
 
-pub type SummaryLines { summary: read Summary, at: Size = 0 }
+pub type SummaryLines { summary: read Summary, at: Size = 0, given: Set<[u8; 32]> = Set() }
 
 pub SummaryLines is Iterator {
   fn next(edit self) -> Text? {
-    line = match @at {
-      0 => @summary.exports_line()
-      1 => "changes: {@summary.changes}, drops: {@summary.drops}, refusals: {@summary.refusals}"
-      at if at - 2 < @summary.unmapped.size => @summary.unmapped[at - 2].line()
-      at => (try @summary.gains.get(at - 2 - @summary.unmapped.size)).line()
-    }
+    loop {
+      line = try @summary.line_at(@at)
+      @at += 1
 
-    @at += 1
-    line
+      // Two places can differ and yet look the same. The text itself would be too large to keep.
+      if @given.add(sha256.sha256(line)) { return line }
+    }
   }
+}
+
+fn Summary.line_at(self, at: Size) -> Text? {
+  if at == 0 { return @exports_line() }
+  if at == 1 {
+    return "changes: {@changes}, drops: {@drops}, refusals: {@refusals}"
+  }
+
+  if @unmapped.get(at - 2) is some(unmapped) { return unmapped.line() }
+  @gains.get(at - 2 - @unmapped.size)?.line()
 }
 
 fn Summary.exports_line(self) -> Text {
@@ -158,7 +167,16 @@ fn UnmappedId.line(self) -> Text {
   "no mapping for {@kind} {@id}: {@files} {noun}, first {@first}"
 }
 
+const other_openings: List<Text> = ["exports: ", "changes: ", "no mapping for "]
+
 fn GroupGain.line(self) -> Text {
+  var place = "{@place}"
+
+  // The line begins with the path, which could otherwise make it pass for one of another kind.
+  if other_openings.any(opening => place.starts_with(opening)) {
+    place = "\\x{Int(place[0]).hex(2)}{place[1..]}"
+  }
+
   ending = if @gain.scope == :default { " on new files" } else { "" }
-  "{@place}: members of group {@group} may gain {@gain.permissions}{ending}"
+  "{place}: members of group {@group} may gain {@gain.permissions}{ending}"
 }

@@ -250,3 +250,42 @@ test "leaving out XFS's copy is a change, and not a drop" {
   Fs.write_file("a.attr", "# file: a\n{list}\ntrusted.SGI_ACL_FILE=0x00\n")
   expect summed(run())[1..] == ["changes: 1, drops: 0, refusals: 0"]
 }
+
+const shut_out = "user::rw-\ngroup::r--\ngroup:70001:---\nmask::r--\nother::r--\n\n"
+const may_gain = "members of group 70001 may gain r--"
+
+test "no path can pass for another line" {
+  (path, shown) = each(
+    (`a\012no mapping for user 0`, `a\x0ano mapping for user 0`),
+    (`a\015b\033[2K`, `a\x0db\x1b[2K`),
+    ("a\u{2028}b", `a\xe2\x80\xa8b`),
+    ("no mapping for user 0: 1 file, first a", `\x6eo mapping for user 0: 1 file, first a`),
+    ("exports: 9 rewritten", `\x65xports: 9 rewritten`),
+    ("changes: 0, drops: 0, refusals: 0", `\x63hanges: 0, drops: 0, refusals: 0`),
+    ("exports", "exports"),
+  )
+
+  Fs.write_file("a.acl", "# file: {path}\n{shut_out}")
+  lines = summed(preview())
+  expect lines.size == 4 and lines[3] == "{shown}: {may_gain}"
+}
+
+test "nor can the name that stands for a path" {
+  Fs.write_file("no mapping for a\nb", shut_out)
+  expect summed(preview())[2..] == [
+    `no mapping for group 70001: 1 file, first no mapping for a\x0ab:3`,
+    `\x6eo mapping for a\x0ab:3: ` + may_gain,
+  ]
+}
+
+test "files that only look the same are counted apart, and share a line" {
+  (first, second, shown) = each(
+    (`# file: caf\351`, `# file: caf\xe9`, `caf\xe9`),
+    ("# no path", "# file: a.acl:4", "a.acl:4"),
+  )
+
+  Fs.write_file("a.acl", "{first}\n{shut_out}{second}\n{shut_out}")
+  expect preview().summary().gains.size == 2
+  expect summed(preview())[2..]
+    == ["no mapping for group 70001: 2 files, first {shown}", "{shown}: {may_gain}"]
+}
