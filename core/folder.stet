@@ -132,7 +132,10 @@ fn read_plan(folder: grants.Readable, entry: io.Entry, policy: Policy, stamper: 
   if not rewrite.refusals.is_empty() { return :refuse(rewrite.refusals) }
   if rewrite.changes.is_empty() { return :leave(:nothing_to_change) }
 
-  :save(stamper.stamped(rewrite.contents, stamp.form_for(before)), rewrite.changes)
+  // The old contents are freed first, so that the file is never held three times.
+  form = stamp.form_for(before)
+  _ = take before
+  :save(stamper.stamped(rewrite.contents, form), rewrite.changes)
 }
 
 data Abandoned {}

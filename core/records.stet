@@ -77,7 +77,6 @@ pub fn rewrite(contents: [u8], policy: Policy) -> Rewrite {
   out.add_record(record, policy)
   proof shifted_texts_join(done, saved, text_read, out.contents[saved.size..], policy.mapping)
   out.path = none
-  out.changes.sort_by_int(change => change.line)
   out.refusals.sort_by_int(refusal => refusal.line else panic("these are all on a line"))
   out
 }
@@ -93,6 +92,7 @@ fn Rewrite.add_record(edit self, take record: List<RecordLine>, policy: Policy) 
     every scope: Scope { has_list_for_copies(old record, scope) }
   }
 
+  earlier_changes = @changes.size
   @note_xfs_copies(record, :access)
   @note_xfs_copies(record, :default)
   @shift_listed_entries(edit record, :access, policy)
@@ -126,6 +126,9 @@ fn Rewrite.add_record(edit self, take record: List<RecordLine>, policy: Policy) 
     )
     @contents.extend(line.text)
   }
+
+  // To sort a whole file's changes at once would take a second copy of them.
+  @changes[earlier_changes..].sort_by_int(change => change.line)
 }
 
 // A copy has the source host's IDs, so it's never saved. That loses nothing, even in a strict run,

@@ -23,28 +23,33 @@ pub data Report { files: List<FileReport>, is_preview: Bool = false }
 
 // Returns a line such as "etc.acl:2: shifted owner 0 to 100000" for each change and refusal.
 pub fn Report.lines(self) -> List<Text> {
-  @files.flat_map(file => file.change_lines() + file.refusal_lines())
+  var lines = List<Text>()
+  for file in @files {
+    name = printable_name(file.name)
+    for each in file.changes { lines.push("{name}:{each.line}: {each.change}") }
+    for each in file.refusals { lines.push(refusal_line(name, each)) }
+  }
+
+  lines
 }
 
 pub fn Report.summary(self) -> Summary { summary.of(self) }
 
-fn FileReport.change_lines(self) -> List<Text> {
-  name = printable_name(@name)
-  @changes.map(each => "{name}:{each.line}: {each.change}")
-}
-
-fn FileReport.refusal_lines(self) -> List<Text> {
-  name = printable_name(@name)
-  @refusals.map(each => match each.line {
-    some(line) => "{name}:{line}: refused: {each.reason}"
-    none => "{name}: refused: {each.reason}"
-  })
+fn refusal_line(name: Str, refusal: Refusal) -> Text {
+  match refusal.line {
+    some(line) => "{name}:{line}: refused: {refusal.reason}"
+    none => "{name}: refused: {refusal.reason}"
+  }
 }
 
 pub fn printable_name(name: Str) -> Text { printable(system.raw_name_bytes(name)) }
 
+const shown_as_they_are = ascii_set_where(byte => byte is ' '..='~' and byte != '\\')
+
 // Shows the bytes of a name or a path.
 pub fn printable(bytes: [u8]) -> Text {
+  if bytes.skip(0, shown_as_they_are) == bytes.size { return bytes.utf8_lossy() }
+
   var text = "", at = 0
   while at < bytes.size {
     if bytes.decode_char(at) is some((char, size)) {
@@ -66,7 +71,11 @@ pub data Halted { report: Report }
 
 pub Halted is Shown {
   fn text(self) -> Text {
-    refused = @report.files.first_where(file => not file.refusals.is_empty())
-    if refused?.refusal_lines().first() is some(first) { "halted at {first}" } else { "halted" }
+    for file in @report.files {
+      first = file.refusals.first() else continue
+      return "halted at {refusal_line(printable_name(file.name), first)}"
+    }
+
+    "halted"
   }
 }

@@ -141,8 +141,10 @@ pub SummaryLines is Iterator {
       line = try @summary.line_at(@at)
       @at += 1
 
-      // Two places can differ and yet look the same. The text itself would be too large to keep.
-      if @given.add(sha256.sha256(line)) { return line }
+      // Two places can look the same by an escape, or if a path has the form NAME:LINE. Their text
+      // would be too large to keep.
+      may_repeat = line.has('\\') or line.count(":") > 1
+      if not may_repeat or @given.add(sha256.sha256(line)) { return line }
     }
   }
 }
