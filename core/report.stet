@@ -1,4 +1,3 @@
-import grants
 import system
 import ./findings { LineChange, Refusal }
 import ./summary { Summary }
@@ -42,28 +41,46 @@ fn refusal_line(name: Str, refusal: Refusal) -> Text {
   }
 }
 
-pub fn printable_name(name: Str) -> Text { printable(system.raw_name_bytes(name)) }
+pub fn printable_name(name: Str) -> Text {
+  var text = ""
+  add_printable(edit text, system.raw_name_bytes(name))
+  text
+}
 
-const shown_as_they_are = ascii_set_where(byte => byte is ' '..='~' and byte != '\\')
+const plain_ascii = ascii_set_where(byte => byte is ' '..='~' and byte != '\\')
+const hex_digits: [Ascii] = "0123456789abcdef"
 
-// Shows the bytes of a name or a path.
-pub fn printable(bytes: [u8]) -> Text {
-  if bytes.skip(0, shown_as_they_are) == bytes.size { return bytes.utf8_lossy() }
+// Shows the bytes of a name or a path. One with a line break in it could otherwise pass for a line
+// of the report. It adds to `text`, so that a long path isn't held twice.
+pub fn add_printable(edit text: Text, bytes: [u8]) {
+  var rest = bytes
+  while not rest.is_empty() {
+    decreases rest.size
 
-  var text = "", at = 0
-  while at < bytes.size {
-    if bytes.decode_char(at) is some((char, size)) {
+    size_of_plain = rest.skip(0, plain_ascii)
+    if size_of_plain > 0 and rest[..size_of_plain].utf8() is some(plain) {
+      text.add(plain)
+      rest = rest[size_of_plain..]
+    } else if rest.decode_char(0) is some((char, size))
+        and not char.is_unsafe_to_print()
+        and (char != '\\' or begins_with_escape(rest)) {
       text.push_char(char)
-      at += size
+      rest = rest[size..]
     } else {
-      text.add("\\x{Int(bytes[at]).hex(2)}")
-      at += 1
+      add_escape(edit text, rest[0])
+      rest = rest[1..]
     }
   }
+}
 
-  // A name with a line break in it could otherwise pass for a line of the report. This leaves the
-  // escapes above as they are.
-  grants.escaped(text, system.no_limit)
+fn begins_with_escape(bytes: [u8]) -> Bool {
+  bytes is ['\\', 'x', '0'..='9' | 'a'..='f', '0'..='9' | 'a'..='f', ..]
+}
+
+fn add_escape(edit text: Text, byte: u8) {
+  text.add("\\x")
+  text.push(hex_digits[byte >> 4])
+  text.push(hex_digits[byte & 15])
 }
 
 // The run didn't finish, so the folder isn't ready to be restored. The report says why.

@@ -1,3 +1,5 @@
+import grants
+
 type HighByte = u8 where it >= 0x80
 type Piece = sample(Size) | stray(HighByte)
 
@@ -51,4 +53,37 @@ test "every line shows a name's safe characters, and each other byte as itself" 
 
 test "each byte that isn't UTF-8 is shown by its own digits" {
   expect_shown([:stray(u8(each(0x80..=0xff)))])
+}
+
+// Escapes what isn't UTF-8, and leaves the rest to the standard library.
+fn plainly_shown(bytes: [u8]) -> Text {
+  var text = "", at = 0
+  while at < bytes.size {
+    if bytes.decode_char(at) is some((char, size)) {
+      text.push_char(char)
+      at += size
+    } else {
+      text.add("\\x{Int(bytes[at]).hex(2)}")
+      at += 1
+    }
+  }
+
+  grants.escaped(text, system.no_limit)
+}
+
+fn expect_plainly_shown(bytes: [u8]) {
+  var text = ""
+  add_printable(edit text, bytes)
+  expect text == plainly_shown(bytes)
+}
+
+test "any bytes are shown as the standard library would" (bytes: List<u8>, text: Text) {
+  expect_plainly_shown(concat([bytes, text, bytes]))
+}
+
+test "so is every pair of bytes, alone or where an escape could be" {
+  opening = each("", `\`, `\x`)
+  for pair in 0..=0xffff {
+    expect_plainly_shown(concat([opening, u16(pair).be_bytes()]))
+  }
 }

@@ -32,10 +32,16 @@ pub type Place = path(FilePath) | line(Frozen<Text>, Int)
 
 pub Place is Shown {
   fn text(self) -> Text {
-    match self {
-      :path(path) => report.printable(path.value)
-      :line(name, line) => "{report.printable_name(name.value)}:{line}"
-    }
+    var text = ""
+    @add_to(edit text)
+    text
+  }
+}
+
+fn Place.add_to(self, edit text: Text) {
+  match self {
+    :path(path) => report.add_printable(edit text, path.value)
+    :line(name, line) => text.add("{report.printable_name(name.value)}:{line}")
   }
 }
 
@@ -166,19 +172,22 @@ fn Summary.exports_line(self) -> Text {
 
 fn UnmappedId.line(self) -> Text {
   noun = if @files == 1 { "file" } else { "files" }
-  "no mapping for {@kind} {@id}: {@files} {noun}, first {@first}"
+  var line = "no mapping for {@kind} {@id}: {@files} {noun}, first "
+  @first.add_to(edit line)
+  line
 }
 
 const other_openings: List<Text> = ["exports: ", "changes: ", "no mapping for "]
 
 fn GroupGain.line(self) -> Text {
-  var place = "{@place}"
+  var line = @place.text()
 
   // The line begins with the path, which could otherwise make it pass for one of another kind.
-  if other_openings.any(opening => place.starts_with(opening)) {
-    place = "\\x{Int(place[0]).hex(2)}{place[1..]}"
+  for opening in other_openings {
+    if line.starts_with(opening) { line.replace_range(0, 1, "\\x{Int(line[0]).hex(2)}") }
   }
 
-  ending = if @gain.scope == :default { " on new files" } else { "" }
-  "{place}: members of group {@group} may gain {@gain.permissions}{ending}"
+  line.add(": members of group {@group} may gain {@gain.permissions}")
+  if @gain.scope == :default { line.add(" on new files") }
+  line
 }
