@@ -23,13 +23,17 @@ pub data Report { files: List<FileReport>, is_preview: Bool = false }
 // Returns a line such as "etc.acl:2: shifted owner 0 to 100000" for each change and refusal.
 pub fn Report.lines(self) -> List<Text> {
   var lines = List<Text>()
+  @each_line(line => lines.push(line))
+  lines
+}
+
+// Passes those lines to `use` one at a time. Together they can take more memory than the report.
+pub fn Report.each_line<E>(self, use: fn(take Text) fails E) fails E {
   for file in @files {
     name = printable_name(file.name)
-    for each in file.changes { lines.push("{name}:{each.line}: {each.change}") }
-    for each in file.refusals { lines.push(refusal_line(name, each)) }
+    for each in file.changes { use("{name}:{each.line}: {each.change}") }
+    for each in file.refusals { use(refusal_line(name, each)) }
   }
-
-  lines
 }
 
 pub fn Report.summary(self) -> Summary { summary.of(self) }

@@ -33,7 +33,7 @@ fn print(report: Report, as_summary: Bool) {
   if as_summary {
     for line in report.summary().lines() { Console.print(line) }
   } else {
-    for line in report.lines() { Console.print(line) }
+    report.each_line(line => Console.print(line))
   }
 }
 
