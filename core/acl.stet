@@ -71,7 +71,7 @@ pub fn shift(entries: [Entry], mapping: Mapping) -> List<Entry?> {
 
   // Nobody who stays on the list gains or loses access.
   claim every m in 0..entries.size {
-    if is_only_mask(entries, m) and result[m] is some(new_mask) {
+    if is_only(entries, m, :mask) and result[m] is some(new_mask) {
       every i, entry in entries {
         if i != m and result[i] is some(kept) {
           access(kept, new_mask) == access(entry, entries[m])
@@ -121,6 +121,20 @@ pub data Gain { permissions: Permissions, scope: Scope }
 // Returns the gain from dropping each entry, in the same order, with none where there's no gain.
 pub fn gains(entries: [Entry], shifted: [Entry?], scope: Scope) -> List<Gain?> {
   require shifted.size == entries.size
+  claim result.size == entries.size
+
+  // Just a dropped named group has one, and it's what `other` gives beyond its masked entry.
+  claim every m, mask in entries {
+    every o, other in entries {
+      if is_only(entries, m, :mask) and is_only(entries, o, :other) {
+        every i, entry in entries { is_gain(result[i], entry, shifted[i], mask, other, scope) }
+      }
+    }
+  }
+
+  claim every i, gain in result {
+    if gain is not none { entries[i].tag is :named(:group, _) and shifted[i] is none }
+  }
 
   mask = entries.first_where(entry => entry.tag == :mask)
   other = entries.first_where(entry => entry.tag == :other)
@@ -184,8 +198,8 @@ spec fn has_drop(entries: [Entry?]) -> Bool {
   any kept in entries { kept is none }
 }
 
-spec fn is_only_mask(entries: [Entry], at: Int) -> Bool {
-  every i, entry in entries { (entry.tag == :mask) == (i == at) }
+internal spec fn is_only(entries: [Entry], at: Int, tag: Tag) -> Bool {
+  every i, entry in entries { (entry.tag == tag) == (i == at) }
 }
 
 spec fn is_in_group_class(entry: Entry) -> Bool { entry.tag is not :owner | :mask | :other }
@@ -210,4 +224,26 @@ spec fn access(entry: Entry, mask: Entry) -> (Bool, Bool, Bool) {
     entry.permissions.can_write and (is_exempt or mask.permissions.can_write),
     entry.permissions.can_execute and (is_exempt or mask.permissions.can_execute),
   )
+}
+
+spec fn is_gain(
+  gain: Gain?,
+  entry: Entry,
+  kept: Entry?,
+  mask: Entry,
+  other: Entry,
+  scope: Scope,
+) -> Bool {
+  (had, gets) = (access(entry, mask), access(other, mask))
+  more = (gets.0 and not had.0, gets.1 and not had.1, gets.2 and not had.2)
+  has_gain = entry.tag is :named(:group, _)
+    and kept is none
+    and access(mask, mask) != (false, false, false)
+    and more != (false, false, false)
+
+  found = gain else return not has_gain
+  has_gain
+    and found.scope == scope
+    and (found.permissions.can_read, found.permissions.can_write, found.permissions.can_execute)
+      == more
 }

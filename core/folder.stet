@@ -63,6 +63,8 @@ pub fn shift(folder: grants.Writable, policy: Policy) -> Report fails Halted {
 }
 
 pub fn preview(folder: grants.Readable, policy: Policy) -> Report fails Halted {
+  claim never uses files except [files.read]
+
   stamper = Stamper(policy.mapping)
   var files = List<FileReport>()
   for entry in list_exports(folder, is_preview: true) {

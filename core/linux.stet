@@ -1,6 +1,6 @@
-// Says how Linux decides access by a list, and proves that a shift doesn't change its answers.
-// Nothing here is built into a program.
-import ./acl { Entry, Permissions, Scope, Tag }
+// Says how Linux decides access by a list, and proves that a shift doesn't change its answers,
+// but for the gains that are reported. Nothing here is built into a program.
+import ./acl { Entry, Gain, Permissions, Scope, Tag }
 import ./id_map { Id }
 import ./mapping { Mapping }
 
@@ -241,4 +241,143 @@ proof fn emptied_list_names_nobody(
   prove every kept in shifted {
     if kept is some(entry) { remaining.has(entry) }
   }
+}
+
+// Whether someone whose user has a mapping is granted what they were denied. Their groups needn't
+// have one.
+pub spec fn Request.is_gained(
+  self,
+  entries: [Entry],
+  shifted: [Entry?],
+  scope: Scope,
+  mapping: Mapping,
+) -> Bool {
+  is_moved_with_any_groups(@before, @after, mapping)
+    and is_used_with(scope, @mode)
+    and gives_anything(@wanted)
+    and allows(shifted, @mode, @after, @wanted)
+    and not allows(entries.map(entry => some(entry)), @mode, @before, @wanted)
+}
+
+spec fn is_moved_with_any_groups(before: Person, after: Person, mapping: Mapping) -> Bool {
+  after.is_owner == before.is_owner
+    and after.is_in_owning_group == before.is_in_owning_group
+    and mapping.image(:user, before.user) == after.user
+    and every group: Id {
+      if mapping.image(:group, group) is some(image) {
+        after.groups.has(image) == before.groups.has(group)
+      }
+    }
+}
+
+// Whether this is a gain for one of the person's groups, and shows a permission that they asked
+// for.
+pub spec fn Request.is_foretold_by(self, group: Id, gain: Gain?, scope: Scope) -> Bool {
+  @before.groups.has(group)
+    and gain is some(shown)
+    and shown.scope == scope
+    and overlap(shown.permissions, @wanted)
+}
+
+pub proof fn a_gain_is_foretold(
+  entries: [Entry],
+  shifted: [Entry?],
+  gains: [Gain?],
+  scope: Scope,
+  mapping: Mapping,
+  request: Request,
+) {
+  require acl.is_complete(entries),
+    acl.shift(entries, mapping) returns _,
+    shifted == acl.shift(entries, mapping)
+  require not acl.drop_would_grant_access(entries, shifted, scope)
+  require acl.gains(entries, shifted, scope) returns _, gains == acl.gains(entries, shifted, scope)
+  require request.is_gained(entries, shifted, scope, mapping)
+
+  claim any i, entry in entries {
+    entry.tag is :named(:group, group) and request.is_foretold_by(group, gains[i], scope)
+  }
+
+  spec (before, after, mode, wanted) = (request.before, request.after, request.mode, request.wanted)
+  spec list = entries.map(entry => some(entry))
+  prove every i, entry in entries {
+    names_user(shifted[i], after) == names_user(entry, before)
+      and names_group(shifted[i], after) == (names_group(entry, before) and shifted[i] is not none)
+  } by {
+    kept_entries_apply(entry, shifted[i], mapping, before, after)
+  }
+
+  prove gives(shifted, :owner, wanted) == gives(list, :owner, wanted)
+  prove gives(shifted, :other, wanted) == gives(list, :other, wanted)
+  prove every i, _ in entries {
+    if decides(shifted, i, after) { decides(list, i, before) }
+  }
+
+  prove every i, _ in entries {
+    if decides(shifted, i, after) and lets_through(shifted, i, wanted) {
+      lets_through(list, i, wanted)
+    }
+  }
+
+  prove if has_empty_mask(list, mode) { has_empty_mask(shifted, mode) }
+
+  // No entry that stays gives more, so the request is granted by `other`.
+  prove gives(shifted, :other, wanted)
+    and covers(mode.other, wanted)
+    and not has_empty_mask(list, mode)
+  owning_group_stays(entries, shifted, mapping)
+  if has_empty_mask(shifted, mode) {
+    prove any kept in list { kept?.tag is some(:mask) }
+    emptied_list_names_nobody(entries, shifted, scope, mode, wanted)
+  }
+
+  // They had an entry that denied it, and now have none.
+  prove not has_entry_for(shifted, after)
+  prove has_entry_for(list, before)
+  spec at = range_list(0, entries.size).first_where(i => decides(list, i, before))
+  prove at is not none
+  if at is some(i) {
+    prove entries[i].tag is :named(:group, group)
+      and before.groups.has(group)
+      and shifted[i] is none
+    a_denial_leaves_a_gain(entries, shifted, gains, scope, i, mode, wanted)
+  }
+}
+
+proof fn a_denial_leaves_a_gain(
+  entries: [Entry],
+  shifted: [Entry?],
+  gains: [Gain?],
+  scope: Scope,
+  at: Int,
+  mode: Mode,
+  wanted: Permissions,
+) {
+  require acl.is_complete(entries), shifted.size == entries.size
+  require acl.gains(entries, shifted, scope) returns _, gains == acl.gains(entries, shifted, scope)
+  require 0 <= at < entries.size, entries[at].tag is :named(:group, _), shifted[at] is none
+  require gives(entries.map(entry => some(entry)), :other, wanted)
+  require not lets_through(entries.map(entry => some(entry)), at, wanted)
+  require not has_empty_mask(entries.map(entry => some(entry)), mode)
+
+  claim gains[at] is some(gain) and gain.scope == scope and overlap(gain.permissions, wanted)
+
+  spec mask = entries.find_where(entry => entry.tag == :mask)
+  spec other = entries.find_where(entry => entry.tag == :other)
+  prove mask is some(m) and acl.is_only(entries, m, :mask)
+  prove other is some(o) and acl.is_only(entries, o, :other)
+}
+
+proof fn kept_entries_apply(
+  entry: Entry,
+  kept: Entry?,
+  mapping: Mapping,
+  before: Person,
+  after: Person,
+) {
+  require is_moved_with_any_groups(before, after, mapping)
+  require kept?.tag == acl.shifted_tag(entry.tag, mapping)
+
+  claim names_user(kept, after) == names_user(entry, before)
+  claim names_group(kept, after) == (names_group(entry, before) and kept is not none)
 }

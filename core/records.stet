@@ -332,6 +332,19 @@ fn Rewrite.shift_list(
     linux.keeps_access(numbered.map(((_, entry)) => entry), result, scope, policy.mapping)
   }
 
+  // Anyone else whose user has a mapping gains only where a drop of one of their groups says so.
+  claim if @refusals.size == old @refusals.size {
+    every request: linux.Request {
+      if request.is_gained(numbered.map(((_, entry)) => entry), result, scope, policy.mapping) {
+        any each in @changes[old @changes.size..] {
+          each.change is :dropped(:named_group, group)
+            and each.path == old @path
+            and request.is_foretold_by(group, each.gain, scope)
+        }
+      }
+    }
+  }
+
   first_line = numbered[0].0
   entries = numbered.map(((_, entry)) => entry)
   shifted = acl.shift(entries, policy.mapping)
@@ -340,6 +353,19 @@ fn Rewrite.shift_list(
     invariant @refusals.size >= old @refusals.size
     invariant if policy.is_strict and @refusals.size == old @refusals.size {
       every kept in shifted[..i] { kept is not none }
+    }
+
+    invariant @changes.size >= old @changes.size and @path == old @path
+    invariant if @refusals.size == old @refusals.size {
+      every k in 0..i {
+        if entries[k].tag is :named(:group, group) and shifted[k] is none {
+          any each in @changes[old @changes.size..] {
+            each.change == :dropped(:named_group, group)
+              and each.path == @path
+              and each.gain == gains[k]
+          }
+        }
+      }
     }
 
     @note_entry(line, entry, shifted[i], gains[i], policy)
@@ -355,6 +381,17 @@ fn Rewrite.shift_list(
     linux.keeps_access(entries, shifted, scope, policy.mapping)
   } by {
     linux.shift_keeps_access(entries, shifted, scope, policy.mapping)
+  }
+
+  prove every request: linux.Request {
+    if @refusals.size == old @refusals.size
+        and request.is_gained(entries, shifted, scope, policy.mapping) {
+      any i, entry in entries {
+        entry.tag is :named(:group, group) and request.is_foretold_by(group, gains[i], scope)
+      }
+    }
+  } by {
+    linux.a_gain_is_foretold(entries, shifted, gains, scope, policy.mapping, request)
   }
 
   shifted

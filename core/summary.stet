@@ -63,7 +63,10 @@ pub fn of(whole: Report) -> Summary {
 
 fn total(files: [FileReport], count: fn(FileReport) -> Int) -> Int {
   var sum = 0
-  for file in files { sum += count(file) }
+  for file in files {
+    sum = sum.checked_add(count(file)) else panic("the report fits in memory")
+  }
+
   sum
 }
 
