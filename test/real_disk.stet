@@ -57,6 +57,38 @@ fn leaves_out_many_copies(dir: Path) {
   }
 }
 
+const shut_out = "group:1:---\n"
+
+fn list_around(named: Str) -> Text { "user::rw-\ngroup::r--\n{named}mask::r--\nother::r--\n\n" }
+
+fn summary_of_preview(dir: Path) -> List<Text> {
+  idshift.preview(grants.readable(dir), Mapping([], [])).summary().lines().list()
+}
+
+fn sums_up_a_large_export(dir: Path) {
+  export = List.filled_by(record_count, at => "# file: {at}\n{list_around(shut_out)}").join("")
+  for name in ["a", "b"] { io.save("{dir}/{name}", export) }
+  before = (io.stat(dir), io.stat("{dir}/a")?.modified)
+  lines = summary_of_preview(dir)
+  if lines.size != 3 + record_count
+      or lines[2] != "no mapping for group 1: {record_count} files, first 0" {
+    panic("the summary came out wrong")
+  }
+
+  if (io.stat(dir), io.stat("{dir}/a")?.modified) != before or io.read_text("{dir}/a") != export {
+    panic("the preview wrote something")
+  }
+}
+
+// To copy or hash the path for each entry would take 400 GB, or minutes.
+fn sums_up_a_long_path(dir: Path) {
+  path = "d/".repeat(500_000)
+  io.save("{dir}/a", "# file: {path}\n{list_around(shut_out.repeat(record_count))}".repeat(2))
+  if summary_of_preview(dir)[3..] != ["{path}: members of group 1 may gain r--"] {
+    panic("the long path's summary came out wrong")
+  }
+}
+
 fn refuses_a_link(dir: Path) {
   io.make_folders("{dir}/granted")
   io.save("{dir}/outside", "# owner: 0\n")
@@ -82,6 +114,8 @@ fn main() {
   io.with_temp_folder(dir => shifts_a_large_export(dir))
   io.with_temp_folder(dir => shifts_a_large_attribute_export_once(dir))
   io.with_temp_folder(dir => leaves_out_many_copies(dir))
+  io.with_temp_folder(dir => sums_up_a_large_export(dir))
+  io.with_temp_folder(dir => sums_up_a_long_path(dir))
   io.with_temp_folder(dir => refuses_a_link(dir))
   io.with_temp_folder(dir => reports_a_name_by_its_bytes(dir))
 }

@@ -1,0 +1,99 @@
+// Compares a summary with a slow and plain one, for drawn reports.
+import idshift { FileReport, Gain, LineChange, Permissions, Refusal, Report, Role, Status }
+
+// There are few of each, so that they often repeat, within an export and across them.
+type Few = Int where 0 <= it <= 2
+
+const ids: List<Int> = [9, 10, 4_294_967_294]
+
+type Kind = dropped(Role) | opened(Bool, Bool) | refused(Role) | shifted | junk
+data Finding { kind: Kind, id: Few, path: Few?, line: Few }
+data Export { status: Status, findings: List<Finding> }
+
+fn Finding.is_refusal(self) -> Bool { @kind is :refused(_) | :junk }
+
+fn Export.report(self, name: Str) -> FileReport {
+  var file = FileReport { name, status: @status }
+  for each in @findings {
+    (id, line) = (ids[each.id], each.line + 1)
+    path = each.path.map(number => Frozen.of(copy "p{number}".bytes))
+    match each.kind {
+      :dropped(role) => file.changes.push(LineChange { line, change: :dropped(role, id), path })
+      :opened(can_write, is_default) => {
+        permissions = Permissions { can_read: true, can_write, can_execute: false }
+        gain = Gain { permissions, scope: if is_default { :default } else { :access } }
+        file.changes.push(LineChange { line, change: :dropped(:named_group, id), path, gain })
+      }
+      :shifted => file.changes.push(LineChange { line, change: :shifted(:owner, id, 0), path })
+      :refused(role) => file.refusals.push(Refusal { line, reason: :unmapped(role, id), path })
+      :junk => file.refusals.push(Refusal { line, reason: :unknown_line, path })
+    }
+  }
+
+  file
+}
+
+fn Finding.unmapped_kind(self) -> Str? {
+  match @kind {
+    :opened(_, _) => "group"
+    :dropped(role) | :refused(role) => if role.name.ends_with("group") { "group" } else { "user" }
+    :shifted | :junk => none
+  }
+}
+
+// Each finding in the report's order, with how its file is shown.
+fn placed_findings(exports: [Export]) -> List<(Text, Finding)> {
+  var placed = List<(Text, Finding)>()
+  for at, export in exports {
+    for each in export.findings.sorted_by(each => each.is_refusal()) {
+      placed.push((each.path.map(number => "p{number}") else "e{at}:{each.line + 1}", each))
+    }
+  }
+
+  placed
+}
+
+fn plain_summary(exports: [Export], is_preview: Bool) -> List<Text> {
+  all = placed_findings(exports)
+  [rewritten, to_rewrite, unchanged, shifted, halted] = Status.all.map(
+    status => exports.count(export => export.status == status)
+  ) else panic("there are five statuses")
+
+  refusals = all.count(((_, each)) => each.is_refusal())
+  drops = all.count(((_, each)) => each.kind is :dropped(_) | :opened(_, _))
+  var lines: List<Text> = [
+    "exports: {rewritten + to_rewrite} {if is_preview { "to rewrite" } else { "rewritten" }}, "
+      + "{unchanged} unchanged, {shifted} already shifted, {halted} halted",
+    "changes: {all.size - refusals}, drops: {drops}, refusals: {refusals}",
+  ]
+
+  for kind in ["user", "group"] {
+    for id in ids {
+      var places = List<Text>()
+      for (place, each) in all {
+        if each.unmapped_kind() == kind and ids[each.id] == id { places.push_unique(place) }
+      }
+
+      first = places.first() else continue
+      lines.push(
+        "no mapping for {kind} {id}: {places.size.with_noun("file", "files")}, first {first}"
+      )
+    }
+  }
+
+  for (place, each) in all {
+    :opened(can_write, is_default) = each.kind else continue
+    gain = "{if can_write { "rw-" } else { "r--" }}{if is_default { " on new files" } else { "" }}"
+    lines.push_unique("{place}: members of group {ids[each.id]} may gain {gain}")
+  }
+
+  lines
+}
+
+test "any report is summed up as the plain model says" (exports: List<Export>, is_preview: Bool) {
+  files = List.filled_by(exports.size, at => exports[at].report("e{at}"))
+  summary = Report { files, is_preview }.summary()
+  lines = plain_summary(exports, is_preview)
+  expect summary.lines().list() == lines
+  expect 2 + summary.unmapped.size + summary.gains.size == lines.size
+}
