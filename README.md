@@ -6,7 +6,7 @@ A Stet package for moving a container's file tree between hosts with different u
 - An entry or a capability whose ID has no mapping is dropped, or with `strict: true` halts the run. A list that loses an entry has its mask recomputed.
 - XFS's second copy of a list, `trusted.SGI_ACL_FILE` or `trusted.SGI_ACL_DEFAULT`, is left out, since the `system.` attribute in the same record restores the list. A copy without that attribute halts the run.
 
-It reports every change and refusal by file and line.
+It reports every change and refusal by file and line. It can preview a move without writing anything, and sum up a report by ID and by file.
 
 ## Using it
 Add it with `stet add PATH/TO/THIS/FOLDER acme/idshift`, and put `may use files` below its entry in your package.stet. If your program has limits, this example also needs `may edit exports`. The package can reach only the folder that you hand it.
@@ -21,15 +21,15 @@ fn main() -> u8 {
   folder = grants.writable("exports").with_max_file_size(256 << 20)
 
   report = idshift.shift(folder, mapping, strict: false) catch halted {
-    for line in halted.report.lines() { Console.print(line) }
+    halted.report.each_line(line => Console.print(line))
     return 1
   }
 
-  for line in report.lines() { Console.print(line) }
+  for line in report.summary().lines() { Console.print(line) }
   0
 }
 ```
-`report.files` has the same as data: each file's `name`, `status`, `changes` and `refusals`. A copy that's left out is the change `:left_out_xfs_copy`, and never `:dropped`.
+`report.each_line` gives a line for each change and refusal, and `report.lines()` lists them. `report.files` has the same as data: each file's `name`, `status`, `changes` and `refusals`. Each change and refusal has its `line`, and a `path` if its record has a `# file:` line. That's the path's bytes, with their escapes decoded. A copy that's left out is the change `:left_out_xfs_copy`, and never `:dropped`.
 
 Every file in the folder, and below it, has to hold the output of one of these. A file that has both is shifted too, but setfacl can't restore it.
 
@@ -44,7 +44,38 @@ Every file in the folder, and below it, has to hold the output of one of these. 
 
 **Let nothing else write to the folder during a run,** including a run with another mapping. What it writes may be overwritten without warning.
 
-The new contents and the report are held in memory, so allow up to seven times the folder's size. A large file that isn't an export can take far more, since each of its lines is reported.
+The new contents and the report are held in memory, so allow up to seven times the folder's size, with or without a summary, however long the paths. What takes more is a report that's unusually dense. With twenty named entries on every file, each with two changes or a gain, a run took eight times, and a summary of five million different IDs took thirteen. A large file that isn't an export can take far more, since each of its lines is reported. A list of all the lines, as from `report.lines()`, is extra.
+
+## Previews and summaries
+`idshift.preview(folder.readable, mapping, strict)` returns the report that `shift` would, or fails as it would, and only reads. An export that would be rewritten has the status `:to_rewrite`. `grants.readable("exports")` will do as the folder too, but has no size cap.
+
+**What only writing can show is left to the run,** such as a locked export, a read-only folder or an export that would outgrow the size cap. So a run can halt after a preview that didn't.
+
+`report.summary()` sums up any report, halted or not. It has the counts, `unmapped` and `gains` as data, and its `lines()` makes the text a line at a time. Where a record has no path, the export's name and the line stand for it, as in `a.acl:7`.
+
+A whole move goes like this, with the demo below. First, a strict preview finds the IDs that need ranges:
+
+    $ ids="--users 0:100000:65536 --groups 0:100000:65536"
+    $ tmp/demo exports $ids --preview --strict --summary
+    exports: 0 to rewrite, 0 unchanged, 0 already shifted, 1 halted
+    changes: 0, drops: 0, refusals: 2
+    no mapping for user 70000: 1 file, first rootfs/srv/pay
+    no mapping for group 70001: 1 file, first rootfs/srv/pay
+
+Give ranges to those that you want to keep. Then a lenient preview shows who may gain when the rest are dropped:
+
+    $ ids="$ids --users 70000:170000:1"
+    $ tmp/demo exports $ids --preview --summary
+    exports: 1 to rewrite, 0 unchanged, 0 already shifted, 0 halted
+    changes: 4, drops: 1, refusals: 0
+    no mapping for group 70001: 1 file, first rootfs/srv/pay
+    rootfs/srv/pay: members of group 70001 may gain r--
+
+That file has `group:70001:---`, and without it the group's members get what `other::r--` gives. For a default list, the line ends in `on new files`. **A preview that halts lists no changes, and so no gains.** Mend its refusals, and preview again.
+
+Map that group too, or accept the gain. Then run it:
+
+    $ tmp/demo exports $ids > report.txt
 
 ## Restoring
 Hand the shifted files to the tools as they are. Run these as root, in the folder that holds rootfs:
@@ -85,6 +116,8 @@ It prints:
     rootfs.acl:9: recomputed the mask from rwx to r-x
     rootfs.attr:2: upgraded the capability, with root 100000
 
+It also takes `--strict`, `--preview`, and `--summary`, which prints the summary in place of the report.
+
 ## What's proved
 Of the mapping:
 
@@ -103,13 +136,18 @@ Of a list that isn't refused, packed or not, as its lines are rewritten:
 - After a drop, its mask is the union of its remaining named users, owning group and named groups. With no drop, no permissions change.
 - Each entry that stays gives the same access as before, once the mask is applied.
 - Linux gives the same answer as before to every request, by anyone whose user and groups all have a mapping. For a default list, that's on a new file whose mode gives others no more than its group, as 0666, 0755 and 0711 do, or gives its group nothing. This says nothing of a later `chmod`, or of someone in a group that has no mapping.
+- If Linux grants a request that it denied before, to anyone whose user has a mapping, then the drop of one of their groups is noted with a gain that has a permission they asked for. For a default list, that's under the same modes. A gain is just what `other::` gives and the group's entry, under the old mask, didn't.
 
-Those three stop at the list's own lines. It's proved that a list never runs on past a blank line or a `# file:` line, however long the path. That it has all of its record's entries, and that their permissions then reach the file unchanged, is only tested.
+Those four stop at the list's own lines. It's proved that a list never runs on past a blank line or a `# file:` line, however long the path. That it has all of its record's entries, and that their permissions then reach the file unchanged, is only tested. So is that a noted gain reaches the summary, with the right path.
 
 Of a run:
 
 - It saves no file if it has refused one that it looked at, or couldn't read it, and it looks at none after its first save.
 - A file that it stamps is recognized by the same mapping, and a file that's recognized isn't saved again.
+
+Of a preview:
+
+- It does nothing to any file but read it.
 
 The proofs take Linux's way of deciding access from core/linux.stet, and the formats from the definitions at the ends of core/syntax.stet, attributes.stet, packed_acl.stet and capability.stet. Those were written by hand. The proofs also assume the claims of Stet's standard library.
 
@@ -117,16 +155,19 @@ The proofs take Linux's way of deciding access from core/linux.stet, and the for
 A run that refused every file, or passed over one, would still meet the claims about saved text, lists and runs. These are tested:
 
 - That a good export is accepted and rewritten, that strict runs and bad lines halt, and that the report has every change and refusal by file and line. Whole folders are compared with a plain model, under drawn mappings and IDs of any size.
-- That XFS's copy is accepted and reported wherever its record has the list, against the same model. Also that a copy is refused if its name is spelled with escapes. No real XFS was tried.
+- That a preview gives a run's report, and halts when a run does, against the same model.
+- That each change and refusal has its record's path, with its escapes decoded.
+- That a summary's counts and lines are right, against a plain model, and that it announces every gain that a second model of Linux's decision finds. That no path can pass for another of its lines has examples.
+- That XFS's copy is accepted and reported wherever its record has the list, against the model of a run. Also that a copy is refused if its name is spelled with escapes. No real XFS was tried.
 - That an export which ends before its last record's list is refused, and that no cut of a getfacl export gets the wrong owner or group saved. Drawn exports are cut at every byte.
-- That the report's text shows each byte of a name that isn't UTF-8 as `\x` and its own two digits.
-- That a drop is refused for granting access only when it would, against a second model of Linux's decision.
+- That the text shows each byte of a name or a path that isn't UTF-8 as `\x` and its own two digits.
+- That a drop is refused for granting access only when it would, against that second model of Linux's decision.
 - That the rest of a changed line, such as its comment, is kept, and that NFS's own access lists are refused. These have examples. NOTES.md says which attributes are kept as they are.
 - That a file is refused if another mapping stamped it, or its records have been edited since.
 - That a shifted export still restores, and sets only what its records say, against models of the two readers' assumed rules.
 - That no file is shifted twice or left half written, under simulated crashes, power cuts, disk failures and overlapping runs.
 - That a run which is canceled, or whose disk fails, reports every change that it saved, and that an immutable or append-only file is refused before any save.
 
-Two things are checked as it runs, and would panic: that a field is found in its own line, and that a record's refusal has a line number.
+Three things are checked as it runs, and would panic: that a field is found in its own line, that a record's refusal has a line number, and that a summary's counts fit in an Int.
 
 The binary layouts were checked against values from Linux and setcap. A running kernel gave one user the same answers before and after a shift, on 800 small packed lists, each used as an access list, and as a default list under 14 of the modes above. That was done by hand, and leaves out the lists that were refused. The package hasn't been tried with getfacl, getfattr or their `--restore` counterparts themselves.

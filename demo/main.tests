@@ -54,7 +54,7 @@ test "a preview prints what the run then does, and changes nothing" {
   expect run(command) == previewed
 }
 
-test "a summary is printed in place of the report, as the README shows" {
+test "a summary is printed in place of the report" {
   unmapped = "no mapping for user 70000: 1 file, first srv/shared\n"
   expect run("exports {ranges} --preview --strict --summary")
     == (
@@ -69,4 +69,33 @@ test "a summary is printed in place of the report, as the README shows" {
       "exports: 2 rewritten, 0 unchanged, 0 already shifted, 0 halted\n"
         + "changes: 6, drops: 1, refusals: 0\n{unmapped}",
     )
+}
+
+test "a whole move goes as the README shows" {
+  Fs.files.clear()
+  Fs.write_file(
+    "exports/rootfs.acl",
+    "# file: rootfs/srv/pay\n# owner: 0\n# group: 0\nuser::rw-\nuser:70000:rw-\ngroup::r--\n"
+      + "group:70001:---\nmask::rw-\nother::r--\n\n",
+  )
+
+  (code, text) = run("exports {ranges} --preview --strict --summary")
+  expect code == 1 and text == """
+    exports: 0 to rewrite, 0 unchanged, 0 already shifted, 1 halted
+    changes: 0, drops: 0, refusals: 2
+    no mapping for user 70000: 1 file, first rootfs/srv/pay
+    no mapping for group 70001: 1 file, first rootfs/srv/pay
+
+    """
+
+  command = "exports {ranges} --users 70000:170000:1"
+  expect run("{command} --preview --summary").1 == """
+    exports: 1 to rewrite, 0 unchanged, 0 already shifted, 0 halted
+    changes: 4, drops: 1, refusals: 0
+    no mapping for group 70001: 1 file, first rootfs/srv/pay
+    rootfs/srv/pay: members of group 70001 may gain r--
+
+    """
+
+  expect run(command).0 == 0
 }
