@@ -48,8 +48,10 @@ pub type Place = summary.Place
 // prints.
 //
 // An access-list entry or a capability whose ID has no mapping is dropped, or with `strict` it's
-// refused. If anything is refused, the call fails and no file has changed, unless it was a save
-// that failed. The failure's report then has the changes that were made.
+// refused. The named entries of the mapping's retired users are dropped either way.
+//
+// If anything is refused, the call fails and no file has changed, unless it was a save that failed.
+// The failure's report then has the changes that were made.
 //
 // A rewritten file begins with a stamp, by which a later call with the same mapping knows to leave
 // it alone. So after any failure or crash, it's safe to call this again. The tool that restores the

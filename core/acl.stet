@@ -55,7 +55,8 @@ pub fn is_complete(entries: [Entry]) -> Bool {
 pub fn shift(entries: [Entry], mapping: Mapping) -> List<Entry?> {
   claim result.size == entries.size
 
-  // An entry is dropped only if its ID has no mapping, and otherwise it names the image of that ID.
+  // An entry is dropped only if its ID has no mapping or is a retired user's, and otherwise it
+  // names the image of that ID.
   claim every i, entry in entries { result[i]?.tag == shifted_tag(entry.tag, mapping) }
 
   // With no drop, no permissions change.
@@ -93,6 +94,7 @@ pub fn shift(entries: [Entry], mapping: Mapping) -> List<Entry?> {
 
 fn Entry.shifted(self, mapping: Mapping) -> Entry? {
   :named(kind, id) = @tag else return self
+  if mapping.is_retired(kind, id) { return none }
   Entry { ..self, tag: :named(kind, try mapping.image(kind, id)) }
 }
 
@@ -191,6 +193,7 @@ fn lets_named_pass_as_others(entries: [Entry], mode: Permissions = full_access) 
 
 pub spec fn shifted_tag(tag: Tag, mapping: Mapping) -> Tag? {
   :named(kind, id) = tag else return tag
+  if kind == :user and mapping.retired.has(id) { return none }
   if mapping.image(kind, id) is some(image) { Tag.named(kind, image) } else { none }
 }
 

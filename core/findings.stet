@@ -15,10 +15,12 @@ pub table Role    | description: Str  | kind: IdKind {
 }
 
 // Where a case has two values, they're the old one and the new one. `upgraded` has the root ID
-// that an old-style capability was given.
+// that an old-style capability was given. `dropped` is for an ID that has no mapping, and `retired`
+// is the drop of a retired user's named entry.
 pub type Change =
   | shifted(Role, Id, Id)
   | dropped(Role, Id)
+  | retired(Id)
   | upgraded(Id)
   | mask_recomputed(Permissions, Permissions)
   | limited_to_old_mask(Permissions, Permissions)
@@ -29,6 +31,7 @@ pub Change is Shown {
     match self {
       :shifted(role, from, to) => "shifted {role.description} {from} to {to}"
       :dropped(role, id) => "dropped: {role.description} {id} has no mapping"
+      :retired(user) => "dropped: named user {user} is retired"
       :upgraded(root) => "upgraded the capability, with root {root}"
       :mask_recomputed(from, to) => "recomputed the mask from {from} to {to}"
       :limited_to_old_mask(from, to) => "limited {from} to {to}, as the old mask did"

@@ -346,15 +346,12 @@ fn Rewrite.shift_list(
   }
 
   first_line = numbered[0].0
+  earlier_refusals = @refusals.size
   entries = numbered.map(((_, entry)) => entry)
   shifted = acl.shift(entries, policy.mapping)
   gains = acl.gains(entries, shifted, scope)
   for i, (line, entry) in numbered {
     invariant @refusals.size >= old @refusals.size
-    invariant if policy.is_strict and @refusals.size == old @refusals.size {
-      every kept in shifted[..i] { kept is not none }
-    }
-
     invariant @changes.size >= old @changes.size and @path == old @path
     invariant if @refusals.size == old @refusals.size {
       every k in 0..i {
@@ -371,9 +368,11 @@ fn Rewrite.shift_list(
     @note_entry(line, entry, shifted[i], gains[i], policy)
   }
 
+  // An entry that a strict run refuses isn't dropped, so `shifted` isn't what would be saved.
+  has_refused_entry = @refusals.size > earlier_refusals
   if not acl.is_complete(entries) {
     @refuse(first_line, :incomplete_list)
-  } else if not policy.is_strict and acl.drop_would_grant_access(entries, shifted, scope) {
+  } else if not has_refused_entry and acl.drop_would_grant_access(entries, shifted, scope) {
     @refuse(first_line, :drop_would_grant_access)
   }
 
@@ -411,7 +410,14 @@ fn Rewrite.note_entry(
       :group => :named_group
     }
 
-    if after is none { @note_unmapped(line, role, id, policy, gain) }
+    if after is none {
+      if policy.mapping.is_retired(kind, id) {
+        @note(line, :retired(id))
+      } else {
+        @note_unmapped(line, role, id, policy, gain)
+      }
+    }
+
     if after?.tag is some(:named(_, image)) and image != id {
       @note(line, :shifted(role, id, image))
     }

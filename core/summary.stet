@@ -54,7 +54,10 @@ pub fn of(whole: Report) -> Summary {
     already_shifted: files.count(file => file.status == :already_shifted),
     halted: files.count(file => file.status == :halted),
     changes: total(files, file => file.changes.size),
-    drops: total(files, file => file.changes.count(each => each.change is :dropped(_, _))),
+    drops: total(
+      files,
+      file => file.changes.count(each => each.change is :dropped(_, _) | :retired(_)),
+    ),
     refusals: total(files, file => file.refusals.size),
     unmapped: unmapped_ids(files),
     gains: group_gains(files),
