@@ -37,7 +37,8 @@ pub type Stamper { mapping_digest: [u8; 32] }
 
 pub fn Stamper.new(mapping: Mapping) -> Stamper {
   // Stamps outlive a run, so a change to this text would strand any folder that's partly done.
-  text = "users {listed(mapping.users)} groups {listed(mapping.groups)}"
+  var text = "users {listed(mapping.users)} groups {listed(mapping.groups)}"
+  for user in mapping.retired.keys().sorted() { text.add(" retired {user}") }
   Stamper { mapping_digest: sha256.sha256(text) }
 }
 
