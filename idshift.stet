@@ -42,6 +42,7 @@ pub type Summary = summary.Summary
 pub type SummaryLines = summary.SummaryLines
 pub type UnmappedId = summary.UnmappedId
 pub type GroupGain = summary.GroupGain
+pub type UserGain = summary.UserGain
 pub type Place = summary.Place
 
 // Rewrites every file in `folder` and below it. Each has to hold what `getfacl -n` or `getfattr -d`

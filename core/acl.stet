@@ -24,6 +24,14 @@ fn Permissions.limited_to(self, mask: Permissions) -> Permissions {
   }
 }
 
+fn Permissions.plus(self, others: Permissions) -> Permissions {
+  Permissions {
+    can_read: @can_read or others.can_read,
+    can_write: @can_write or others.can_write,
+    can_execute: @can_execute or others.can_execute,
+  }
+}
+
 fn Permissions.without(self, others: Permissions) -> Permissions {
   Permissions {
     can_read: @can_read and not others.can_read,
@@ -116,40 +124,69 @@ fn union_of(entries: [Entry?]) -> Permissions {
   }
 }
 
-// What the members of a dropped group may get from `other`, that their entry didn't give them. For
-// a default list, it's on new files.
+// What the members of a dropped group, or a retired user, may get that their entry didn't give
+// them. For a default list, it's on new files.
 pub data Gain { permissions: Permissions, scope: Scope }
 
 // Returns the gain from dropping each entry, in the same order, with none where there's no gain.
-pub fn gains(entries: [Entry], shifted: [Entry?], scope: Scope) -> List<Gain?> {
+pub fn gains(entries: [Entry], shifted: [Entry?], scope: Scope, mapping: Mapping) -> List<Gain?> {
   require shifted.size == entries.size
   claim result.size == entries.size
 
-  // Just a dropped named group has one, and it's what `other` gives beyond its masked entry.
+  // It's what a dropped entry's holders can fall back on, beyond what it gave under the mask.
   claim every m, mask in entries {
     every o, other in entries {
       if is_only(entries, m, :mask) and is_only(entries, o, :other) {
-        every i, entry in entries { is_gain(result[i], entry, shifted[i], mask, other, scope) }
+        every i, entry in entries {
+          is_gain(
+            result[i],
+            entry,
+            shifted[i],
+            mask,
+            fallback(entry, shifted, other, mapping),
+            scope,
+          )
+        }
       }
     }
   }
 
   claim every i, gain in result {
-    if gain is not none { entries[i].tag is :named(:group, _) and shifted[i] is none }
+    if gain is not none { entries[i].tag is :named(_, _) and shifted[i] is none }
   }
 
   mask = entries.first_where(entry => entry.tag == :mask)
   other = entries.first_where(entry => entry.tag == :other)
+  of_groups = union_of_groups(shifted)
   List.filled_by(entries.size, at => {
     if shifted[at] is not none { return none }
-    entries[at].gain_if_dropped((try mask).permissions, (try other).permissions, scope)
+    of_others = (try other).permissions
+    instead = match entries[at].tag {
+      :named(:group, _) => of_others
+      // A retired user who has a mapping is still someone on the target host, in any of its groups.
+      :named(:user, user) if mapping.image(:user, user) is not none => of_others.plus(of_groups)
+      else => no_access
+    }
+
+    entries[at].gain_if_dropped((try mask).permissions, instead, scope)
   })
 }
 
-fn Entry.gain_if_dropped(self, mask: Permissions, other: Permissions, scope: Scope) -> Gain? {
+fn union_of_groups(entries: [Entry?]) -> Permissions {
+  var union = no_access
+  for kept in entries {
+    if kept is some(entry) and entry.tag is :owning_group | :named(:group, _) {
+      union = union.plus(entry.permissions)
+    }
+  }
+
+  union
+}
+
+fn Entry.gain_if_dropped(self, mask: Permissions, instead: Permissions, scope: Scope) -> Gain? {
   // Linux already ignored a list whose mask was empty.
-  if @tag is not :named(:group, _) or mask == no_access { return none }
-  permissions = other.without(@permissions.limited_to(mask))
+  if mask == no_access { return none }
+  permissions = instead.without(@permissions.limited_to(mask))
   if permissions == no_access { none } else { Gain { permissions, scope } }
 }
 
@@ -229,20 +266,46 @@ spec fn access(entry: Entry, mask: Entry) -> (Bool, Bool, Bool) {
   )
 }
 
+// Whether those whom an entry names may read, write and execute without it. A group's members get
+// what `other` gives. So does a user who has a mapping, or else what any group that stays gives.
+spec fn fallback(
+  entry: Entry,
+  shifted: [Entry?],
+  other: Entry,
+  mapping: Mapping,
+) -> (Bool, Bool, Bool) {
+  gets = access(other, other)
+  match entry.tag {
+    :named(:group, _) => gets
+    :named(:user, user) if mapping.image(:user, user) is not none => (
+      gets.0 or any kept in shifted { group_access(kept).0 },
+      gets.1 or any kept in shifted { group_access(kept).1 },
+      gets.2 or any kept in shifted { group_access(kept).2 },
+    )
+    else => (false, false, false)
+  }
+}
+
+spec fn group_access(kept: Entry?) -> (Bool, Bool, Bool) {
+  if kept is some(entry) and entry.tag is :owning_group | :named(:group, _) {
+    (entry.permissions.can_read, entry.permissions.can_write, entry.permissions.can_execute)
+  } else {
+    (false, false, false)
+  }
+}
+
 spec fn is_gain(
   gain: Gain?,
   entry: Entry,
   kept: Entry?,
   mask: Entry,
-  other: Entry,
+  gets: (Bool, Bool, Bool),
   scope: Scope,
 ) -> Bool {
-  (had, gets) = (access(entry, mask), access(other, mask))
+  had = access(entry, mask)
   more = (gets.0 and not had.0, gets.1 and not had.1, gets.2 and not had.2)
-  has_gain = entry.tag is :named(:group, _)
-    and kept is none
-    and access(mask, mask) != (false, false, false)
-    and more != (false, false, false)
+  has_gain =
+    kept is none and access(mask, mask) != (false, false, false) and more != (false, false, false)
 
   found = gain else return not has_gain
   has_gain

@@ -75,7 +75,7 @@ pub Reason is Shown {
 }
 
 // Lines count from 1, in the file as it was before the run. There's no path if the line's record
-// has no `# file:` line. Only the drop of a named group can have a gain.
+// has no `# file:` line. Only the drop of a named group or a retired user can have a gain.
 pub data LineChange { line: Int, change: Change, path: FilePath? = none, gain: Gain? = none }
 
 // There's no line or path if the whole file was refused.

@@ -291,7 +291,8 @@ pub proof fn a_gain_is_foretold(
     acl.shift(entries, mapping) returns _,
     shifted == acl.shift(entries, mapping)
   require not acl.drop_would_grant_access(entries, shifted, scope)
-  require acl.gains(entries, shifted, scope) returns _, gains == acl.gains(entries, shifted, scope)
+  require acl.gains(entries, shifted, scope, mapping) returns _,
+    gains == acl.gains(entries, shifted, scope, mapping)
   require request.is_gained(entries, shifted, scope, mapping)
 
   claim any i, entry in entries {
@@ -340,7 +341,7 @@ pub proof fn a_gain_is_foretold(
     prove entries[i].tag is :named(:group, group)
       and before.groups.has(group)
       and shifted[i] is none
-    a_denial_leaves_a_gain(entries, shifted, gains, scope, i, mode, wanted)
+    a_denial_leaves_a_gain(entries, shifted, gains, scope, mapping, i, mode, wanted)
   }
 }
 
@@ -349,12 +350,14 @@ proof fn a_denial_leaves_a_gain(
   shifted: [Entry?],
   gains: [Gain?],
   scope: Scope,
+  mapping: Mapping,
   at: Int,
   mode: Mode,
   wanted: Permissions,
 ) {
   require acl.is_complete(entries), shifted.size == entries.size
-  require acl.gains(entries, shifted, scope) returns _, gains == acl.gains(entries, shifted, scope)
+  require acl.gains(entries, shifted, scope, mapping) returns _,
+    gains == acl.gains(entries, shifted, scope, mapping)
   require 0 <= at < entries.size, entries[at].tag is :named(:group, _), shifted[at] is none
   require gives(entries.map(entry => some(entry)), :other, wanted)
   require not lets_through(entries.map(entry => some(entry)), at, wanted)

@@ -349,7 +349,7 @@ fn Rewrite.shift_list(
   earlier_refusals = @refusals.size
   entries = numbered.map(((_, entry)) => entry)
   shifted = acl.shift(entries, policy.mapping)
-  gains = acl.gains(entries, shifted, scope)
+  gains = acl.gains(entries, shifted, scope, policy.mapping)
   for i, (line, entry) in numbered {
     invariant @refusals.size >= old @refusals.size
     invariant @changes.size >= old @changes.size and @path == old @path
@@ -412,7 +412,7 @@ fn Rewrite.note_entry(
 
     if after is none {
       if policy.mapping.is_retired(kind, id) {
-        @note(line, :retired(id))
+        @note(line, :retired(id), gain)
       } else {
         @note_unmapped(line, role, id, policy, gain)
       }

@@ -20,12 +20,14 @@ pub data Summary {
   refusals: Int,
   unmapped: List<UnmappedId>,  // users and then groups, each by rising ID
   gains: List<GroupGain>,      // in the report's order, each of them once
+  user_gains: List<UserGain>,  // likewise, for retired users who have a mapping
 }
 
 // An ID that was dropped or refused for having no mapping. `files` counts the places that have it.
 pub data UnmappedId { kind: IdKind, id: Id, files: Int, first: Place }
 
 pub data GroupGain { place: Place, group: Id, gain: Gain }
+pub data UserGain { place: Place, user: Id, gain: Gain }
 
 // A file of the tree. Where a record has no path, the export's name and the line stand for it.
 pub type Place = path(FilePath) | line(Frozen<Text>, Int)
@@ -60,7 +62,8 @@ pub fn of(whole: Report) -> Summary {
     ),
     refusals: total(files, file => file.refusals.size),
     unmapped: unmapped_ids(files),
-    gains: group_gains(files),
+    gains: gains_of(files, :group, (place, group, gain) => GroupGain { place, group, gain }),
+    user_gains: gains_of(files, :user, (place, user, gain) => UserGain { place, user, gain }),
   }
 }
 
@@ -94,16 +97,19 @@ fn unmapped_ids(files: [FileReport]) -> List<UnmappedId> {
   ids
 }
 
-fn group_gains(files: [FileReport]) -> List<GroupGain> {
-  var gains = List<GroupGain>(), places = Places {}, listed = Set<(Int, u32, Gain)>()
+fn gains_of<T: Owned>(
+  files: [FileReport],
+  kind: IdKind,
+  make: fn(Place, Id, Gain) -> T,
+) -> List<T> {
+  var gains = List<T>(), places = Places {}, listed = Set<(Int, u32, Gain)>()
   for file in files {
     name = Frozen.of(file.name)
     for each in file.changes {
-      (:dropped(_, group), some(gain)) = (each.change, each.gain) else continue
+      gain = each.gain else continue
+      (:group, :dropped(_, id)) | (:user, :retired(id)) = (kind, each.change) else continue
       place = place_of(each.path, name, each.line)
-      if listed.add((places.number(place), u32(group), gain)) {
-        gains.push(GroupGain { place, group, gain })
-      }
+      if listed.add((places.number(place), u32(id), gain)) { gains.push(make(place, id, gain)) }
     }
   }
 
@@ -168,7 +174,13 @@ fn Summary.line_at(self, at: Size) -> Text? {
   }
 
   if @unmapped.get(at - 2) is some(unmapped) { return unmapped.line() }
-  @gains.get(at - 2 - @unmapped.size)?.line()
+  gain_at = at - 2 - @unmapped.size
+  if @gains.get(gain_at) is some(each) {
+    return gain_line(each.place, "members of group {each.group}", each.gain)
+  }
+
+  each = try @user_gains.get(gain_at - @gains.size)
+  gain_line(each.place, "retired user {each.user}", each.gain)
 }
 
 fn Summary.exports_line(self) -> Text {
@@ -185,15 +197,15 @@ fn UnmappedId.line(self) -> Text {
 
 const other_openings: List<Text> = ["exports: ", "changes: ", "no mapping for "]
 
-fn GroupGain.line(self) -> Text {
-  var line = @place.text()
+fn gain_line(place: Place, who: Str, gain: Gain) -> Text {
+  var line = place.text()
 
   // The line begins with the path, which could otherwise make it pass for one of another kind.
   for opening in other_openings {
     if line.starts_with(opening) { line.replace_range(0, 1, "\\x{Int(line[0]).hex(2)}") }
   }
 
-  line.add(": members of group {@group} may gain {@gain.permissions}")
-  if @gain.scope == :default { line.add(" on new files") }
+  line.add(": {who} may gain {gain.permissions}")
+  if gain.scope == :default { line.add(" on new files") }
   line
 }

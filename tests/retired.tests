@@ -1,6 +1,6 @@
 // Shifts particular exports with some users retired.
 import grants { fake_folder }
-import idshift { Halted, Id, Mapping, Range, Report }
+import idshift { Gain, Halted, Id, Mapping, Permissions, Range, Report, UserGain }
 import system { FakeDisk }
 
 with Fs, Disk, FileInfo, FileControl = FakeDisk.new()
@@ -228,4 +228,57 @@ test "a stamp with retired users stays as it is" {
   _ = run([3000, 999, 3000])
   expect Fs.files["a.acl"].utf8()
     == "# shifted by idshift 82409111977dd4301735442f8151cdd5\n# owner: 100007\n"
+}
+
+fn list_of(named: Str, group: Str, mask: Str, other: Str, prefix: Str = "") -> Text {
+  "user::rw- {named} group::{group} mask::{mask} other::{other}".words()
+    .map(entry => "{prefix}{entry}\n")
+    .join("")
+}
+
+test "the summary says what a retired user may gain from others or from a group" {
+  (list, gain) = each(
+    (list_of("user:1001:---", "r--", "r--", "r--"), "r--"),
+    (list_of("user:1001:r--", "rw-", "rwx", "---"), "-w-"),
+    (list_of("user:1001:--- group:7:rwx", "---", "r-x", "-w-"), "rwx"),
+    (list_of("user:1001:rw-", "r--", "r--", "rw-"), "-w-"),
+    (list_of("user:1001:---", "r--", "r--", "---", prefix: "default:"), "r-- on new files"),
+  )
+
+  Fs.write_file("a.acl", "# file: f\n{list}")
+  expect summed(run([1001], strict: each(false, true)))[2..]
+    == ["f: retired user 1001 may gain {gain}"]
+}
+
+test "a retired user who can't gain has no line" {
+  list = each(
+    list_of("user:1001:rw-", "r--", "rw-", "rw-"),
+    list_of("user:1001:r-- user:7:rwx", "r--", "rwx", "---"),
+    list_of("user:1001:r--", "rwx", "r--", "---"),
+    list_of("user:1001:--- group:80000:rwx", "---", "rwx", "---"),
+    list_of("user:1001:---", "r--", "---", "r--"),
+    list_of("user:70000:---", "r--", "r--", "r--"),
+  )
+
+  Fs.write_file("a.acl", list)
+  expect not summed(run([1001, 70_000])).any(line => line.contains("may gain"))
+}
+
+test "a retired user's gain is given once, after the groups', and can't pass for another line" {
+  record = "# file: changes: 0\n{list_of("user:1001:--- group:70000:---", "r--", "r--", "r--")}"
+  Fs.write_file("a.acl", record.repeat(2))
+  summary = run([1001]).summary()
+  expect summary.lines().list()[3..] == [
+    `\x63hanges: 0: members of group 70000 may gain r--`,
+    `\x63hanges: 0: retired user 1001 may gain r--`,
+  ]
+
+  permissions = Permissions { can_read: true, can_write: false, can_execute: false }
+  expect summary.user_gains == [
+    UserGain {
+      place: summary.gains[0].place,
+      user: 1001,
+      gain: Gain { permissions, scope: :access },
+    },
+  ]
 }

@@ -1,12 +1,21 @@
 // Compares a summary with a slow and plain one, for drawn reports.
-import idshift { FileReport, Gain, LineChange, Permissions, Refusal, Report, Role, Status }
+import idshift { Change, FileReport, Gain, LineChange, Permissions, Refusal, Report, Role, Status }
 
 // There are few of each, so that they often repeat, within an export and across them.
 type Few = Int where 0 <= it <= 2
 
 const ids: List<Int> = [9, 10, 4_294_967_294]
 
-type Kind = dropped(Role) | opened(Bool, Bool) | refused(Role) | shifted | junk
+// `opened` is a dropped group with a gain, and `let_in` a retired user with one.
+type Kind =
+  | dropped(Role)
+  | opened(Bool, Bool)
+  | retired
+  | let_in(Bool, Bool)
+  | refused(Role)
+  | shifted
+  | junk
+
 data Finding { kind: Kind, id: Few, path: Few?, line: Few }
 data Export { status: Status, findings: List<Finding> }
 
@@ -19,10 +28,17 @@ fn Export.report(self, name: Str) -> FileReport {
     path = each.path.map(number => Frozen.of(copy "p{number}".bytes))
     match each.kind {
       :dropped(role) => file.changes.push(LineChange { line, change: :dropped(role, id), path })
-      :opened(can_write, is_default) => {
+      :retired => file.changes.push(LineChange { line, change: :retired(id), path })
+      :opened(can_write, is_default) | :let_in(can_write, is_default) => {
         permissions = Permissions { can_read: true, can_write, can_execute: false }
         gain = Gain { permissions, scope: if is_default { :default } else { :access } }
-        file.changes.push(LineChange { line, change: :dropped(:named_group, id), path, gain })
+        change: Change = if each.kind is :opened(_, _) {
+          :dropped(:named_group, id)
+        } else {
+          :retired(id)
+        }
+
+        file.changes.push(LineChange { line, change, path, gain })
       }
       :shifted => file.changes.push(LineChange { line, change: :shifted(:owner, id, 0), path })
       :refused(role) => file.refusals.push(Refusal { line, reason: :unmapped(role, id), path })
@@ -37,7 +53,7 @@ fn Finding.unmapped_kind(self) -> Str? {
   match @kind {
     :opened(_, _) => "group"
     :dropped(role) | :refused(role) => if role.name.ends_with("group") { "group" } else { "user" }
-    :shifted | :junk => none
+    :retired | :let_in(_, _) | :shifted | :junk => none
   }
 }
 
@@ -60,7 +76,8 @@ fn plain_summary(exports: [Export], is_preview: Bool) -> List<Text> {
   ) else panic("there are five statuses")
 
   refusals = all.count(((_, each)) => each.is_refusal())
-  drops = all.count(((_, each)) => each.kind is :dropped(_) | :opened(_, _))
+  drops =
+    all.count(((_, each)) => each.kind is :dropped(_) | :opened(_, _) | :retired | :let_in(_, _))
   var lines: List<Text> = [
     "exports: {rewritten + to_rewrite} {if is_preview { "to rewrite" } else { "rewritten" }}, "
       + "{unchanged} unchanged, {shifted} already shifted, {halted} halted",
@@ -81,10 +98,11 @@ fn plain_summary(exports: [Export], is_preview: Bool) -> List<Text> {
     }
   }
 
-  for (place, each) in all {
-    :opened(can_write, is_default) = each.kind else continue
+  for (place, each) in all.sorted_by(((_, each)) => each.kind is :let_in(_, _)) {
+    :opened(can_write, is_default) | :let_in(can_write, is_default) = each.kind else continue
+    who = if each.kind is :opened(_, _) { "members of group" } else { "retired user" }
     gain = "{if can_write { "rw-" } else { "r--" }}{if is_default { " on new files" } else { "" }}"
-    lines.push_unique("{place}: members of group {ids[each.id]} may gain {gain}")
+    lines.push_unique("{place}: {who} {ids[each.id]} may gain {gain}")
   }
 
   lines
@@ -95,5 +113,5 @@ test "any report is summed up as the plain model says" (exports: List<Export>, i
   summary = Report { files, is_preview }.summary()
   lines = plain_summary(exports, is_preview)
   expect summary.lines().list() == lines
-  expect 2 + summary.unmapped.size + summary.gains.size == lines.size
+  expect 2 + summary.unmapped.size + summary.gains.size + summary.user_gains.size == lines.size
 }
