@@ -2,7 +2,7 @@
 // of this knows when a drop is refused.
 import codec
 import grants { fake_folder }
-import idshift { Halted, Mapping, Range }
+import idshift { Halted, Id, Mapping, Range }
 import system { FakeDisk }
 
 with Fs, Disk, FileInfo, FileControl = FakeDisk.new()
@@ -136,9 +136,15 @@ fn Form.read_back(self, saved: Str, scope: Scope) -> List<Entry>? {
 }
 
 // Returns the list as it's saved, or none if the run halts.
-fn shifted(list: [Entry], form: Form, scope: Scope) -> List<Entry>? {
+fn shifted(
+  list: [Entry],
+  form: Form,
+  scope: Scope,
+  retired: [Id] = [],
+  strict: Bool = false,
+) -> List<Entry>? {
   Fs.write_file("export", form.write(list, scope))
-  _ = idshift.shift(fake_folder(), Mapping(ids, ids)) catch Halted(halted) {
+  _ = idshift.shift(fake_folder(), Mapping(ids, ids, retired), strict) catch Halted(halted) {
     expect halted.report.files[0].refusals.map(each => each.reason) == [:drop_would_grant_access]
     return none
   }
@@ -266,4 +272,60 @@ test "whatever a member of a dropped group gains, the preview's summary has said
 test "a gain is announced whatever the dropped entry, the mask and other give" {
   list = list_of(6, [], 4, [Entry { tag: 8, id: 3, bits: each(0..8) }], each(0..8), each(0..8))
   expect_gains_announced(list, :listed, each(Scope.all))
+}
+
+// User 0 is retired. Nobody else's access may change, and what user 0 gains has to be announced.
+fn expect_safe_retirement(list: [Entry], form: Form, scope: Scope, strict: Bool) {
+  Fs.write_file("export", "# file: f\n{form.write(list, scope)}")
+  report = idshift.preview(fake_folder().readable, Mapping(ids, ids, [0]), strict) catch halted {
+    expect shifted(list, form, scope, [0], strict) is none
+    return
+  }
+
+  lines = report.summary().lines().list()
+  ending = if scope == :default { " on new files" } else { "" }
+  var announced = 0, gained = 0
+  for bits, shown in letters {
+    if lines.has("f: retired user 0 may gain {shown}{ending}") { announced |= bits }
+  }
+
+  after = shifted(list, form, scope, [0], strict) else panic("the preview didn't halt")
+  expect not after.any(entry => entry.tag == 2 and entry.id == 1)
+  for mode in if scope == :access { [0o777] } else { creation_modes() } {
+    (old_list, new_list) = (inherited(list, mode), inherited(after, mode))
+    for person in everyone() {
+      for wanted in 1..=7 {
+        (could, can) = (allows(old_list, person, wanted), allows(new_list, person.moved(), wanted))
+        if could == can { continue }
+        expect person.user == 0 and (could or (announced & wanted) != 0)
+        if can { gained |= wanted }
+      }
+    }
+  }
+
+  // Nothing is announced that they couldn't gain, unless they had a second entry.
+  if list.count(entry => entry.tag == 2 and entry.id == 0) == 1 { expect covers(gained, announced) }
+}
+
+type MappedId = Int where 0 <= it <= 2
+
+test "a retirement changes only that user's access, and the summary has what they gain" (
+  users: List<(MappedId, Bits)>,
+  groups: List<(MappedId, Bits)>,
+  retired: Bits,
+  base: [Bits; 4],
+  form: Form,
+  scope: Scope,
+  strict: Bool,
+) {
+  named_users = (users + [(0, retired)]).map(((id, bits)) => Entry { tag: 2, id, bits })
+  named_groups = groups.map(((id, bits)) => Entry { tag: 8, id, bits })
+  list = list_of(base[0], named_users, base[1], named_groups, base[2], base[3])
+  expect_safe_retirement(list, form, scope, strict)
+}
+
+test "a strict retirement lets nobody in where one named entry stays" {
+  users = [Entry { tag: 2, id: 0, bits: each(0, 7) }, Entry { tag: 2, id: 1, bits: each(0, 1) }]
+  list = list_of(6, users, each(0, 4), [], each(0, 1, 7), each(0, 1, 4))
+  expect_safe_retirement(list, each(Form.all), each(Scope.all), strict: true)
 }

@@ -1,6 +1,6 @@
 // Compares the package, as its users see it, with the plain model in plain.tests.
 import grants { fake_folder }
-import idshift { FilePath, FileReport, Halted, LineChange, Mapping, Range, Refusal }
+import idshift { FilePath, FileReport, Halted, Id, LineChange, Mapping, Range, Refusal }
 import system { FakeDisk }
 import ./drawn { Mapped, Someone, Spans }
 import ./plain { AccessList, Capability, Line, Ranges, refused, unchanged }
@@ -82,7 +82,7 @@ fn expect_run(files: [List<Line>], ranges: Ranges, strict: Bool) {
     }
   })
 
-  mapping = Mapping(ranges.users, ranges.groups)
+  mapping = ranges.mapping()
   expect_preview(mapping, strict, should_halt, expected)
   report = idshift.shift(fake_folder(), mapping, strict) catch halted {
     expect should_halt and Fs.files == disk_before
@@ -145,6 +145,52 @@ test "a folder and its report end up as the model says" (
   ranges = Ranges(users, groups)
   files = ([[first] + others] + more).map(records => lines_of(records, ranges))
   expect_run(files, ranges, strict)
+}
+
+// Every number in the record, whether or not it's a named user's.
+fn Record.ids(self, ranges: Ranges) -> List<Id> {
+  var ids: List<Id> = [@owners.user.id(ranges.users), @owners.group.id(ranges.groups)]
+  ids.push(@capability.root?.id(ranges.users) else 0)
+  for list in [@access, @default, @packed] {
+    for (who, _) in list.users { ids.push(who.id(ranges.users)) }
+    for (who, _) in list.groups { ids.push(who.id(ranges.groups)) }
+  }
+
+  ids
+}
+
+test "with some of its IDs retired, a folder ends up as the model says" (
+  users: Spans,
+  groups: Spans,
+  first: Record,
+  others: List<Record>,
+  picks: List<Size>,
+  strict: Bool,
+) {
+  var ranges = Ranges(users, groups)
+  records = [first] + others
+  ids = records.flat_map(record => record.ids(ranges))
+  ranges.retired = picks.map(pick => ids[pick % ids.size])
+  expect_run([lines_of(records, ranges)], ranges, strict)
+}
+
+// A strict run of a whole record would seldom get as far as a save.
+test "one list with a retired user ends up as the model says" (
+  users: Spans,
+  groups: Spans,
+  list: AccessList,
+  leaver: (Someone, plain.Bits),
+  is_default: Bool,
+) {
+  var ranges = Ranges(users, groups)
+  ranges.retired = [leaver.0.id(ranges.users)]
+  whole = AccessList { ..list, users: list.users + [leaver] }
+  lines = each(whole.lines(if is_default { "default:" } else { "" }, ranges), [
+    whole.packed_line(ranges, is_default),
+  ])
+
+  record = [unchanged("# file: f\n"), unchanged("user.note=1\n")] + lines
+  expect_run([record], ranges, strict: each(false, true))
 }
 
 test "an owner or an owning group is shifted, or else halts the run" (
@@ -391,6 +437,30 @@ test "a shifted file is left alone by its own mapping, and refused by any that d
   if differ(changed, ranges.groups) { expect_refused_at_stamp(Mapping(ranges.users, changed)) }
   if differ(ranges.users, ranges.groups) {
     expect_refused_at_stamp(Mapping(ranges.groups, ranges.users))
+  }
+}
+
+test "a shifted file is left alone just where the same users are retired" (
+  users: Spans,
+  owners: Owners,
+  retired: List<Id>,
+  extra: Id,
+) {
+  ranges = Ranges { ..Ranges(users, users), retired }
+  Fs.write_file("export", "{text_before(owners.lines(ranges))}{each("", "user.note=1\n")}")
+  if idshift.shift(fake_folder(), ranges.mapping()).files[0].status != :rewritten { return }
+
+  same = Ranges { ..ranges, retired: retired.reversed() + retired }
+  expect idshift.shift(fake_folder(), same.mapping()).files[0].status == :already_shifted
+
+  if not retired.has(extra) {
+    expect_refused_at_stamp(Ranges { ..ranges, retired: retired + [extra] }.mapping())
+  }
+
+  for user in retired {
+    expect_refused_at_stamp(
+      Ranges { ..ranges, retired: retired.filter(id => id != user) }.mapping()
+    )
   }
 }
 

@@ -1,17 +1,19 @@
 // A plain model of a run, which shares no code with the package. It writes an export a line at a
 // time, each with what a run should make of it.
 import codec
-import idshift { Change, Gain, Permissions, Range, Reason, Role }
+import idshift { Change, Gain, Id, Mapping, Permissions, Range, Reason, Role }
 import ./drawn { Someone, Spans }
 
 // `after` is empty for a line that's dropped. The changes and refusals are a lenient run's.
 // `gains` has one for each change, if the line is part of a list.
+// `list_has_unmapped` says whether a strict run refuses any entry of that list.
 pub data Line {
   before: Text,
   after: Text,
   changes: List<Change> = [],
   gains: List<Gain?> = [],
   refusals: List<Reason> = [],
+  list_has_unmapped: Bool = false,
 }
 
 pub fn unchanged(text: Str) -> Line { Line { before: text, after: text } }
@@ -23,13 +25,19 @@ pub fn Line.refusals_if(self, strict: Bool) -> List<Reason> {
   @changes.filter_map(change => {
     :dropped(role, id) = change else return none
     Reason.unmapped(role, id)
-  }) + @refusals.filter(reason => reason != :drop_would_grant_access)
+  }) + @refusals.filter(reason => not (reason == :drop_would_grant_access and @list_has_unmapped))
 }
 
-pub data Ranges { users: List<Range>, groups: List<Range> }
+pub data Ranges { users: List<Range>, groups: List<Range>, retired: List<Id> = [] }
 
 pub fn Ranges.new(users: Spans, groups: Spans) -> Ranges {
   Ranges { users: users.ranges(), groups: groups.ranges() }
+}
+
+pub fn Ranges.mapping(self) -> Mapping { Mapping(@users, @groups, @retired) }
+
+fn Ranges.retires(self, role: Role, id: Int) -> Bool {
+  role == :named_user and @retired.any(user => user == id)
 }
 
 fn Ranges.of(self, role: Role) -> [Range] {
@@ -42,6 +50,7 @@ fn Ranges.image(self, role: Role, id: Int) -> Int? {
 }
 
 fn Ranges.changes(self, role: Role, id: Int) -> List<Change> {
+  if @retires(role, id) { return [:retired(id)] }
   new = @image(role, id) else return [:dropped(role, id)]
   if new == id { [] } else { [:shifted(role, id, new)] }
 }
@@ -91,6 +100,7 @@ fn Entry.text(self, prefix: Str) -> Text {
 fn shifted(entries: [Entry], ranges: Ranges) -> List<Entry?> {
   var after = entries.map(entry => {
     id = entry.id else return some(entry)
+    if ranges.retires(entry.role(), id) { return none }
     ranges.image(entry.role(), id).map(new => Entry { ..entry, id: new })
   })
 
@@ -151,9 +161,23 @@ fn AccessList.refusals(self, ranges: Ranges, is_default: Bool) -> List<Reason> {
   }
 }
 
-fn AccessList.gain(self, entry: Entry, change: Change, is_default: Bool) -> Gain? {
-  bits = @other - (@other & entry.bits & @mask)
-  if change is not :dropped(:named_group, _) or bits == 0 or @mask == 0 { return none }
+fn AccessList.has_unmapped(self, ranges: Ranges) -> Bool {
+  @entries(ranges).any(entry => entry.changes(none, ranges) is [:dropped(_, _)])
+}
+
+fn AccessList.gain(self, entry: Entry, change: Change, ranges: Ranges, is_default: Bool) -> Gain? {
+  var offered = @other
+  if change is :retired(user) and ranges.image(:named_user, user) is not none {
+    offered |= @group & @mask
+    for (who, bits) in @groups {
+      if ranges.image(:named_group, who.id(ranges.groups)) is not none { offered |= bits & @mask }
+    }
+  } else if change is not :dropped(:named_group, _) {
+    return none
+  }
+
+  bits = offered - (offered & entry.bits & @mask)
+  if bits == 0 or @mask == 0 { return none }
   Gain {
     permissions: Entry { ..entry, bits }.permissions(),
     scope: if is_default { :default } else { :access },
@@ -169,8 +193,9 @@ pub fn AccessList.lines(self, prefix: Str, ranges: Ranges) -> List<Line> {
     after: after[at]?.text(prefix) else "",
     changes: before[at].changes(after[at], ranges),
     gains: before[at].changes(after[at], ranges)
-      .map(change => @gain(before[at], change, is_default: prefix != "")),
+      .map(change => @gain(before[at], change, ranges, is_default: prefix != "")),
     refusals: if at == 0 { @refusals(ranges, is_default: prefix != "") } else { [] },
+    list_has_unmapped: at == 0 and @has_unmapped(ranges),
   })
 }
 
@@ -182,6 +207,7 @@ pub fn AccessList.packed_line(self, ranges: Ranges, is_default: Bool = false) ->
     changes: @lines("", ranges).flat_map(line => line.changes),
     gains: @lines(if is_default { "default:" } else { "" }, ranges).flat_map(line => line.gains),
     refusals: @refusals(ranges, is_default),
+    list_has_unmapped: @has_unmapped(ranges),
   }
 }
 
