@@ -99,3 +99,30 @@ test "a whole move goes as the README shows" {
 
   expect run(command).0 == 0
 }
+
+test "retired users are taken off the lists, as the README shows" {
+  Fs.files.clear()
+  Fs.write_file(
+    "exports/a.acl",
+    "# file: srv/doc\n# owner: 0\n# group: 50\nuser::rw-\nuser:1001:rw-\nuser:1002:r--\n"
+      + "group::r--\nmask::rw-\nother::---\n\n",
+  )
+
+  flags = each("", "--strict", "--preview", "--retire 0 --retire 4294967294")
+  (code, text) = run("exports {ranges} --retire 1001 --retire 3000 {flags}")
+  expect code == 0 and text == """
+    a.acl:2: shifted owner 0 to 100000
+    a.acl:3: shifted owning group 50 to 100050
+    a.acl:5: dropped: named user 1001 is retired
+    a.acl:6: shifted named user 1002 to 101002
+    a.acl:8: recomputed the mask from rw- to r--
+
+    """
+}
+
+test "anything but an ID after --retire is a bad argument, and changes nothing" {
+  before = copy Fs.files
+  id = each("bob", "-1", "4294967295", "99999999999999999999", "01000", "+1000", "1,2", "")
+  expect run("exports {ranges} --retire 1000 --retire{each(" ", "=")}{id}") == (2, "")
+  expect Fs.files == before
+}
