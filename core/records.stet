@@ -368,11 +368,11 @@ fn Rewrite.shift_list(
     @note_entry(line, entry, shifted[i], gains[i], policy)
   }
 
-  // An entry that a strict run refuses isn't dropped, so `shifted` isn't what would be saved.
-  has_refused_entry = @refusals.size > earlier_refusals
+  // If a strict run has refused an entry, `shifted` isn't what would be saved.
+  has_drop = @refusals.size == earlier_refusals and shifted.any(kept => kept is none)
   if not acl.is_complete(entries) {
     @refuse(first_line, :incomplete_list)
-  } else if not has_refused_entry and acl.drop_would_grant_access(entries, shifted, scope) {
+  } else if has_drop and acl.drop_would_grant_access(entries, shifted, scope) {
     @refuse(first_line, :drop_would_grant_access)
   }
 
