@@ -67,6 +67,13 @@ pub fn shift(entries: [Entry], mapping: Mapping) -> List<Entry?> {
   // names the image of that ID.
   claim every i, entry in entries { result[i]?.tag == shifted_tag(entry.tag, mapping) }
 
+  // No entry that stays names a retired user, by the ID that they have on the target host.
+  claim every user: Id {
+    if mapping.retired.has(user) and mapping.image(:user, user) is some(image) {
+      every kept in result { kept?.tag != some(Tag.named(:user, image)) }
+    }
+  }
+
   // With no drop, no permissions change.
   claim if not has_drop(result) {
     every i, entry in entries { result[i]?.permissions == some(entry.permissions) }
@@ -152,7 +159,11 @@ pub fn gains(entries: [Entry], shifted: [Entry?], scope: Scope, mapping: Mapping
   }
 
   claim every i, gain in result {
-    if gain is not none { entries[i].tag is :named(_, _) and shifted[i] is none }
+    if gain is not none {
+      shifted[i] is none
+        and entries[i].tag is :named(kind, id)
+        and (kind == :group or mapping.image(kind, id) is not none)
+    }
   }
 
   mask = entries.first_where(entry => entry.tag == :mask)
@@ -174,7 +185,11 @@ pub fn gains(entries: [Entry], shifted: [Entry?], scope: Scope, mapping: Mapping
 
 fn union_of_groups(entries: [Entry?]) -> Permissions {
   var union = no_access
-  for kept in entries {
+  for at, kept in entries {
+    invariant union.can_read == any earlier in entries[..at] { group_access(earlier).0 }
+    invariant union.can_write == any earlier in entries[..at] { group_access(earlier).1 }
+    invariant union.can_execute == any earlier in entries[..at] { group_access(earlier).2 }
+
     if kept is some(entry) and entry.tag is :owning_group | :named(:group, _) {
       union = union.plus(entry.permissions)
     }

@@ -2,7 +2,7 @@
 // but for the gains that are reported. Nothing here is built into a program.
 import ./acl { Entry, Gain, Permissions, Scope, Tag }
 import ./id_map { Id }
-import ./mapping { Mapping }
+import ./mapping { IdKind, Mapping }
 
 pub data Person { is_owner: Bool, is_in_owning_group: Bool, user: Id, groups: List<Id> }
 
@@ -107,12 +107,18 @@ spec fn Request.is_possible(self, scope: Scope, mapping: Mapping) -> Bool {
   is_moved(@before, @after, mapping) and is_used_with(scope, @mode) and gives_anything(@wanted)
 }
 
+// Whether the person is a retired user whom this list names.
+spec fn is_taken_off(entries: [Entry], person: Person, mapping: Mapping) -> Bool {
+  mapping.retired.has(person.user) and any entry in entries { names_user(entry, person) }
+}
+
 spec fn Request.has_one_answer(self, entries: [Entry], shifted: [Entry?]) -> Bool {
   allows(shifted, @mode, @after, @wanted)
     == allows(entries.map(entry => some(entry)), @mode, @before, @wanted)
 }
 
-// Whether Linux gives everyone who moves the same answer to every request.
+// Whether Linux gives everyone who moves the same answer to every request, unless they're taken off
+// the list.
 pub spec fn keeps_access(
   entries: [Entry],
   shifted: [Entry?],
@@ -120,7 +126,9 @@ pub spec fn keeps_access(
   mapping: Mapping,
 ) -> Bool {
   every request: Request {
-    if request.is_possible(scope, mapping) { request.has_one_answer(entries, shifted) }
+    if request.is_possible(scope, mapping) and not is_taken_off(entries, request.before, mapping) {
+      request.has_one_answer(entries, shifted)
+    }
   }
 }
 
@@ -138,7 +146,9 @@ pub proof fn shift_keeps_access(
   claim keeps_access(entries, shifted, scope, mapping)
 
   prove every request: Request {
-    if request.is_possible(scope, mapping) { request.has_one_answer(entries, shifted) }
+    if request.is_possible(scope, mapping) and not is_taken_off(entries, request.before, mapping) {
+      request.has_one_answer(entries, shifted)
+    }
   } by {
     answer_is_kept(entries, shifted, scope, mapping, request)
   }
@@ -155,7 +165,7 @@ proof fn answer_is_kept(
     acl.shift(entries, mapping) returns _,
     shifted == acl.shift(entries, mapping)
   require not acl.drop_would_grant_access(entries, shifted, scope)
-  require request.is_possible(scope, mapping)
+  require request.is_possible(scope, mapping), not is_taken_off(entries, request.before, mapping)
 
   claim request.has_one_answer(entries, shifted)
 
@@ -178,7 +188,7 @@ proof fn answer_is_kept(
     }
   }
 
-  prove if has_empty_mask(list, mode) { has_empty_mask(shifted, mode) }
+  an_empty_mask_stays_empty(entries, shifted, mapping, mode)
 
   // If the drop emptied the mask, no entry under it gave anything, and nor does `other` to those
   // whom the list names.
@@ -209,9 +219,31 @@ proof fn same_entries_apply(
   after: Person,
 ) {
   require is_moved(before, after, mapping), kept?.tag == acl.shifted_tag(entry.tag, mapping)
+  require not (names_user(entry, before) and mapping.retired.has(before.user))
 
   claim names_user(kept, after) == names_user(entry, before)
   claim names_group(kept, after) == names_group(entry, before)
+}
+
+proof fn an_empty_mask_stays_empty(
+  entries: [Entry],
+  shifted: [Entry?],
+  mapping: Mapping,
+  mode: Mode,
+) {
+  require acl.is_complete(entries),
+    acl.shift(entries, mapping) returns _,
+    shifted == acl.shift(entries, mapping)
+
+  claim if has_empty_mask(entries.map(entry => some(entry)), mode) { has_empty_mask(shifted, mode) }
+
+  spec mask = entries.find_where(entry => entry.tag == :mask)
+  if mask is some(m) {
+    prove acl.is_only(entries, m, :mask)
+    prove shifted[m] is some(kept)
+      and kept.tag == :mask
+      and covers(entries[m].permissions, kept.permissions)
+  }
 }
 
 proof fn owning_group_stays(entries: [Entry], shifted: [Entry?], mapping: Mapping) {
@@ -270,10 +302,10 @@ spec fn is_moved_with_any_groups(before: Person, after: Person, mapping: Mapping
     }
 }
 
-// Whether this is a gain for one of the person's groups, and shows a permission that they asked
-// for.
-pub spec fn Request.is_foretold_by(self, group: Id, gain: Gain?, scope: Scope) -> Bool {
-  @before.groups.has(group)
+// Whether this is a gain for the person or one of their groups, and shows a permission that they
+// asked for.
+pub spec fn Request.is_foretold_by(self, kind: IdKind, id: Id, gain: Gain?, scope: Scope) -> Bool {
+  (if kind == :user { @before.user == id } else { @before.groups.has(id) })
     and gain is some(shown)
     and shown.scope == scope
     and overlap(shown.permissions, @wanted)
@@ -296,7 +328,85 @@ pub proof fn a_gain_is_foretold(
   require request.is_gained(entries, shifted, scope, mapping)
 
   claim any i, entry in entries {
-    entry.tag is :named(:group, group) and request.is_foretold_by(group, gains[i], scope)
+    entry.tag is :named(kind, id) and request.is_foretold_by(kind, id, gains[i], scope)
+  }
+
+  if is_taken_off(entries, request.before, mapping) {
+    a_retired_user_has_a_gain(entries, shifted, gains, scope, mapping, request)
+  } else {
+    a_dropped_group_has_a_gain(entries, shifted, gains, scope, mapping, request)
+  }
+}
+
+proof fn a_retired_user_has_a_gain(
+  entries: [Entry],
+  shifted: [Entry?],
+  gains: [Gain?],
+  scope: Scope,
+  mapping: Mapping,
+  request: Request,
+) {
+  require acl.is_complete(entries),
+    acl.shift(entries, mapping) returns _,
+    shifted == acl.shift(entries, mapping)
+  require acl.gains(entries, shifted, scope, mapping) returns _,
+    gains == acl.gains(entries, shifted, scope, mapping)
+  require request.is_gained(entries, shifted, scope, mapping)
+  require is_taken_off(entries, request.before, mapping)
+
+  claim any i, entry in entries {
+    entry.tag is :named(:user, user) and request.is_foretold_by(:user, user, gains[i], scope)
+  }
+
+  spec (before, after, mode, wanted) = (request.before, request.after, request.mode, request.wanted)
+  spec list = entries.map(entry => some(entry))
+  prove every i, entry in entries { not names_user(shifted[i], after) } by {
+    kept_entries_apply(entry, shifted[i], mapping, before, after)
+  }
+
+  prove gives(shifted, :owner, wanted) == gives(list, :owner, wanted)
+  prove gives(shifted, :other, wanted) == gives(list, :other, wanted)
+  an_empty_mask_stays_empty(entries, shifted, mapping, mode)
+  prove not has_empty_mask(list, mode) and not before.is_owner
+  prove covers(mode.group, wanted)
+
+  // Their first entry denied it, and now `other` or one of the groups grants it.
+  spec at = entries.find_where(entry => names_user(entry, before))
+  prove at is some(i) and decides(list, i, before) and shifted[i] is none
+  prove at is some(i) and not lets_through(list, i, wanted)
+  prove gives(list, :other, wanted) or a_group_gives(shifted, wanted)
+  if at is some(i) {
+    a_denial_leaves_a_gain(entries, shifted, gains, scope, mapping, i, mode, wanted)
+  }
+}
+
+spec fn a_group_gives(list: [Entry?], wanted: Permissions) -> Bool {
+  any kept in list {
+    kept is some(entry)
+      and entry.tag is :owning_group | :named(:group, _)
+      and covers(entry.permissions, wanted)
+  }
+}
+
+proof fn a_dropped_group_has_a_gain(
+  entries: [Entry],
+  shifted: [Entry?],
+  gains: [Gain?],
+  scope: Scope,
+  mapping: Mapping,
+  request: Request,
+) {
+  require acl.is_complete(entries),
+    acl.shift(entries, mapping) returns _,
+    shifted == acl.shift(entries, mapping)
+  require not acl.drop_would_grant_access(entries, shifted, scope)
+  require acl.gains(entries, shifted, scope, mapping) returns _,
+    gains == acl.gains(entries, shifted, scope, mapping)
+  require request.is_gained(entries, shifted, scope, mapping)
+  require not is_taken_off(entries, request.before, mapping)
+
+  claim any i, entry in entries {
+    entry.tag is :named(:group, group) and request.is_foretold_by(:group, group, gains[i], scope)
   }
 
   spec (before, after, mode, wanted) = (request.before, request.after, request.mode, request.wanted)
@@ -320,7 +430,7 @@ pub proof fn a_gain_is_foretold(
     }
   }
 
-  prove if has_empty_mask(list, mode) { has_empty_mask(shifted, mode) }
+  an_empty_mask_stays_empty(entries, shifted, mapping, mode)
 
   // No entry that stays gives more, so the request is granted by `other`.
   prove gives(shifted, :other, wanted)
@@ -358,8 +468,15 @@ proof fn a_denial_leaves_a_gain(
   require acl.is_complete(entries), shifted.size == entries.size
   require acl.gains(entries, shifted, scope, mapping) returns _,
     gains == acl.gains(entries, shifted, scope, mapping)
-  require 0 <= at < entries.size, entries[at].tag is :named(:group, _), shifted[at] is none
-  require gives(entries.map(entry => some(entry)), :other, wanted)
+  require 0 <= at < entries.size, shifted[at] is none
+  require match entries[at].tag {
+    :named(:group, _) => gives(entries.map(entry => some(entry)), :other, wanted)
+    :named(:user, user) => mapping.image(:user, user) is not none
+      and (gives(entries.map(entry => some(entry)), :other, wanted)
+        or a_group_gives(shifted, wanted))
+    else => false
+  }
+
   require not lets_through(entries.map(entry => some(entry)), at, wanted)
   require not has_empty_mask(entries.map(entry => some(entry)), mode)
 
@@ -381,6 +498,7 @@ proof fn kept_entries_apply(
   require is_moved_with_any_groups(before, after, mapping)
   require kept?.tag == acl.shifted_tag(entry.tag, mapping)
 
-  claim names_user(kept, after) == names_user(entry, before)
+  claim names_user(kept, after)
+    == (names_user(entry, before) and not mapping.retired.has(before.user))
   claim names_group(kept, after) == (names_group(entry, before) and kept is not none)
 }

@@ -327,19 +327,23 @@ fn Rewrite.shift_list(
   claim result.size == numbered.size
   claim result == acl.shift(numbered.map(((_, entry)) => entry), policy.mapping)
 
-  // Unless the list is refused, nobody whose IDs have a mapping gains or loses access.
+  // Unless the list is refused, nobody whose IDs have a mapping gains or loses access, but for a
+  // retired user whom it names.
   claim if @refusals.size == old @refusals.size {
     linux.keeps_access(numbered.map(((_, entry)) => entry), result, scope, policy.mapping)
   }
 
-  // Anyone else whose user has a mapping gains only where a drop of one of their groups says so.
+  // Anyone else whose user has a mapping gains only where the drop of their own entry, or of one of
+  // their groups, says so.
   claim if @refusals.size == old @refusals.size {
     every request: linux.Request {
       if request.is_gained(numbered.map(((_, entry)) => entry), result, scope, policy.mapping) {
         any each in @changes[old @changes.size..] {
-          each.change is :dropped(:named_group, group)
-            and each.path == old @path
-            and request.is_foretold_by(group, each.gain, scope)
+          each.path == old @path and match each.change {
+            :dropped(:named_group, group) => request.is_foretold_by(:group, group, each.gain, scope)
+            :retired(user) => request.is_foretold_by(:user, user, each.gain, scope)
+            else => false
+          }
         }
       }
     }
@@ -355,9 +359,10 @@ fn Rewrite.shift_list(
     invariant @changes.size >= old @changes.size and @path == old @path
     invariant if @refusals.size == old @refusals.size {
       every k in 0..i {
-        if entries[k].tag is :named(:group, group) and shifted[k] is none {
+        if entries[k].tag is :named(kind, id) and gains[k] is not none {
           any each in @changes[old @changes.size..] {
-            each.change == :dropped(:named_group, group)
+            each.change
+                == (if kind == :user { Change.retired(id) } else { :dropped(:named_group, id) })
               and each.path == @path
               and each.gain == gains[k]
           }
@@ -386,7 +391,7 @@ fn Rewrite.shift_list(
     if @refusals.size == old @refusals.size
         and request.is_gained(entries, shifted, scope, policy.mapping) {
       any i, entry in entries {
-        entry.tag is :named(:group, group) and request.is_foretold_by(group, gains[i], scope)
+        entry.tag is :named(kind, id) and request.is_foretold_by(kind, id, gains[i], scope)
       }
     }
   } by {
