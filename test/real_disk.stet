@@ -1,7 +1,7 @@
 // Runs the package on a real disk, with a link, an odd name and the exports of a large tree.
 import file_details
 import grants
-import idshift { Mapping, Range }
+import idshift { Id, Mapping, Range }
 import io
 import system
 
@@ -89,6 +89,18 @@ fn sums_up_a_long_path(dir: Path) {
   }
 }
 
+// A search of the retired users, or of the list's groups, for each entry would take minutes.
+fn retires_many_users(dir: Path) {
+  ids = [Range { source: 0, target: 0, count: record_count }]
+  retired: List<Id> = List.filled_by(record_count, id => Id(id))
+  io.save("{dir}/a", "# file: f\n{list_around(retired.map(id => "user:{id}:---\n").join(""))}")
+  report = idshift.shift(grants.writable(dir), Mapping(ids, ids, retired), strict: true)
+  if report.summary().user_gains.size != record_count { panic("a gain wasn't reported") }
+  if io.read_text("{dir}/a").cut('\n').1 != "# file: f\n{list_around("")}" {
+    panic("a retired user was saved")
+  }
+}
+
 fn refuses_a_link(dir: Path) {
   io.make_folders("{dir}/granted")
   io.save("{dir}/outside", "# owner: 0\n")
@@ -116,6 +128,7 @@ fn main() {
   io.with_temp_folder(dir => leaves_out_many_copies(dir))
   io.with_temp_folder(dir => sums_up_a_large_export(dir))
   io.with_temp_folder(dir => sums_up_a_long_path(dir))
+  io.with_temp_folder(dir => retires_many_users(dir))
   io.with_temp_folder(dir => refuses_a_link(dir))
   io.with_temp_folder(dir => reports_a_name_by_its_bytes(dir))
 }
