@@ -4,6 +4,7 @@ A Stet package for moving a container's file tree between hosts with different u
 - Owners, groups and named access-list entries are shifted.
 - An old-style file capability is upgraded to the form that carries the ID of the namespace's root, and a new-style one has its root shifted.
 - An entry or a capability whose ID has no mapping is dropped, or with `strict: true` halts the run. A list that loses an entry has its mask recomputed.
+- The named entries of users whom you retire are dropped, strict or not.
 - XFS's second copy of a list, `trusted.SGI_ACL_FILE` or `trusted.SGI_ACL_DEFAULT`, is left out, since the `system.` attribute in the same record restores the list. A copy without that attribute halts the run.
 
 It reports every change and refusal by file and line. It can preview a move without writing anything, and sum up a report by ID and by file.
@@ -77,6 +78,30 @@ Map that group too, or accept the gain. Then run it:
 
     $ tmp/demo exports $ids > report.txt
 
+## Retiring users
+To take people who have left off the lists, give the mapping their source IDs. A run and a preview both go by it:
+
+    mapping = Mapping(users: ids, groups: ids, retired: [1001, 3000])
+
+Or with the demo:
+
+    $ tmp/demo exports --users 0:100000:65536 --groups 0:100000:65536 --retire 1001 --retire 3000
+    a.acl:2: shifted owner 0 to 100000
+    a.acl:3: shifted owning group 50 to 100050
+    a.acl:5: dropped: named user 1001 is retired
+    a.acl:6: shifted named user 1002 to 101002
+    a.acl:8: recomputed the mask from rw- to r--
+
+Their named entries are dropped from every list, in a strict run too, and whether or not they have a mapping. In the data, that's the change `:retired`, and never `:dropped`. The summary counts it as a drop, but not toward a `no mapping` line. An owner, a capability's root or a group with the same number is treated like any other, so a retired user who owns files still needs a range.
+
+**Retiring a user doesn't shut them out.** Without their entry, they get what their groups or `other::` give. If that may be more, and they have a mapping, the summary says so, and has it as data in `user_gains`:
+
+    srv/pay: retired user 1001 may gain r--
+
+As with any drop, the run halts if the list's mask would be emptied so that Linux let in someone who stays on it.
+
+**Retire the same users if you run it again.** An export that was shifted with a different set is refused, as one that another mapping shifted is. One that an earlier version shifted had none.
+
 ## Restoring
 Hand the shifted files to the tools as they are. Run these as root, in the folder that holds rootfs:
 
@@ -116,17 +141,19 @@ It prints:
     rootfs.acl:9: recomputed the mask from rwx to r-x
     rootfs.attr:2: upgraded the capability, with root 100000
 
-It also takes `--strict`, `--preview`, and `--summary`, which prints the summary in place of the report.
+It also takes `--strict`, `--retire ID`, which may be repeated, `--preview`, and `--summary`, which prints the summary in place of the report.
 
 ## What's proved
 Of the mapping:
 
 - A mapping is accepted exactly when each range is a non-empty run of valid IDs, and no two user ranges, or two group ranges, share a source or a target. `shift` can't be called without one.
 - An ID has an image exactly when a source range holds it. The image is at the same offset in that range's target, and no other ID has it.
+- Its retired users are just those that it was given.
 
 Of the text that's saved:
 
-- A saved file is a stamp, and then the lines that were read from that file, in order. Each owner, owning group, named entry and capability root is written as the image of the ID that was there, in a packed list too. Only XFS's copy of a list, and an entry or a capability whose ID has no image, is left out. A line with no IDs is kept byte for byte.
+- A saved file is a stamp, and then the lines that were read from that file, in order. Each owner, owning group, named entry and capability root is written as the image of the ID that was there, in a packed list too. Only XFS's copy of a list, a retired user's named entry, and an entry or a capability whose ID has no image, is left out. A line with no IDs is kept byte for byte.
+- No named entry of a retired user is saved, shifted or not, in a packed list either.
 - No attribute whose name is spelled `trusted.SGI_ACL_…` is saved. A record with a copy is refused unless it has the `system.` attribute of that same list, which is never left out.
 - An owner's line, a line of a list, an attribute's value and a packed list each read back as they were written.
 - A capability is saved in the new form, with the same permitted, inheritable and effective bits. An old-style one's root is the image of user 0.
@@ -135,8 +162,8 @@ Of a list that isn't refused, packed or not, as its lines are rewritten:
 
 - After a drop, its mask is the union of its remaining named users, owning group and named groups. With no drop, no permissions change.
 - Each entry that stays gives the same access as before, once the mask is applied.
-- Linux gives the same answer as before to every request, by anyone whose user and groups all have a mapping. For a default list, that's on a new file whose mode gives others no more than its group, as 0666, 0755 and 0711 do, or gives its group nothing. This says nothing of a later `chmod`, or of someone in a group that has no mapping.
-- If Linux grants a request that it denied before, to anyone whose user has a mapping, then the drop of one of their groups is noted with a gain that has a permission they asked for. For a default list, that's under the same modes. A gain is just what `other::` gives and the group's entry, under the old mask, didn't.
+- Linux gives the same answer as before to every request, by anyone whose user and groups all have a mapping, but for a retired user whom the list names. For a default list, that's on a new file whose mode gives others no more than its group, as 0666, 0755 and 0711 do, or gives its group nothing. This says nothing of a later `chmod`, or of someone in a group that has no mapping.
+- If Linux grants a request that it denied before, to anyone whose user has a mapping, then the drop of their own entry, or of one of their groups, is noted with a gain that has a permission they asked for. For a default list, that's under the same modes. A group's gain is just what `other::` gives and its entry, under the old mask, didn't. A retired user's also has what the groups that stay give.
 
 Those four stop at the list's own lines. It's proved that a list never runs on past a blank line or a `# file:` line, however long the path. That it has all of its record's entries, and that their permissions then reach the file unchanged, is only tested. So is that a noted gain reaches the summary, with the right path.
 
@@ -155,6 +182,7 @@ The proofs take Linux's way of deciding access from core/linux.stet, and the for
 A run that refused every file, or passed over one, would still meet the claims about saved text, lists and runs. These are tested:
 
 - That a good export is accepted and rewritten, that strict runs and bad lines halt, and that the report has every change and refusal by file and line. Whole folders are compared with a plain model, under drawn mappings and IDs of any size.
+- That a retired user's drop is reported as such, and doesn't halt a strict run, against the same model.
 - That a preview gives a run's report, and halts when a run does, against the same model.
 - That each change and refusal has its record's path, with its escapes decoded.
 - That a summary's counts and lines are right, against a plain model, and that it announces every gain that a second model of Linux's decision finds. That no path can pass for another of its lines has examples.
@@ -163,7 +191,7 @@ A run that refused every file, or passed over one, would still meet the claims a
 - That the text shows each byte of a name or a path that isn't UTF-8 as `\x` and its own two digits.
 - That a drop is refused for granting access only when it would, against that second model of Linux's decision.
 - That the rest of a changed line, such as its comment, is kept, and that NFS's own access lists are refused. These have examples. NOTES.md says which attributes are kept as they are.
-- That a file is refused if another mapping stamped it, or its records have been edited since.
+- That a file is refused if it was stamped with another mapping or another set of retired users, or its records have been edited since. That an earlier version's stamp counts as having none has an example.
 - That a shifted export still restores, and sets only what its records say, against models of the two readers' assumed rules.
 - That no file is shifted twice or left half written, under simulated crashes, power cuts, disk failures and overlapping runs.
 - That a run which is canceled, or whose disk fails, reports every change that it saved, and that an immutable or append-only file is refused before any save.
