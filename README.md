@@ -163,7 +163,7 @@ Of a list that isn't refused, packed or not, as its lines are rewritten:
 - After a drop, its mask is the union of its remaining named users, owning group and named groups. With no drop, no permissions change.
 - Each entry that stays gives the same access as before, once the mask is applied.
 - Linux gives the same answer as before to every request, by anyone whose user and groups all have a mapping, but for a retired user whom the list names. For a default list, that's on a new file whose mode gives others no more than its group, as 0666, 0755 and 0711 do, or gives its group nothing. This says nothing of a later `chmod`, or of someone in a group that has no mapping.
-- If Linux grants a request that it denied before, to anyone whose user has a mapping, then the drop of their own entry, or of one of their groups, is noted with a gain that has a permission they asked for. For a default list, that's under the same modes. A group's gain is just what `other::` gives and its entry, under the old mask, didn't. A retired user's also has what the groups that stay give.
+- If Linux grants a request that it denied before, to anyone whose user has a mapping, then the drop of their own entry, or of one of their groups, is noted with a gain that has a permission they asked for. For a default list, that's under the same modes. A group's gain is just what `other::` gives and its entry, under the old mask, didn't. A retired user has one only if they have a mapping, and it also counts what the groups that stay give.
 
 Those four stop at the list's own lines. It's proved that a list never runs on past a blank line or a `# file:` line, however long the path. That it has all of its record's entries, and that their permissions then reach the file unchanged, is only tested. So is that a noted gain reaches the summary, with the right path.
 
