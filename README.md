@@ -147,12 +147,14 @@ It also takes `--strict`, `--retire ID`, which may be repeated, `--preview`, and
 Of the mapping:
 
 - A mapping is accepted exactly when each range is a non-empty run of valid IDs, and no two user ranges, or two group ranges, share a source or a target. `shift` can't be called without one.
-- An ID has an image exactly when a source range holds it. The image is at the same offset in that range's target, and no other ID has it.
+- An ID has an image, meaning an ID on the new host, exactly when a source range holds it. The image is at the same offset in that range's target, and no other ID has it.
 - Its retired users are just those that it was given.
 
 Of the text that's saved:
 
-- A saved file is a stamp, and then the lines that were read from that file, in order. Each owner, owning group, named entry and capability root is written as the image of the ID that was there, in a packed list too. Only XFS's copy of a list, a retired user's named entry, and an entry or a capability whose ID has no image, is left out. A line with no IDs is kept byte for byte.
+- A saved file is a stamp, and then the lines that were read from that file, in order. Each owner, owning group, named entry and capability root is written as the image of the ID that was there, in a packed list too. A packed list is one that's stored as a `system.posix_acl_…` attribute.
+- Only three things are left out: XFS's copy of a list, a retired user's named entry, and an entry or a capability whose ID has no image.
+- A blank line or a comment line is kept byte for byte, unless it gives an owner or a group. So is an attribute that isn't a packed list, XFS's copy or a capability, even if it has IDs inside it.
 - No named entry of a retired user is saved, shifted or not, in a packed list either.
 - No attribute whose name is spelled `trusted.SGI_ACL_…` is saved. A record with a copy is refused unless it has the `system.` attribute of that same list, which is never left out.
 - An owner's line, a line of a list, an attribute's value and a packed list each read back as they were written.
@@ -162,15 +164,20 @@ Of a list that isn't refused, packed or not, as its lines are rewritten:
 
 - After a drop, its mask is the union of its remaining named users, owning group and named groups. With no drop, no permissions change.
 - Each entry that stays gives the same access as before, once the mask is applied.
-- Linux gives the same answer as before to every request, by anyone whose user and groups all have a mapping, but for a retired user whom the list names. For a default list, that's on a new file whose mode gives others no more than its group, as 0666, 0755 and 0711 do, or gives its group nothing. This says nothing of a later `chmod`, or of someone in a group that has no mapping.
-- If Linux grants a request that it denied before, to anyone whose user has a mapping, then the drop of their own entry, or of one of their groups, is noted with a gain that has a permission they asked for. For a default list, that's under the same modes. A group's gain is just what `other::` gives and its entry, under the old mask, didn't. A retired user has one only if they have a mapping, and it also counts what the groups that stay give.
+- Nobody gains or loses access if their user and groups all have a mapping, except a retired user whom the list names.
+- If anyone whose user has a mapping gains access, the drop of their own entry, or of one of their groups, is noted with a gain. It shows at least one of the permissions that they're now granted.
+- A group's gain is just what `other::` gives and its entry, under the old mask, didn't. A retired user's also counts what the groups that stay give, and they have one only if they have a mapping.
 
-Those four stop at the list's own lines. It's proved that a list never runs on past a blank line or a `# file:` line, however long the path. That it has all of its record's entries, and that their permissions then reach the file unchanged, is only tested. So is that a noted gain reaches the summary, with the right path.
+Those rules have three limits:
+
+- They cover the access that a list gives, and not root's privileges or a later `chmod`. Root can no longer execute a file if a drop takes the last `x` out of its mode.
+- For a default list, they cover a new file whose mode gives others no more than its group, as 0666, 0755 and 0711 do, or gives its group nothing.
+- They stop at the list's own lines. It's proved that a list never runs on past a blank line or a `# file:` line. It's only tested that a list has all of its record's entries, that its new permissions reach the saved file, and that a noted gain reaches the summary with the right path.
 
 Of a run:
 
 - It saves no file if it has refused one that it looked at, or couldn't read it, and it looks at none after its first save.
-- A file that it stamps is recognized by the same mapping, and a file that's recognized isn't saved again.
+- A file that it stamps is recognized by the same mapping, and a file that's recognized isn't saved again. That the ranges and retired users may then be given in another order is only tested.
 
 Of a preview:
 
