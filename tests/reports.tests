@@ -1,0 +1,83 @@
+// Checks, on particular exports, that a report hides no gain or loss, and points at the right cure.
+import grants { fake_folder }
+import idshift { Id, Mapping, Range, Report }
+import system { FakeDisk }
+
+with Fs, Disk, FileInfo, FileControl = FakeDisk.new()
+
+const ids: List<Range> = [Range { source: 0, target: 100_000, count: 65_536 }]
+
+fn run(retired: [Id] = [], strict: Bool = false) -> Report {
+  idshift.shift(fake_folder(), Mapping(ids, ids, retired), strict)
+}
+
+fn preview(retired: [Id] = [], strict: Bool = false) -> Report {
+  idshift.preview(fake_folder().readable, Mapping(ids, ids, retired), strict)
+}
+
+fn summed(report: Report) -> List<Text> { report.summary().lines().list() }
+
+const pay = """
+  # file: srv/pay
+  # owner: 0
+  # group: 50
+  user::rw-
+  user:1001:---
+  group::r--
+  group:70000:---
+  mask::r--
+  other::r--
+
+
+  """
+
+test "a drop that opens a file says so on its own line" {
+  Fs.write_file("a.acl", pay)
+  previewed = preview([1001])
+  report = run([1001])
+  expect previewed.lines() == report.lines()
+    and report.lines() == [
+      "a.acl:2: shifted owner 0 to 100000",
+      "a.acl:3: shifted owning group 50 to 100050",
+      "a.acl:5: dropped: named user 1001 is retired, and may gain r--",
+      "a.acl:7: dropped: named group 70000 has no mapping, and its members may gain r--",
+    ]
+
+  expect summed(report)[1..] == [
+    "changes: 4, drops: 2, refusals: 0",
+    "no mapping for group 70000: 1 file, first srv/pay",
+    "srv/pay: members of group 70000 may gain r--",
+    "srv/pay: retired user 1001 may gain r--",
+  ]
+}
+
+test "a strict run shows a retired user's gain too" {
+  Fs.write_file("a.acl", pay)
+  groups = ids + [Range { source: 70_000, target: 170_000, count: 1 }]
+  expect idshift.shift(fake_folder(), Mapping(ids, groups, [1001]), strict: true).lines()[2]
+    == "a.acl:5: dropped: named user 1001 is retired, and may gain r--"
+}
+
+test "a drop that opens nothing shows no gain" {
+  Fs.write_file("a.acl", pay.replace("1001:---", "1001:r--").replace("other::r--", "other::---"))
+  expect run([1001]).lines()[2..] == [
+    "a.acl:5: dropped: named user 1001 is retired",
+    "a.acl:7: dropped: named group 70000 has no mapping",
+  ]
+}
+
+test "a default list's drop shows its gain on new files" {
+  Fs.write_file(
+    "a.attr",
+    """
+      # file: srv/pay
+      system.posix_acl_default=0x0200000001000600ffffffff02000000e903000004000400ffffffff080000007011010010000400ffffffff20000400ffffffff
+
+      """,
+  )
+
+  expect run([1001]).lines() == [
+    "a.attr:2: dropped: named user 1001 is retired, and may gain r-- on new files",
+    "a.attr:2: dropped: named group 70000 has no mapping, and its members may gain r-- on new files",
+  ]
+}
