@@ -1,14 +1,13 @@
 # Notes
 
 ## Open questions
-1. **Should the summary say what a retired user may gain?** One who has a mapping still exists on the new host, and without `user:1001:---` gets what their groups or `other::` give. The ticket names no line for that, but rule 11 calls for one. Taken as yes, as in `srv/doc: retired user 1001 may gain r--`.
-2. **May a retirement halt a run?** The ticket has a retired user's entries dropped, in a strict run too. But where that would empty the mask and let in someone who stays on the list, rule 4 forbids it. Taken as yes: the list is refused, strict or not, as for any such drop.
+None.
 
 ## What must always hold
 1. A mapping whose source ranges or target ranges overlap is refused before any record changes.
 2. Every ID that's written lies in a target range, and is the image of exactly one source ID.
 3. After a drop, the list's mask is the union of its remaining named users, owning group and named groups.
-4. Nobody who stays on an access list gains or loses access, if their groups all have a mapping. For a default list, that's on the files that are created under it with a mode that gives others no more than the group, such as 0666, 0755 and 0711, or gives the group nothing.
+4. Nobody who stays on an access list gains or loses access, if their groups all have a mapping. For a default list, that's on the files that are created under it with a mode that gives others no more than the group, such as 0666, 0755 and 0711, or gives the group nothing. Root's privileges are left out.
 5. An upgraded capability keeps its permitted, inheritable and effective bits, and its root ID is the image of user 0.
 6. A run that refuses anything changes nothing, unless a save itself fails.
 7. No file is shifted twice or left half written, even if a run is cut off and started again.
@@ -18,7 +17,8 @@
 11. If a drop gives more access to anyone whose user has a mapping, the summary has a `may gain` line for that file. For a default list, that's under the modes of rule 4.
 12. No path can pass for another line of the summary.
 13. No named entry of a retired user is saved, shifted or not.
-14. With no retired users, every report and every saved byte is as it was before users could be retired.
+14. With no retired users, a run that succeeds saves the same bytes as before users could be retired.
+15. A report and its summary tell of the same gains.
 
 ## Other rules
 - Records are in the text formats that `getfacl -n` and `getfattr -d` print.
@@ -26,9 +26,10 @@
 - An owner or an owning group is never dropped, since the file would be restored as whoever unpacked it, usually root. One that has no mapping is refused, strict or not.
 - Users are retired by their source IDs, in any order and with any repeats. Their named entries are dropped from every list, in a strict run too, and whether or not they have a mapping. The line is `dropped: named user 1001 is retired`. An owner, a capability's root or a group with the same number isn't retired.
 - A recomputed mask gives nobody more access. The remaining entries are first cut down to what the old mask let through, so `user:1000:rwx` under `mask::r--` becomes `user:1000:r--`, and the mask is then their union. Each cut is reported.
-- Linux doesn't consult a list whose mask is `---`, so someone shut out by `user:1000:---` gets what `other::` gives. A drop that would let them in that way is refused. So is one that would let them into a default list's new files, as when the mask becomes `--x` beside `other::r-x`. A strict run checks a list for this only if it refuses none of that list's entries for having no mapping.
+- Linux doesn't consult a list whose mask is `---`, so someone shut out by `user:1000:---` gets what `other::` gives. A drop that would let them in that way is refused, even a retired user's. So is one that would let them into a default list's new files, as when the mask becomes `--x` beside `other::r-x`. A strict run checks a list for this only if it refuses none of that list's entries for having no mapping.
 - A drop isn't refused for what it does under any other mode than those of rule 4. Under 0745, say, someone whom a default list shuts out can still get what `other::` gives.
-- An entry with no mapping is dropped even if it shuts people out, and the report's line is that of an ordinary drop. Without `group:70000:---`, that group's members get what `other::` gives, which the summary says.
+- An entry with no mapping is dropped even if it shuts people out. Without `group:70000:---`, that group's members get what `other::` gives.
+- Each drop that has a `may gain` line in the summary shows that gain on its own line of the report, even where the summary gives it once for several. A retired user's line ends in `, and may gain r--`, and a group's in `, and its members may gain r--`. For a default list, ` on new files` follows.
 - IDs run from 0 to 4294967294. In text they have to be decimal with no leading zero, so an export with user names is refused. That goes for the demo's `--retire` too.
 - A record starts at a blank line or a `# file:` line. Its access list and its default list are separate, and only one that loses an entry has its mask recomputed. The mask stays when the last named entry goes.
 - A file is refused as cut short, on its last record's `# file:` line, if that record has an `# owner:` or `# group:` line, no entry or attribute, and no blank line after it. Such lines count even if their values are refused, and half an entry doesn't. A file that's already shifted stays so.

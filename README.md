@@ -72,7 +72,7 @@ Give ranges to those that you want to keep. Then a lenient preview shows who may
     no mapping for group 70001: 1 file, first rootfs/srv/pay
     rootfs/srv/pay: members of group 70001 may gain r--
 
-That file has `group:70001:---`, and without it the group's members get what `other::r--` gives. For a default list, the line ends in `on new files`. **A preview that halts lists no changes, and so no gains.** Mend its refusals, and preview again.
+That file has `group:70001:---`, and without it the group's members get what `other::r--` gives. The report says so too, where the drop's line ends in `and its members may gain r--`. For a default list, both lines end in `on new files`. **A preview that halts lists no changes, and so no gains.** Mend its refusals, and preview again.
 
 Map that group too, or accept the gain. Then run it:
 
@@ -94,8 +94,9 @@ Or with the demo:
 
 Their named entries are dropped from every list, in a strict run too, and whether or not they have a mapping. In the data, that's the change `:retired`, and never `:dropped`. The summary counts it as a drop, but not toward a `no mapping` line. An owner, a capability's root or a group with the same number is treated like any other, so a retired user who owns files still needs a range.
 
-**Retiring a user doesn't shut them out.** Without their entry, they get what their groups or `other::` give. If that may be more, and they have a mapping, the summary says so, and has it as data in `user_gains`:
+**Retiring a user doesn't shut them out.** Without their entry, they get what their groups or `other::` give. If that may be more, and they have a mapping, the report and the summary both say so, and the summary has it as data in `user_gains`:
 
+    a.acl:5: dropped: named user 1001 is retired, and may gain r--
     srv/pay: retired user 1001 may gain r--
 
 As with any drop, the run halts if the list's mask would be emptied so that Linux let in someone who stays on it.
@@ -172,7 +173,7 @@ Those rules have three limits:
 
 - They cover the access that a list gives, and not root's privileges or a later `chmod`. Root can no longer execute a file if a drop takes the last `x` out of its mode.
 - For a default list, they cover a new file whose mode gives others no more than its group, as 0666, 0755 and 0711 do, or gives its group nothing.
-- They stop at the list's own lines. It's proved that a list never runs on past a blank line or a `# file:` line. It's only tested that a list has all of its record's entries, that its new permissions reach the saved file, and that a noted gain reaches the summary with the right path.
+- They stop at the list's own lines. It's proved that a list never runs on past a blank line or a `# file:` line. It's only tested that a list has all of its record's entries, that its new permissions reach the saved file, and that a noted gain reaches the report's text, and the summary with the right path.
 
 Of a run:
 
@@ -193,6 +194,7 @@ A run that refused every file, or passed over one, would still meet the claims a
 - That a preview gives a run's report, and halts when a run does, against the same model.
 - That each change and refusal has its record's path, with its escapes decoded.
 - That a summary's counts and lines are right, against a plain model, and that it announces every gain that a second model of Linux's decision finds. That no path can pass for another of its lines has examples.
+- That a report's lines and its summary's tell of the same gains, for drawn reports.
 - That XFS's copy is accepted and reported wherever its record has the list, against the model of a run. Also that a copy is refused if its name is spelled with escapes. No real XFS was tried.
 - That an export which ends before its last record's list is refused, and that no cut of a getfacl export gets the wrong owner or group saved. Drawn exports are cut at every byte.
 - That the text shows each byte of a name or a path that isn't UTF-8 as `\x` and its own two digits.

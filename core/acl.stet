@@ -135,6 +135,11 @@ fn union_of(entries: [Entry?]) -> Permissions {
 // them. For a default list, it's on new files.
 pub data Gain { permissions: Permissions, scope: Scope }
 
+// How a gain's line ends, in a report and in its summary.
+internal fn Gain.wording(self) -> Text {
+  "may gain {@permissions}{if @scope == :default { " on new files" } else { "" }}"
+}
+
 // Returns the gain from dropping each entry, in the same order, with none where there's no gain.
 pub fn gains(entries: [Entry], shifted: [Entry?], scope: Scope, mapping: Mapping) -> List<Gain?> {
   require shifted.size == entries.size

@@ -31,12 +31,23 @@ pub fn Report.lines(self) -> List<Text> {
 pub fn Report.each_line<E>(self, use: fn(take Text) fails E) fails E {
   for file in @files {
     name = printable_name(file.name)
-    for each in file.changes { use("{name}:{each.line}: {each.change}") }
+    for each in file.changes { use(change_line(name, each)) }
     for each in file.refusals { use(refusal_line(name, each)) }
   }
 }
 
 pub fn Report.summary(self) -> Summary { summary.of(self) }
+
+fn change_line(name: Str, each: LineChange) -> Text {
+  var line = "{name}:{each.line}: {each.change}"
+  match (each.change, each.gain) {
+    (:dropped(_, _), some(gain)) => line.add(", and its members {gain.wording()}")
+    (:retired(_), some(gain)) => line.add(", and {gain.wording()}")
+    else => {}
+  }
+
+  line
+}
 
 fn refusal_line(name: Str, refusal: Refusal) -> Text {
   match refusal.line {

@@ -205,7 +205,6 @@ fn gain_line(place: Place, who: Str, gain: Gain) -> Text {
     if line.starts_with(opening) { line.replace_range(0, 1, "\\x{Int(line[0]).hex(2)}") }
   }
 
-  line.add(": {who} may gain {gain.permissions}")
-  if gain.scope == :default { line.add(" on new files") }
+  line.add(": {who} {gain.wording()}")
   line
 }

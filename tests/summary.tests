@@ -47,7 +47,7 @@ const pay_lines: List<Text> = [
   "rootfs.acl:2: shifted owner 0 to 100000",
   "rootfs.acl:3: shifted owning group 0 to 100000",
   "rootfs.acl:5: dropped: named user 70000 has no mapping",
-  "rootfs.acl:7: dropped: named group 70001 has no mapping",
+  "rootfs.acl:7: dropped: named group 70001 has no mapping, and its members may gain r--",
   "rootfs.acl:8: recomputed the mask from rw- to r--",
 ]
 
