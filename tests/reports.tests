@@ -81,3 +81,44 @@ test "a default list's drop shows its gain on new files" {
     "a.attr:2: dropped: named group 70000 has no mapping, and its members may gain r-- on new files",
   ]
 }
+
+// A folder that `chmod 700` has closed.
+const closed = """
+  # file: d
+  # owner: 0
+  # group: 50
+  user::rwx
+  user:1001:rwx
+  user:1002:rwx
+  group::r-x
+  mask::---
+  other::---
+
+
+  """
+
+test "the summary names a folder whose other entries a retirement cuts" {
+  Fs.write_file("a.acl", closed)
+  expect summed(preview([1001])) == [
+    "exports: 1 to rewrite, 0 unchanged, 0 already shifted, 0 halted",
+    "changes: 6, drops: 1, refusals: 0",
+    "limited to the old mask: 1 file, first d",
+  ]
+
+  expect summed(preview())[1..] == ["changes: 4, drops: 0, refusals: 0"]
+}
+
+test "files with cut entries count once each, between the IDs with no mapping and the gains" {
+  held_back = "# file: e\n# owner: 0\n# group: 50\nuser::rw-\nuser:70000:r--\ngroup::rw-\nmask::r--\nother::---\n"
+  Fs.write_file("a.acl", pay + closed + held_back)
+  Fs.write_file("b.acl", closed)
+  expect summed(run([1001])) == [
+    "exports: 2 rewritten, 0 unchanged, 0 already shifted, 0 halted",
+    "changes: 20, drops: 5, refusals: 0",
+    "no mapping for user 70000: 1 file, first e",
+    "no mapping for group 70000: 1 file, first srv/pay",
+    "limited to the old mask: 2 files, first d",
+    "srv/pay: members of group 70000 may gain r--",
+    "srv/pay: retired user 1001 may gain r--",
+  ]
+}
