@@ -329,3 +329,27 @@ test "a strict retirement lets nobody in where one named entry stays" {
   list = list_of(6, users, each(0, 4), [], each(0, 1, 7), each(0, 1, 4))
   expect_safe_retirement(list, each(Form.all), each(Scope.all), strict: true)
 }
+
+// What the entries give before any mask, which is what a later chmod can give back.
+fn unmasked_bits(list: [Entry]) -> List<Int> {
+  list.filter(entry => entry.tag != 16).map(entry => entry.bits)
+}
+
+test "the summary names a file just where an entry that stays is saved with less" (
+  users: List<(SmallId, Bits)>,
+  groups: List<(SmallId, Bits)>,
+  base: [Bits; 4],
+  form: Form,
+  scope: Scope,
+) {
+  named_users = users.map(((id, bits)) => Entry { tag: 2, id, bits })
+  named_groups = groups.map(((id, bits)) => Entry { tag: 8, id, bits })
+  list = list_of(base[0], named_users, base[1], named_groups, base[2], base[3])
+  after = shifted(list, form, scope, retired: [0]) else return
+  staying = list.filter(entry => entry.id != 3 and (entry.tag, entry.id) != (2, 0))
+
+  Fs.write_file("export", "# file: f\n{form.write(list, scope)}")
+  summary = idshift.preview(fake_folder().readable, Mapping(ids, ids, [0])).summary()
+  expect summary.lines().list().has("limited to the old mask: 1 file, first f")
+    == (unmasked_bits(after) != unmasked_bits(staying))
+}

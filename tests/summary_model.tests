@@ -5,6 +5,8 @@ import idshift { Change, FileReport, Gain, LineChange, Permissions, Refusal, Rep
 type Few = Int where 0 <= it <= 2
 
 const ids: List<Int> = [9, 10, 4_294_967_294]
+const all_access = Permissions { can_read: true, can_write: true, can_execute: true }
+const read_only = Permissions { can_read: true, can_write: false, can_execute: false }
 
 // `opened` is a dropped group with a gain, and `let_in` a retired user with one.
 type Kind =
@@ -13,6 +15,8 @@ type Kind =
   | retired
   | let_in(Bool, Bool)
   | refused(Role)
+  | limited
+  | new_mask
   | shifted
   | junk
 
@@ -40,6 +44,16 @@ fn Export.report(self, name: Str) -> FileReport {
 
         file.changes.push(LineChange { line, change, path, gain })
       }
+      :limited => file.changes.push(LineChange {
+        line,
+        change: :limited_to_old_mask(all_access, read_only),
+        path,
+      })
+      :new_mask => file.changes.push(LineChange {
+        line,
+        change: :mask_recomputed(all_access, read_only),
+        path,
+      })
       :shifted => file.changes.push(LineChange { line, change: :shifted(:owner, id, 0), path })
       :refused(role) => file.refusals.push(Refusal { line, reason: :unmapped(role, id), path })
       :junk => file.refusals.push(Refusal { line, reason: :unknown_line, path })
@@ -53,7 +67,7 @@ fn Finding.unmapped_kind(self) -> Str? {
   match @kind {
     :opened(_, _) => "group"
     :dropped(role) | :refused(role) => if role.name.ends_with("group") { "group" } else { "user" }
-    :retired | :let_in(_, _) | :shifted | :junk => none
+    :retired | :let_in(_, _) | :limited | :new_mask | :shifted | :junk => none
   }
 }
 
@@ -96,6 +110,15 @@ fn plain_summary(exports: [Export], is_preview: Bool) -> List<Text> {
         "no mapping for {kind} {id}: {places.size.with_noun("file", "files")}, first {first}"
       )
     }
+  }
+
+  var limited = List<Text>()
+  for (place, each) in all {
+    if each.kind == :limited { limited.push_unique(place) }
+  }
+
+  if limited.first() is some(first) {
+    lines.push("limited to the old mask: {limited.size.with_noun("file", "files")}, first {first}")
   }
 
   for (place, each) in all.sorted_by(((_, each)) => each.kind is :let_in(_, _)) {
