@@ -51,9 +51,10 @@ None.
 - In a path, two backslashes stand for one, and a backslash with three octal digits up to 377 for that byte. Any other backslash is kept.
 - A summary counts the report's exports by status, and its lines as changes and refusals. Drops are among the changes. A retired user's entry is one, and leaving out XFS's copy isn't.
 - A summary lists each ID that the report drops or refuses for having no mapping, and not for being retired: users and then groups, each by rising ID. Owners and capability roots are users. A path counts once, by its bytes, however many lines or exports have it, and the first is the first in the report. Where there's no path, the export's name and the line stand for it, so each such line counts as a file.
+- If the report has any `limited … as the old mask did` line, its summary has one line such as `limited to the old mask: 2 files, first d`. It follows the `no mapping` lines, counts and names files as they do, and comes before the `may gain` lines.
 - A summary has a `may gain` line for each dropped named group whose list's `other::` gives something that its entry, under the old mask, didn't, unless that mask was `---`. They're in the report's order, and identical lines are given once. Two files that only look the same share a line, and each is in the summary's data.
 - After those, and in the same way, a summary has a `may gain` line for each dropped entry of a retired user who has a mapping, if `other::` or a group that stays on the list gives something that the entry didn't. All are taken under the old mask, and there's no line if that was `---`. An export doesn't say who is in which group, so every group counts, and so does an entry for the file's own owner.
-- Where a path, or a name that stands for one, begins a `may gain` line with `exports: `, `changes: ` or `no mapping for `, its first letter is shown as an escape, as in `\x6eo mapping for …`.
+- Where a path, or a name that stands for one, begins a `may gain` line with `exports: `, `changes: `, `no mapping for ` or `limited to the old mask: `, its first letter is shown as an escape, as in `\x6eo mapping for …`.
 - A report exists only once `shift` returns, so the changes that a killed run saved are never reported.
 - Nothing else may write to the folder during a run. What's written to a file between its read and its save is overwritten, and the run succeeds.
 - A save can fail after the file has been replaced. That file is then `halted`, with both its changes and the refusal. If it can't be read back to find out, its changes are listed all the same.

@@ -52,7 +52,7 @@ The new contents and the report are held in memory, so allow up to seven times t
 
 **What only writing can show is left to the run,** such as a locked export, a read-only folder or an export that would outgrow the size cap. So a run can halt after a preview that didn't.
 
-`report.summary()` sums up any report, halted or not. It has the counts, `unmapped` and `gains` as data, and its `lines()` makes the text a line at a time. Where a record has no path, the export's name and the line stand for it, as in `a.acl:7`.
+`report.summary()` sums up any report, halted or not. It has the counts, `unmapped`, `limited` and `gains` as data, and its `lines()` makes the text a line at a time. Where a record has no path, the export's name and the line stand for it, as in `a.acl:7`.
 
 A whole move goes like this, with the demo below. First, a strict preview finds the IDs that need ranges:
 
@@ -77,6 +77,10 @@ That file has `group:70001:---`, and without it the group's members get what `ot
 Map that group too, or accept the gain. Then run it:
 
     $ tmp/demo exports $ids > report.txt
+
+**A drop can cut other people's entries for good.** Those that stay on its list are limited to what the old mask let through. On a folder that `chmod 700` has closed, that's nothing, so reopening it won't give them their access back. The report has each cut, and the summary counts the files:
+
+    limited to the old mask: 2 files, first d
 
 ## Retiring users
 To take people who have left off the lists, give the mapping their source IDs. A run and a preview both go by it:
@@ -194,6 +198,7 @@ A run that refused every file, or passed over one, would still meet the claims a
 - That a preview gives a run's report, and halts when a run does, against the same model.
 - That each change and refusal has its record's path, with its escapes decoded.
 - That a summary's counts and lines are right, against a plain model, and that it announces every gain that a second model of Linux's decision finds. That no path can pass for another of its lines has examples.
+- That the summary counts a file as limited just where an entry that stays is saved with less, for drawn lists.
 - That a report's lines and its summary's tell of the same gains, for drawn reports.
 - That XFS's copy is accepted and reported wherever its record has the list, against the model of a run. Also that a copy is refused if its name is spelled with escapes. No real XFS was tried.
 - That an export which ends before its last record's list is refused, and that no cut of a getfacl export gets the wrong owner or group saved. Drawn exports are cut at every byte.

@@ -41,6 +41,7 @@ pub type Scope = acl.Scope
 pub type Summary = summary.Summary
 pub type SummaryLines = summary.SummaryLines
 pub type UnmappedId = summary.UnmappedId
+pub type LimitedFiles = summary.LimitedFiles
 pub type GroupGain = summary.GroupGain
 pub type UserGain = summary.UserGain
 pub type Place = summary.Place

@@ -18,13 +18,18 @@ pub data Summary {
   changes: Int,
   drops: Int,
   refusals: Int,
-  unmapped: List<UnmappedId>,  // users and then groups, each by rising ID
-  gains: List<GroupGain>,      // in the report's order, each of them once
-  user_gains: List<UserGain>,  // likewise, for retired users who have a mapping
+  unmapped: List<UnmappedId>,     // users and then groups, each by rising ID
+  limited: LimitedFiles? = none,  // none if no entry was limited to the old mask
+  gains: List<GroupGain>,         // in the report's order, each of them once
+  user_gains: List<UserGain>,     // likewise, for retired users who have a mapping
 }
 
 // An ID that was dropped or refused for having no mapping. `files` counts the places that have it.
 pub data UnmappedId { kind: IdKind, id: Id, files: Int, first: Place }
+
+// The places where a drop had an entry that stays cut down to the old mask. A later chmod won't
+// give back what it lost.
+pub data LimitedFiles { files: Int, first: Place }
 
 pub data GroupGain { place: Place, group: Id, gain: Gain }
 pub data UserGain { place: Place, user: Id, gain: Gain }
@@ -62,6 +67,7 @@ pub fn of(whole: Report) -> Summary {
     ),
     refusals: total(files, file => file.refusals.size),
     unmapped: unmapped_ids(files),
+    limited: limited_files(files),
     gains: gains_of(files, :group, (place, group, gain) => GroupGain { place, group, gain }),
     user_gains: gains_of(files, :user, (place, user, gain) => UserGain { place, user, gain }),
   }
@@ -95,6 +101,20 @@ fn unmapped_ids(files: [FileReport]) -> List<UnmappedId> {
   var ids = tally.ids.values()
   ids.sort_by(each => (each.kind == :group, each.id))
   ids
+}
+
+fn limited_files(files: [FileReport]) -> LimitedFiles? {
+  var places = Places {}, first: Place? = none
+  for file in files {
+    name = Frozen.of(file.name)
+    for each in file.changes {
+      if each.change is not :limited_to_old_mask(_, _) { continue }
+      place = place_of(each.path, name, each.line)
+      if places.number(place) == 0 { first = place }
+    }
+  }
+
+  LimitedFiles { files: places.numbers.size, first: try first }
 }
 
 fn gains_of<T: Owned>(
@@ -133,8 +153,8 @@ fn Tally.add(edit self, role: Role, id: Id, place: Place) {
   found.files += 1
 }
 
-// Gives equal places the same number. It remembers the last, so that a long path is hashed once for
-// its record, and not for each entry.
+// Numbers places from 0, and gives equal ones the same number. It remembers the last, so that a
+// long path is hashed once for its record, and not for each entry.
 type Places { numbers: Map<Place, Int> = Map(), last: (Place, Int)? = none }
 
 fn Places.number(edit self, place: Place) -> Int {
@@ -173,8 +193,19 @@ fn Summary.line_at(self, at: Size) -> Text? {
     return "changes: {@changes}, drops: {@drops}, refusals: {@refusals}"
   }
 
-  if @unmapped.get(at - 2) is some(unmapped) { return unmapped.line() }
-  gain_at = at - 2 - @unmapped.size
+  if @unmapped.get(at - 2) is some(each) {
+    return files_line("no mapping for {each.kind} {each.id}", each.files, each.first)
+  }
+
+  var gain_at = at - 2 - @unmapped.size
+  if @limited is some(limited) {
+    if gain_at == 0 {
+      return files_line("limited to the old mask", limited.files, limited.first)
+    }
+
+    gain_at -= 1
+  }
+
   if @gains.get(gain_at) is some(each) {
     return gain_line(each.place, "members of group {each.group}", each.gain)
   }
@@ -188,14 +219,19 @@ fn Summary.exports_line(self) -> Text {
     + "{@unchanged} unchanged, {@already_shifted} already shifted, {@halted} halted"
 }
 
-fn UnmappedId.line(self) -> Text {
-  noun = if @files == 1 { "file" } else { "files" }
-  var line = "no mapping for {@kind} {@id}: {@files} {noun}, first "
-  @first.add_to(edit line)
+fn files_line(heading: Str, files: Int, first: Place) -> Text {
+  noun = if files == 1 { "file" } else { "files" }
+  var line = "{heading}: {files} {noun}, first "
+  first.add_to(edit line)
   line
 }
 
-const other_openings: List<Text> = ["exports: ", "changes: ", "no mapping for "]
+const other_openings: List<Text> = [
+  "exports: ",
+  "changes: ",
+  "no mapping for ",
+  "limited to the old mask: ",
+]
 
 fn gain_line(place: Place, who: Str, gain: Gain) -> Text {
   var line = place.text()

@@ -1,6 +1,6 @@
 // Checks, on particular exports, that a report hides no gain or loss, and points at the right cure.
 import grants { fake_folder }
-import idshift { Id, Mapping, Range, Report }
+import idshift { Id, LimitedFiles, Mapping, Range, Report }
 import system { FakeDisk }
 
 with Fs, Disk, FileInfo, FileControl = FakeDisk.new()
@@ -105,7 +105,11 @@ test "the summary names a folder whose other entries a retirement cuts" {
     "limited to the old mask: 1 file, first d",
   ]
 
+  expect preview([1001]).summary().limited
+    == LimitedFiles { files: 1, first: :path(Frozen.of(copy "d".bytes)) }
+
   expect summed(preview())[1..] == ["changes: 4, drops: 0, refusals: 0"]
+  expect preview().summary().limited is none
 }
 
 test "files with cut entries count once each, between the IDs with no mapping and the gains" {

@@ -246,8 +246,11 @@ test "the summary says what a retired user may gain from others or from a group"
   )
 
   Fs.write_file("a.acl", "# file: f\n{list}")
-  expect summed(run([1001], strict: each(false, true)))[2..]
-    == ["f: retired user 1001 may gain {gain}"]
+  var lines: List<Text> = ["f: retired user 1001 may gain {gain}"]
+
+  // This entry has more than its mask lets through.
+  if list.contains("group:7:rwx") { lines.insert(0, "limited to the old mask: 1 file, first f") }
+  expect summed(run([1001], strict: each(false, true)))[2..] == lines
 }
 
 test "a retired user who can't gain has no line" {

@@ -262,6 +262,7 @@ test "no path can pass for another line" {
     ("no mapping for user 0: 1 file, first a", `\x6eo mapping for user 0: 1 file, first a`),
     ("exports: 9 rewritten", `\x65xports: 9 rewritten`),
     ("changes: 0, drops: 0, refusals: 0", `\x63hanges: 0, drops: 0, refusals: 0`),
+    ("limited to the old mask: 1 file, first a", `\x6cimited to the old mask: 1 file, first a`),
     ("exports", "exports"),
   )
 

@@ -136,7 +136,9 @@ test "any report is summed up as the plain model says" (exports: List<Export>, i
   summary = Report { files, is_preview }.summary()
   lines = plain_summary(exports, is_preview)
   expect summary.lines().list() == lines
-  expect 2 + summary.unmapped.size + summary.gains.size + summary.user_gains.size == lines.size
+  limited = if summary.limited is none { 0 } else { 1 }
+  expect 2 + summary.unmapped.size + limited + summary.gains.size + summary.user_gains.size
+    == lines.size
 }
 
 // Reads a line of the report as a person would, and words its gain as the summary does.
