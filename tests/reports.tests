@@ -1,6 +1,6 @@
 // Checks, on particular exports, that a report hides no gain or loss, and points at the right cure.
 import grants { fake_folder }
-import idshift { Id, LimitedFiles, Mapping, Range, Report }
+import idshift { Halted, Id, LimitedFiles, Mapping, Range, Report }
 import system { FakeDisk }
 
 with Fs, Disk, FileInfo, FileControl = FakeDisk.new()
@@ -13,6 +13,19 @@ fn run(retired: [Id] = [], strict: Bool = false) -> Report {
 
 fn preview(retired: [Id] = [], strict: Bool = false) -> Report {
   idshift.preview(fake_folder().readable, Mapping(ids, ids, retired), strict)
+}
+
+// Runs a shift that should halt and change nothing, and whose preview should say the same.
+fn halted(strict: Bool = false) -> Report {
+  before = copy Fs.files
+  _ = run([], strict) catch Halted(e) {
+    expect Fs.files == before
+    previewed = Report { ..e.report, is_preview: true }
+    expect preview([], strict) fails Halted { report: previewed }
+    return e.report
+  }
+
+  panic("the run didn't halt")
 }
 
 fn summed(report: Report) -> List<Text> { report.summary().lines().list() }
@@ -125,4 +138,45 @@ test "files with cut entries count once each, between the IDs with no mapping an
     "srv/pay: members of group 70000 may gain r--",
     "srv/pay: retired user 1001 may gain r--",
   ]
+}
+
+// Leaves a.acl as a run that retires 1001 saves it, and returns its text.
+fn shift_pay() -> Text {
+  Fs.write_file("a.acl", pay)
+  _ = run([1001])
+  Fs.files["a.acl"].utf8_lossy()
+}
+
+const stamp_refused =
+  "refused: it was shifted by another mapping, or has been edited since it was shifted"
+
+test "an export that's already shifted isn't said to need more ranges" {
+  _ = shift_pay()
+  report = halted(strict: each(false, true))
+  expect report.lines() == ["a.acl:1: {stamp_refused}"]
+  expect summed(report) == [
+    "exports: 0 rewritten, 0 unchanged, 0 already shifted, 1 halted",
+    "changes: 0, drops: 0, refusals: 1",
+  ]
+}
+
+const stray = pay.replace("owner: 0", "owner: 70000")
+
+test "a stamp takes nothing from another export's refusals" {
+  _ = shift_pay()
+  Fs.write_file("b.acl", stray)
+  report = halted()
+  expect report.lines()
+    == ["a.acl:1: {stamp_refused}", "b.acl:2: refused: owner 70000 has no mapping"]
+
+  expect summed(report)[2..] == ["no mapping for user 70000: 1 file, first srv/pay"]
+}
+
+test "an export is refused only at its stamps, wherever they are" {
+  done = shift_pay()
+  Fs.write_file("a.acl", stray + done)
+  expect halted().lines() == ["a.acl:11: {stamp_refused}"]
+
+  Fs.write_file("a.acl", done + stray + done)
+  expect halted().lines() == ["a.acl:1: {stamp_refused}", "a.acl:20: {stamp_refused}"]
 }
