@@ -15,6 +15,7 @@ fn text_after(lines: [Line]) -> Text { lines.map(line => line.after).join("") }
 fn path_at(lines: [Line], at: Int) -> FilePath? {
   for line in reverse lines[..at + 1] {
     if line.before.is_blank() { return none }
+    if line.refusals.has(:shifted_before) { continue }
     if line.before.strip_prefix("# file: ") is some(path) {
       return Frozen.of(copy path.trim_suffix("\n").bytes)
     }
@@ -30,6 +31,11 @@ fn halted_report(name: Str, lines: [Line], strict: Bool) -> FileReport {
     for reason in line.refusals_if(strict) {
       refusals.push(Refusal { line: at + 1, reason, path: path_at(lines, at) })
     }
+  }
+
+  stamps = refusals.filter(refusal => refusal.reason == :shifted_before)
+  if not stamps.is_empty() {
+    return FileReport { name, status: :halted, refusals: stamps }
   }
 
   is_done = refusals.is_empty() and text_before(lines) == text_after(lines)
@@ -214,12 +220,13 @@ fn bad_lines() -> List<Line> {
     refused("system.nfs4_acl=0x00\n", :unsupported_attribute),
     refused("trusted.SGI_ACL_FILES=0x00\n", :unsupported_attribute),
     refused("# shifted by idshift 00\n", :shifted_before),
+    refused("# file: /dev/null/shifted by idshift 00\n", :shifted_before),
   ]
 }
 
-type Flaw = Int where 0 <= it <= 7
+type Flaw = Int where 0 <= it <= 8
 
-test "a bad line anywhere halts the run, and each is reported where it is" (
+test "a bad line anywhere halts the run, and each is reported unless its export has a stamp" (
   users: Spans,
   groups: Spans,
   records: [List<Record>; 3],
@@ -400,8 +407,8 @@ test "wherever an export is cut, no file gets another owner or group than its ow
 fn expect_refused_at_stamp(mapping: Mapping) {
   before = copy Fs.files
   _ = idshift.shift(fake_folder(), mapping) catch Halted(halted) {
-    expect halted.report.files[0].refusals.first() == Refusal { line: 1, reason: :shifted_before }
-    expect Fs.files == before
+    expect halted.report.files[0].refusals == [Refusal { line: 1, reason: :shifted_before }]
+    expect halted.report.summary().unmapped == [] and Fs.files == before
     return
   }
 

@@ -180,8 +180,9 @@ fn expect_already_shifted(retired: [Id]) {
 }
 
 fn expect_refused_at_stamp(retired: [Id]) {
-  expect halted(retired).lines()[0]
-    == "a.acl:1: refused: it was shifted by another mapping, or has been edited since it was shifted"
+  expect halted(retired).lines() == [
+    "a.acl:1: refused: it was shifted by another mapping, or has been edited since it was shifted",
+  ]
 }
 
 test "an export is already shifted only for the same set of retired users" {

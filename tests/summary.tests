@@ -103,7 +103,7 @@ test "a run has the same summary, and leaves nothing for a preview" {
   other = mapping(first_user: 200_000)
   refused = halted(() => idshift.preview(fake_folder().readable, other)).files
   expect refused == halted(() => idshift.shift(fake_folder(), other)).files
-  expect refused[0].refusals[0] == idshift.Refusal { line: 1, reason: :shifted_before, path: none }
+  expect refused[0].refusals == [idshift.Refusal { line: 1, reason: :shifted_before, path: none }]
 }
 
 test "a strict preview finds the IDs that need ranges" {
