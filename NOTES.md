@@ -42,7 +42,7 @@ None.
 - For rule 8, setfattr doesn't count as accepting an export that has no attributes.
 - Either stamp counts on any file. So an attribute export that an earlier version gave the comment is already shifted, and is left as it is.
 - A file that needs no change isn't rewritten or stamped.
-- A file that was stamped with another mapping or another set of retired users, or that was edited after it was stamped, is refused. A stamp from before users could be retired counts as having none. To shift it again on purpose, delete its first line.
+- A file that was stamped with another mapping or another set of retired users, or that was edited after it was stamped, is refused. It's refused at each of its stamps, wherever they are in it, and for nothing else. A stamp from before users could be retired counts as having none. To shift it again on purpose, delete its first line.
 - A link or a special file is refused. So is a file that's over the grant's size cap, or would be once it's shifted and stamped, and one that needs a change but can't be opened for writing.
 - A crash may leave a hidden `.NAME.….saving~` file. Runs pass over these, and they can be deleted.
 - A run that halts goes on reading, so its report has every file's refusals. A run's report lists only the changes that it saved, and its line numbers are those from before the run. So a preview that halts lists no changes, and its summary has no `may gain` lines.

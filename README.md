@@ -105,7 +105,7 @@ Their named entries are dropped from every list, in a strict run too, and whethe
 
 As with any drop, the run halts if the list's mask would be emptied so that Linux let in someone who stays on it.
 
-**Retire the same users if you run it again.** An export that was shifted with a different set is refused, as one that another mapping shifted is. One that an earlier version shifted had none.
+**Retire the same users if you run it again.** An export that was shifted with a different set is refused, as one that another mapping shifted is. It's refused only at its stamp, since no range would help. One that an earlier version shifted had none.
 
 ## Restoring
 Hand the shifted files to the tools as they are. Run these as root, in the folder that holds rootfs:
@@ -205,7 +205,7 @@ A run that refused every file, or passed over one, would still meet the claims a
 - That the text shows each byte of a name or a path that isn't UTF-8 as `\x` and its own two digits.
 - That a drop is refused for granting access only when it would, against that second model of Linux's decision.
 - That the rest of a changed line, such as its comment, is kept, and that NFS's own access lists are refused. These have examples. NOTES.md says which attributes are kept as they are.
-- That a file is refused if it was stamped with another mapping or another set of retired users, or its records have been edited since. That an earlier version's stamp counts as having none has an example.
+- That a file is refused if it was stamped with another mapping or another set of retired users, or its records have been edited since, and that it's then refused only at its stamps. That an earlier version's stamp counts as having none has an example.
 - That a shifted export still restores, and sets only what its records say, against models of the two readers' assumed rules.
 - That no file is shifted twice or left half written, under simulated crashes, power cuts, disk failures and overlapping runs.
 - That a run which is canceled, or whose disk fails, reports every change that it saved, and that an immutable or append-only file is refused before any save.

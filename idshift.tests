@@ -261,7 +261,7 @@ test "each refusal is worded for an administrator" {
   Fs.write_file(
     "a",
     """
-      # shifted by idshift 00
+      # file: f
       # owner: root
       security.capability="text"
       system.nfs4_acl=0x00
@@ -280,13 +280,14 @@ test "each refusal is worded for an administrator" {
       """,
   )
 
+  Fs.write_file("b", "# shifted by idshift 00\n")
   expect refusals_of(fake_folder()) == [
-    "a:1: refused: it was shifted by another mapping, or has been edited since it was shifted",
     "a:2: refused: expected a numeric ID, as getfacl -n writes",
     "a:3: refused: the value is malformed, or isn't in hex or base64",
     "a:4: refused: this attribute may hold IDs, in a form that can't be shifted",
     "a:6: refused: the list lacks or repeats its user::, group::, mask:: or other:: entry",
     "a:11: refused: a drop would empty the mask, and Linux would then ignore the list",
+    "b:1: refused: it was shifted by another mapping, or has been edited since it was shifted",
   ]
 }
 

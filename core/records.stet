@@ -77,6 +77,13 @@ pub fn rewrite(contents: [u8], policy: Policy) -> Rewrite {
   out.add_record(record, policy)
   proof shifted_texts_join(done, saved, text_read, out.contents[saved.size..], policy.mapping)
   out.path = none
+
+  // A stamped export has the target host's IDs, so its other refusals would point at the wrong
+  // cure.
+  if out.refusals.any(refusal => refusal.reason == :shifted_before) {
+    out.refusals.retain(refusal => refusal.reason == :shifted_before)
+  }
+
   out.refusals.sort_by_int(refusal => refusal.line else panic("these are all on a line"))
   out
 }

@@ -257,7 +257,8 @@ test "of all exports of up to four lines, just those that end before a list are 
   }
 }
 
-// Each line but the first two is reported, as a change or as a refusal.
+// Each line but the first two is reported, as a change or as a refusal. The next two are stamps,
+// which leave no other refusal.
 const lines_near_paths: List<Str> = [
   " ",
   "# file: ",
@@ -284,7 +285,13 @@ test "in all exports of five lines, what's reported has the nearest path above i
     }
 
     out = lenient(text)
-    expect out.changes.size + out.refusals.size >= chosen.count(which => which >= 2)
+    stamps = chosen.count(which => which is 2 | 3)
+    if stamps > 0 {
+      expect out.refusals.size == stamps and out.changes.size == chosen.count(which => which == 4)
+    } else {
+      expect out.changes.size + out.refusals.size >= chosen.count(which => which >= 2)
+    }
+
     for each in out.changes { expect each.path == nearest_path(chosen, each.line) }
     for each in out.refusals {
       expect each.line is some(line) and each.path == nearest_path(chosen, line)
