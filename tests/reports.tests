@@ -180,3 +180,39 @@ test "an export is refused only at its stamps, wherever they are" {
   Fs.write_file("a.acl", done + stray + done)
   expect halted().lines() == ["a.acl:1: {stamp_refused}", "a.acl:20: {stamp_refused}"]
 }
+
+const not_a_line = "refused: this isn't a line of an exported record"
+
+test "an export with CRs in place of line feeds halts the run" {
+  Fs.write_file("a.acl", each(pay.replace("\n", "\r"), pay.replace("pay\n", "pay\r")))
+  expect halted().lines() == ["a.acl:1: {not_a_line}"]
+}
+
+test "so it does a strict run, which would find nothing else to refuse" {
+  Fs.write_file("a.acl", pay.replace("\n", "\r"))
+  expect halted(strict: true).lines() == ["a.acl:1: {not_a_line}"]
+}
+
+test "CR LF endings, and a path's escaped CR, are shifted and kept" {
+  (from, to) = each(("\n", "\r\n"), ("\n", "\r \t\r\n"), ("srv/pay", `Icon\015`))
+  records = shift_pay().cut('\n').1?.replace(from, to)
+  Fs.write_file("a.acl", pay.replace(from, to))
+  _ = run([1001])
+  expect Fs.files["a.acl"].cut('\n').1?.utf8() == records
+}
+
+// An earlier version saved these bytes.
+const shifted_with_cr = "# shifted by idshift 6c0273e5fe7a1c9cbc55b6efa1d6ad2b\n"
+  + "# file: a\r# owner: 0\n# group: 100050\nuser::rw-\ngroup::r--\nother::r--\n"
+
+test "an export with a CR that's already shifted stays so" {
+  Fs.write_file("a.acl", shifted_with_cr)
+  expect run().files.map(file => file.status) == [:already_shifted]
+  expect Fs.files["a.acl"].utf8() == shifted_with_cr
+}
+
+test "a stamp is still a stamp where its line feed has become a CR" {
+  done = shift_pay()
+  Fs.write_file("a.acl", each(done.replace("\n", "\r"), done.replace("\n# file:", "\r# file:")))
+  expect halted().lines() == ["a.acl:1: {stamp_refused}"]
+}
