@@ -298,3 +298,19 @@ test "in all exports of five lines, what's reported has the nearest path above i
     }
   }
 }
+
+test "a CR anywhere in any sort of line is refused, unless only white space follows it" {
+  line =
+    each(sample_lines.map(line => line.1) + ["user::rw-\t#effective:r--", "trusted.SGI_ACL_FILE=0"])
+  (margin, ending) = (each("", " \t"), each("", "\n", "\r\n"))
+  for at in 0..=line.size {
+    (before, after) = (line[..at], "{margin}{line[at..]}{ending}")
+    refusals = lenient("{before}\r{after}").refusals
+    expect refusals
+      == if after.is_blank() {
+        lenient("{before}{after}").refusals
+      } else {
+        [Refusal { line: 1, reason: :unknown_line }]
+      }
+  }
+}

@@ -404,6 +404,39 @@ test "wherever an export is cut, no file gets another owner or group than its ow
   }
 }
 
+// Returns the lines that a run refuses as no part of any record.
+fn unknown_lines(export: Str, mapping: Mapping) -> List<Int> {
+  Fs.write_file("export", export)
+  _ = idshift.shift(fake_folder(), mapping) catch Halted(halted) {
+    expect Fs.files["export"].utf8() == export
+    refusals = halted.report.files[0].refusals
+    return refusals.filter(each => each.reason == :unknown_line).filter_map(each => each.line)
+  }
+
+  []
+}
+
+test "whichever line feeds become CRs, each line that has swallowed another is refused" (
+  users: Spans,
+  groups: Spans,
+  first: Record,
+  others: List<Record>,
+  picks: List<Size>,
+) {
+  ranges = Ranges(users, groups)
+  kept = ["# flags: s--\n", "user.note=1\n"].map(text => unchanged(text))
+  lines = kept + lines_of([first] + others, ranges)
+  turned = picks.map(pick => pick % lines.size)
+  var export = "", number = 1, joined = List<Int>()
+  for at, line in lines {
+    if turned.has(at - 1) and not line.before.is_blank() { joined.push_unique(number) }
+    export.add(if turned.has(at) { line.before.replace("\n", "\r") } else { line.before })
+    if not turned.has(at) { number += 1 }
+  }
+
+  expect unknown_lines(export, ranges.mapping()) == joined
+}
+
 fn expect_refused_at_stamp(mapping: Mapping) {
   before = copy Fs.files
   _ = idshift.shift(fake_folder(), mapping) catch Halted(halted) {
