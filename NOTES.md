@@ -31,11 +31,12 @@ None.
 - An entry with no mapping is dropped even if it shuts people out. Without `group:70000:---`, that group's members get what `other::` gives.
 - Each drop that has a `may gain` line in the summary shows that gain on its own line of the report, even where the summary gives it once for several. A retired user's line ends in `, and may gain r--`, and a group's in `, and its members may gain r--`. For a default list, ` on new files` follows.
 - IDs run from 0 to 4294967294. In text they have to be decimal with no leading zero, so an export with user names is refused. That goes for the demo's `--retire` too.
+- A line in which a CR is followed by anything more than white space is refused, with `this isn't a line of an exported record`, and is no part of any record. If it begins with a stamp, it's refused as a stamp. An export that's already shifted stays so.
 - A record starts at a blank line or a `# file:` line. Its access list and its default list are separate, and only one that loses an entry has its mask recomputed. The mask stays when the last named entry goes.
 - A file is refused as cut short, on its last record's `# file:` line, if that record has an `# owner:` or `# group:` line, no entry or attribute, and no blank line after it. Such lines count even if their values are refused, and half an entry doesn't. A file that's already shifted stays so.
 - A list has to have one `user::`, `group::` and `other::` entry, and one mask if it names anyone.
 - `system.posix_acl_access` and `system.posix_acl_default` attributes are shifted like any other list. Their values, and a capability's, have to be in hex or base64, and keep that encoding.
-- `trusted.SGI_ACL_FILE` is XFS's copy of `system.posix_acl_access`, and `trusted.SGI_ACL_DEFAULT` of `system.posix_acl_default`. A copy is left out if its own record has that attribute, before or after it, whatever the copy's value and in a strict run too. Otherwise it's refused. If the list's value is malformed, only the list is refused.
+- `trusted.SGI_ACL_FILE` is XFS's copy of `system.posix_acl_access`, and `trusted.SGI_ACL_DEFAULT` of `system.posix_acl_default`. A copy is left out if its own record has that attribute, before or after it, whatever the copy's value and in a strict run too, unless its line is refused for a CR. Otherwise it's refused. If the list's value is malformed, only the list is refused.
 - Other `system.` attributes and `trusted.SGI_ACL_` ones are refused, since they may hold IDs. So is a `security.` one with an escape in its name, and a `trusted.SGI_ACL_` one that's spelled with an escape, even beside its list. The remaining `user.`, `trusted.`, `security.` and `btrfs.` attributes are kept as they are, and so are comments, line endings and the order of entries. Any other line is refused.
 - `security.nfs4_acl`, `security.NTACL`, `user.containers.override_stat`, `security.evm` and their like are among those that are kept, whatever IDs they hold.
 - A file that had any attribute before the run is stamped for setfattr, with an empty block: `# file: /dev/null/shifted by idshift …` and a blank line, 71 bytes in all. Any other file is stamped for setfacl, with the 54-byte comment `# shifted by idshift …`.
@@ -47,7 +48,7 @@ None.
 - A crash may leave a hidden `.NAME.….saving~` file. Runs pass over these, and they can be deleted.
 - A run that halts goes on reading, so its report has every file's refusals. A run's report lists only the changes that it saved, and its line numbers are those from before the run. So a preview that halts lists no changes, and its summary has no `may gain` lines.
 - In the text of a report, a summary or a failure, each byte of a name or a path that isn't part of valid UTF-8 is shown as `\x` and its own two digits, as in `caf\xe9`. So are the bytes of a character that's unsafe to print, such as a line feed, and a backslash that doesn't begin such an escape. So one that really has the characters `\xe9` looks the same as one with the byte E9, and only the data tells them apart.
-- A change's or a refusal's path is what follows `# file: `, up to the LF or CR LF, on the nearest such line at or above its own, with no blank line between. A stamp isn't such a line. Any other line that starts a record is, however it's spaced, as in `#file:a`, and just one space after the colon is left out.
+- A change's or a refusal's path is what follows `# file: `, up to the LF or CR LF, on the nearest such line at or above its own, with no blank line between. A stamp isn't such a line, and nor is one that's refused for a CR. Any other line that starts a record is, however it's spaced, as in `#file:a`, and just one space after the colon is left out.
 - In a path, two backslashes stand for one, and a backslash with three octal digits up to 377 for that byte. Any other backslash is kept.
 - A summary counts the report's exports by status, and its lines as changes and refusals. Drops are among the changes. A retired user's entry is one, and leaving out XFS's copy isn't.
 - A summary lists each ID that the report drops or refuses for having no mapping, and not for being retired: users and then groups, each by rising ID. Owners and capability roots are users. A path counts once, by its bytes, however many lines or exports have it, and the first is the first in the report. Where there's no path, the export's name and the line stand for it, so each such line counts as a file.

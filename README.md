@@ -41,6 +41,8 @@ Every file in the folder, and below it, has to hold the output of one of these. 
 
 **Check that the exports were written in full.** One that was cut short halts the run if its last record has a `# file:` line and an owner or a group, and ends before its list, with no blank line. So does one that ends in a bad line or an incomplete list. Other cuts, such as one between two records, before a record's owner, between a file's two lists or in the value of an attribute that's kept, can't be told from whole exports. What's left is shifted, and the files that it leaves out keep the old host's IDs.
 
+**Lines have to end in LF or CR LF.** A CR with more text after it on its line halts the run, since that text may have been a line of its own.
+
 **Keep a copy of the exports.** A dropped entry is gone from its file, and a run that's killed returns no report of what it had dropped by then.
 
 **Let nothing else write to the folder during a run,** including a run with another mapping. What it writes may be overwritten without warning.
@@ -160,6 +162,7 @@ Of the text that's saved:
 - A saved file is a stamp, and then the lines that were read from that file, in order. Each owner, owning group, named entry and capability root is written as the image of the ID that was there, in a packed list too. A packed list is one that's stored as a `system.posix_acl_…` attribute.
 - Only three things are left out: XFS's copy of a list, a retired user's named entry, and an entry or a capability whose ID has no image.
 - A blank line or a comment line is kept byte for byte, unless it gives an owner or a group. So is an attribute that isn't a packed list, XFS's copy or a capability, even if it has IDs inside it.
+- In no line that was read, and none that's saved from it, is a CR followed by more than white space.
 - No named entry of a retired user is saved, shifted or not, in a packed list either.
 - No attribute whose name is spelled `trusted.SGI_ACL_…` is saved. A record with a copy is refused unless it has the `system.` attribute of that same list, which is never left out.
 - An owner's line, a line of a list, an attribute's value and a packed list each read back as they were written.
@@ -202,6 +205,7 @@ A run that refused every file, or passed over one, would still meet the claims a
 - That a report's lines and its summary's tell of the same gains, for drawn reports.
 - That XFS's copy is accepted and reported wherever its record has the list, against the model of a run. Also that a copy is refused if its name is spelled with escapes. No real XFS was tried.
 - That an export which ends before its last record's list is refused, and that no cut of a getfacl export gets the wrong owner or group saved. Drawn exports are cut at every byte.
+- That a line is refused for a CR just where more than white space follows it, even in an export that wouldn't be saved. Drawn exports have their line feeds turned into CRs.
 - That the text shows each byte of a name or a path that isn't UTF-8 as `\x` and its own two digits.
 - That a drop is refused for granting access only when it would, against that second model of Linux's decision.
 - That the rest of a changed line, such as its comment, is kept, and that NFS's own access lists are refused. These have examples. NOTES.md says which attributes are kept as they are.

@@ -55,9 +55,20 @@ pub spec fn is_line(bytes: [u8]) -> Bool {
   bytes.size > 0 and every at in 0..bytes.size - 1 { bytes[at] != '\n' }
 }
 
+// Whether a CR is followed by anything more than white space, which may have been another line.
+pub spec fn has_inner_cr(line: [u8]) -> Bool {
+  any later in 0..line.size {
+    not line[later].is_space() and any at in 0..later { line[at] == '\r' }
+  }
+}
+
 // Whether `after` can stand where the line `before` did, without joining or splitting any lines.
 pub spec fn can_replace(after: [u8], before: [u8]) -> Bool {
-  not is_line(before) or after.size == 0 or (is_line(after) and is_ended(after) == is_ended(before))
+  not is_line(before)
+    or after.size == 0
+    or (is_line(after)
+      and is_ended(after) == is_ended(before)
+      and (has_inner_cr(before) or not has_inner_cr(after)))
 }
 
 // Returns all the lines but the last, and the last.

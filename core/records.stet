@@ -482,7 +482,10 @@ fn RecordLine.replace_value(edit self, attribute: Attribute, value: [u8]) {
 // Only the first match is the field. A later one would be in a comment.
 fn RecordLine.replace_field(edit self, field: [u8], replacement: [u8]) {
   claim @text == lines.replaced(old @text, field, replacement)
-  claim if lines.is_trimmed(field) and replacement.size > 0 and not replacement.has('\n') {
+  claim if lines.is_trimmed(field)
+      and replacement.size > 0
+      and not replacement.has('\n')
+      and not replacement.has('\r') {
     lines.can_replace(@text, old @text)
   }
 
@@ -505,9 +508,12 @@ pub spec fn is_shifted_text(before: [u8], after: [u8], mapping: Mapping) -> Bool
 
 // `after` is empty if the line is dropped.
 spec fn is_shifted_line(before: [u8], after: [u8], mapping: Mapping) -> Bool {
-  lines.can_replace(after, before) and any parsed: Line {
-    syntax.says(before, parsed) and shows_shifted(before, parsed, after, mapping)
-  }
+  not lines.has_inner_cr(before)
+    and not lines.has_inner_cr(after)
+    and lines.can_replace(after, before)
+    and any parsed: Line {
+      syntax.says(before, parsed) and shows_shifted(before, parsed, after, mapping)
+    }
 }
 
 spec fn shows_shifted(before: [u8], parsed: Line, after: [u8], mapping: Mapping) -> Bool {

@@ -29,20 +29,30 @@ pub fn parse_line(line: [u8]) -> Line fails Reason {
     says(line, result) and (result is :record_boundary) == starts_record(line)
   }
 
+  claim if lines.has_inner_cr(line) { fails :unknown_line | :shifted_before }
+
   claim every scope: Scope {
-    if attributes.is_copy_of(line, scope) { succeeds and result == :xfs_copy(scope) }
+    if attributes.is_copy_of(line, scope) and not lines.has_inner_cr(line) {
+      succeeds and result == :xfs_copy(scope)
+    }
   }
 
   text = line.trim()
   if text.is_empty() { return :record_boundary }
-  if text.strip_prefix("#") is some(comment) { return parse_comment(comment.trim()) }
+  comment = text.strip_prefix("#")?.trim()
+
+  // A stamp counts even with a CR in its line, or the IDs below it would be taken for old ones.
+  if comment is some(words) and stamp.is_stamp(words) { fail :shifted_before }
+
+  // What follows a CR may have been a line of its own, whose IDs would go unshifted.
+  if line.trim_end().has('\r') { fail :unknown_line }
+  if comment is some(words) { return parse_comment(words) }
   if not attributes.is_attribute(text) { return :entry(parse_entry(line)) }
   if attributes.copied_list(line) is some(scope) { return :xfs_copy(scope) }
   if attributes.parse(line) is some(attribute) { :attribute(attribute) } else { :without_ids }
 }
 
 fn parse_comment(comment: [u8]) -> Line fails Reason {
-  if stamp.is_stamp(comment) { fail :shifted_before }
   if comment.starts_with("file:") { return :record_boundary }
   if comment.strip_prefix("owner:") is some(id) { return parse_ownership(:user, id.trim()) }
   if comment.strip_prefix("group:") is some(id) { return parse_ownership(:group, id.trim()) }
@@ -136,13 +146,13 @@ pub fn entry_text(entry: Entry) -> Text {
 }
 
 pub proof fn an_owner_reads_back(line: [u8], kind: IdKind, id: Id) {
-  require says_ownership(line, kind, id)
+  require says_ownership(line, kind, id), not lines.has_inner_cr(line)
 
   claim parse_line(line) is :ownership(found) and found.kind == kind and found.id == id
 }
 
 pub proof fn an_entry_reads_back(line: [u8], scope: Scope, entry: Entry) {
-  require says_entry(line, scope, entry)
+  require says_entry(line, scope, entry), not lines.has_inner_cr(line)
 
   claim parse_line(line) is :entry(found) and found.scope == scope and found.entry == entry
 
@@ -157,7 +167,7 @@ pub proof fn an_entry_reads_back(line: [u8], scope: Scope, entry: Entry) {
 }
 
 pub proof fn an_attribute_reads_back(line: [u8], kind: attributes.Kind, value: [u8]) {
-  require attributes.says(line, kind, value)
+  require attributes.says(line, kind, value), not lines.has_inner_cr(line)
 
   claim parse_line(line) is :attribute(found) and found.kind == kind and found.value == value
 

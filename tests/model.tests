@@ -273,7 +273,9 @@ test "XFS's copy is left out just where its own record has the list, and else ha
   lines = records.flat_map(record => record.written(ranges))
 
   // Most of these halt, so each is tried without its refused lines too.
-  accepted = lines.filter(line => not line.refusals.has(:unsupported_attribute))
+  accepted = lines.filter(
+    line => not line.refusals.any(reason => reason is :unsupported_attribute | :unknown_line)
+  )
   expect_run([each(lines, accepted)], ranges, strict)
 }
 

@@ -215,6 +215,10 @@ pub fn AccessList.packed_line(self, ranges: Ranges, is_default: Bool = false) ->
 pub fn xfs_copy_line(is_default: Bool, value: Str?, has_list: Bool) -> Line {
   name = if is_default { "trusted.SGI_ACL_DEFAULT" } else { "trusted.SGI_ACL_FILE" }
   before = if value is some(text) { "{name}={text.replace("\n", "")}\n" } else { "{name}\n" }
+  if before.cut('\r').1 is some(rest) and not rest.is_blank() {
+    return refused(before, :unknown_line)
+  }
+
   if not has_list { return refused(before, :unsupported_attribute) }
   Line { before, after: "", changes: [:left_out_xfs_copy] }
 }

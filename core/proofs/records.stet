@@ -11,6 +11,7 @@ spec fn are_lines_as_read(record: [RecordLine]) -> Bool {
   every at, line in record {
     line.is_as_read()
       and lines.is_line(line.text)
+      and not lines.has_inner_cr(line.text)
       and (at == record.size - 1 or lines.is_ended(line.text))
   }
 }

@@ -34,7 +34,9 @@ proof fn spelling_splits(entry: Entry) {
 
 pub proof fn spelling_is_one_word(entry: Entry) {
   claim lines.is_trimmed(spelling(entry))
-  claim not spelling(entry).has('#') and not spelling(entry).has('\n')
+  claim not spelling(entry).has('#')
+    and not spelling(entry).has('\n')
+    and not spelling(entry).has('\r')
   claim spelling(entry).starts_with(word_of(entry.tag))
 }
 
