@@ -216,3 +216,18 @@ test "a stamp is still a stamp where its line feed has become a CR" {
   Fs.write_file("a.acl", each(done.replace("\n", "\r"), done.replace("\n# file:", "\r# file:")))
   expect halted().lines() == ["a.acl:1: {stamp_refused}"]
 }
+
+test "a gain can't begin as another kind of line does, even by its own colon" {
+  (path, shown) = each(
+    ("exports", `\x65xports`),
+    ("changes", `\x63hanges`),
+    ("limited to the old mask", `\x6cimited to the old mask`),
+    ("exports/a", "exports/a"),
+  )
+
+  Fs.write_file("a.acl", pay.replace("srv/pay", path))
+  expect summed(run())[2..] == [
+    "no mapping for group 70000: 1 file, first {path}",
+    "{shown}: members of group 70000 may gain r--",
+  ]
+}

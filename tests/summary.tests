@@ -263,7 +263,7 @@ test "no path can pass for another line" {
     ("exports: 9 rewritten", `\x65xports: 9 rewritten`),
     ("changes: 0, drops: 0, refusals: 0", `\x63hanges: 0, drops: 0, refusals: 0`),
     ("limited to the old mask: 1 file, first a", `\x6cimited to the old mask: 1 file, first a`),
-    ("exports", "exports"),
+    ("exports", `\x65xports`),
   )
 
   Fs.write_file("a.acl", "# file: {path}\n{shut_out}")
