@@ -170,3 +170,36 @@ test "any report and its summary tell of the same gains" (exports: List<Export>)
 
   expect told == Set.of(report.summary().lines().filter(line => line.contains("may gain")))
 }
+
+// The lines of a summary that has one of every kind, with both gains last.
+fn summary_with_gains_at(path: Str) -> List<Text> {
+  kinds: List<Kind> = [:opened(false, false), :let_in(false, false), :limited]
+  findings = kinds.map(kind => Finding { kind, id: 0, path: none, line: 0 })
+  var file = Export { status: :rewritten, findings }.report("e")
+  for edit each in file.changes { each.path = Frozen.of(copy path.bytes) }
+  Report { files: [file] }.summary().lines().list()
+}
+
+// What a script tells a line's kind by: its words up to the first that varies.
+fn opening_of(line: Str) -> Str {
+  line[..line.find_bytes("group") else line.find_in(ascii_set("0123456789")) else line.size]
+}
+
+// It takes the other kinds from a real summary, and not from a list that could fall behind.
+test "no part of another line, taken as a path, makes a gain begin as that line does" {
+  others = summary_with_gains_at("f").filter(line => not line.contains("may gain"))
+  other = each(others)
+  ending = each("", ":", ": ", " ", "/a")
+  for size in 0..=other.size {
+    path = "{other[..size]}{ending}"
+    lines = summary_with_gains_at(path)
+    for at, who in ["members of group", "retired user"] {
+      (line, plain) = (lines[others.size + at], "{path}: {who} 9 may gain r--")
+      expect not others.any(each => line.starts_with(opening_of(each)))
+
+      // The path can still be read, and is escaped only where it has to be.
+      is_lookalike = others.any(each => plain.starts_with(opening_of(each)))
+      expect line == if is_lookalike { "\\x{Int(plain[0]).hex(2)}{plain[1..]}" } else { plain }
+    }
+  }
+}
