@@ -15,7 +15,7 @@ None.
 9. No copy of a list carries the old host's IDs into a shifted export, and no list is lost by leaving out its copy.
 10. A preview writes nothing. A run straight after it reports the same changes and refusals, but for what only writing can show.
 11. If a drop gives more access to anyone whose user has a mapping, the summary has a `may gain` line for that file. For a default list, that's under the modes of rule 4.
-12. No path can pass for another line of the summary.
+12. No path can pass for another line of the summary, or make a `may gain` line begin as another kind of line does.
 13. No named entry of a retired user is saved, shifted or not.
 14. With no retired users, a run that succeeds saves the same bytes as before users could be retired.
 15. A report and its summary tell of the same gains.
@@ -55,7 +55,7 @@ None.
 - If the report has any `limited … as the old mask did` line, its summary has one line such as `limited to the old mask: 2 files, first d`. It follows the `no mapping` lines, counts and names files as they do, and comes before the `may gain` lines.
 - A summary has a `may gain` line for each dropped named group whose list's `other::` gives something that its entry, under the old mask, didn't, unless that mask was `---`. They're in the report's order, and identical lines are given once. Two files that only look the same share a line, and each is in the summary's data.
 - After those, and in the same way, a summary has a `may gain` line for each dropped entry of a retired user who has a mapping, if `other::` or a group that stays on the list gives something that the entry didn't. All are taken under the old mask, and there's no line if that was `---`. An export doesn't say who is in which group, so every group counts, and so does an entry for the file's own owner.
-- Where a path, or a name that stands for one, begins a `may gain` line with `exports: `, `changes: `, `no mapping for ` or `limited to the old mask: `, its first letter is shown as an escape, as in `\x6eo mapping for …`.
+- Where a `may gain` line would begin with `exports: `, `changes: `, `no mapping for ` or `limited to the old mask: `, its first letter is shown as an escape, as in `\x6eo mapping for …`. That's so even if the colon is the line's own, as for the path `exports`, and for a name that stands for a path.
 - A report exists only once `shift` returns, so the changes that a killed run saved are never reported.
 - Nothing else may write to the folder during a run. What's written to a file between its read and its save is overwritten, and the run succeeds.
 - A save can fail after the file has been replaced. That file is then `halted`, with both its changes and the refusal. If it can't be read back to find out, its changes are listed all the same.

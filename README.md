@@ -200,7 +200,7 @@ A run that refused every file, or passed over one, would still meet the claims a
 - That a retired user's drop is reported as such, and doesn't halt a strict run, against the same model.
 - That a preview gives a run's report, and halts when a run does, against the same model.
 - That each change and refusal has its record's path, with its escapes decoded.
-- That a summary's counts and lines are right, against a plain model, and that it announces every gain that a second model of Linux's decision finds. That no path can pass for another of its lines has examples.
+- That a summary's counts and lines are right, against a plain model, and that it announces every gain that a second model of Linux's decision finds. That no path can pass for another of its lines has examples, and each prefix of each other kind of line is tried as a path.
 - That the summary counts a file as limited just where an entry that stays is saved with less, for drawn lists.
 - That a report's lines and its summary's tell of the same gains, for drawn reports.
 - That XFS's copy is accepted and reported wherever its record has the list, against the model of a run. Also that a copy is refused if its name is spelled with escapes. No real XFS was tried.

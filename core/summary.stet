@@ -235,12 +235,12 @@ const other_openings: List<Text> = [
 
 fn gain_line(place: Place, who: Str, gain: Gain) -> Text {
   var line = place.text()
+  line.add(": {who} {gain.wording()}")
 
   // The line begins with the path, which could otherwise make it pass for one of another kind.
   for opening in other_openings {
     if line.starts_with(opening) { line.replace_range(0, 1, "\\x{Int(line[0]).hex(2)}") }
   }
 
-  line.add(": {who} {gain.wording()}")
   line
 }
