@@ -37,6 +37,8 @@ Every file in the folder, and below it, has to hold the output of one of these. 
     getfacl -R -n rootfs > exports/rootfs.acl
     getfattr -R -h -d -m - -e hex rootfs > exports/rootfs.attr
 
+**Keep one tree's exports in a folder.** A summary counts equal paths once, so it would take two trees' `rootfs/etc/x` for one file.
+
 **If anything is refused, `shift` fails and no file changes.** It can still stop between two saves: at a crash, a cancel or a failing or full disk, or at a rare file that can be written but not replaced, as in an append-only folder. Then you call it again with the same mapping. Each rewritten file begins with a stamp that says `shifted by idshift …`, so none is shifted twice.
 
 **Check that the exports were written in full.** One that was cut short halts the run if its last record has a `# file:` line and an owner or a group, and ends before its list, with no blank line. So does one that ends in a bad line or an incomplete list. Other cuts, such as one between two records, before a record's owner, between a file's two lists or in the value of an attribute that's kept, can't be told from whole exports. What's left is shifted, and the files that it leaves out keep the old host's IDs.
