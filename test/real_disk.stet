@@ -101,6 +101,16 @@ fn retires_many_users(dir: Path) {
   }
 }
 
+// Each folder is closed, so its owning group's entry is cut when the named one is dropped.
+fn counts_many_limited_files(dir: Path) {
+  closed = list_around(shut_out).replace("mask::r--", "mask::---")
+  export = List.filled_by(record_count, at => "# file: {at}\n{closed}").join("")
+  for name in ["a", "b"] { io.save("{dir}/{name}", export) }
+  if summary_of_preview(dir)[3..] != ["limited to the old mask: {record_count} files, first 0"] {
+    panic("the limited files were miscounted")
+  }
+}
+
 fn refuses_a_link(dir: Path) {
   io.make_folders("{dir}/granted")
   io.save("{dir}/outside", "# owner: 0\n")
@@ -129,6 +139,7 @@ fn main() {
   io.with_temp_folder(dir => sums_up_a_large_export(dir))
   io.with_temp_folder(dir => sums_up_a_long_path(dir))
   io.with_temp_folder(dir => retires_many_users(dir))
+  io.with_temp_folder(dir => counts_many_limited_files(dir))
   io.with_temp_folder(dir => refuses_a_link(dir))
   io.with_temp_folder(dir => reports_a_name_by_its_bytes(dir))
 }
