@@ -164,7 +164,7 @@ Of the text that's saved:
 - A saved file is a stamp, and then the lines that were read from that file, in order. Each owner, owning group, named entry and capability root is written as the image of the ID that was there, in a packed list too. A packed list is one that's stored as a `system.posix_acl_…` attribute.
 - Only three things are left out: XFS's copy of a list, a retired user's named entry, and an entry or a capability whose ID has no image.
 - A blank line or a comment line is kept byte for byte, unless it gives an owner or a group. So is an attribute that isn't a packed list, XFS's copy or a capability, even if it has IDs inside it.
-- In no line that was read, and none that's saved from it, is a CR followed by more than white space.
+- No line of a saved file's records has a CR that's followed by more than white space, and none had one when it was read.
 - No named entry of a retired user is saved, shifted or not, in a packed list either.
 - No attribute whose name is spelled `trusted.SGI_ACL_…` is saved. A record with a copy is refused unless it has the `system.` attribute of that same list, which is never left out.
 - An owner's line, a line of a list, an attribute's value and a packed list each read back as they were written.
@@ -182,7 +182,7 @@ Those rules have three limits:
 
 - They cover the access that a list gives, and not root's privileges or a later `chmod`. Root can no longer execute a file if a drop takes the last `x` out of its mode.
 - For a default list, they cover a new file whose mode gives others no more than its group, as 0666, 0755 and 0711 do, or gives its group nothing.
-- They stop at the list's own lines. It's proved that a list never runs on past a blank line or a `# file:` line. It's only tested that a list has all of its record's entries, that its new permissions reach the saved file, and that a noted gain reaches the report's text, and the summary with the right path.
+- They stop at the list's own lines. It's proved that a list never runs on past a blank line or a `# file:` line, unless that line is itself refused. It's only tested that a list has all of its record's entries, that its new permissions reach the saved file, and that a noted gain reaches the report's text, and the summary with the right path.
 
 Of a run:
 
@@ -207,7 +207,7 @@ A run that refused every file, or passed over one, would still meet the claims a
 - That a report's lines and its summary's tell of the same gains, for drawn reports.
 - That XFS's copy is accepted and reported wherever its record has the list, against the model of a run. Also that a copy is refused if its name is spelled with escapes. No real XFS was tried.
 - That an export which ends before its last record's list is refused, and that no cut of a getfacl export gets the wrong owner or group saved. Drawn exports are cut at every byte.
-- That a line is refused for a CR just where more than white space follows it, even in an export that wouldn't be saved. Drawn exports have their line feeds turned into CRs.
+- That a line is refused for a CR just where more than white space follows it. Drawn exports have some of their line feeds turned into CRs.
 - That the text shows each byte of a name or a path that isn't UTF-8 as `\x` and its own two digits.
 - That a drop is refused for granting access only when it would, against that second model of Linux's decision.
 - That the rest of a changed line, such as its comment, is kept, and that NFS's own access lists are refused. These have examples. NOTES.md says which attributes are kept as they are.
