@@ -3,6 +3,7 @@ import sim
 import system { FakeDisk }
 import tasks
 import ./core/helpers { sample_mapping }
+import ./tests/support/runs { halted, halted_with_no_preview, saved, stamp_of }
 
 const list = "# file: a\n# owner: 7\nuser::rw-\nuser:5000:rw-\ngroup::r--\nmask::rw-\nother::---\n"
 const shifted_list = "# file: a\n# owner: 100007\nuser::rw-\ngroup::r--\nmask::r--\nother::---\n"
@@ -19,31 +20,6 @@ fn disk_with_exports() -> FakeDisk {
 
 with Fs, Disk, FileInfo, FileControl = disk_with_exports()
 
-// What comes before and after the digest in a file's stamp.
-fn stamp_of(name: Str) -> (Str, Str) {
-  if name.ends_with(".attr") { return ("# file: /dev/null/shifted by idshift ", "\n\n") }
-  ("# shifted by idshift ", "\n")
-}
-
-// A rewritten file's text, without its stamp.
-fn text_of(name: Str) -> Text {
-  (opening, ending) = stamp_of(name)
-  (stamp, records) = Fs.files[name].cut_bytes(ending)
-  expect stamp.starts_with(opening) and stamp.size == opening.size + 32
-  (records else panic("a stamp has its ending")).utf8_lossy()
-}
-
-// Runs a shift that should halt, and returns its report's lines.
-fn refusals_of(folder: grants.Writable, strict: Bool = false) -> List<Text> {
-  before = copy Fs.files
-  _ = shift(folder, sample_mapping(), strict) catch Halted(halted) {
-    expect Fs.files == before
-    return halted.report.lines()
-  }
-
-  panic("the run didn't halt")
-}
-
 test "every file is rewritten in place, and each change is reported by file and line" {
   done = shift(fake_folder(), sample_mapping())
   expect done.lines() == [
@@ -54,12 +30,12 @@ test "every file is rewritten in place, and each change is reported by file and 
   ]
 
   expect done.files.map(file => file.status) == [:rewritten, :nothing_to_change, :rewritten]
-  expect text_of("etc.acl") == shifted_list and text_of("bin/b.attr") == shifted_capability
+  expect saved("etc.acl") == shifted_list and saved("bin/b.attr") == shifted_capability
   expect Fs.files["empty"].is_empty() and Fs.files.size == 3
 }
 
 test "a strict run that meets an unmapped entry changes no file, not even an earlier one" {
-  expect refusals_of(fake_folder(), strict: true)
+  expect halted(sample_mapping(), strict: true).lines()
     == ["etc.acl:4: refused: named user 5000 has no mapping"]
 }
 
@@ -67,7 +43,7 @@ test "the refusals of every file are reported together" {
   Fs.write_file("a", "# owner: 5000\n")
   Fs.write_file("z", "\nhello\n")
   Fs.write_file("large", "#".repeat(201))
-  expect refusals_of(fake_folder().with_max_file_size(200)) == [
+  expect halted(sample_mapping(), folder: fake_folder().with_max_file_size(200)).lines() == [
     "a:1: refused: owner 5000 has no mapping",
     "large: refused: it's over the size cap, or would be once it's shifted",
     "z:2: refused: this isn't a line of an exported record",
@@ -76,18 +52,19 @@ test "the refusals of every file are reported together" {
 
 test "a file that's over the size cap, or would grow past it, stops the run before any save" {
   Fs.write_file("z", "# owner: 1\n".repeat(30))
-  expect refusals_of(fake_folder().with_max_file_size(each(329, 330, 479, 533)))
+  folder = fake_folder().with_max_file_size(each(329, 330, 479, 533))
+  expect halted_with_no_preview(sample_mapping(), folder: folder).lines()
     == ["z: refused: it's over the size cap, or would be once it's shifted"]
 }
 
-test "a folder that can't be listed in full isn't shifted in part" {
+test "a folder that can't be listed in full isn't shifted in part, and its preview says so" {
   Fs.denied.push("empty")
-  expect refusals_of(fake_folder()) == [".: refused: it couldn't be read or saved (denied)"]
+  expect halted(sample_mapping()).lines() == [".: refused: it couldn't be read or saved (denied)"]
 }
 
 test "a file's name can't add a line to the report" {
   Fs.write_file("a\nb", "hello")
-  expect refusals_of(fake_folder())
+  expect halted(sample_mapping()).lines()
     == [`a\x0ab:1: refused: this isn't a line of an exported record`]
 }
 
@@ -103,25 +80,25 @@ test "a file may grow right up to the size cap" {
 }
 
 // Its targets are sources too, so a second shift would succeed, and give the wrong IDs.
-fn up_by(step: Int) -> Mapping {
+fn users_up_by(step: Int) -> Mapping {
   Mapping([Range { source: 0, target: step, count: 4000 }], [])
 }
 
 test "a second run shifts only the files that are new" {
-  _ = shift(fake_folder(), up_by(1000))
+  _ = shift(fake_folder(), users_up_by(1000))
   Fs.write_file("new", "# owner: 1007\n")
-  again = shift(fake_folder(), up_by(1000))
+  again = shift(fake_folder(), users_up_by(1000))
   expect again.lines() == ["new:1: shifted owner 1007 to 2007"]
   expect again.files.map(file => file.status)
     == [:already_shifted, :nothing_to_change, :already_shifted, :rewritten]
 
-  expect text_of("etc.acl") == shifted_list.replace("100007", "1007")
+  expect saved("etc.acl") == shifted_list.replace("100007", "1007")
 }
 
 test "a file that another mapping shifted, or that has been added to, is refused" {
   Fs.files.clear()
   Fs.write_file("a", "# owner: 7\n")
-  _ = shift(fake_folder(), up_by(1000))
+  _ = shift(fake_folder(), users_up_by(1000))
   expect Fs.files["a"].utf8()
     == "# shifted by idshift 0d82f2e8edaf6c8e6867f0145d25c20b\n# owner: 1007\n"
 
@@ -136,45 +113,48 @@ test "a file that another mapping shifted, or that has been added to, is refused
     refusals: [Refusal { line: 1, reason: :shifted_before }],
   }
 
-  expect shift(fake_folder(), up_by(if is_edited { 1000 } else { 999 })) fails Halted {
+  expect shift(fake_folder(), users_up_by(if is_edited { 1000 } else { 999 })) fails Halted {
     report: Report { files: [file], is_preview: false },
   }
 }
 
 fn expect_shifted_once() {
-  expect text_of("etc.acl") == shifted_list.replace("100007", "1007")
-  expect text_of("bin/b.attr")
+  expect saved("etc.acl") == shifted_list.replace("100007", "1007")
+  expect saved("bin/b.attr")
     == "# file: b\nsecurity.capability=0sAQAAAwAgAAAAAAAAAAAAAAAAAADoAwAA\n"
 }
 
 test "whatever cuts a run short, running it again shifts each file exactly once" {
   simulate(() => sim.with_crashes(() => {
-    _ = shift(fake_folder(), up_by(1000)) catch _ { return }
+    _ = shift(fake_folder(), users_up_by(1000)) catch _ { return }
   }))
 
   if each(false, true) { Disk.restart(Sim.below(9)) }
-  _ = shift(fake_folder(), up_by(1000))
+  _ = shift(fake_folder(), users_up_by(1000))
   Disk.restart(Sim.below(9))
   expect_shifted_once()
 }
 
 test "a power cut at any point leaves a folder that the next run finishes" {
   Fs.power_loss_after = each(0..40)
-  _ = shift(fake_folder(), up_by(1000)) catch _ { Report { files: [] } }
+  _ = shift(fake_folder(), users_up_by(1000)) catch _ { Report { files: [] } }
   Disk.restart(each(0..4))
   Fs.power_loss_after = -1
-  _ = shift(fake_folder(), up_by(1000))
+  _ = shift(fake_folder(), users_up_by(1000))
   expect_shifted_once()
 }
 
 fn report_of_one_run() -> Report {
-  shift(fake_folder(), up_by(1000)) catch Halted(halted) { halted.report }
+  shift(fake_folder(), users_up_by(1000)) catch Halted(e) { e.report }
 }
 
 // The changes that a whole run makes to each file.
 fn all_changes() -> Map<Text, List<LineChange>> {
   var disk = disk_with_exports()
-  done = with Fs, Disk, FileInfo, FileControl = edit disk { shift(fake_folder(), up_by(1000)) }
+  done = with Fs, Disk, FileInfo, FileControl = edit disk {
+    shift(fake_folder(), users_up_by(1000))
+  }
+
   Map.of(done.files, file => (file.name, file.changes))
 }
 
@@ -192,9 +172,9 @@ fn expect_just_what_was_saved(outcome: Report) {
 
 test "a disk that fails partway is reported with just the changes that were saved" {
   Fs.failing_changes = [each(0..40)]
-  outcome = shift(fake_folder(), up_by(1000)) catch Halted(halted) {
-    expect halted.report.files.count(file => not file.refusals.is_empty()) == 1
-    halted.report
+  outcome = shift(fake_folder(), users_up_by(1000)) catch Halted(e) {
+    expect e.report.files.count(file => not file.refusals.is_empty()) == 1
+    e.report
   }
 
   expect_just_what_was_saved(outcome)
@@ -230,8 +210,8 @@ test "a drop is reported even if its file's save fails at the last step" {
 
   // The new contents are synced and renamed into place, and then the folder can't be synced.
   Fs.syncs_before_failure = 1
-  outcome = shift(fake_folder(), sample_mapping()) catch Halted(halted) { halted.report }
-  expect text_of("etc.acl") == shifted_list
+  outcome = shift(fake_folder(), sample_mapping()) catch Halted(e) { e.report }
+  expect saved("etc.acl") == shifted_list
   expect outcome.lines() == [
     "etc.acl:2: shifted owner 7 to 100007",
     "etc.acl:4: dropped: named user 5000 has no mapping",
@@ -242,7 +222,7 @@ test "a drop is reported even if its file's save fails at the last step" {
 
 test "runs that overlap shift each file exactly once" {
   simulate(only: [], () => {
-    _ = tasks.map_index(3, _ => shift(fake_folder(), up_by(1000)))
+    _ = tasks.map_index(3, _ => shift(fake_folder(), users_up_by(1000)))
   })
 
   expect_shifted_once()
@@ -281,7 +261,7 @@ test "each refusal is worded for an administrator" {
   )
 
   Fs.write_file("b", "# shifted by idshift 00\n")
-  expect refusals_of(fake_folder()) == [
+  expect halted(sample_mapping()).lines() == [
     "a:2: refused: expected a numeric ID, as getfacl -n writes",
     "a:3: refused: the value is malformed, or isn't in hex or base64",
     "a:4: refused: this attribute may hold IDs, in a form that can't be shifted",
@@ -313,24 +293,11 @@ test "a stamp depends on the whole of every range" {
     == "# shifted by idshift 84edb9b5cc92b638d9a6753e61ff1800\n# owner: 4000000007\n"
 }
 
-fn refusals_of_preview(folder: grants.Readable) -> List<Text> {
-  _ = preview(folder, sample_mapping()) catch Halted(halted) {
-    expect halted.report.is_preview
-    return halted.report.lines()
-  }
-
-  panic("the preview didn't halt")
-}
-
-test "a preview refuses a folder that can't be listed, as a run does" {
-  Fs.denied.push("empty")
-  expect refusals_of_preview(fake_folder().readable) == refusals_of(fake_folder())
-}
-
 test "a preview refuses a file that's over the size cap, and not one that would outgrow it" {
   Fs.write_file("z", "# owner: 1\n".repeat(30))
   tight = fake_folder().with_max_file_size(329)
-  expect refusals_of_preview(tight.readable) == refusals_of(tight)
+  expect halted(sample_mapping(), folder: tight).lines()
+    == ["z: refused: it's over the size cap, or would be once it's shifted"]
 
   enough_to_read = fake_folder().with_max_file_size(330)
   expect preview(enough_to_read.readable, sample_mapping()).files[3].status == :to_rewrite

@@ -1,6 +1,7 @@
 import codec
 import ./id_map { Range }
 import ./mapping { Mapping }
+import ./paths { FilePath }
 
 // Maps users 0 to 1999 up by 100,000, and groups 0 to 999 up by 200,000.
 pub fn sample_mapping() -> Mapping {
@@ -11,3 +12,5 @@ pub fn sample_mapping() -> Mapping {
 }
 
 pub fn from_hex(hex: Str) -> List<u8> { codec.from_hex(hex.replace(" ", "")) else panic("bad hex") }
+
+pub fn path_of(text: [u8]) -> FilePath { Frozen.of(copy text) }

@@ -1,4 +1,4 @@
-import ./helpers { sample_mapping }
+import ./helpers { path_of, sample_mapping }
 
 fn lenient(text: [u8]) -> Rewrite {
   rewrite(text, Policy { mapping: sample_mapping(), is_strict: false })
@@ -7,8 +7,6 @@ fn lenient(text: [u8]) -> Rewrite {
 fn strict(text: [u8]) -> Rewrite {
   rewrite(text, Policy { mapping: sample_mapping(), is_strict: true })
 }
-
-fn path_of(text: [u8]) -> FilePath { Frozen.of(copy text) }
 
 fn Rewrite.change_lines(self) -> List<Text> { @changes.map(each => "{each.line}: {each.change}") }
 

@@ -1,32 +1,10 @@
 // Shifts particular exports, and checks the report's text and what's saved.
-import grants { fake_folder }
 import idshift { Halted, Mapping, Range }
 import system { FakeDisk }
 import ./readers { SetAttribute, setfattr }
+import ./support/runs { halted, run }
 
 with Fs, Disk, FileInfo, FileControl = FakeDisk.new()
-
-fn mapping() -> Mapping {
-  ids = [Range { source: 0, target: 100_000, count: 65_536 }]
-  Mapping(ids, ids)
-}
-
-fn changes(strict: Bool = false) -> List<Text> {
-  idshift.shift(fake_folder(), mapping(), strict).lines()
-}
-
-// Runs a shift that should halt, and change nothing.
-fn halt() -> Halted {
-  before = copy Fs.files
-  _ = changes() catch Halted(halted) {
-    expect Fs.files == before
-    return halted
-  }
-
-  panic("the run didn't halt")
-}
-
-fn refusals() -> List<Text> { halt().report.lines() }
 
 test "a long path starts a record, with no blank line before it" {
   second = "# file: {"d/".repeat(150)}b\nuser::rw-\nuser:5:rwx\ngroup::r--\nmask::r--\nother::---\n"
@@ -35,7 +13,7 @@ test "a long path starts a record, with no blank line before it" {
     "# file: a\nuser::rw-\nuser:70000:rwx\ngroup::r--\nmask::rwx\nother::---\n{second}",
   )
 
-  expect changes() == [
+  expect run().lines() == [
     "a.acl:3: dropped: named user 70000 has no mapping",
     "a.acl:5: recomputed the mask from rwx to r--",
     "a.acl:9: shifted named user 5 to 100005",
@@ -71,7 +49,7 @@ test "an export from XFS is shifted without its copies, strict or not" {
       """,
   )
 
-  expect changes(strict) == [
+  expect run(strict: strict).lines() == [
     "rootfs.attr:2: shifted named group 4 to 100004",
     "rootfs.attr:3: shifted named group 4 to 100004",
     "rootfs.attr:4: left out XFS's copy of the list",
@@ -84,7 +62,7 @@ test "an export from XFS is shifted without its copies, strict or not" {
   ]
 
   shifted = copy Fs.files
-  expect changes(strict) == [] and Fs.files == shifted
+  expect run(strict: strict).lines() == [] and Fs.files == shifted
 }
 
 const copy_first =
@@ -92,7 +70,7 @@ const copy_first =
 
 test "XFS's copy may come before its list" {
   Fs.write_file("a.attr", copy_first)
-  expect changes()
+  expect run().lines()
     == ["a.attr:2: left out XFS's copy of the list", "a.attr:3: shifted named group 4 to 100004"]
 
   expect setfattr(Fs.files["a.attr"])
@@ -106,8 +84,7 @@ test "XFS's copy is left out even if its list doesn't change" {
     [Range { source: 0, target: 0, count: 65_536 }],
   )
 
-  expect idshift.shift(fake_folder(), same_groups).lines()
-    == ["a.attr:2: left out XFS's copy of the list"]
+  expect run(same_groups).lines() == ["a.attr:2: left out XFS's copy of the list"]
 
   expect setfattr(Fs.files["a.attr"])
     == [SetAttribute { file: "a", name: "system.posix_acl_access", value: old_list }]
@@ -127,18 +104,19 @@ test "XFS's copy is refused if its own record lacks the list that it copies" {
       """,
   )
 
-  expect refusals() == ["a.attr:3: {unsupported}", "a.attr:6: {unsupported}"]
+  expect halted().lines() == ["a.attr:3: {unsupported}", "a.attr:6: {unsupported}"]
 }
 
 test "a malformed list is refused, and XFS's copy of it isn't blamed" {
   Fs.write_file("a.attr", copy_first.replace(old_list, each("0x02", "0x0", `"text"`)))
-  expect refusals() == ["a.attr:3: refused: the value is malformed, or isn't in hex or base64"]
+  expect halted().lines()
+    == ["a.attr:3: refused: the value is malformed, or isn't in hex or base64"]
 }
 
 // setfattr reads \137 as _.
 test "XFS's copy can't get through by an escape in its name" {
   Fs.write_file("a.attr", copy_first.replace("SGI_", `SGI\137`))
-  expect refusals() == ["a.attr:2: {unsupported}"]
+  expect halted().lines() == ["a.attr:2: {unsupported}"]
 }
 
 const whole_record = "# file: a\n# owner: 0\n# group: 0\nuser::rw-\ngroup::r--\nother::r--\n"
@@ -148,7 +126,7 @@ test "an export that ends before its last record's list halts the run" {
   Fs.write_file("0.acl", whole_record)
   ending = each("# owner: 10", "# owner: 1000\n# group: 1000\n# flags: s--\n")
   Fs.write_file("a.acl", "{whole_record}\n# file: b\n{ending}")
-  expect refusals() == ["a.acl:8: {cut_short}"]
+  expect halted().lines() == ["a.acl:8: {cut_short}"]
 }
 
 test "an export with no sign of a cut is shifted" {
@@ -162,7 +140,7 @@ test "an export with no sign of a cut is shifted" {
   )
 
   Fs.write_file("a.acl", before)
-  _ = changes()
+  _ = run()
   expect Fs.files["a.acl"].cut('\n').1?.utf8() == after
 }
 
@@ -170,8 +148,7 @@ test "an export with no sign of a cut is shifted" {
 test "an export that was cut short, and is already shifted, stays so" {
   shifted = "# shifted by idshift 5c2bafcfaab2e26a7380365950711855\n# file: b\n# owner: 100010"
   Fs.write_file("a.acl", shifted)
-  expect idshift.shift(fake_folder(), mapping()).files.map(file => file.status)
-    == [:already_shifted]
+  expect run().files.map(file => file.status) == [:already_shifted]
 
   expect Fs.files["a.acl"].utf8() == shifted
 }
@@ -179,19 +156,19 @@ test "an export that was cut short, and is already shifted, stays so" {
 test "a name that isn't UTF-8 is reported by its own bytes" {
   (name, shown) = each((concat(["caf", [0xe9]]), `caf\xe9`), (copy "café".bytes, "café"))
   Fs.write_file(system.decode_file_name(name), "{whole_record}\n")
-  expect changes()
+  expect run().lines()
     == ["{shown}:2: shifted owner 0 to 100000", "{shown}:3: shifted owning group 0 to 100000"]
 }
 
 test "a refusal and its failure show such a name in the same way" {
   Fs.write_file(system.decode_file_name([0xff, 0x0a, 0x61]), "junk\n")
   line = `\xff\x0aa:1: refused: this isn't a line of an exported record`
-  expect refusals() == [line] and "{halt()}" == "halted at {line}"
+  expect halted().lines() == [line] and "{Halted { report: halted() }}" == "halted at {line}"
 }
 
 test "a folder that can't be listed is reported by its own bytes too" {
   folder = system.decode_file_name([0xe9])
   Fs.write_file("{folder}/a", "")
   Fs.denied.push("{folder}/a")
-  expect refusals() == [`\xe9: refused: it couldn't be read or saved (denied)`]
+  expect halted().lines() == [`\xe9: refused: it couldn't be read or saved (denied)`]
 }

@@ -1,34 +1,9 @@
 // Checks, on particular exports, that a report hides no gain or loss, and points at the right cure.
-import grants { fake_folder }
-import idshift { Halted, Id, LimitedFiles, Mapping, Range, Report }
+import idshift { LimitedFiles, Mapping, Range }
 import system { FakeDisk }
+import ./support/runs { halted, preview, retiring, run, summed }
 
 with Fs, Disk, FileInfo, FileControl = FakeDisk.new()
-
-const ids: List<Range> = [Range { source: 0, target: 100_000, count: 65_536 }]
-
-fn run(retired: [Id] = [], strict: Bool = false) -> Report {
-  idshift.shift(fake_folder(), Mapping(ids, ids, retired), strict)
-}
-
-fn preview(retired: [Id] = [], strict: Bool = false) -> Report {
-  idshift.preview(fake_folder().readable, Mapping(ids, ids, retired), strict)
-}
-
-// Runs a shift that should halt and change nothing, and whose preview should say the same.
-fn halted(strict: Bool = false) -> Report {
-  before = copy Fs.files
-  _ = run([], strict) catch Halted(e) {
-    expect Fs.files == before
-    previewed = Report { ..e.report, is_preview: true }
-    expect preview([], strict) fails Halted { report: previewed }
-    return e.report
-  }
-
-  panic("the run didn't halt")
-}
-
-fn summed(report: Report) -> List<Text> { report.summary().lines().list() }
 
 const pay = """
   # file: srv/pay
@@ -46,8 +21,8 @@ const pay = """
 
 test "a drop that opens a file says so on its own line" {
   Fs.write_file("a.acl", pay)
-  previewed = preview([1001])
-  report = run([1001])
+  previewed = preview(retiring([1001]))
+  report = run(retiring([1001]))
   expect previewed.lines() == report.lines()
     and report.lines() == [
       "a.acl:2: shifted owner 0 to 100000",
@@ -66,14 +41,15 @@ test "a drop that opens a file says so on its own line" {
 
 test "a strict run shows a retired user's gain too" {
   Fs.write_file("a.acl", pay)
+  ids: List<Range> = [Range { source: 0, target: 100_000, count: 65_536 }]
   groups = ids + [Range { source: 70_000, target: 170_000, count: 1 }]
-  expect idshift.shift(fake_folder(), Mapping(ids, groups, [1001]), strict: true).lines()[2]
+  expect run(Mapping(ids, groups, [1001]), strict: true).lines()[2]
     == "a.acl:5: dropped: named user 1001 is retired, and may gain r--"
 }
 
 test "a drop that opens nothing shows no gain" {
   Fs.write_file("a.acl", pay.replace("1001:---", "1001:r--").replace("other::r--", "other::---"))
-  expect run([1001]).lines()[2..] == [
+  expect run(retiring([1001])).lines()[2..] == [
     "a.acl:5: dropped: named user 1001 is retired",
     "a.acl:7: dropped: named group 70000 has no mapping",
   ]
@@ -89,7 +65,7 @@ test "a default list's drop shows its gain on new files" {
       """,
   )
 
-  expect run([1001]).lines() == [
+  expect run(retiring([1001])).lines() == [
     "a.attr:2: dropped: named user 1001 is retired, and may gain r-- on new files",
     "a.attr:2: dropped: named group 70000 has no mapping, and its members may gain r-- on new files",
   ]
@@ -112,13 +88,13 @@ const closed = """
 
 test "the summary names a folder whose other entries a retirement cuts" {
   Fs.write_file("a.acl", closed)
-  expect summed(preview([1001])) == [
+  expect summed(preview(retiring([1001]))) == [
     "exports: 1 to rewrite, 0 unchanged, 0 already shifted, 0 halted",
     "changes: 6, drops: 1, refusals: 0",
     "limited to the old mask: 1 file, first d",
   ]
 
-  expect preview([1001]).summary().limited
+  expect preview(retiring([1001])).summary().limited
     == LimitedFiles { files: 1, first: :path(Frozen.of(copy "d".bytes)) }
 
   expect summed(preview())[1..] == ["changes: 4, drops: 0, refusals: 0"]
@@ -129,7 +105,7 @@ test "files with cut entries count once each, between the IDs with no mapping an
   held_back = "# file: e\n# owner: 0\n# group: 50\nuser::rw-\nuser:70000:r--\ngroup::rw-\nmask::r--\nother::---\n"
   Fs.write_file("a.acl", pay + closed + held_back)
   Fs.write_file("b.acl", closed)
-  expect summed(run([1001])) == [
+  expect summed(run(retiring([1001]))) == [
     "exports: 2 rewritten, 0 unchanged, 0 already shifted, 0 halted",
     "changes: 20, drops: 5, refusals: 0",
     "no mapping for user 70000: 1 file, first e",
@@ -143,7 +119,7 @@ test "files with cut entries count once each, between the IDs with no mapping an
 // Leaves a.acl as a run that retires 1001 saves it, and returns its text.
 fn shift_pay() -> Text {
   Fs.write_file("a.acl", pay)
-  _ = run([1001])
+  _ = run(retiring([1001]))
   Fs.files["a.acl"].utf8_lossy()
 }
 
@@ -197,7 +173,7 @@ test "CR LF endings, and a path's escaped CR, are shifted and kept" {
   (from, to) = each(("\n", "\r\n"), ("\n", "\r \t\r\n"), ("srv/pay", `Icon\015`))
   records = shift_pay().cut('\n').1?.replace(from, to)
   Fs.write_file("a.acl", pay.replace(from, to))
-  _ = run([1001])
+  _ = run(retiring([1001]))
   expect Fs.files["a.acl"].cut('\n').1?.utf8() == records
 }
 

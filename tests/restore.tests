@@ -1,20 +1,13 @@
 // Shifts small exports, once or again, and hands them as they stand to the tools that restore them.
-import grants { fake_folder }
-import idshift { FileReport, Halted, Mapping, Range, Refusal, Report }
+import idshift { FileReport, Mapping, Range, Refusal }
 import system { FakeDisk }
 import ./readers { SetAccess, SetAttribute, setfacl, setfattr }
+import ./support/runs { halted, run, up_by }
 
 with Fs, Disk, FileInfo, FileControl = FakeDisk.new()
 
 const old_capability = "security.capability=0x0100000200200000000000000000000000000000"
 const ping = "# file: rootfs/usr/bin/ping\n{old_capability}\n"
-
-fn up_by(step: Int) -> Mapping {
-  ids = [Range { source: 0, target: step, count: 65_536 }]
-  Mapping(ids, ids)
-}
-
-fn shift_up_by(step: Int) -> Report { idshift.shift(fake_folder(), up_by(step)) }
 
 // `root` is in little-endian hex.
 fn expect_ping_restores(export_name: Str, root: Str) {
@@ -25,8 +18,7 @@ fn expect_ping_restores(export_name: Str, root: Str) {
 
 test "setfattr restores a shifted capability, and nothing else" {
   Fs.write_file("rootfs.attr", ping)
-  expect shift_up_by(100_000).lines()
-    == ["rootfs.attr:2: upgraded the capability, with root 100000"]
+  expect run().lines() == ["rootfs.attr:2: upgraded the capability, with root 100000"]
   expect_ping_restores("rootfs.attr", root: "a0860100")
 }
 
@@ -35,7 +27,7 @@ test "setfacl restores a shifted list, and is given no other name" {
     "a.acl",
     "# file: srv\n# owner: 0\n# group: 50\nuser::rwx\ngroup::r-x\nother::---\n\n",
   )
-  expect shift_up_by(100_000).lines()
+  expect run().lines()
     == ["a.acl:2: shifted owner 0 to 100000", "a.acl:3: shifted owning group 50 to 100050"]
 
   expect setfacl(Fs.files["a.acl"], tree: ["srv"]) == [
@@ -51,21 +43,20 @@ const unmapped =
 
 test "setfattr restores what's left after a drop" {
   Fs.write_file("a.attr", "{unmapped}\n# file: b\nuser.note=\"hi\"\n")
-  expect shift_up_by(100_000).lines() == ["a.attr:2: dropped: capability root 70000 has no mapping"]
+  expect run().lines() == ["a.attr:2: dropped: capability root 70000 has no mapping"]
   expect setfattr(Fs.files["a.attr"])
     == [SetAttribute { file: "b", name: "user.note", value: `"hi"` }]
 }
 
 test "setfattr accepts an export whose only attribute was dropped" {
   Fs.write_file("a.attr", unmapped)
-  _ = shift_up_by(100_000)
+  _ = run()
   expect setfattr(Fs.files["a.attr"]) is some([])
 }
 
 test "an export may begin with a blank line, and lack its last line ending" {
   Fs.write_file("rootfs.attr", "\n{ping.trim_end()}")
-  expect shift_up_by(100_000).lines()
-    == ["rootfs.attr:3: upgraded the capability, with root 100000"]
+  expect run().lines() == ["rootfs.attr:3: upgraded the capability, with root 100000"]
 
   expect_ping_restores("rootfs.attr", root: "a0860100")
 }
@@ -73,27 +64,21 @@ test "an export may begin with a blank line, and lack its last line ending" {
 // Root 1000 is a source too, so a second shift would succeed, and make it 2000.
 fn ping_shifted_by_1000() -> List<u8> {
   Fs.write_file("rootfs.attr", ping)
-  expect shift_up_by(1000).lines() == ["rootfs.attr:2: upgraded the capability, with root 1000"]
+  expect run(up_by(1000)).lines() == ["rootfs.attr:2: upgraded the capability, with root 1000"]
   expect_ping_restores("rootfs.attr", root: "e8030000")
   Fs.files["rootfs.attr"]
 }
 
 fn expect_already_shifted(mapping: Mapping) {
   before = copy Fs.files
-  report = idshift.shift(fake_folder(), mapping)
+  report = run(mapping)
   expect report.lines() == [] and report.files.map(file => file.status) == [:already_shifted]
   expect Fs.files == before
 }
 
 fn expect_shifted_before(mapping: Mapping, line: Int) {
-  before = copy Fs.files
   refusals = [Refusal { line, reason: :shifted_before }]
-  file = FileReport { name: "rootfs.attr", status: :halted, refusals }
-  expect idshift.shift(fake_folder(), mapping) fails Halted {
-    report: Report { files: [file], is_preview: false },
-  }
-
-  expect Fs.files == before
+  expect halted(mapping).files == [FileReport { name: "rootfs.attr", status: :halted, refusals }]
 }
 
 test "a second run changes nothing, even if the export was renamed" {
@@ -124,7 +109,7 @@ test "a fresh export over a shifted one is shifted" {
 test "an attribute export is shifted again once its first line is deleted" {
   shifted = ping_shifted_by_1000()
   Fs.write_file("rootfs.attr", shifted.cut('\n').1 else panic("it has a stamp"))
-  expect shift_up_by(1000).lines() == ["rootfs.attr:3: shifted capability root 1000 to 2000"]
+  expect run(up_by(1000)).lines() == ["rootfs.attr:3: shifted capability root 1000 to 2000"]
   expect_ping_restores("rootfs.attr", root: "d0070000")
 }
 

@@ -1,36 +1,9 @@
 // Shifts particular exports with some users retired.
-import grants { fake_folder }
-import idshift { Gain, Halted, Id, Mapping, Permissions, Range, Report, UserGain }
+import idshift { Gain, Id, Permissions, UserGain }
 import system { FakeDisk }
+import ./support/runs { halted, preview, retiring, run, saved, summed, up_by }
 
 with Fs, Disk, FileInfo, FileControl = FakeDisk.new()
-
-fn mapping(retired: [Id], target: Int = 100_000) -> Mapping {
-  ids = [Range { source: 0, target, count: 65_536 }]
-  Mapping(ids, ids, retired)
-}
-
-fn run(retired: [Id], strict: Bool = false) -> Report {
-  idshift.shift(fake_folder(), mapping(retired), strict)
-}
-
-// Runs a shift that should halt, and change nothing.
-fn halted(retired: [Id], strict: Bool = false) -> Report {
-  before = copy Fs.files
-  _ = run(retired, strict) catch Halted(e) {
-    expect Fs.files == before
-    return e.report
-  }
-
-  panic("the run didn't halt")
-}
-
-fn summed(report: Report) -> List<Text> { report.summary().lines().list() }
-
-// A rewritten export's text, without its stamp.
-fn saved(name: Str) -> Text? {
-  (try Fs.files[name].cut_bytes(if name.ends_with(".attr") { "\n\n" } else { "\n" }).1).utf8_lossy()
-}
 
 const doc = """
   # file: srv/doc
@@ -51,8 +24,8 @@ const one_rewritten = "exports: 1 rewritten, 0 unchanged, 0 already shifted, 0 h
 test "a retired user's entry is dropped and the mask recomputed, strict or not" {
   strict = each(false, true)
   Fs.write_file("a.acl", doc)
-  previewed = idshift.preview(fake_folder().readable, mapping([1001]), strict)
-  report = run([1001], strict)
+  previewed = preview(retiring([1001]), strict)
+  report = run(retiring([1001]), strict)
   expect report.lines() == [
     "a.acl:2: shifted owner 0 to 100000",
     "a.acl:3: shifted owning group 50 to 100050",
@@ -81,7 +54,7 @@ test "a packed list loses a retired user, and a capability keeps them as its roo
       """,
   )
 
-  expect summed(run([1001])) == [one_rewritten, "changes: 4, drops: 1, refusals: 0"]
+  expect summed(run(retiring([1001]))) == [one_rewritten, "changes: 4, drops: 1, refusals: 0"]
   expect saved("a.attr") == """
     # file: srv/doc
     system.posix_acl_access=0x0200000001000600ffffffff020004008a8a010004000400ffffffff10000400ffffffff20000000ffffffff
@@ -95,7 +68,7 @@ const home = "# file: home/x\n# owner: 1001\n# group: 1001\n"
 
 test "an owner or a group with a retired user's number is shifted" {
   Fs.write_file("a.acl", home)
-  expect run([1001]).summary().drops == 0
+  expect run(retiring([1001])).summary().drops == 0
   expect saved("a.acl") == home.replace("1001", "101001")
 }
 
@@ -117,7 +90,7 @@ const folder = """
 
 test "a retired user needs no mapping, even in a strict run" {
   Fs.write_file("a.acl", folder)
-  report = run([70_000], strict: true)
+  report = run(retiring([70_000]), strict: true)
   expect report.lines() == [
     "a.acl:2: shifted owner 0 to 100000",
     "a.acl:4: dropped: named user 70000 is retired",
@@ -131,7 +104,7 @@ test "a retired user needs no mapping, even in a strict run" {
 
 test "a retired user who owns a file still needs a mapping" {
   Fs.write_file("a.acl", folder.replace("owner: 0", "owner: 70000"))
-  report = halted([70_000], strict: each(false, true))
+  report = halted(retiring([70_000]), strict: each(false, true))
   expect report.lines() == ["a.acl:2: refused: owner 70000 has no mapping"]
   expect summed(report)[2..] == ["no mapping for user 70000: 1 file, first d"]
 }
@@ -139,7 +112,7 @@ test "a retired user who owns a file still needs a mapping" {
 test "where no ID moves, only an export that names a retired user is rewritten" {
   Fs.write_file("a.acl", doc)
   Fs.write_file("b.acl", home)
-  report = idshift.shift(fake_folder(), mapping([1001], target: 0))
+  report = run(up_by(0, retired: [1001]))
   expect report.lines() == [
     "a.acl:5: dropped: named user 1001 is retired",
     "a.acl:8: recomputed the mask from rw- to r--",
@@ -152,8 +125,8 @@ test "where no ID moves, only an export that names a retired user is rewritten" 
 
 test "users are retired by their source IDs, and not by what they become" {
   Fs.write_file("a.acl", doc)
-  _ = idshift.shift(fake_folder(), mapping([1002], target: 1))
-  expect saved("a.acl")?.lines().filter(line => line.starts_with("user:"))
+  _ = run(up_by(1, retired: [1002]))
+  expect saved("a.acl").lines().filter(line => line.starts_with("user:"))
     == ["user::rw-", "user:1002:rw-"]
 }
 
@@ -162,13 +135,13 @@ const shuts_out = "user::rw-\nuser:1001:rw-\nuser:1002:---\ngroup::---\nmask::rw
 
 test "a retirement that would let in someone who stays is refused, strict or not" {
   Fs.write_file("a.acl", shuts_out)
-  expect halted([1001], strict: each(false, true)).lines()
+  expect halted(retiring([1001]), strict: each(false, true)).lines()
     == ["a.acl:1: refused: a drop would empty the mask, and Linux would then ignore the list"]
 }
 
 test "a strict run doesn't judge the mask of a list that has an entry with no mapping" {
   Fs.write_file("a.acl", "{shuts_out}group:70000:r--\n\n{shuts_out}")
-  expect halted([1001], strict: true).lines() == [
+  expect halted(retiring([1001]), strict: true).lines() == [
     "a.acl:7: refused: named group 70000 has no mapping",
     "a.acl:9: refused: a drop would empty the mask, and Linux would then ignore the list",
   ]
@@ -176,18 +149,19 @@ test "a strict run doesn't judge the mask of a list that has an entry with no ma
 
 fn expect_already_shifted(retired: [Id]) {
   before = copy Fs.files
-  expect run(retired).files.map(file => file.status) == [:already_shifted] and Fs.files == before
+  expect run(retiring(retired)).files.map(file => file.status) == [:already_shifted]
+    and Fs.files == before
 }
 
 fn expect_refused_at_stamp(retired: [Id]) {
-  expect halted(retired).lines() == [
+  expect halted(retiring(retired)).lines() == [
     "a.acl:1: refused: it was shifted by another mapping, or has been edited since it was shifted",
   ]
 }
 
 test "an export is already shifted only for the same set of retired users" {
   Fs.write_file("a.acl", doc)
-  _ = run([1001, 3000])
+  _ = run(retiring([1001, 3000]))
   expect_already_shifted([3000, 1001, 1001])
   expect_refused_at_stamp([1001])
   expect_refused_at_stamp([])
@@ -219,14 +193,14 @@ test "an export that an earlier version shifted had no retired users" {
 
 test "with no retired users, the same bytes are saved as before" {
   Fs.write_file("a.acl", doc)
-  _ = run([])
+  _ = run(retiring([]))
   expect Fs.files["a.acl"].utf8() == shifted_doc
 }
 
 // Stamps outlive a version. The digest was worked out apart from this package.
 test "a stamp with retired users stays as it is" {
   Fs.write_file("a.acl", "# owner: 7\n")
-  _ = run([3000, 999, 3000])
+  _ = run(retiring([3000, 999, 3000]))
   expect Fs.files["a.acl"].utf8()
     == "# shifted by idshift 82409111977dd4301735442f8151cdd5\n# owner: 100007\n"
 }
@@ -251,7 +225,7 @@ test "the summary says what a retired user may gain from others or from a group"
 
   // This entry has more than its mask lets through.
   if list.contains("group:7:rwx") { lines.insert(0, "limited to the old mask: 1 file, first f") }
-  expect summed(run([1001], strict: each(false, true)))[2..] == lines
+  expect summed(run(retiring([1001]), strict: each(false, true)))[2..] == lines
 }
 
 test "a retired user who can't gain has no line" {
@@ -265,13 +239,13 @@ test "a retired user who can't gain has no line" {
   )
 
   Fs.write_file("a.acl", list)
-  expect not summed(run([1001, 70_000])).any(line => line.contains("may gain"))
+  expect not summed(run(retiring([1001, 70_000]))).any(line => line.contains("may gain"))
 }
 
 test "a retired user's gain is given once, after the groups', and can't pass for another line" {
   record = "# file: changes: 0\n{list_of("user:1001:--- group:70000:---", "r--", "r--", "r--")}"
   Fs.write_file("a.acl", record.repeat(2))
-  summary = run([1001]).summary()
+  summary = run(retiring([1001])).summary()
   expect summary.lines().list()[3..] == [
     `\x63hanges: 0: members of group 70000 may gain r--`,
     `\x63hanges: 0: retired user 1001 may gain r--`,

@@ -1,35 +1,14 @@
 // Previews and shifts particular folders, and checks their summaries.
 import file_details
-import grants { fake_folder }
-import idshift { FilePath, Halted, Mapping, Range, Report }
+import idshift { Halted, Mapping, Range }
 import io
 import system { FakeDisk }
+import /core/helpers { path_of }
+import ./support/runs { as_preview, halted, halted_with_no_preview, preview, run, summed }
 
 with Fs, Disk, FileInfo, FileControl = FakeDisk.new()
 
-fn mapping(first_user: Int = 100_000) -> Mapping {
-  Mapping(
-    [Range { source: 0, target: first_user, count: 65_536 }],
-    [Range { source: 0, target: 100_000, count: 65_536 }],
-  )
-}
-
-fn preview(strict: Bool = false) -> Report {
-  idshift.preview(fake_folder().readable, mapping(), strict)
-}
-
-fn run() -> Report { idshift.shift(fake_folder(), mapping()) }
-
-fn halted(call: fn() -> Report fails Halted | idshift.BadMapping) -> Report {
-  _ = call() catch Halted(e) { return e.report }
-  panic("the call didn't halt")
-}
-
-fn summed(report: Report) -> List<Text> { report.summary().lines().list() }
-
-fn path_of(bytes: [u8]) -> FilePath? { Frozen.of(copy bytes) }
-
-const pay = """
+const two_unmapped = """
   # file: rootfs/srv/pay
   # owner: 0
   # group: 0
@@ -43,7 +22,7 @@ const pay = """
 
   """
 
-const pay_lines: List<Text> = [
+const two_unmapped_lines: List<Text> = [
   "rootfs.acl:2: shifted owner 0 to 100000",
   "rootfs.acl:3: shifted owning group 0 to 100000",
   "rootfs.acl:5: dropped: named user 70000 has no mapping",
@@ -51,7 +30,7 @@ const pay_lines: List<Text> = [
   "rootfs.acl:8: recomputed the mask from rw- to r--",
 ]
 
-const pay_summary: List<Text> = [
+const two_unmapped_summary: List<Text> = [
   "changes: 5, drops: 2, refusals: 0",
   "no mapping for user 70000: 1 file, first rootfs/srv/pay",
   "no mapping for group 70001: 1 file, first rootfs/srv/pay",
@@ -59,7 +38,7 @@ const pay_summary: List<Text> = [
 ]
 
 test "a folder that may only be read is previewed, and stays as it was" {
-  Fs.write_file("rootfs.acl", pay)
+  Fs.write_file("rootfs.acl", two_unmapped)
   file_details.chmod("rootfs.acl", 0o444)
   file_details.chmod(".", 0o555)
   Fs.time += 1_000_000_000
@@ -67,19 +46,19 @@ test "a folder that may only be read is previewed, and stays as it was" {
 
   report = preview()
   expect (Fs.files, io.stat("."), io.stat("rootfs.acl")) == before
-  expect report.lines() == pay_lines and report.files[0].status == :to_rewrite
+  expect report.lines() == two_unmapped_lines and report.files[0].status == :to_rewrite
   expect report.files[0].changes.all(each => each.path == path_of("rootfs/srv/pay"))
   expect summed(report)
-    == ["exports: 1 to rewrite, 0 unchanged, 0 already shifted, 0 halted"] + pay_summary
+    == ["exports: 1 to rewrite, 0 unchanged, 0 already shifted, 0 halted"] + two_unmapped_summary
 
-  expect halted(() => run()).lines()
+  expect halted_with_no_preview().lines()
     == ["rootfs.acl: refused: it couldn't be read or saved (denied)"]
 }
 
 test "a run has the same summary, and leaves nothing for a preview" {
-  Fs.write_file("rootfs.acl", pay)
+  Fs.write_file("rootfs.acl", two_unmapped)
   expect summed(run())
-    == ["exports: 1 rewritten, 0 unchanged, 0 already shifted, 0 halted"] + pay_summary
+    == ["exports: 1 rewritten, 0 unchanged, 0 already shifted, 0 halted"] + two_unmapped_summary
 
   // The version before previews saved these bytes.
   expect Fs.files["rootfs.acl"].utf8() == """
@@ -100,15 +79,18 @@ test "a run has the same summary, and leaves nothing for a preview" {
     "changes: 0, drops: 0, refusals: 0",
   ]
 
-  other = mapping(first_user: 200_000)
-  refused = halted(() => idshift.preview(fake_folder().readable, other)).files
-  expect refused == halted(() => idshift.shift(fake_folder(), other)).files
+  other = Mapping(
+    [Range { source: 0, target: 200_000, count: 65_536 }],
+    [Range { source: 0, target: 100_000, count: 65_536 }],
+  )
+
+  refused = halted(other).files
   expect refused[0].refusals == [idshift.Refusal { line: 1, reason: :shifted_before, path: none }]
 }
 
 test "a strict preview finds the IDs that need ranges" {
-  Fs.write_file("rootfs.acl", pay)
-  report = halted(() => preview(strict: true))
+  Fs.write_file("rootfs.acl", two_unmapped)
+  report = as_preview(halted(strict: true))
   expect report.files[0].refusals.filter_map(each => each.line) == [5, 7]
   expect summed(report) == [
     "exports: 0 to rewrite, 0 unchanged, 0 already shifted, 1 halted",
@@ -119,7 +101,7 @@ test "a strict preview finds the IDs that need ranges" {
 }
 
 test "a file counts once, though both kinds of export have its list" {
-  Fs.write_file("rootfs.acl", pay)
+  Fs.write_file("rootfs.acl", two_unmapped)
   Fs.write_file(
     "rootfs.attr",
     """
@@ -143,14 +125,14 @@ test "a file counts once, though both kinds of export have its list" {
 
 test "a preview that halts sums up its refusals, by rising ID" {
   list = "# group: 1200001\nuser::rw-\ngroup::r--\nother::r--\n\n"
-  Fs.write_file("rootfs.acl", pay)
+  Fs.write_file("rootfs.acl", two_unmapped)
   Fs.write_file("empty", "")
   Fs.write_file(
     "home.acl",
     "# file: h/z\n# owner: 1200001\n{list}# file: h/my\\040a\n# owner: 80000\n{list}",
   )
 
-  expect summed(halted(() => preview())) == [
+  expect summed(as_preview(halted())) == [
     "exports: 0 to rewrite, 1 unchanged, 0 already shifted, 2 halted",
     "changes: 0, drops: 0, refusals: 4",
     "no mapping for user 80000: 1 file, first h/my a",
@@ -195,13 +177,14 @@ test "a gain goes by the old mask, and there's none under an empty one" {
 }
 
 test "a gain is summed up even if its file's save fails at the last step" {
-  Fs.write_file("rootfs.acl", pay)
+  Fs.write_file("rootfs.acl", two_unmapped)
   Fs.syncs_before_failure = 1
-  expect summed(halted(() => run()))
+  report = run() catch Halted(e) { e.report }
+  expect summed(report)
     == [
       "exports: 0 rewritten, 0 unchanged, 0 already shifted, 1 halted",
       "changes: 5, drops: 2, refusals: 1",
-    ] + pay_summary[1..]
+    ] + two_unmapped_summary[1..]
 }
 
 test "a path counts once however it's spelled, and a line stands for a missing one" {
@@ -217,7 +200,7 @@ test "a path counts once however it's spelled, and a line stands for a missing o
 
   ending = each("\n", "\r\n")
   Fs.write_file("a.acl", lines.join(ending) + ending)
-  report = halted(() => run())
+  report = halted()
   path = path_of([0x61, 0x0a, 0x62, 0x5c, 0x63, 0xe9])
   expect report.files[0].refusals.map(each => each.path) == [path, path, none]
   expect summed(report) == [
@@ -229,10 +212,9 @@ test "a path counts once however it's spelled, and a line stands for a missing o
 }
 
 test "a preview refuses a link as a run does" {
-  Fs.write_file("rootfs.acl", pay)
+  Fs.write_file("rootfs.acl", two_unmapped)
   file_details.make_symlink("rootfs.acl", "link")
-  report = halted(() => preview())
-  expect report.files == halted(() => run()).files
+  report = as_preview(halted())
   expect report.files[0].refusals == [idshift.Refusal { line: none, reason: :not_a_file }]
   expect summed(report) == [
     "exports: 0 to rewrite, 0 unchanged, 0 already shifted, 2 halted",
