@@ -1,7 +1,7 @@
 // Shifts particular exports, and checks the report's text and what's saved.
 import idshift { Halted, Mapping, Range }
 import system { FakeDisk }
-import ./readers { SetAttribute, setfattr }
+import ./support/readers { SetAttribute, setfattr }
 import ./support/runs { halted, run }
 
 with Fs, Disk, FileInfo, FileControl = FakeDisk.new()

@@ -1,7 +1,7 @@
 // Shifts small exports, once or again, and hands them as they stand to the tools that restore them.
 import idshift { FileReport, Mapping, Range, Refusal }
 import system { FakeDisk }
-import ./readers { SetAccess, SetAttribute, setfacl, setfattr }
+import ./support/readers { SetAccess, SetAttribute, setfacl, setfattr }
 import ./support/runs { halted, run, up_by }
 
 with Fs, Disk, FileInfo, FileControl = FakeDisk.new()
