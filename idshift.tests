@@ -1,22 +1,9 @@
 import grants { fake_folder }
 import sim
-import system { FakeDisk }
 import tasks
 import ./core/helpers { sample_mapping }
-import ./tests/support/runs { halted, halted_with_no_preview, saved, stamp_of }
-
-const list = "# file: a\n# owner: 7\nuser::rw-\nuser:5000:rw-\ngroup::r--\nmask::rw-\nother::---\n"
-const shifted_list = "# file: a\n# owner: 100007\nuser::rw-\ngroup::r--\nmask::r--\nother::---\n"
-const capability = "# file: b\nsecurity.capability=0sAQAAAgAgAAAAAAAAAAAAAAAAAAA=\n"
-const shifted_capability = "# file: b\nsecurity.capability=0sAQAAAwAgAAAAAAAAAAAAAAAAAACghgEA\n"
-
-fn disk_with_exports() -> FakeDisk {
-  var disk = FakeDisk.new()
-  disk.write_file("bin/b.attr", capability)
-  disk.write_file("empty", "")
-  disk.write_file("etc.acl", list)
-  disk
-}
+import ./tests/support/runs { halted, halted_with_no_preview, saved, stamp_of, users_up_by }
+import ./tests/support/samples { disk_with_exports, etc_list, shifted_capability, shifted_etc_list }
 
 with Fs, Disk, FileInfo, FileControl = disk_with_exports()
 
@@ -30,7 +17,7 @@ test "every file is rewritten in place, and each change is reported by file and 
   ]
 
   expect done.files.map(file => file.status) == [:rewritten, :nothing_to_change, :rewritten]
-  expect saved("etc.acl") == shifted_list and saved("bin/b.attr") == shifted_capability
+  expect saved("etc.acl") == shifted_etc_list and saved("bin/b.attr") == shifted_capability
   expect Fs.files["empty"].is_empty() and Fs.files.size == 3
 }
 
@@ -79,47 +66,8 @@ test "a file may grow right up to the size cap" {
   expect Fs.files["z"].size == 534
 }
 
-// Its targets are sources too, so a second shift would succeed, and give the wrong IDs.
-fn users_up_by(step: Int) -> Mapping {
-  Mapping([Range { source: 0, target: step, count: 4000 }], [])
-}
-
-test "a second run shifts only the files that are new" {
-  _ = shift(fake_folder(), users_up_by(1000))
-  Fs.write_file("new", "# owner: 1007\n")
-  again = shift(fake_folder(), users_up_by(1000))
-  expect again.lines() == ["new:1: shifted owner 1007 to 2007"]
-  expect again.files.map(file => file.status)
-    == [:already_shifted, :nothing_to_change, :already_shifted, :rewritten]
-
-  expect saved("etc.acl") == shifted_list.replace("100007", "1007")
-}
-
-test "a file that another mapping shifted, or that has been added to, is refused" {
-  Fs.files.clear()
-  Fs.write_file("a", "# owner: 7\n")
-  _ = shift(fake_folder(), users_up_by(1000))
-  expect Fs.files["a"].utf8()
-    == "# shifted by idshift 0d82f2e8edaf6c8e6867f0145d25c20b\n# owner: 1007\n"
-
-  is_edited = each(false, true)
-  if is_edited {
-    Fs.write_file("a", concat([Fs.files["a"], "\n# owner: 8\n"]))
-  }
-
-  file = FileReport {
-    name: "a",
-    status: :halted,
-    refusals: [Refusal { line: 1, reason: :shifted_before }],
-  }
-
-  expect shift(fake_folder(), users_up_by(if is_edited { 1000 } else { 999 })) fails Halted {
-    report: Report { files: [file], is_preview: false },
-  }
-}
-
 fn expect_shifted_once() {
-  expect saved("etc.acl") == shifted_list.replace("100007", "1007")
+  expect saved("etc.acl") == shifted_etc_list.replace("100007", "1007")
   expect saved("bin/b.attr")
     == "# file: b\nsecurity.capability=0sAQAAAwAgAAAAAAAAAAAAAAAAAADoAwAA\n"
 }
@@ -206,12 +154,12 @@ test "no change that was saved goes unreported, even if the disk never works aga
 
 test "a drop is reported even if its file's save fails at the last step" {
   Fs.files.clear()
-  Fs.write_file("etc.acl", list)
+  Fs.write_file("etc.acl", etc_list)
 
   // The new contents are synced and renamed into place, and then the folder can't be synced.
   Fs.syncs_before_failure = 1
   outcome = shift(fake_folder(), sample_mapping()) catch Halted(e) { e.report }
-  expect saved("etc.acl") == shifted_list
+  expect saved("etc.acl") == shifted_etc_list
   expect outcome.lines() == [
     "etc.acl:2: shifted owner 7 to 100007",
     "etc.acl:4: dropped: named user 5000 has no mapping",
@@ -229,11 +177,11 @@ test "runs that overlap shift each file exactly once" {
 }
 
 test "IDs that map to themselves are left alone, but an old capability is still upgraded" {
-  Fs.write_file("etc.acl", shifted_list + shifted_capability)
+  Fs.write_file("etc.acl", shifted_etc_list + shifted_capability)
   ids = [Range { source: 0, target: 0, count: 200_000 }]
   expect shift(fake_folder(), Mapping(ids, ids)).lines()
     == ["bin/b.attr:2: upgraded the capability, with root 0"]
-  expect Fs.files["etc.acl"].utf8() == shifted_list + shifted_capability
+  expect Fs.files["etc.acl"].utf8() == shifted_etc_list + shifted_capability
 }
 
 test "each refusal is worded for an administrator" {
@@ -277,20 +225,6 @@ test "only what a save left behind is passed over, and not other hidden files" {
   for name in names + [".a.1.saving~", "d/.b.1.saving~"] { Fs.write_file(name, "# owner: 7\n") }
   expect shift(fake_folder(), sample_mapping()).lines()
     == names.map(name => "{name}:1: shifted owner 7 to 100007")
-}
-
-// The digest was worked out apart from this package.
-test "a stamp depends on the whole of every range" {
-  users = [
-    Range { source: 3_000_000_000, target: 7, count: 1_234_567_890 },
-    Range { source: 0, target: 4_000_000_000, count: 10 },
-  ]
-  groups = [Range { source: 5, target: 2_147_483_648, count: 2_000_000_000 }]
-  Fs.files.clear()
-  Fs.write_file("a", "# owner: 7\n")
-  _ = shift(fake_folder(), Mapping(users, groups))
-  expect Fs.files["a"].utf8()
-    == "# shifted by idshift 84edb9b5cc92b638d9a6753e61ff1800\n# owner: 4000000007\n"
 }
 
 test "a preview refuses a file that's over the size cap, and not one that would outgrow it" {

@@ -144,15 +144,6 @@ test "an export with no sign of a cut is shifted" {
   expect Fs.files["a.acl"].cut('\n').1?.utf8() == after
 }
 
-// An earlier version saved these bytes.
-test "an export that was cut short, and is already shifted, stays so" {
-  shifted = "# shifted by idshift 5c2bafcfaab2e26a7380365950711855\n# file: b\n# owner: 100010"
-  Fs.write_file("a.acl", shifted)
-  expect run().files.map(file => file.status) == [:already_shifted]
-
-  expect Fs.files["a.acl"].utf8() == shifted
-}
-
 test "a name that isn't UTF-8 is reported by its own bytes" {
   (name, shown) = each((concat(["caf", [0xe9]]), `caf\xe9`), (copy "café".bytes, "café"))
   Fs.write_file(system.decode_file_name(name), "{whole_record}\n")

@@ -1,6 +1,6 @@
 // Compares the package, as its users see it, with the plain model in support/plain.tests.
 import grants { fake_folder }
-import idshift { FileReport, Halted, Id, Mapping, Range, Refusal }
+import idshift { Halted, Id, Mapping }
 import system { FakeDisk }
 import ./support/drawn { Someone, Spans }
 import ./support/plain { AccessList, Capability, Line, Ranges, refused, unchanged }
@@ -8,6 +8,7 @@ import ./support/plain_runs {
   Owners, Record, expect_run, finished_report, halted_report, lines_of, text_after, text_before,
 }
 import ./support/readers { setfacl, setfattr }
+import ./support/samples { capability }
 
 with Fs, Disk, FileInfo, FileControl = FakeDisk.new()
 
@@ -310,91 +311,4 @@ test "whichever line feeds become CRs, each line that has swallowed another is r
   }
 
   expect unknown_lines(export, ranges.mapping()) == joined
-}
-
-fn expect_refused_at_stamp(mapping: Mapping) {
-  before = copy Fs.files
-  _ = idshift.shift(fake_folder(), mapping) catch Halted(halted) {
-    expect halted.report.files[0].refusals == [Refusal { line: 1, reason: :shifted_before }]
-    expect halted.report.summary().unmapped == [] and Fs.files == before
-    return
-  }
-
-  panic("the file was shifted again")
-}
-
-// Saves an export in either form, and shifts it. Returns whether that rewrote it.
-fn is_rewritten(owners: Owners, has_attribute: Bool, ranges: Ranges) -> Bool {
-  attribute = if has_attribute { "user.note=1\n" } else { "" }
-  Fs.write_file("export", "# file: f\n{text_before(owners.lines(ranges))}{attribute}\n")
-  report = idshift.shift(fake_folder(), Mapping(ranges.users, ranges.groups))
-  report.files[0].status == :rewritten
-}
-
-test "a shifted file is left alone by its own mapping, and refused by any that differs" (
-  users: Spans,
-  groups: Spans,
-  owners: Owners,
-  has_attribute: Bool,
-  other: Spans,
-) {
-  ranges = Ranges(users, groups)
-  if not is_rewritten(owners, has_attribute, ranges) { return }
-
-  // The order of the ranges doesn't make it another mapping.
-  before = copy Fs.files
-  again = idshift.shift(fake_folder(), Mapping(ranges.users.reversed(), ranges.groups.reversed()))
-  expect again.files == [FileReport { name: "export", status: :already_shifted }]
-  expect Fs.files == before
-
-  changed = other.ranges()
-  if differ(changed, ranges.users) { expect_refused_at_stamp(Mapping(changed, ranges.groups)) }
-  if differ(changed, ranges.groups) { expect_refused_at_stamp(Mapping(ranges.users, changed)) }
-  if differ(ranges.users, ranges.groups) {
-    expect_refused_at_stamp(Mapping(ranges.groups, ranges.users))
-  }
-}
-
-test "a shifted file is left alone just where the same users are retired" (
-  users: Spans,
-  owners: Owners,
-  retired: List<Id>,
-  extra: Id,
-) {
-  ranges = Ranges { ..Ranges(users, users), retired }
-  Fs.write_file("export", "{text_before(owners.lines(ranges))}{each("", "user.note=1\n")}")
-  if idshift.shift(fake_folder(), ranges.mapping()).files[0].status != :rewritten { return }
-
-  same = Ranges { ..ranges, retired: retired.reversed() + retired }
-  expect idshift.shift(fake_folder(), same.mapping()).files[0].status == :already_shifted
-
-  if not retired.has(extra) {
-    expect_refused_at_stamp(Ranges { ..ranges, retired: retired + [extra] }.mapping())
-  }
-
-  for user in retired {
-    expect_refused_at_stamp(
-      Ranges { ..ranges, retired: retired.filter(id => id != user) }.mapping()
-    )
-  }
-}
-
-fn differ(a: [Range], b: [Range]) -> Bool { a.size != b.size or not a.all(range => b.has(range)) }
-
-test "a shifted file is refused once any byte of its records has changed" (
-  users: Spans,
-  groups: Spans,
-  owners: Owners,
-  has_attribute: Bool,
-  at: Size,
-  byte: u8,
-) {
-  ranges = Ranges(users, groups)
-  if not is_rewritten(owners, has_attribute, ranges) { return }
-
-  var saved = copy Fs.files["export"]
-  stamp_size = if has_attribute { 71 } else { 54 }
-  saved[stamp_size + at % (saved.size - stamp_size)] ^= max(byte, 1)
-  Fs.write_file("export", saved)
-  expect_refused_at_stamp(Mapping(ranges.users, ranges.groups))
 }

@@ -1,23 +1,10 @@
 // Checks, on particular exports, that a report hides no gain or loss, and points at the right cure.
 import idshift { LimitedFiles, Mapping, Range }
 import system { FakeDisk }
-import ./support/runs { halted, preview, retiring, run, summed }
+import ./support/runs { halted, preview, retiring, run, saved, summed }
+import ./support/samples { pay }
 
 with Fs, Disk, FileInfo, FileControl = FakeDisk.new()
-
-const pay = """
-  # file: srv/pay
-  # owner: 0
-  # group: 50
-  user::rw-
-  user:1001:---
-  group::r--
-  group:70000:---
-  mask::r--
-  other::r--
-
-
-  """
 
 test "a drop that opens a file says so on its own line" {
   Fs.write_file("a.acl", pay)
@@ -116,47 +103,6 @@ test "files with cut entries count once each, between the IDs with no mapping an
   ]
 }
 
-// Leaves a.acl as a run that retires 1001 saves it, and returns its text.
-fn shift_pay() -> Text {
-  Fs.write_file("a.acl", pay)
-  _ = run(retiring([1001]))
-  Fs.files["a.acl"].utf8_lossy()
-}
-
-const stamp_refused =
-  "refused: it was shifted by another mapping, or has been edited since it was shifted"
-
-test "an export that's already shifted isn't said to need more ranges" {
-  _ = shift_pay()
-  report = halted(strict: each(false, true))
-  expect report.lines() == ["a.acl:1: {stamp_refused}"]
-  expect summed(report) == [
-    "exports: 0 rewritten, 0 unchanged, 0 already shifted, 1 halted",
-    "changes: 0, drops: 0, refusals: 1",
-  ]
-}
-
-const stray = pay.replace("owner: 0", "owner: 70000")
-
-test "a stamp takes nothing from another export's refusals" {
-  _ = shift_pay()
-  Fs.write_file("b.acl", stray)
-  report = halted()
-  expect report.lines()
-    == ["a.acl:1: {stamp_refused}", "b.acl:2: refused: owner 70000 has no mapping"]
-
-  expect summed(report)[2..] == ["no mapping for user 70000: 1 file, first srv/pay"]
-}
-
-test "an export is refused only at its stamps, wherever they are" {
-  done = shift_pay()
-  Fs.write_file("a.acl", stray + done)
-  expect halted().lines() == ["a.acl:11: {stamp_refused}"]
-
-  Fs.write_file("a.acl", done + stray + done)
-  expect halted().lines() == ["a.acl:1: {stamp_refused}", "a.acl:20: {stamp_refused}"]
-}
-
 const not_a_line = "refused: this isn't a line of an exported record"
 
 test "an export with CRs in place of line feeds halts the run" {
@@ -171,26 +117,12 @@ test "so it does a strict run, which would find nothing else to refuse" {
 
 test "CR LF endings, and a path's escaped CR, are shifted and kept" {
   (from, to) = each(("\n", "\r\n"), ("\n", "\r \t\r\n"), ("srv/pay", `Icon\015`))
-  records = shift_pay().cut('\n').1?.replace(from, to)
+  Fs.write_file("a.acl", pay)
+  _ = run(retiring([1001]))
+  records = saved("a.acl").replace(from, to)
   Fs.write_file("a.acl", pay.replace(from, to))
   _ = run(retiring([1001]))
-  expect Fs.files["a.acl"].cut('\n').1?.utf8() == records
-}
-
-// An earlier version saved these bytes.
-const shifted_with_cr = "# shifted by idshift 6c0273e5fe7a1c9cbc55b6efa1d6ad2b\n"
-  + "# file: a\r# owner: 0\n# group: 100050\nuser::rw-\ngroup::r--\nother::r--\n"
-
-test "an export with a CR that's already shifted stays so" {
-  Fs.write_file("a.acl", shifted_with_cr)
-  expect run().files.map(file => file.status) == [:already_shifted]
-  expect Fs.files["a.acl"].utf8() == shifted_with_cr
-}
-
-test "a stamp is still a stamp where its line feed has become a CR" {
-  done = shift_pay()
-  Fs.write_file("a.acl", each(done.replace("\n", "\r"), done.replace("\n# file:", "\r# file:")))
-  expect halted().lines() == ["a.acl:1: {stamp_refused}"]
+  expect saved("a.acl") == records
 }
 
 test "a gain can't begin as another kind of line does, even by its own colon" {

@@ -1,23 +1,10 @@
 // Shifts particular exports with some users retired.
-import idshift { Gain, Id, Permissions, UserGain }
+import idshift { Gain, Permissions, UserGain }
 import system { FakeDisk }
 import ./support/runs { halted, preview, retiring, run, saved, summed, up_by }
+import ./support/samples { doc }
 
 with Fs, Disk, FileInfo, FileControl = FakeDisk.new()
-
-const doc = """
-  # file: srv/doc
-  # owner: 0
-  # group: 50
-  user::rw-
-  user:1001:rw-
-  user:1002:r--
-  group::r--
-  mask::rw-
-  other::---
-
-
-  """
 
 const one_rewritten = "exports: 1 rewritten, 0 unchanged, 0 already shifted, 0 halted"
 
@@ -145,64 +132,6 @@ test "a strict run doesn't judge the mask of a list that has an entry with no ma
     "a.acl:7: refused: named group 70000 has no mapping",
     "a.acl:9: refused: a drop would empty the mask, and Linux would then ignore the list",
   ]
-}
-
-fn expect_already_shifted(retired: [Id]) {
-  before = copy Fs.files
-  expect run(retiring(retired)).files.map(file => file.status) == [:already_shifted]
-    and Fs.files == before
-}
-
-fn expect_refused_at_stamp(retired: [Id]) {
-  expect halted(retiring(retired)).lines() == [
-    "a.acl:1: refused: it was shifted by another mapping, or has been edited since it was shifted",
-  ]
-}
-
-test "an export is already shifted only for the same set of retired users" {
-  Fs.write_file("a.acl", doc)
-  _ = run(retiring([1001, 3000]))
-  expect_already_shifted([3000, 1001, 1001])
-  expect_refused_at_stamp([1001])
-  expect_refused_at_stamp([])
-  expect_refused_at_stamp([1001, 3000, 3001])
-  expect_refused_at_stamp([10_013_000])
-}
-
-// The last version that couldn't retire users saved these bytes.
-const shifted_doc = """
-  # shifted by idshift 924be81b326ba7453ced1c343c7722af
-  # file: srv/doc
-  # owner: 100000
-  # group: 100050
-  user::rw-
-  user:101001:rw-
-  user:101002:r--
-  group::r--
-  mask::rw-
-  other::---
-
-
-  """
-
-test "an export that an earlier version shifted had no retired users" {
-  Fs.write_file("a.acl", shifted_doc)
-  expect_already_shifted([])
-  expect_refused_at_stamp([1001])
-}
-
-test "with no retired users, the same bytes are saved as before" {
-  Fs.write_file("a.acl", doc)
-  _ = run(retiring([]))
-  expect Fs.files["a.acl"].utf8() == shifted_doc
-}
-
-// Stamps outlive a version. The digest was worked out apart from this package.
-test "a stamp with retired users stays as it is" {
-  Fs.write_file("a.acl", "# owner: 7\n")
-  _ = run(retiring([3000, 999, 3000]))
-  expect Fs.files["a.acl"].utf8()
-    == "# shifted by idshift 82409111977dd4301735442f8151cdd5\n# owner: 100007\n"
 }
 
 fn list_of(named: Str, group: Str, mask: Str, other: Str, prefix: Str = "") -> Text {

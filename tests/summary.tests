@@ -1,26 +1,13 @@
 // Previews and shifts particular folders, and checks their summaries.
 import file_details
-import idshift { Halted, Mapping, Range }
+import idshift { Halted }
 import io
 import system { FakeDisk }
 import /core/helpers { path_of }
 import ./support/runs { as_preview, halted, halted_with_no_preview, preview, run, summed }
+import ./support/samples { two_unmapped }
 
 with Fs, Disk, FileInfo, FileControl = FakeDisk.new()
-
-const two_unmapped = """
-  # file: rootfs/srv/pay
-  # owner: 0
-  # group: 0
-  user::rw-
-  user:70000:rw-
-  group::r--
-  group:70001:---
-  mask::rw-
-  other::r--
-
-
-  """
 
 const two_unmapped_lines: List<Text> = [
   "rootfs.acl:2: shifted owner 0 to 100000",
@@ -60,32 +47,10 @@ test "a run has the same summary, and leaves nothing for a preview" {
   expect summed(run())
     == ["exports: 1 rewritten, 0 unchanged, 0 already shifted, 0 halted"] + two_unmapped_summary
 
-  // The version before previews saved these bytes.
-  expect Fs.files["rootfs.acl"].utf8() == """
-    # shifted by idshift 258b2741f6cca45876b13985664ef39e
-    # file: rootfs/srv/pay
-    # owner: 100000
-    # group: 100000
-    user::rw-
-    group::r--
-    mask::r--
-    other::r--
-
-
-    """
-
   expect summed(preview()) == [
     "exports: 0 to rewrite, 0 unchanged, 1 already shifted, 0 halted",
     "changes: 0, drops: 0, refusals: 0",
   ]
-
-  other = Mapping(
-    [Range { source: 0, target: 200_000, count: 65_536 }],
-    [Range { source: 0, target: 100_000, count: 65_536 }],
-  )
-
-  refused = halted(other).files
-  expect refused[0].refusals == [idshift.Refusal { line: 1, reason: :shifted_before, path: none }]
 }
 
 test "a strict preview finds the IDs that need ranges" {

@@ -15,6 +15,14 @@ pub fn usual_mapping() -> Mapping { up_by(100_000) }
 
 pub fn retiring(users: [Id]) -> Mapping { up_by(100_000, users) }
 
+// Maps users 0 to 3999, and no groups. Its targets are sources too, so a second shift would
+// succeed, and give the wrong IDs.
+pub fn users_up_by(step: Int) -> Mapping {
+  Mapping([Range { source: 0, target: step, count: 4000 }], []) catch _ {
+    panic("one range can't overlap")
+  }
+}
+
 pub fn run(mapping: Mapping = usual_mapping(), strict: Bool = false) -> Report {
   idshift.shift(fake_folder(), mapping, strict)
 }
