@@ -2,6 +2,7 @@ import codec
 import ./id_map { Range }
 import ./mapping { Mapping }
 import ./paths { FilePath }
+import ./records { Policy, Rewrite }
 
 // Maps users 0 to 1999 up by 100,000, and groups 0 to 999 up by 200,000.
 pub fn sample_mapping() -> Mapping {
@@ -14,3 +15,8 @@ pub fn sample_mapping() -> Mapping {
 pub fn from_hex(hex: Str) -> List<u8> { codec.from_hex(hex.replace(" ", "")) else panic("bad hex") }
 
 pub fn path_of(text: [u8]) -> FilePath { Frozen.of(copy text) }
+
+// Rewrites one export's contents, with no folder and no stamp.
+pub fn lenient(text: [u8]) -> Rewrite {
+  records.rewrite(text, Policy { mapping: sample_mapping(), is_strict: false })
+}

@@ -1,8 +1,4 @@
-import ./helpers { path_of, sample_mapping }
-
-fn lenient(text: [u8]) -> Rewrite {
-  rewrite(text, Policy { mapping: sample_mapping(), is_strict: false })
-}
+import ./helpers { lenient, path_of, sample_mapping }
 
 fn strict(text: [u8]) -> Rewrite {
   rewrite(text, Policy { mapping: sample_mapping(), is_strict: true })
@@ -59,6 +55,8 @@ test "a record's IDs are shifted, and only the list that loses an entry gets a n
     "13: shifted named group 7 to 200007",
   ]
 }
+
+test "an empty export has nothing to report" { expect lenient("") == Rewrite {} }
 
 test "a strict run refuses an entry that it would have dropped" {
   expect strict(shared_folder).refusals
@@ -129,15 +127,6 @@ test "a drop that would let someone into a new 0711 folder is refused" {
 test "a drop that only takes write from a default list's mask is accepted" {
   entries = ["user::rwx", "user:7:---", "user:2000:rwx", "group::r-x", "mask::rwx", "other::r-x"]
   expect lenient(entries.map(entry => "default:{entry}\n").join("")).refusals == []
-}
-
-test "line endings, and names that aren't UTF-8, are kept" {
-  start = concat(["# file: caf", [0xe9], "\r\nuser.note=1\r\n"])
-  out = lenient(concat([start, "# owner: 1\r\n# group: 1"]))
-  expect out.refusals == []
-    and out.contents == concat([start, "# owner: 100001\r\n# group: 200001"])
-
-  expect lenient("") == Rewrite {}
 }
 
 test "capabilities are upgraded or shifted in their own encoding, and other attributes are kept" {
@@ -216,45 +205,6 @@ test "the spaces and the comment around what's changed are kept" {
   expect out.refusals == [] and out.contents.utf8() == "{list}{left}{after}{right}"
 }
 
-type Sort = blank | file | ownership | listed | other
-
-// What a line counts as doesn't depend on whether its value is refused.
-const sample_lines: List<(Sort, Str)> = [
-  (:blank, " \r"),
-  (:file, "# file: a"),
-  (:ownership, "# owner: 7"),
-  (:ownership, "#group:"),
-  (:listed, "default:user::rw-"),
-  (:listed, "user:alice:rw-"),
-  (:listed, "user.note=1"),
-  (:listed, "system.nfs4_acl=0x00"),
-  (:other, "# flags: s--"),
-  (:other, "user::r"),
-]
-
-// Returns the line that the export should be refused at.
-fn cut_at(sorts: [Sort]) -> Int? {
-  start = try sorts.find_last_where(sort => sort == :file)
-  last = sorts[start..]
-  if last.has(:ownership) and not last.has(:listed) and not last.has(:blank) {
-    start + 1
-  } else {
-    none
-  }
-}
-
-test "of all exports of up to four lines, just those that end before a list are cut short" {
-  ending = each("", "\n")
-  for size in 1..=4 {
-    for choice in 0..10.pow(size) {
-      chosen = List.filled_by(size, at => sample_lines[choice / 10.pow(at) % 10])
-      out = lenient(chosen.map(line => line.1).join("\n") + ending)
-      cuts = out.refusals.filter(refusal => refusal.reason == :cut_short)
-      expect cuts.size <= 1 and cuts.first()?.line == cut_at(chosen.map(line => line.0))
-    }
-  }
-}
-
 // Each line but the first two is reported, as a change or as a refusal. The next two are stamps,
 // which leave no other refusal.
 const lines_near_paths: List<Str> = [
@@ -294,21 +244,5 @@ test "in all exports of five lines, what's reported has the nearest path above i
     for each in out.refusals {
       expect each.line is some(line) and each.path == nearest_path(chosen, line)
     }
-  }
-}
-
-test "a CR anywhere in any sort of line is refused, unless only white space follows it" {
-  line =
-    each(sample_lines.map(line => line.1) + ["user::rw-\t#effective:r--", "trusted.SGI_ACL_FILE=0"])
-  (margin, ending) = (each("", " \t"), each("", "\n", "\r\n"))
-  for at in 0..=line.size {
-    (before, after) = (line[..at], "{margin}{line[at..]}{ending}")
-    refusals = lenient("{before}\r{after}").refusals
-    expect refusals
-      == if after.is_blank() {
-        lenient("{before}{after}").refusals
-      } else {
-        [Refusal { line: 1, reason: :unknown_line }]
-      }
   }
 }

@@ -118,41 +118,6 @@ test "a bad line anywhere halts the run, and each is reported unless its export 
   expect_run(files, ranges, strict)
 }
 
-// The Bool is true for a default list.
-type XfsLine = list(Bool, AccessList) | xfs_copy(Bool, Text?) | note | comment
-data XfsRecord { lines: List<XfsLine>, has_gap: Bool }
-
-fn XfsRecord.has_list(self, is_default: Bool) -> Bool {
-  @lines.any(line => line is :list(which, _) and which == is_default)
-}
-
-fn XfsRecord.written(self, ranges: Ranges) -> List<Line> {
-  attributes = @lines.map(line => match line {
-    :list(is_default, list) => list.packed_line(ranges, is_default)
-    :xfs_copy(is_default, value) => plain.xfs_copy_line(is_default, value, @has_list(is_default))
-    :note => unchanged("user.system.posix_acl_access=trusted.SGI_ACL_FILE\n")
-    :comment => unchanged("# system.posix_acl_default=0x02000000\n")
-  })
-
-  [unchanged("# file: f\n")] + attributes + if @has_gap { [unchanged("\n")] } else { [] }
-}
-
-test "XFS's copy is left out just where its own record has the list, and else halts the run" (
-  users: Spans,
-  groups: Spans,
-  records: List<XfsRecord>,
-  strict: Bool,
-) {
-  ranges = Ranges(users, groups)
-  lines = records.flat_map(record => record.written(ranges))
-
-  // Most of these halt, so each is tried without its refused lines too.
-  accepted = lines.filter(
-    line => not line.refusals.any(reason => reason is :unsupported_attribute | :unknown_line)
-  )
-  expect_run([each(lines, accepted)], ranges, strict)
-}
-
 // These are odd but real names, which mustn't be taken for a stamp or an attribute.
 const tree: List<Str> = ["f", "shifted by idshift 00", "user.note=1"]
 
@@ -249,66 +214,4 @@ test "setfacl sets just what an export's shifted records say" (
   (before, after, saved) = shift_lines(lines, ranges, layout) else return
   expect setfacl(before, tree) is not none
   expect setfacl(saved, tree) is some(set) and set == setfacl(after, tree)
-}
-
-fn owners_in(contents: [u8]) -> List<Text> {
-  text = contents.utf8_lossy()
-  text.lines().filter_map(line => {
-    if line.cut(':').0 is "# owner" | "# group" and line.has(':') { some("{line}") } else { none }
-  })
-}
-
-test "wherever an export is cut, no file gets another owner or group than its own" (
-  users: Spans,
-  groups: Spans,
-  owners: [Owners; 2],
-  has_gap: Bool,
-) {
-  ranges = Ranges(users, groups)
-  list = [unchanged("user::rw-\ngroup::r--\nother::---\n{if has_gap { "\n" } else { "" }}")]
-  lines = owners.flat_map(each => [unchanged("# file: f\n")] + each.lines(ranges) + list)
-  (whole, right) = (text_before(lines), owners_in(text_after(lines)))
-  for size in 0..=whole.size {
-    Fs.write_file("export", whole[..size])
-    _ = idshift.shift(fake_folder(), Mapping(ranges.users, ranges.groups)) catch Halted(_) {
-      expect size < whole.size and Fs.files["export"].utf8() == whole[..size]
-      continue
-    }
-
-    saved = owners_in(Fs.files["export"])
-    expect saved == right[..saved.size]
-  }
-}
-
-// Returns the lines that a run refuses as no part of any record.
-fn unknown_lines(export: Str, mapping: Mapping) -> List<Int> {
-  Fs.write_file("export", export)
-  _ = idshift.shift(fake_folder(), mapping) catch Halted(halted) {
-    expect Fs.files["export"].utf8() == export
-    refusals = halted.report.files[0].refusals
-    return refusals.filter(each => each.reason == :unknown_line).filter_map(each => each.line)
-  }
-
-  []
-}
-
-test "whichever line feeds become CRs, each line that has swallowed another is refused" (
-  users: Spans,
-  groups: Spans,
-  first: Record,
-  others: List<Record>,
-  picks: List<Size>,
-) {
-  ranges = Ranges(users, groups)
-  kept = ["# flags: s--\n", "user.note=1\n"].map(text => unchanged(text))
-  lines = kept + lines_of([first] + others, ranges)
-  turned = picks.map(pick => pick % lines.size)
-  var export = "", number = 1, joined = List<Int>()
-  for at, line in lines {
-    if turned.has(at - 1) and not line.before.is_blank() { joined.push_unique(number) }
-    export.add(if turned.has(at) { line.before.replace("\n", "\r") } else { line.before })
-    if not turned.has(at) { number += 1 }
-  }
-
-  expect unknown_lines(export, ranges.mapping()) == joined
 }

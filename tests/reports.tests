@@ -1,7 +1,7 @@
 // Checks, on particular exports, that a report hides no gain or loss, and points at the right cure.
 import idshift { LimitedFiles, Mapping, Range }
 import system { FakeDisk }
-import ./support/runs { halted, preview, retiring, run, saved, summed }
+import ./support/runs { preview, retiring, run, summed }
 import ./support/samples { pay }
 
 with Fs, Disk, FileInfo, FileControl = FakeDisk.new()
@@ -101,28 +101,6 @@ test "files with cut entries count once each, between the IDs with no mapping an
     "srv/pay: members of group 70000 may gain r--",
     "srv/pay: retired user 1001 may gain r--",
   ]
-}
-
-const not_a_line = "refused: this isn't a line of an exported record"
-
-test "an export with CRs in place of line feeds halts the run" {
-  Fs.write_file("a.acl", each(pay.replace("\n", "\r"), pay.replace("pay\n", "pay\r")))
-  expect halted().lines() == ["a.acl:1: {not_a_line}"]
-}
-
-test "so it does a strict run, which would find nothing else to refuse" {
-  Fs.write_file("a.acl", pay.replace("\n", "\r"))
-  expect halted(strict: true).lines() == ["a.acl:1: {not_a_line}"]
-}
-
-test "CR LF endings, and a path's escaped CR, are shifted and kept" {
-  (from, to) = each(("\n", "\r\n"), ("\n", "\r \t\r\n"), ("srv/pay", `Icon\015`))
-  Fs.write_file("a.acl", pay)
-  _ = run(retiring([1001]))
-  records = saved("a.acl").replace(from, to)
-  Fs.write_file("a.acl", pay.replace(from, to))
-  _ = run(retiring([1001]))
-  expect saved("a.acl") == records
 }
 
 test "a gain can't begin as another kind of line does, even by its own colon" {

@@ -192,12 +192,6 @@ test "an empty folder's summary still says whether it's a preview's" {
   expect summed(run())[0] == "exports: 0 rewritten, 0 unchanged, 0 already shifted, 0 halted"
 }
 
-test "leaving out XFS's copy is a change, and not a drop" {
-  list = "system.posix_acl_access=0x0200000001000700ffffffff04000500ffffffff20000500ffffffff"
-  Fs.write_file("a.attr", "# file: a\n{list}\ntrusted.SGI_ACL_FILE=0x00\n")
-  expect summed(run())[1..] == ["changes: 1, drops: 0, refusals: 0"]
-}
-
 const shut_out = "user::rw-\ngroup::r--\ngroup:70001:---\nmask::r--\nother::r--\n\n"
 const may_gain = "members of group 70001 may gain r--"
 

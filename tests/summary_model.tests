@@ -1,6 +1,5 @@
 // Compares a summary with a slow and plain one, for drawn reports.
 import idshift { Report }
-import ./support/plain
 import ./support/plain_summary { Export, Finding, Kind, placed_findings, summary_lines }
 
 test "any report is summed up as the plain model says" (exports: List<Export>, is_preview: Bool) {

@@ -1,6 +1,5 @@
 // Turns generated values into a report, and sums that up in a slow and plain way.
 import idshift { Change, FileReport, Gain, LineChange, Permissions, Refusal, Role, Status }
-import ./plain { refused }
 
 // There are few of each, so that they often repeat, within an export and across them.
 pub type Few = Int where 0 <= it <= 2

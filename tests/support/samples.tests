@@ -11,6 +11,7 @@ pub const shifted_etc_list =
 pub const capability = "# file: b\nsecurity.capability=0sAQAAAgAgAAAAAAAAAAAAAAAAAAA=\n"
 pub const shifted_capability = "# file: b\nsecurity.capability=0sAQAAAwAgAAAAAAAAAAAAAAAAAACghgEA\n"
 
+// One export of each kind, and an empty one.
 pub fn disk_with_exports() -> FakeDisk {
   var disk = FakeDisk.new()
   disk.write_file("bin/b.attr", capability)
@@ -34,6 +35,7 @@ pub const pay = """
 
   """
 
+// Neither user 70000 nor group 70001 is in the usual mapping.
 pub const two_unmapped = """
   # file: rootfs/srv/pay
   # owner: 0
@@ -48,6 +50,7 @@ pub const two_unmapped = """
 
   """
 
+// Only user 1001 needs the `w` in the mask.
 pub const doc = """
   # file: srv/doc
   # owner: 0
@@ -71,3 +74,21 @@ pub fn ping_with_root(root: Str) -> List<SetAttribute> {
   value = "0x0100000300200000000000000000000000000000{root}"
   [SetAttribute { file: "rootfs/usr/bin/ping", name: "security.capability", value }]
 }
+
+pub const whole_record = "# file: a\n# owner: 0\n# group: 0\nuser::rw-\ngroup::r--\nother::r--\n"
+
+pub type Sort = blank | file | ownership | listed | other
+
+// What a line counts as doesn't depend on whether its value is refused.
+pub const sample_lines: List<(Sort, Str)> = [
+  (:blank, " \r"),
+  (:file, "# file: a"),
+  (:ownership, "# owner: 7"),
+  (:ownership, "#group:"),
+  (:listed, "default:user::rw-"),
+  (:listed, "user:alice:rw-"),
+  (:listed, "user.note=1"),
+  (:listed, "system.nfs4_acl=0x00"),
+  (:other, "# flags: s--"),
+  (:other, "user::r"),
+]
