@@ -99,36 +99,6 @@ test "every bad line is reported, and so is a list that was cut off" {
   ]
 }
 
-test "a drop that would let in someone whom the list shuts out is refused" {
-  out = lenient("user::rw-\nuser:7:---\nuser:2000:rw-\ngroup::---\nmask::rw-\nother::r--\n")
-  expect out.refusals == [Refusal { line: 1, reason: :drop_would_grant_access }]
-  expect lenient(
-    "user::rw-\nuser:7:---\nuser:2000:rw-\ngroup::---\nmask::---\nother::r--\n"
-  ).refusals == []
-}
-
-test "a drop that would let someone into a folder's new files is refused" {
-  entries = ["user::rwx", "user:7:---", "user:2000:rwx", "group::--x", "mask::rwx", "other::r-x"]
-
-  // A file that's created with mode 0666 would get this list's new mask without its x.
-  expect lenient(entries.map(entry => "default:{entry}\n").join("")).refusals
-    == [Refusal { line: 1, reason: :drop_would_grant_access }]
-  expect lenient(entries.join("\n")).refusals == []
-}
-
-test "a drop that would let someone into a new 0711 folder is refused" {
-  entries = ["user::rwx", "user:7:---", "user:2000:rwx", "group::r--", "mask::rwx", "other::--x"]
-
-  // The folder would get this list's new mask without its r.
-  expect lenient(entries.map(entry => "default:{entry}\n").join("")).refusals
-    == [Refusal { line: 1, reason: :drop_would_grant_access }]
-}
-
-test "a drop that only takes write from a default list's mask is accepted" {
-  entries = ["user::rwx", "user:7:---", "user:2000:rwx", "group::r-x", "mask::rwx", "other::r-x"]
-  expect lenient(entries.map(entry => "default:{entry}\n").join("")).refusals == []
-}
-
 test "capabilities are upgraded or shifted in their own encoding, and other attributes are kept" {
   out = lenient("""
     # file: bin/ping

@@ -1,7 +1,8 @@
 // Asks who may do what with a file, before a run and after it, in the way that Linux decides.
 import grants { fake_folder }
-import idshift { Halted, Mapping }
+import idshift { Halted, Mapping, Refusal }
 import system { FakeDisk }
+import /core/helpers { lenient }
 import ./support/kernel {
   Bits, Entry, Form, Person, Scope, SmallId, allows, covers, creation_modes, everyone, inherited,
   letters, list_of, shifted, small_ids,
@@ -211,4 +212,34 @@ test "the summary names a file just where an entry that stays is saved with less
   summary = idshift.preview(fake_folder().readable, Mapping(small_ids, small_ids, [0])).summary()
   expect summary.lines().list().has("limited to the old mask: 1 file, first f")
     == (unmasked_bits(after) != unmasked_bits(staying))
+}
+
+test "a drop that would let in someone whom the list shuts out is refused" {
+  out = lenient("user::rw-\nuser:7:---\nuser:2000:rw-\ngroup::---\nmask::rw-\nother::r--\n")
+  expect out.refusals == [Refusal { line: 1, reason: :drop_would_grant_access }]
+  expect lenient(
+    "user::rw-\nuser:7:---\nuser:2000:rw-\ngroup::---\nmask::---\nother::r--\n"
+  ).refusals == []
+}
+
+test "a drop that would let someone into a folder's new files is refused" {
+  entries = ["user::rwx", "user:7:---", "user:2000:rwx", "group::--x", "mask::rwx", "other::r-x"]
+
+  // A file that's created with mode 0666 would get this list's new mask without its x.
+  expect lenient(entries.map(entry => "default:{entry}\n").join("")).refusals
+    == [Refusal { line: 1, reason: :drop_would_grant_access }]
+  expect lenient(entries.join("\n")).refusals == []
+}
+
+test "a drop that would let someone into a new 0711 folder is refused" {
+  entries = ["user::rwx", "user:7:---", "user:2000:rwx", "group::r--", "mask::rwx", "other::--x"]
+
+  // The folder would get this list's new mask without its r.
+  expect lenient(entries.map(entry => "default:{entry}\n").join("")).refusals
+    == [Refusal { line: 1, reason: :drop_would_grant_access }]
+}
+
+test "a drop that only takes write from a default list's mask is accepted" {
+  entries = ["user::rwx", "user:7:---", "user:2000:rwx", "group::r-x", "mask::rwx", "other::r-x"]
+  expect lenient(entries.map(entry => "default:{entry}\n").join("")).refusals == []
 }

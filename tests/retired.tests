@@ -1,6 +1,9 @@
-// Shifts particular exports with some users retired.
-import idshift { Gain, Permissions, UserGain }
+// Checks that retired users are taken off the lists, and that nothing else of theirs is touched.
+import idshift { Gain, Id, Permissions, UserGain }
 import system { FakeDisk }
+import ./support/drawn { Someone, Spans }
+import ./support/plain { AccessList, Ranges, unchanged }
+import ./support/plain_runs { Record, expect_run, lines_of }
 import ./support/runs { halted, preview, retiring, run, saved, summed, up_by }
 import ./support/samples { doc }
 
@@ -188,4 +191,50 @@ test "a retired user's gain is given once, after the groups', and can't pass for
       gain: Gain { permissions, scope: :access },
     },
   ]
+}
+
+// Every number in the record, whether or not it's a named user's.
+fn ids_in(record: Record, ranges: Ranges) -> List<Id> {
+  var ids: List<Id> = [record.owners.user.id(ranges.users), record.owners.group.id(ranges.groups)]
+  ids.push(record.capability.root?.id(ranges.users) else 0)
+  for list in [record.access, record.default, record.packed] {
+    for (who, _) in list.users { ids.push(who.id(ranges.users)) }
+    for (who, _) in list.groups { ids.push(who.id(ranges.groups)) }
+  }
+
+  ids
+}
+
+test "with some of its IDs retired, a folder ends up as the model says" (
+  users: Spans,
+  groups: Spans,
+  first: Record,
+  others: List<Record>,
+  picks: List<Size>,
+  strict: Bool,
+) {
+  var ranges = Ranges(users, groups)
+  records = [first] + others
+  ids = records.flat_map(record => ids_in(record, ranges))
+  ranges.retired = picks.map(pick => ids[pick % ids.size])
+  expect_run([lines_of(records, ranges)], ranges, strict)
+}
+
+// A strict run of a whole record would seldom get as far as a save.
+test "one list with a retired user ends up as the model says" (
+  users: Spans,
+  groups: Spans,
+  list: AccessList,
+  leaver: (Someone, plain.Bits),
+  is_default: Bool,
+) {
+  var ranges = Ranges(users, groups)
+  ranges.retired = [leaver.0.id(ranges.users)]
+  whole = AccessList { ..list, users: list.users + [leaver] }
+  lines = each(whole.lines(if is_default { "default:" } else { "" }, ranges), [
+    whole.packed_line(ranges, is_default),
+  ])
+
+  record = [unchanged("# file: f\n"), unchanged("user.note=1\n")] + lines
+  expect_run([record], ranges, strict: each(false, true))
 }
