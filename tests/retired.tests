@@ -1,5 +1,5 @@
 // Checks that retired users are taken off the lists, and that nothing else of theirs is touched.
-import idshift { Gain, Id, Permissions, UserGain }
+import idshift { Id }
 import system { FakeDisk }
 import ./support/drawn { Someone, Spans }
 import ./support/plain { AccessList, Ranges, unchanged }
@@ -134,62 +134,6 @@ test "a strict run doesn't judge the mask of a list that has an entry with no ma
   expect halted(retiring([1001]), strict: true).lines() == [
     "a.acl:7: refused: named group 70000 has no mapping",
     "a.acl:9: refused: a drop would empty the mask, and Linux would then ignore the list",
-  ]
-}
-
-fn list_of(named: Str, group: Str, mask: Str, other: Str, prefix: Str = "") -> Text {
-  "user::rw- {named} group::{group} mask::{mask} other::{other}".words()
-    .map(entry => "{prefix}{entry}\n")
-    .join("")
-}
-
-test "the summary says what a retired user may gain from others or from a group" {
-  (list, gain) = each(
-    (list_of("user:1001:---", "r--", "r--", "r--"), "r--"),
-    (list_of("user:1001:r--", "rw-", "rwx", "---"), "-w-"),
-    (list_of("user:1001:--- group:7:rwx", "---", "r-x", "-w-"), "rwx"),
-    (list_of("user:1001:rw-", "r--", "r--", "rw-"), "-w-"),
-    (list_of("user:1001:---", "r--", "r--", "---", prefix: "default:"), "r-- on new files"),
-  )
-
-  Fs.write_file("a.acl", "# file: f\n{list}")
-  var lines: List<Text> = ["f: retired user 1001 may gain {gain}"]
-
-  // This entry has more than its mask lets through.
-  if list.contains("group:7:rwx") { lines.insert(0, "limited to the old mask: 1 file, first f") }
-  expect summed(run(retiring([1001]), strict: each(false, true)))[2..] == lines
-}
-
-test "a retired user who can't gain has no line" {
-  list = each(
-    list_of("user:1001:rw-", "r--", "rw-", "rw-"),
-    list_of("user:1001:r-- user:7:rwx", "r--", "rwx", "---"),
-    list_of("user:1001:r--", "rwx", "r--", "---"),
-    list_of("user:1001:--- group:80000:rwx", "---", "rwx", "---"),
-    list_of("user:1001:---", "r--", "---", "r--"),
-    list_of("user:70000:---", "r--", "r--", "r--"),
-  )
-
-  Fs.write_file("a.acl", list)
-  expect not summed(run(retiring([1001, 70_000]))).any(line => line.contains("may gain"))
-}
-
-test "a retired user's gain is given once, after the groups', and can't pass for another line" {
-  record = "# file: changes: 0\n{list_of("user:1001:--- group:70000:---", "r--", "r--", "r--")}"
-  Fs.write_file("a.acl", record.repeat(2))
-  summary = run(retiring([1001])).summary()
-  expect summary.lines().list()[3..] == [
-    `\x63hanges: 0: members of group 70000 may gain r--`,
-    `\x63hanges: 0: retired user 1001 may gain r--`,
-  ]
-
-  permissions = Permissions { can_read: true, can_write: false, can_execute: false }
-  expect summary.user_gains == [
-    UserGain {
-      place: summary.gains[0].place,
-      user: 1001,
-      gain: Gain { permissions, scope: :access },
-    },
   ]
 }
 

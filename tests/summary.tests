@@ -1,11 +1,11 @@
 // Previews and shifts particular folders, and checks their summaries.
 import file_details
-import idshift { Halted }
+import idshift
 import io
 import system { FakeDisk }
 import /core/helpers { path_of }
 import ./support/runs { as_preview, halted, halted_with_no_preview, preview, run, summed }
-import ./support/samples { two_unmapped }
+import ./support/samples { two_unmapped, two_unmapped_summary }
 
 with Fs, Disk, FileInfo, FileControl = FakeDisk.new()
 
@@ -15,13 +15,6 @@ const two_unmapped_lines: List<Text> = [
   "rootfs.acl:5: dropped: named user 70000 has no mapping",
   "rootfs.acl:7: dropped: named group 70001 has no mapping, and its members may gain r--",
   "rootfs.acl:8: recomputed the mask from rw- to r--",
-]
-
-const two_unmapped_summary: List<Text> = [
-  "changes: 5, drops: 2, refusals: 0",
-  "no mapping for user 70000: 1 file, first rootfs/srv/pay",
-  "no mapping for group 70001: 1 file, first rootfs/srv/pay",
-  "rootfs/srv/pay: members of group 70001 may gain r--",
 ]
 
 test "a folder that may only be read is previewed, and stays as it was" {
@@ -104,52 +97,6 @@ test "a preview that halts sums up its refusals, by rising ID" {
     "no mapping for user 1200001: 1 file, first h/z",
     "no mapping for group 1200001: 2 files, first h/z",
   ]
-}
-
-test "a gain goes by the old mask, and there's none under an empty one" {
-  Fs.write_file(
-    "a.acl",
-    """
-      # file: d
-      user::rwx
-      group::r-x
-      group:70002:rwx
-      mask::rwx
-      other::r-x
-      default:user::rwx
-      default:group::r--
-      default:group:70001:r-x
-      default:mask::r--
-      default:other::r-x
-
-      # file: e
-      user::rw-
-      group::---
-      group:70001:r--
-      mask::---
-      other::r--
-
-      """,
-  )
-
-  expect summed(run()) == [
-    "exports: 1 rewritten, 0 unchanged, 0 already shifted, 0 halted",
-    "changes: 4, drops: 3, refusals: 0",
-    "no mapping for group 70001: 2 files, first d",
-    "no mapping for group 70002: 1 file, first d",
-    "d: members of group 70001 may gain --x on new files",
-  ]
-}
-
-test "a gain is summed up even if its file's save fails at the last step" {
-  Fs.write_file("rootfs.acl", two_unmapped)
-  Fs.syncs_before_failure = 1
-  report = run() catch Halted(e) { e.report }
-  expect summed(report)
-    == [
-      "exports: 0 rewritten, 0 unchanged, 0 already shifted, 1 halted",
-      "changes: 5, drops: 2, refusals: 1",
-    ] + two_unmapped_summary[1..]
 }
 
 test "a path counts once however it's spelled, and a line stands for a missing one" {

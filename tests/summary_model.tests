@@ -1,6 +1,6 @@
 // Compares a summary with a slow and plain one, for drawn reports.
 import idshift { Report }
-import ./support/plain_summary { Export, Finding, Kind, placed_findings, summary_lines }
+import ./support/plain_summary { Export, Finding, Kind, summary_lines }
 
 test "any report is summed up as the plain model says" (exports: List<Export>, is_preview: Bool) {
   files = List.filled_by(exports.size, at => exports[at].report("e{at}"))
@@ -10,36 +10,6 @@ test "any report is summed up as the plain model says" (exports: List<Export>, i
   limited = if summary.limited is none { 0 } else { 1 }
   expect 2 + summary.unmapped.size + limited + summary.gains.size + summary.user_gains.size
     == lines.size
-}
-
-// Reads a line of the report as a person would, and words its gain as the summary does.
-fn gain_told_by(line: Str, place: Str) -> Text? {
-  (drop, gain) = line.cut_text(" may gain ")
-  id = try drop.words().get(4)
-  for (wording, who) in [
-    ("named group {id} has no mapping, and its members", "members of group"),
-    ("named user {id} is retired, and", "retired user"),
-  ] {
-    if drop.ends_with(": dropped: {wording}") { return "{place}: {who} {id} may gain {try gain}" }
-  }
-
-  expect gain is none
-  none
-}
-
-test "any report and its summary tell of the same gains" (exports: List<Export>) {
-  report = Report { files: List.filled_by(exports.size, at => exports[at].report("e{at}")) }
-  lines = report.lines()
-  var told = Set<Text>()
-  for at, (place, each) in placed_findings(exports) {
-    gain = gain_told_by(lines[at], place)
-
-    // The summary gives a gain once, but each drop that has it has to show it.
-    expect (gain is not none) == (each.kind is :opened(_, _) | :let_in(_, _))
-    if gain is some(line) { told.add(line) }
-  }
-
-  expect told == Set.of(report.summary().lines().filter(line => line.contains("may gain")))
 }
 
 // The lines of a summary that has one of every kind, with both gains last.

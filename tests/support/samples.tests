@@ -92,3 +92,11 @@ pub const sample_lines: List<(Sort, Str)> = [
   (:other, "# flags: s--"),
   (:other, "user::r"),
 ]
+
+// What follows the first line, when a lenient run of `two_unmapped` is summed up.
+pub const two_unmapped_summary: List<Text> = [
+  "changes: 5, drops: 2, refusals: 0",
+  "no mapping for user 70000: 1 file, first rootfs/srv/pay",
+  "no mapping for group 70001: 1 file, first rootfs/srv/pay",
+  "rootfs/srv/pay: members of group 70001 may gain r--",
+]
