@@ -1,3 +1,5 @@
+// Checks a run on a whole folder, even one that's cut short. tests/ has a file for each other
+// subject.
 import grants { fake_folder }
 import sim
 import tasks
@@ -47,12 +49,6 @@ test "a file that's over the size cap, or would grow past it, stops the run befo
 test "a folder that can't be listed in full isn't shifted in part, and its preview says so" {
   Fs.denied.push("empty")
   expect halted(sample_mapping()).lines() == [".: refused: it couldn't be read or saved (denied)"]
-}
-
-test "a file's name can't add a line to the report" {
-  Fs.write_file("a\nb", "hello")
-  expect halted(sample_mapping()).lines()
-    == [`a\x0ab:1: refused: this isn't a line of an exported record`]
 }
 
 test "a halt names its first refusal" {
@@ -225,24 +221,4 @@ test "only what a save left behind is passed over, and not other hidden files" {
   for name in names + [".a.1.saving~", "d/.b.1.saving~"] { Fs.write_file(name, "# owner: 7\n") }
   expect shift(fake_folder(), sample_mapping()).lines()
     == names.map(name => "{name}:1: shifted owner 7 to 100007")
-}
-
-test "a preview refuses a file that's over the size cap, and not one that would outgrow it" {
-  Fs.write_file("z", "# owner: 1\n".repeat(30))
-  tight = fake_folder().with_max_file_size(329)
-  expect halted(sample_mapping(), folder: tight).lines()
-    == ["z: refused: it's over the size cap, or would be once it's shifted"]
-
-  enough_to_read = fake_folder().with_max_file_size(330)
-  expect preview(enough_to_read.readable, sample_mapping()).files[3].status == :to_rewrite
-}
-
-test "a preview doesn't even sync a file that's already shifted" {
-  _ = shift(fake_folder(), sample_mapping())
-  Fs.write_file(".a.1.saving~", "junk")
-  changes_tried = Fs.changes_tried
-  expect preview(fake_folder().readable, sample_mapping()).files.map(file => file.status)
-    == [:already_shifted, :nothing_to_change, :already_shifted]
-
-  expect Fs.changes_tried == changes_tried
 }

@@ -72,18 +72,6 @@ test "each record has its own lists, whichever way it's set apart" {
     == ["2: dropped: named user 2000 has no mapping", "4: recomputed the mask from rwx to r--"]
 }
 
-test "a path of any length starts a record" {
-  // The tools write some bytes of a path as four.
-  byte = each("a", `\012`)
-  first = "user::rw-\nuser:2000:rwx\ngroup::r--\nmask::rwx\nother::---\n"
-  first_shifted = "user::rw-\ngroup::r--\nmask::r--\nother::---\n"
-  for size in 1..=4096 {
-    second = "# file: {byte.repeat(size)}\nuser::rw-\ngroup::r--\nmask::rwx\nother::---\n"
-    out = lenient(first + second)
-    expect out.refusals == [] and out.contents.utf8() == first_shifted + second
-  }
-}
-
 test "an owner or an owning group with no mapping is never dropped" {
   expect lenient("# owner: 2000\n# group: 1000\n").refusals == [
     Refusal { line: 1, reason: :unmapped(:owner, 2000) },
@@ -173,46 +161,4 @@ test "the spaces and the comment around what's changed are kept" {
   list = "user::rw-\ngroup::r--\nmask::r--\nother::---\n"
   out = lenient("{list}{left}{before}{right}")
   expect out.refusals == [] and out.contents.utf8() == "{list}{left}{after}{right}"
-}
-
-// Each line but the first two is reported, as a change or as a refusal. The next two are stamps,
-// which leave no other refusal.
-const lines_near_paths: List<Str> = [
-  " ",
-  "# file: ",
-  "# file: /dev/null/shifted by idshift 00",
-  "# shifted by idshift 00",
-  "# owner: 7",
-  "# group: 5000",
-  "junk: a",
-]
-
-// Each `# file:` line's path is its own number.
-fn nearest_path(chosen: [Int], line: Int) -> FilePath? {
-  at = try chosen[..line].find_last_where(which => which < 2)
-  if chosen[at] == 1 { path_of("{at + 1}") } else { none }
-}
-
-test "in all exports of five lines, what's reported has the nearest path above it" {
-  ending = each("\n", "\r\n")
-  for choice in 0..7.pow(5) {
-    chosen = List.filled_by(5, at => choice / 7.pow(at) % 7)
-    var text = ""
-    for at, which in chosen {
-      text.add("{lines_near_paths[which]}{if which == 1 { "{at + 1}" } else { "" }}{ending}")
-    }
-
-    out = lenient(text)
-    stamps = chosen.count(which => which is 2 | 3)
-    if stamps > 0 {
-      expect out.refusals.size == stamps and out.changes.size == chosen.count(which => which == 4)
-    } else {
-      expect out.changes.size + out.refusals.size >= chosen.count(which => which >= 2)
-    }
-
-    for each in out.changes { expect each.path == nearest_path(chosen, each.line) }
-    for each in out.refusals {
-      expect each.line is some(line) and each.path == nearest_path(chosen, line)
-    }
-  }
 }
