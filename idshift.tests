@@ -1,4 +1,4 @@
-// Checks a run on a whole folder, even one that's cut short. tests/ has a file for each other
+// Checks a run on a whole folder, even one that's interrupted. tests/ has a file for each other
 // subject.
 import grants { fake_folder }
 import sim

@@ -20,3 +20,11 @@ pub fn path_of(text: [u8]) -> FilePath { Frozen.of(copy text) }
 pub fn lenient(text: [u8]) -> Rewrite {
   records.rewrite(text, Policy { mapping: sample_mapping(), is_strict: false })
 }
+
+pub fn strictly(text: [u8]) -> Rewrite {
+  records.rewrite(text, Policy { mapping: sample_mapping(), is_strict: true })
+}
+
+pub fn change_lines(rewrite: Rewrite) -> List<Text> {
+  rewrite.changes.map(each => "{each.line}: {each.change}")
+}

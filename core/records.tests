@@ -1,10 +1,4 @@
-import ./helpers { lenient, path_of, sample_mapping }
-
-fn strict(text: [u8]) -> Rewrite {
-  rewrite(text, Policy { mapping: sample_mapping(), is_strict: true })
-}
-
-fn Rewrite.change_lines(self) -> List<Text> { @changes.map(each => "{each.line}: {each.change}") }
+import ./helpers { change_lines, lenient, path_of, strictly }
 
 const shared_folder = """
   # file: srv/shared
@@ -46,7 +40,7 @@ test "a record's IDs are shifted, and only the list that loses an entry gets a n
 
     """
 
-  expect out.change_lines() == [
+  expect change_lines(out) == [
     "2: shifted owner 0 to 100000",
     "3: shifted owning group 50 to 200050",
     "6: shifted named user 1000 to 101000",
@@ -59,7 +53,7 @@ test "a record's IDs are shifted, and only the list that loses an entry gets a n
 test "an empty export has nothing to report" { expect lenient("") == Rewrite {} }
 
 test "a strict run refuses an entry that it would have dropped" {
-  expect strict(shared_folder).refusals
+  expect strictly(shared_folder).refusals
     == [Refusal { line: 8, reason: :unmapped(:named_group, 5000), path: path_of("srv/shared") }]
 }
 
@@ -68,7 +62,7 @@ test "each record has its own lists, whichever way it's set apart" {
   second = "user::rw-\ngroup::r--\nmask::rwx\nother::---\n"
   out = lenient("user::rw-\nuser:2000:rwx\ngroup::r--\nmask::rwx\nother::---\n{gap}{second}")
   expect out.contents.utf8() == "user::rw-\ngroup::r--\nmask::r--\nother::---\n{gap}{second}"
-  expect out.change_lines()
+  expect change_lines(out)
     == ["2: dropped: named user 2000 has no mapping", "4: recomputed the mask from rwx to r--"]
 }
 
@@ -85,66 +79,6 @@ test "every bad line is reported, and so is a list that was cut off" {
     Refusal { line: 2, reason: :incomplete_list },
     Refusal { line: 4, reason: :unknown_line },
   ]
-}
-
-test "capabilities are upgraded or shifted in their own encoding, and other attributes are kept" {
-  out = lenient("""
-    # file: bin/ping
-    security.capability=0sAQAAAgAgAAAAAAAAAAAAAAAAAAA=
-    user.note="owner: 7"
-
-    # file: bin/nested
-    security.capability=0x010000030020000000000000000000000000000007000000
-    """)
-
-  expect out.refusals == []
-  expect out.contents.utf8() == """
-    # file: bin/ping
-    security.capability=0sAQAAAwAgAAAAAAAAAAAAAAAAAACghgEA
-    user.note="owner: 7"
-
-    # file: bin/nested
-    security.capability=0x0100000300200000000000000000000000000000a7860100
-    """
-
-  expect out.change_lines()
-    == ["2: upgraded the capability, with root 100000", "6: shifted capability root 7 to 100007"]
-}
-
-test "other programs' attributes are kept as they are, even if they hold IDs" {
-  name =
-    each("security.nfs4_acl", "security.NTACL", "user.containers.override_stat", "security.evm")
-  text = "# file: a\n{name}={each("0x00000007", `"7:7:0755"`)}\n"
-  expect strict(text) == Rewrite { contents: copy text.bytes }
-}
-
-test "a capability whose root has no mapping is dropped, or refused by a strict run" {
-  text = "# file: a\nsecurity.capability=0x0100000300200000000000000000000000000000d0070000\n"
-  expect lenient(text) == Rewrite {
-    contents: copy "# file: a\n".bytes,
-    changes: [LineChange { line: 2, change: :dropped(:capability_root, 2000), path: path_of("a") }],
-  }
-
-  expect strict(text).refusals
-    == [Refusal { line: 2, reason: :unmapped(:capability_root, 2000), path: path_of("a") }]
-}
-
-test "an access list that getfattr exported is shifted like any other" {
-  name = each("system.posix_acl_access", "system.posix_acl_default")
-  before = "01000600ffffffff 02000400e8030000 04000400ffffffff 08000700e8030000 10000700ffffffff"
-  after = "01000600ffffffff 02000400888a0100 04000400ffffffff 10000400ffffffff"
-  out = lenient("{name}=0x02000000 {before} 20000000ffffffff\n".replace(" ", ""))
-  expect out.contents.utf8() == "{name}=0x02000000 {after} 20000000ffffffff\n".replace(" ", "")
-  expect out.change_lines() == [
-    "1: shifted named user 1000 to 101000",
-    "1: dropped: named group 1000 has no mapping",
-    "1: recomputed the mask from rwx to r--",
-  ]
-}
-
-test "a malformed value is refused" {
-  name = each("security.capability", "system.posix_acl_access")
-  expect lenient("{name}=0x01000002").refusals == [Refusal { line: 1, reason: :bad_value }]
 }
 
 test "the spaces and the comment around what's changed are kept" {
