@@ -43,7 +43,21 @@ test "a range has to hold at least one ID, and only IDs" {
   expect Mapping([range(0, 0, 4_294_967_295)], []).image(:user, 4_294_967_294) == 4_294_967_294
 }
 
+fn refusal_of(users: [Range], groups: [Range]) -> Text? {
+  _ = Mapping(users, groups) catch e { return "{e}" }
+  none
+}
+
 test "a refusal names both ranges" {
-  message = "{Mapping([range(0, 100, 10), range(5, 200, 1)], []).users.ranges}" catch e { "{e}" }
-  expect message == "bad user mapping: the sources of 0:100:10 and 5:200:1 overlap"
+  expect refusal_of([range(0, 100, 10), range(5, 200, 1)], [])
+    == "bad user mapping: the sources of 0:100:10 and 5:200:1 overlap"
+}
+
+test "the users' ranges are judged before the groups'" {
+  groups = [range(0, 0, 0)]
+  expect refusal_of([range(0, 100, 10), range(5, 105, 10)], groups)
+    == "bad user mapping: the targets of 0:100:10 and 5:105:10 overlap"
+
+  expect refusal_of([range(0, 100, 10)], groups)
+    == "bad group mapping: 0:0:0 is empty, or has an ID outside 0 to 4294967294"
 }

@@ -2,6 +2,7 @@
 import idshift { LineChange, Refusal }
 import system { FakeDisk }
 import /core/helpers { change_lines, lenient, path_of, strictly }
+import ./support/runs { run, saved }
 
 with Fs, Disk, FileInfo, FileControl = FakeDisk.new()
 
@@ -27,6 +28,18 @@ test "capabilities are upgraded or shifted in their own encoding, and other attr
 
   expect change_lines(out)
     == ["2: upgraded the capability, with root 100000", "6: shifted capability root 7 to 100007"]
+}
+
+test "a capability's encoding may be marked in capitals, and btrfs's attributes are kept" {
+  (value, upgraded) = each(
+    ("0X01000001AB20000000000000", "0x01000003ab200000000000000000000000000000a0860100"),
+    ("0SAQAAAgAgAAAAAAAAAAAAAAAAAAA=", "0sAQAAAwAgAAAAAAAAAAAAAAAAAACghgEA"),
+  )
+
+  start = "# file: p\nbtrfs.compression=\"zstd\"\nsecurity.capability="
+  Fs.write_file("a.attr", "{start}{value}\n")
+  expect run().lines() == ["a.attr:3: upgraded the capability, with root 100000"]
+  expect saved("a.attr") == "{start}{upgraded}\n"
 }
 
 test "other programs' attributes are kept as they are, even if they hold IDs" {

@@ -64,6 +64,41 @@ test "a default list's drop shows its gain on new files" {
   ]
 }
 
+test "each of a folder's two lists has gains of its own" {
+  Fs.write_file(
+    "a.acl",
+    """
+      # file: d
+      user::rwx
+      group::r-x
+      group:70000:---
+      mask::r-x
+      other::r-x
+      default:user::rwx
+      default:user:1001:---
+      default:group::r-x
+      default:group:70000:---
+      default:mask::r-x
+      default:other::r--
+
+      """,
+  )
+
+  report = run(retiring([1001]))
+  expect report.lines() == [
+    "a.acl:4: dropped: named group 70000 has no mapping, and its members may gain r-x",
+    "a.acl:8: dropped: named user 1001 is retired, and may gain r-x on new files",
+    "a.acl:10: dropped: named group 70000 has no mapping, and its members may gain r-- on new files",
+  ]
+
+  expect summed(report)[2..] == [
+    "no mapping for group 70000: 1 file, first d",
+    "d: members of group 70000 may gain r-x",
+    "d: members of group 70000 may gain r-- on new files",
+    "d: retired user 1001 may gain r-x on new files",
+  ]
+}
+
 test "a gain goes by the old mask, and there's none under an empty one" {
   Fs.write_file(
     "a.acl",

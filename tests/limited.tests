@@ -53,6 +53,22 @@ test "files with cut entries count once each, between the IDs with no mapping an
   ]
 }
 
+test "where a record has no path, each limited line counts as a file" {
+  (heading, unmapped, limited) = each(
+    ("", "1 file, first a.acl:3", "2 files, first a.acl:2"),
+    ("# file: f\n", "1 file, first f", "1 file, first f"),
+  )
+
+  list = "user::rw-\nuser:7:rwx\nuser:70000:r--\ngroup::rw-\nmask::r--\nother::---\n"
+  Fs.write_file("a.acl", "{heading}{list}")
+  expect summed(run()) == [
+    "exports: 1 rewritten, 0 unchanged, 0 already shifted, 0 halted",
+    "changes: 4, drops: 1, refusals: 0",
+    "no mapping for user 70000: {unmapped}",
+    "limited to the old mask: {limited}",
+  ]
+}
+
 // What the entries give before any mask, which is what a later chmod can give back.
 fn unmasked_bits(list: [Entry]) -> List<Int> {
   list.filter(entry => entry.tag != 16).map(entry => entry.bits)

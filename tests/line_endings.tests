@@ -2,7 +2,7 @@
 import grants { fake_folder }
 import idshift { Halted, Mapping, Refusal }
 import system { FakeDisk }
-import /core/helpers { lenient }
+import /core/helpers { lenient, path_of }
 import ./support/drawn { Spans }
 import ./support/plain { Ranges, unchanged }
 import ./support/plain_runs { Record, lines_of }
@@ -38,6 +38,19 @@ test "an export with CRs in place of line feeds halts the run" {
 test "so it does a strict run, which would find nothing else to refuse" {
   Fs.write_file("a.acl", pay.replace("\n", "\r"))
   expect halted(strict: true).lines() == ["a.acl:1: {not_a_line}"]
+}
+
+test "a `# file:` line that's refused for a CR starts no record, and gives no path" {
+  list = "user::rw-\ngroup::r--\nother::---\n"
+  Fs.write_file("a.acl", "# file: a\n{list}# file: b\r# owner: 0\n# group: 70000\n{list}")
+  report = halted()
+  expect report.lines() == [
+    "a.acl:2: refused: the list lacks or repeats its user::, group::, mask:: or other:: entry",
+    "a.acl:5: {not_a_line}",
+    "a.acl:6: refused: owning group 70000 has no mapping",
+  ]
+
+  expect report.files[0].refusals.all(each => each.path == path_of("a"))
 }
 
 test "a CR anywhere in any sort of line is refused, unless only white space follows it" {

@@ -62,6 +62,15 @@ test "files that only look the same are counted apart, and share a line" {
     == ["no mapping for group 70001: 2 files, first {shown}", "{shown}: {may_gain}"]
 }
 
+test "a path that's escaped shares a line with one that has that escape in it" {
+  list = "user::rw-\ngroup::r--\ngroup:70000:---\nmask::r--\nother::r--\n"
+  Fs.write_file("a.acl", "# file: exports\n{list}# file: \\x65xports\n{list}")
+  expect summed(run())[2..] == [
+    "no mapping for group 70000: 2 files, first exports",
+    `\x65xports: members of group 70000 may gain r--`,
+  ]
+}
+
 // The lines of a summary that has one of every kind, with both gains last.
 fn summary_with_gains_at(path: Str) -> List<Text> {
   kinds: List<Kind> = [:opened(false, false), :let_in(false, false), :limited]

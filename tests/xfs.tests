@@ -100,6 +100,13 @@ test "a malformed list is refused, and XFS's copy of it isn't blamed" {
     == ["a.attr:3: refused: the value is malformed, or isn't in hex or base64"]
 }
 
+test "a list that's refused for a CR doesn't stand in for XFS's copy" {
+  list = "system.posix_acl_access=0x0200000001000700ffffffff04000500ffffffff20000500ffffffff"
+  Fs.write_file("a.attr", "# file: a\n{list}\rx\ntrusted.SGI_ACL_FILE=0x00\n")
+  expect halted().lines()
+    == ["a.attr:2: refused: this isn't a line of an exported record", "a.attr:3: {unsupported}"]
+}
+
 // setfattr reads \137 as _.
 test "XFS's copy can't get through by an escape in its name" {
   Fs.write_file("a.attr", copy_first.replace("SGI_", `SGI\137`))
