@@ -238,7 +238,7 @@ internal fn is_opened(before: [Entry], after: [Entry], mode: Permissions) -> Boo
 
 // Linux doesn't consult a list whose mask is empty. Those whom it names then get what others get,
 // though their entries give them nothing.
-fn lets_named_pass_as_others(entries: [Entry], mode: Permissions = full_access) -> Bool {
+fn lets_named_pass_as_others(entries: [Entry], mode: Permissions) -> Bool {
   entries.any(entry => entry.tag == :mask and entry.permissions.limited_to(mode) == no_access)
     and entries.any(entry => entry.tag is :named(_, _))
     and entries.any(

@@ -59,8 +59,8 @@ test "a complete list has each base entry once, and a mask if it names anyone" {
 
 test "an empty mask lets a named user pass as others, if others have any access" {
   denied = [entry(:named(:user, 7), "---")]
-  expect lets_named_pass_as_others(list_of(denied, "---", "---", other: "r--"))
-  expect not lets_named_pass_as_others(list_of(denied, "r--", "r--", other: "r--"))
-  expect not lets_named_pass_as_others(list_of(denied, "---", "---"))
-  expect not lets_named_pass_as_others(list_of([], "---", "---", other: "r--"))
+  expect lets_named_pass_as_others(list_of(denied, "---", "---", other: "r--"), full_access)
+  expect not lets_named_pass_as_others(list_of(denied, "r--", "r--", other: "r--"), full_access)
+  expect not lets_named_pass_as_others(list_of(denied, "---", "---"), full_access)
+  expect not lets_named_pass_as_others(list_of([], "---", "---", other: "r--"), full_access)
 }

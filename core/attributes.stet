@@ -9,7 +9,7 @@ import ./lines
 pub type Kind = capability | access_list(Scope)
 pub type Encoding = hex | base64
 
-// An attribute that holds IDs. `field` is its value as the line spells it.
+// An attribute whose IDs are shifted. `field` is its value as the line spells it.
 pub data Attribute { kind: Kind, encoding: Encoding, value: List<u8>, field: [u8] }
 
 const namespaces: List<Text> = ["user.", "trusted.", "security.", "system.", "btrfs."]
@@ -20,7 +20,8 @@ pub fn is_attribute(text: [u8]) -> Bool {
   namespaces.any(namespace => text.starts_with(namespace))
 }
 
-// Returns none for an attribute that holds no IDs, such as an SELinux label.
+// Returns none for an attribute that's kept as it is, such as an SELinux label. It may have IDs
+// inside it, as security.nfs4_acl does.
 pub fn parse(line: [u8]) -> Attribute? fails Reason {
   claim if succeeds {
     (result is none) == (kind_of(line) is none) and not is_from_xfs(line)
@@ -33,7 +34,7 @@ pub fn parse(line: [u8]) -> Attribute? fails Reason {
   (head, value) = line.cut('=')
   name = head.trim()
   kind = kind_named(name) else {
-    if may_hold_ids(name) { fail :unsupported_attribute }
+    if is_unsupported(name) { fail :unsupported_attribute }
     return none
   }
 
@@ -70,7 +71,7 @@ pub fn copied_list(line: [u8]) -> Scope? {
 
 // To pass one of these through would restore the source host's IDs. They're the access lists of
 // NFS, CIFS and XFS, and names with an escape, which could spell any other name.
-fn may_hold_ids(name: [u8]) -> Bool {
+fn is_unsupported(name: [u8]) -> Bool {
   name.starts_with("system.")
     or name.starts_with("trusted.SGI_ACL_")
     or (name.has('\\')

@@ -4,7 +4,7 @@ test "a value reads back as it was written" (value: List<u8>, encoding: Encoding
     == Attribute { kind: :capability, encoding, value, field }
 }
 
-test "an attribute that holds no IDs is passed over" {
+test "an attribute that's neither shifted nor refused is passed over" {
   line =
     each(`user.note="a=b # user:7:rwx"`, "user.empty", "security.selinux=0x00", `user.a\075b="c"`)
   expect is_attribute(line) and parse(line) is none

@@ -121,7 +121,7 @@ fn Rewrite.add_record(edit self, take record: List<RecordLine>, policy: Policy) 
       }
       :xfs_copy(_) => line.text.clear()
       :refused(reason) => @refuse(line.number, reason)
-      :entry(_) | :record_boundary | :without_ids => {}
+      :entry(_) | :record_boundary | :comment | :kept_attribute => {}
     }
 
     proof one_more_line(
@@ -518,7 +518,7 @@ spec fn is_shifted_line(before: [u8], after: [u8], mapping: Mapping) -> Bool {
 
 spec fn shows_shifted(before: [u8], parsed: Line, after: [u8], mapping: Mapping) -> Bool {
   match parsed {
-    :record_boundary | :without_ids => after == before
+    :record_boundary | :comment | :kept_attribute => after == before
     :xfs_copy(_) => after.size == 0
     :refused(_) => false
     :ownership(found) => mapping.image(found.kind, found.id) is some(image)

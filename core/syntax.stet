@@ -13,10 +13,11 @@ import ./stamp
 // A line is `refused` if it's a comment, an entry or an attribute, but its value can't be shifted.
 pub type Line =
   | record_boundary
-  | without_ids
+  | comment
   | ownership(Ownership)
   | entry(EntryLine)
   | attribute(Attribute)
+  | kept_attribute
   | xfs_copy(Scope)
   | refused(Reason)
 
@@ -49,14 +50,14 @@ pub fn parse_line(line: [u8]) -> Line fails Reason {
   if comment is some(words) { return parse_comment(words) }
   if not attributes.is_attribute(text) { return :entry(parse_entry(line)) }
   if attributes.copied_list(line) is some(scope) { return :xfs_copy(scope) }
-  if attributes.parse(line) is some(attribute) { :attribute(attribute) } else { :without_ids }
+  if attributes.parse(line) is some(attribute) { :attribute(attribute) } else { :kept_attribute }
 }
 
 fn parse_comment(comment: [u8]) -> Line fails Reason {
   if comment.starts_with("file:") { return :record_boundary }
   if comment.strip_prefix("owner:") is some(id) { return parse_ownership(:user, id.trim()) }
   if comment.strip_prefix("group:") is some(id) { return parse_ownership(:group, id.trim()) }
-  :without_ids
+  :comment
 }
 
 fn parse_ownership(kind: IdKind, field: [u8]) -> Line fails Reason {
@@ -187,7 +188,8 @@ pub spec fn says(line: [u8], parsed: Line) -> Bool {
     :xfs_copy(scope) => attributes.is_copy_of(line, scope)
     :refused(_) => every scope: Scope { not attributes.is_copy_of(line, scope) }
     :record_boundary => starts_record(line)
-    :without_ids => holds_no_ids(line) and not starts_record(line)
+    :comment => is_plain_comment(line)
+    :kept_attribute => is_kept_attribute(line)
   }
 }
 
@@ -196,14 +198,16 @@ pub spec fn starts_record(line: [u8]) -> Bool {
     or (line.trim().strip_prefix("#") is some(comment) and comment.trim().starts_with("file:"))
 }
 
-// Whether the line is a comment or an attribute that isn't one of those with IDs.
-spec fn holds_no_ids(line: [u8]) -> Bool {
-  text = line.trim()
-  if text.starts_with("#") {
-    return ownership_value(line, :user) is none and ownership_value(line, :group) is none
-  }
+spec fn is_plain_comment(line: [u8]) -> Bool {
+  line.trim().starts_with("#")
+    and not starts_record(line)
+    and ownership_value(line, :user) is none
+    and ownership_value(line, :group) is none
+}
 
-  attributes.has_namespace(text)
+// It may still have IDs inside it, as security.nfs4_acl does.
+spec fn is_kept_attribute(line: [u8]) -> Bool {
+  attributes.has_namespace(line.trim())
     and attributes.kind_of(line) is none
     and not attributes.is_from_xfs(line)
 }

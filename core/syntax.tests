@@ -19,7 +19,7 @@ test "an owner or a group is found however its comment is spaced" {
 
 test "a blank line or a file's name starts a record, and other comments mean nothing" {
   expect parse_line(each("\n", " \r\n", "# file: owner: 7\n")) == :record_boundary
-  expect parse_line(each("# flags: -s-\n", "#")) == :without_ids
+  expect parse_line(each("# flags: -s-\n", "#")) == :comment
 }
 
 test "an ID is a plain decimal number that Linux allows" {
