@@ -3,11 +3,11 @@ part proofs/attributes
 
 import codec
 import ./acl { Scope }
-import ./findings { Reason }
 import ./lines
 
 pub type Kind = capability | access_list(Scope)
 pub type Encoding = hex | base64
+pub type Problem = bad_value(Kind) | unsupported
 
 // An attribute whose IDs are shifted. `field` is its value as the line spells it.
 pub data Attribute { kind: Kind, encoding: Encoding, value: List<u8>, field: [u8] }
@@ -22,7 +22,7 @@ pub fn is_attribute(text: [u8]) -> Bool {
 
 // Returns none for an attribute that's kept as it is, such as an SELinux label. It may have IDs
 // inside it, as security.nfs4_acl does.
-pub fn parse(line: [u8]) -> Attribute? fails Reason {
+pub fn parse(line: [u8]) -> Attribute? fails Problem {
   claim if succeeds {
     (result is none) == (kind_of(line) is none) and not is_from_xfs(line)
   }
@@ -34,11 +34,11 @@ pub fn parse(line: [u8]) -> Attribute? fails Reason {
   (head, value) = line.cut('=')
   name = head.trim()
   kind = kind_named(name) else {
-    if is_unsupported(name) { fail :unsupported_attribute }
+    if is_unsupported(name) { fail :unsupported }
     return none
   }
 
-  decode(kind, value?.trim() else fail :bad_value)
+  decode(kind, value?.trim() else fail :bad_value(kind))
 }
 
 fn kind_named(name: [u8]) -> Kind? {
@@ -48,13 +48,6 @@ fn kind_named(name: [u8]) -> Kind? {
     "system.posix_acl_default" => :access_list(:default)
     else => none
   }
-}
-
-// Whether the line is this list's attribute, even if its value is malformed.
-pub fn is_list(line: [u8], scope: Scope) -> Bool {
-  claim result == (kind_of(line) == :access_list(scope))
-
-  kind_named(line.cut('=').0.trim()) == :access_list(scope)
 }
 
 // XFS shows root each list a second time, in a form of its own. Returns which list this line is
@@ -90,7 +83,7 @@ fn spells_prefix(name: [u8], prefix: [u8]) -> Bool {
 }
 
 // The third encoding, quoted text, is refused because getfattr leaves a final zero byte out of it.
-fn decode(kind: Kind, field: [u8]) -> Attribute fails Reason {
+fn decode(kind: Kind, field: [u8]) -> Attribute fails Problem {
   claim succeeds == (decoded(field) is not none)
   claim if succeeds {
     result.kind == kind and result.field == field and decoded(field) == result.value
@@ -99,10 +92,10 @@ fn decode(kind: Kind, field: [u8]) -> Attribute fails Reason {
   (encoding, value) = match field {
     ['0', 'x' | 'X', ..] => (Encoding.hex, codec.from_hex(field[2..]))
     ['0', 's' | 'S', ..] => (Encoding.base64, codec.from_base64(field[2..]))
-    else => fail :bad_value
+    else => fail :bad_value(kind)
   }
 
-  Attribute { kind, encoding, value: value else fail :bad_value, field }
+  Attribute { kind, encoding, value: value else fail :bad_value(kind), field }
 }
 
 pub fn Encoding.encode(self, value: [u8]) -> Text {

@@ -17,13 +17,13 @@ test "an attribute whose IDs can't be shifted is refused" {
     "trusted.SGI_ACL_DEFAULT",
     `security.cap\141bility`,
   )
-  expect parse("{name}=0x00") fails :unsupported_attribute
+  expect parse("{name}=0x00") fails :unsupported
 }
 
 test "a value has to be in hex or base64" {
   expect parse(
     "security.capability{each("", "=", "=0x1", "=0xzz", "=0s!", `="\001"`)}"
-  ) fails :bad_value
+  ) fails :bad_value(:capability)
 }
 
 test "what getcap prints isn't mistaken for an attribute" {
@@ -46,7 +46,7 @@ test "escapes neither hide one of XFS's names, nor make another name into one" (
   picked: List<Size>,
 ) {
   xfs = trusted_name(each("SGI_ACL_FILE", "SGI_ACL_DEFAULT", "SGI_ACL_"), picked)
-  expect parse("{xfs}=0x00") fails :unsupported_attribute
+  expect parse("{xfs}=0x00") fails :unsupported
 
   for other in ["SGI_ACL", "SGI_CAP_FILE", "xSGI_ACL_FILE", "overlay.opaque", `SGI\`, `SGI\13`] {
     expect parse("{trusted_name(other, picked)}=0x00") is none

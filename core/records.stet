@@ -47,17 +47,13 @@ pub fn rewrite(contents: [u8], policy: Policy) -> Rewrite {
     text = rest[..size]
     rest = rest[size..]
     number += 1
-    parsed = syntax.parse_line(text) catch reason {
-      // Junk and stamps are no part of any record.
-      if reason is :unknown_line | :shifted_before {
-        out.refuse(number, reason)
-        continue
-      }
-
-      Line.refused(reason)
+    parsed = syntax.parse_line(text)
+    if parsed is :refused(flaw) and flaw.is_stray() {
+      out.refuse(number, flaw.reason())
+      continue
     }
 
-    if parsed is :record_boundary {
+    if parsed.starts_record() {
       spec (saved, text_read) = (out.contents, text_of(record))
       out.add_record(replace(edit record, []), policy)
       proof shifted_texts_join(done, saved, text_read, out.contents[saved.size..], policy.mapping)
@@ -68,10 +64,7 @@ pub fn rewrite(contents: [u8], policy: Policy) -> Rewrite {
     record.push(RecordLine { number, text, parsed })
   }
 
-  // An owner's ID that has lost its last digits is still an ID, but someone else's.
-  if record is [first, ..] and syntax.is_only_header(record.map(line => line.text[..])) {
-    out.refuse(first.number, :cut_short)
-  }
+  if is_only_heading(record) { out.refuse(record[0].number, :cut_short) }
 
   spec (saved, text_read) = (out.contents, text_of(record))
   out.add_record(record, policy)
@@ -86,6 +79,14 @@ pub fn rewrite(contents: [u8], policy: Policy) -> Rewrite {
 
   out.refusals.sort_by_int(refusal => refusal.line else panic("these are all on a line"))
   out
+}
+
+// Whether a record names a file and its owner or group, and has no entry or attribute. An owner's
+// ID that has lost its last digits is still an ID, but someone else's.
+fn is_only_heading(record: [RecordLine]) -> Bool {
+  record.first()?.parsed is some(:file_name)
+    and record.all(line => line.parsed.is_heading())
+    and record.any(line => line.parsed.is_ownership())
 }
 
 fn Rewrite.add_record(edit self, take record: List<RecordLine>, policy: Policy) {
@@ -120,8 +121,8 @@ fn Rewrite.add_record(edit self, take record: List<RecordLine>, policy: Policy) 
         :access_list(scope) => @shift_packed_list(edit line, attribute, scope, policy)
       }
       :xfs_copy(_) => line.text.clear()
-      :refused(reason) => @refuse(line.number, reason)
-      :entry(_) | :record_boundary | :comment | :kept_attribute => {}
+      :refused(flaw) => @refuse(line.number, flaw.reason())
+      :entry(_) | :blank | :file_name | :comment | :kept_attribute => {}
     }
 
     proof one_more_line(
@@ -146,7 +147,7 @@ fn Rewrite.note_xfs_copies(edit self, record: [RecordLine], scope: Scope) {
   claim if @refusals.size == old @refusals.size { has_list_for_copies(record, scope) }
 
   if not record.any(line => line.is_copy_of(scope)) { return }
-  has_list = record.any(line => attributes.is_list(line.text, scope))
+  has_list = record.any(line => line.parsed.is_packed_list(scope))
   for at, line in record {
     invariant @refusals.size >= old @refusals.size
     invariant if @refusals.size == old @refusals.size and not has_list {
@@ -518,7 +519,7 @@ spec fn is_shifted_line(before: [u8], after: [u8], mapping: Mapping) -> Bool {
 
 spec fn shows_shifted(before: [u8], parsed: Line, after: [u8], mapping: Mapping) -> Bool {
   match parsed {
-    :record_boundary | :comment | :kept_attribute => after == before
+    :blank | :file_name | :comment | :kept_attribute => after == before
     :xfs_copy(_) => after.size == 0
     :refused(_) => false
     :ownership(found) => mapping.image(found.kind, found.id) is some(image)

@@ -10,73 +10,112 @@ import ./lines
 import ./mapping { IdKind }
 import ./stamp
 
-// A line is `refused` if it's a comment, an entry or an attribute, but its value can't be shifted.
 pub type Line =
-  | record_boundary
-  | comment
+  | blank
+  | file_name
   | ownership(Ownership)
+  | comment
   | entry(EntryLine)
   | attribute(Attribute)
   | kept_attribute
   | xfs_copy(Scope)
-  | refused(Reason)
+  | refused(Flaw)
+
+// What's wrong with a line. `owner_id` is for an owning group's too.
+pub type Flaw = junk | stamp | owner_id | entry_id | attribute(attributes.Problem)
+
+pub table Flaw.reason(self) -> Reason {
+  :junk                     => :unknown_line
+  :stamp                    => :shifted_before
+  :owner_id or :entry_id    => :not_an_id
+  :attribute(:bad_value(_)) => :bad_value
+  :attribute(:unsupported)  => :unsupported_attribute
+}
+
+// Junk and stamps are no part of any record. Any other line still counts as what it was meant to
+// be.
+pub fn Flaw.is_stray(self) -> Bool { self is :junk | :stamp }
+
+pub fn Line.starts_record(self) -> Bool { self is :blank | :file_name }
+
+// Whether the line gives an owner or an owning group, even if its ID is refused.
+pub fn Line.is_ownership(self) -> Bool { self is :ownership(_) | :refused(:owner_id) }
+
+// Whether the line is of a sort that comes before a record's list.
+pub fn Line.is_heading(self) -> Bool { self is :file_name | :comment or @is_ownership() }
+
+// Whether the line is this list's attribute, even if its value is refused.
+pub fn Line.is_packed_list(self, scope: Scope) -> Bool {
+  match self {
+    :attribute(found) => found.kind == :access_list(scope)
+    :refused(:attribute(:bad_value(kind))) => kind == :access_list(scope)
+    else => false
+  }
+}
 
 // `field` is the part of the line that a rewrite replaces.
 pub data Ownership { kind: IdKind, id: Id, field: [u8] }
 pub data EntryLine { scope: Scope, entry: Entry, field: [u8] }
 
-pub fn parse_line(line: [u8]) -> Line fails Reason {
-  claim if succeeds {
-    says(line, result) and (result is :record_boundary) == starts_record(line)
+pub fn parse_line(line: [u8]) -> Line {
+  claim says(line, result)
+  claim if result is not :refused(:junk | :stamp) {
+    (result is :blank | :file_name) == starts_record(line)
   }
 
-  claim if lines.has_inner_cr(line) { fails :unknown_line | :shifted_before }
+  claim if lines.has_inner_cr(line) { result is :refused(:junk | :stamp) }
 
   claim every scope: Scope {
     if attributes.is_copy_of(line, scope) and not lines.has_inner_cr(line) {
-      succeeds and result == :xfs_copy(scope)
+      result == :xfs_copy(scope)
     }
   }
 
   text = line.trim()
-  if text.is_empty() { return :record_boundary }
+  if text.is_empty() { return :blank }
   comment = text.strip_prefix("#")?.trim()
 
   // A stamp counts even with a CR in its line, or the IDs below it would be taken for old ones.
-  if comment is some(words) and stamp.is_stamp(words) { fail :shifted_before }
+  if comment is some(words) and stamp.is_stamp(words) { return :refused(:stamp) }
 
   // What follows a CR may have been a line of its own, whose IDs would go unshifted.
-  if line.trim_end().has('\r') { fail :unknown_line }
+  if line.trim_end().has('\r') { return :refused(:junk) }
   if comment is some(words) { return parse_comment(words) }
-  if not attributes.is_attribute(text) { return :entry(parse_entry(line)) }
-  if attributes.copied_list(line) is some(scope) { return :xfs_copy(scope) }
-  if attributes.parse(line) is some(attribute) { :attribute(attribute) } else { :kept_attribute }
+  if attributes.is_attribute(text) { return parse_attribute(line) }
+  :entry(parse_entry(line) catch flaw { return :refused(flaw) })
 }
 
-fn parse_comment(comment: [u8]) -> Line fails Reason {
-  if comment.starts_with("file:") { return :record_boundary }
+fn parse_comment(comment: [u8]) -> Line {
+  if comment.starts_with("file:") { return :file_name }
   if comment.strip_prefix("owner:") is some(id) { return parse_ownership(:user, id.trim()) }
   if comment.strip_prefix("group:") is some(id) { return parse_ownership(:group, id.trim()) }
   :comment
 }
 
-fn parse_ownership(kind: IdKind, field: [u8]) -> Line fails Reason {
-  :ownership(Ownership { kind, id: parse_id(field), field })
+fn parse_ownership(kind: IdKind, field: [u8]) -> Line {
+  id = parse_id(field) else return :refused(:owner_id)
+  :ownership(Ownership { kind, id, field })
 }
 
-fn parse_entry(line: [u8]) -> EntryLine fails Reason {
-  claim if succeeds { says(line, :entry(result)) }
+fn parse_attribute(line: [u8]) -> Line {
+  if attributes.copied_list(line) is some(scope) { return :xfs_copy(scope) }
+  found = attributes.parse(line) catch problem { return :refused(:attribute(problem)) }
+  if found is some(attribute) { :attribute(attribute) } else { :kept_attribute }
+}
+
+fn parse_entry(line: [u8]) -> EntryLine fails Flaw {
+  claim if succeeds { says(line, :entry(result)) } else { fails :junk | :entry_id }
 
   whole = line.cut('#').0.trim()
   scope: Scope = if whole.starts_with("default:") { :default } else { :access }
   field = whole.strip_prefix("default:") else whole
-  [word, qualifier, letters] = field.split(':').list() else fail :unknown_line
+  [word, qualifier, letters] = field.split(':').list() else fail :junk
   proof lines.three_parts_join(field, ':')
-  permissions = parse_permissions(letters) else fail :unknown_line
+  permissions = parse_permissions(letters) else fail :junk
   EntryLine { scope, entry: Entry { tag: parse_tag(word, qualifier), permissions }, field }
 }
 
-fn parse_tag(word: [u8], qualifier: [u8]) -> Tag fails Reason {
+fn parse_tag(word: [u8], qualifier: [u8]) -> Tag fails Flaw {
   claim if succeeds {
     word == word_of(result) and qualifier == qualifier_of(result)
   }
@@ -87,12 +126,12 @@ fn parse_tag(word: [u8], qualifier: [u8]) -> Tag fails Reason {
 
   match (word, qualifier) {
     ("user", []) => :owner
-    ("user", id) => :named(:user, parse_id(id))
+    ("user", id) => :named(:user, parse_id(id) else fail :entry_id)
     ("group", []) => :owning_group
-    ("group", id) => :named(:group, parse_id(id))
+    ("group", id) => :named(:group, parse_id(id) else fail :entry_id)
     ("mask", []) => :mask
     ("other", []) => :other
-    else => fail :unknown_line
+    else => fail :junk
   }
 }
 
@@ -110,27 +149,17 @@ fn parse_permissions(letters: [u8]) -> Permissions? {
   }
 }
 
-fn parse_id(digits: [u8]) -> Id fails Reason {
-  claim if succeeds { digits == decimal(result) }
+fn parse_id(digits: [u8]) -> Id? {
+  claim if result is some(id) { digits == decimal(id) }
   claim every id: Id {
-    if digits == decimal(id) { succeeds and result == id }
+    if digits == decimal(id) { result == id }
   }
 
   proof one_decimal(digits)
 
   // setfacl reads a leading zero as octal, so it isn't clear who 010 is.
-  if digits is ['0', _, ..] { fail :not_an_id }
-  number = digits.parse_digits(10) else fail :not_an_id
-  Id.of(number) else fail :not_an_id
-}
-
-// Whether a record names a file and its owner or group, and has no entry or attribute. It goes by
-// the text, since an owner's line counts even if its ID is refused.
-pub fn is_only_header(record: [[u8]]) -> Bool {
-  comments = record.filter_map(line => line.trim().strip_prefix("#")?.trim())
-  comments.size == record.size
-    and comments.any(comment => comment.starts_with("file:"))
-    and comments.any(comment => comment.starts_with("owner:") or comment.starts_with("group:"))
+  if digits is ['0', _, ..] { return none }
+  Id.of(try digits.parse_digits(10))
 }
 
 // Writes the `field` of an EntryLine.
@@ -186,8 +215,10 @@ pub spec fn says(line: [u8], parsed: Line) -> Bool {
     :attribute(found) =>
       attributes.says(line, found.kind, found.value) and found.field == attributes.field_of(line)
     :xfs_copy(scope) => attributes.is_copy_of(line, scope)
+    :refused(:junk | :stamp) => true
+    :refused(:attribute(:bad_value(kind))) => attributes.kind_of(line) == kind
     :refused(_) => every scope: Scope { not attributes.is_copy_of(line, scope) }
-    :record_boundary => starts_record(line)
+    :blank | :file_name => starts_record(line)
     :comment => is_plain_comment(line)
     :kept_attribute => is_kept_attribute(line)
   }

@@ -18,16 +18,18 @@ test "an owner or a group is found however its comment is spaced" {
 }
 
 test "a blank line or a file's name starts a record, and other comments mean nothing" {
-  expect parse_line(each("\n", " \r\n", "# file: owner: 7\n")) == :record_boundary
+  expect parse_line(each("\n", " \r\n")) == :blank and Line.blank.starts_record()
+  expect parse_line("# file: owner: 7\n") == :file_name and Line.file_name.starts_record()
   expect parse_line(each("# flags: -s-\n", "#")) == :comment
 }
 
 test "an ID is a plain decimal number that Linux allows" {
   id = each("alice", "-1", "+1", "010", "0x10", "4294967295", "99999999999999999999", "1 2")
-  expect parse_line(each("# owner: {id}", "user:{id}:rwx", "group:{id}:rwx")) fails :not_an_id
+  expect parse_line("# owner: {id}") == :refused(:owner_id)
+  expect parse_line(each("user:{id}:rwx", "group:{id}:rwx")) == :refused(:entry_id)
 }
 
 test "any other line is refused" {
   line = each("hello", "user::rw", "user::wrx", "mask:7:rwx", "user::rwx,user:7:rwx", "A::7:rwx")
-  expect parse_line(line) fails :unknown_line
+  expect parse_line(line) == :refused(:junk)
 }

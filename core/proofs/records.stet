@@ -10,6 +10,7 @@ spec fn text_of(record: [RecordLine]) -> [u8] {
 spec fn are_lines_as_read(record: [RecordLine]) -> Bool {
   every at, line in record {
     line.is_as_read()
+      and line.parsed is not :refused(:junk | :stamp)
       and lines.is_line(line.text)
       and not lines.has_inner_cr(line.text)
       and (at == record.size - 1 or lines.is_ended(line.text))
