@@ -3,6 +3,7 @@
 import grants
 import io
 import ./findings { LineChange, Reason, Refusal }
+import ./record_terms
 import ./records { Policy }
 import ./report { FileReport, Halted, Report, Status }
 import ./stamp { Stamper }
@@ -175,7 +176,7 @@ fn untouched(name: Str, plan: Plan) -> FileReport {
 // Whether `contents` is what may replace a file that held `held`.
 spec fn is_saved_for(held: [u8], contents: [u8], policy: Policy, stamper: Stamper) -> Bool {
   not stamper.has_stamped(held) and any shifted: List<u8> {
-    records.is_shifted_text(held, shifted, policy.mapping)
+    record_terms.is_shifted_text(held, shifted, policy.mapping)
       and any form: stamp.Form { contents == stamper.stamped(shifted, form) }
   }
 }

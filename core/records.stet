@@ -1,6 +1,4 @@
 // Rewrites the records in one file's contents. Every byte that needn't change is kept.
-part proofs/records
-
 import ./acl { Entry, Gain, Scope }
 import ./attributes { Attribute }
 import ./capability
@@ -11,6 +9,11 @@ import ./linux
 import ./mapping { IdKind, Mapping }
 import ./packed_acl
 import ./paths { FilePath }
+import ./record_terms {
+  are_lines_as_read, has_list_for_copies, has_only_entry_shifted, is_as_read, is_in, is_one_record,
+  is_shifted_text, places_in, shows_entry, shows_packed_list, shows_shifted_capability,
+  shows_shifted_entry, text_of,
+}
 import ./syntax { EntryLine, Line, Ownership }
 
 // If there are refusals, `contents` still has IDs of the source host, and mustn't be saved.
@@ -25,7 +28,7 @@ pub data Rewrite {
 pub data Policy { mapping: read Mapping, is_strict: Bool }
 
 // `text` includes the line's ending, so a line is dropped by clearing it.
-data RecordLine { number: Int, text: List<u8>, parsed: Line }
+pub data RecordLine { number: Int, text: List<u8>, parsed: Line }
 
 pub fn rewrite(contents: [u8], policy: Policy) -> Rewrite {
   claim if result.refusals.is_empty() { is_shifted_text(contents, result.contents, policy.mapping) }
@@ -56,7 +59,13 @@ pub fn rewrite(contents: [u8], policy: Policy) -> Rewrite {
     if parsed.starts_record() {
       spec (saved, text_read) = (out.contents, text_of(record))
       out.add_record(replace(edit record, []), policy)
-      proof shifted_texts_join(done, saved, text_read, out.contents[saved.size..], policy.mapping)
+      proof record_terms.shifted_texts_join(
+        done,
+        saved,
+        text_read,
+        out.contents[saved.size..],
+        policy.mapping,
+      )
       spec done = done + text_read
       out.path = paths.of_record(text)
     }
@@ -68,7 +77,13 @@ pub fn rewrite(contents: [u8], policy: Policy) -> Rewrite {
 
   spec (saved, text_read) = (out.contents, text_of(record))
   out.add_record(record, policy)
-  proof shifted_texts_join(done, saved, text_read, out.contents[saved.size..], policy.mapping)
+  proof record_terms.shifted_texts_join(
+    done,
+    saved,
+    text_read,
+    out.contents[saved.size..],
+    policy.mapping,
+  )
   out.path = none
 
   // A stamped export has the target host's IDs, so its other refusals would point at the wrong
@@ -107,7 +122,7 @@ fn Rewrite.add_record(edit self, take record: List<RecordLine>, policy: Policy) 
   @shift_listed_entries(edit record, :default, policy)
   for at, edit line in record {
     invariant every i in at..record.size {
-      record[i].has_only_entry_shifted((old record)[i], policy.mapping)
+      has_only_entry_shifted(record[i], (old record)[i], policy.mapping)
     }
 
     invariant if @refusals.size == old @refusals.size {
@@ -125,7 +140,7 @@ fn Rewrite.add_record(edit self, take record: List<RecordLine>, policy: Policy) 
       :entry(_) | :blank | :file_name | :comment | :kept_attribute => {}
     }
 
-    proof one_more_line(
+    proof record_terms.one_more_line(
       text_of((old record)[..at]),
       @contents[old @contents.size..],
       (old record)[at].text,
@@ -265,7 +280,7 @@ fn Rewrite.shift_listed_entries(
   policy: Policy,
 ) {
   proved require every line in record {
-    if line.is_in(scope) { line.is_as_read() }
+    if is_in(line, scope) { is_as_read(line) }
   }
 
   spec places = places_in(old record, scope)
@@ -273,17 +288,17 @@ fn Rewrite.shift_listed_entries(
 
   claim every i, line in old record {
     record[i].parsed == line.parsed
-      and (line.is_in(scope) or record[i].text == line.text)
+      and (is_in(line, scope) or record[i].text == line.text)
       and lines.can_replace(record[i].text, line.text)
   }
 
   // Each line is left saying what `acl.shift` made of its entry.
   claim every i, place in places {
-    record[place.0].shows(scope, acl.shift(entries, policy.mapping)[i])
+    shows_entry(record[place.0], scope, acl.shift(entries, policy.mapping)[i])
   }
 
   claim every i, line in old record {
-    if line.is_in(scope) and line.parsed is :entry(found) {
+    if is_in(line, scope) and line.parsed is :entry(found) {
       shows_shifted_entry(record[i].text, found, policy.mapping)
     }
   }
@@ -306,11 +321,11 @@ fn Rewrite.shift_listed_entries(
   for i, (at, found) in listed {
     invariant every j, line in old record {
       record[j].parsed == line.parsed
-        and (line.is_in(scope) or record[j].text == line.text)
+        and (is_in(line, scope) or record[j].text == line.text)
         and lines.can_replace(record[j].text, line.text)
     }
 
-    invariant every k in 0..i { record[listed[k].0].shows(scope, shifted[k]) }
+    invariant every k in 0..i { shows_entry(record[listed[k].0], scope, shifted[k]) }
     invariant every k in i..listed.size { record[listed[k].0] == (old record)[listed[k].0] }
 
     match shifted[i] {
@@ -492,117 +507,4 @@ fn RecordLine.replace_field(edit self, field: [u8], replacement: [u8]) {
 
   (before, after) = @text.cut_bytes(field)
   @text = concat([before, replacement, after else panic("a field is part of its line")])
-}
-
-// Whether `after` has the lines of `before`, in order, each of them shifted or dropped.
-pub spec fn is_shifted_text(before: [u8], after: [u8], mapping: Mapping) -> Bool {
-  decreases before.size
-  claim if result and lines.is_ended(before) { lines.is_ended(after) }
-
-  if before.size == 0 { return after.size == 0 }
-  (earlier, line) = lines.cut_last_line(before)
-  if is_shifted_line(line, [], mapping) and is_shifted_text(earlier, after, mapping) { return true }
-  after.size > 0
-    and is_shifted_line(line, lines.cut_last_line(after).1, mapping)
-    and is_shifted_text(earlier, lines.cut_last_line(after).0, mapping)
-}
-
-// `after` is empty if the line is dropped.
-spec fn is_shifted_line(before: [u8], after: [u8], mapping: Mapping) -> Bool {
-  not lines.has_inner_cr(before)
-    and not lines.has_inner_cr(after)
-    and lines.can_replace(after, before)
-    and any parsed: Line {
-      syntax.says(before, parsed) and shows_shifted(before, parsed, after, mapping)
-    }
-}
-
-spec fn shows_shifted(before: [u8], parsed: Line, after: [u8], mapping: Mapping) -> Bool {
-  match parsed {
-    :blank | :file_name | :comment | :kept_attribute => after == before
-    :xfs_copy(_) => after.size == 0
-    :refused(_) => false
-    :ownership(found) => mapping.image(found.kind, found.id) is some(image)
-      and syntax.says_ownership(after, found.kind, image)
-    :entry(found) => shows_shifted_entry(after, found, mapping)
-    :attribute(found) => match found.kind {
-      :capability => shows_shifted_capability(after, found.value, mapping)
-      :access_list(scope) => any entries: List<Entry> {
-        packed_acl.spells(found.value, entries) and any shifted: List<Entry?> {
-          shows_packed_list(after, scope, shifted)
-            and shifted.size == entries.size
-            and every i, entry in entries { shifted[i]?.tag == acl.shifted_tag(entry.tag, mapping) }
-        }
-      }
-    }
-  }
-}
-
-spec fn shows_shifted_entry(line: [u8], before: EntryLine, mapping: Mapping) -> Bool {
-  tag = acl.shifted_tag(before.entry.tag, mapping) else return line.size == 0
-  any entry: Entry {
-    entry.tag == tag and syntax.says_entry(line, before.scope, entry)
-  }
-}
-
-// The lines of two files are never taken together.
-spec fn is_one_record(record: [RecordLine]) -> Bool {
-  every at in 1..record.size { not syntax.starts_record(record[at].text) }
-}
-
-// No list is lost by leaving out its copy, since a packed list's own line is never dropped.
-spec fn has_list_for_copies(record: [RecordLine], scope: Scope) -> Bool {
-  if any line in record { attributes.is_copy_of(line.text, scope) } {
-    any line in record { attributes.kind_of(line.text) == :access_list(scope) }
-  } else {
-    true
-  }
-}
-
-spec fn RecordLine.is_as_read(self) -> Bool { syntax.says(@text, @parsed) }
-
-spec fn RecordLine.is_in(self, scope: Scope) -> Bool {
-  @parsed is :entry(found) and found.scope == scope
-}
-
-spec fn RecordLine.shows(self, scope: Scope, kept: Entry?) -> Bool {
-  if kept is some(entry) { syntax.says_entry(@text, scope, entry) } else { @text.size == 0 }
-}
-
-spec fn shows_shifted_capability(line: [u8], before: [u8], mapping: Mapping) -> Bool {
-  if capability.has_unmapped_root(before, mapping) { return line.size == 0 }
-  attributes.kind_of(line) == :capability
-    and attributes.decoded(attributes.field_of(line)) is some(after)
-    and capability.is_shifted(before, after, mapping)
-}
-
-spec fn shows_packed_list(line: [u8], scope: Scope, shifted: [Entry?]) -> Bool {
-  attributes.kind_of(line) == :access_list(scope)
-    and attributes.decoded(attributes.field_of(line)) is some(value)
-    and packed_acl.spells(value, shifted.filter_map(kept => kept))
-}
-
-// The entries of one of a record's lists, in order, and where each is.
-spec fn places_in(record: [RecordLine], scope: Scope) -> List<(Int, EntryLine)> {
-  claim every (at, found) in result {
-    0 <= at < record.size and record[at].parsed == :entry(found) and found.scope == scope
-  }
-
-  claim every i in 0..result.size {
-    every j in 0..i { result[j].0 < result[i].0 }
-  }
-
-  claim every at, line in record {
-    if line.is_in(scope) {
-      any place in result { place.0 == at }
-    }
-  }
-
-  last = record.last() else return []
-  earlier = places_in(record[..record.size - 1], scope)
-  if last.parsed is :entry(found) and found.scope == scope {
-    earlier + [(record.size - 1, found)]
-  } else {
-    earlier
-  }
 }
