@@ -13,7 +13,6 @@ import ./core/folder as folders
 import ./core/id_map
 import ./core/mapping as mappings
 import ./core/paths
-import ./core/records
 import ./core/report
 import ./core/summary
 
@@ -60,7 +59,7 @@ pub type Place = summary.Place
 // file passes over the stamp.
 pub fn shift(folder: grants.Writable, mapping: Mapping, strict: Bool = false) -> Report fails Halted
     uses files {
-  folders.shift(folder, records.Policy { mapping, is_strict: strict })
+  folders.shift(folder, mappings.Policy { mapping, is_strict: strict })
 }
 
 // Returns the report that `shift` would, or fails as it would, and only reads the folder. An export
@@ -70,5 +69,5 @@ pub fn shift(folder: grants.Writable, mapping: Mapping, strict: Bool = false) ->
 // the size cap.
 pub fn preview(folder: grants.Readable, mapping: Mapping, strict: Bool = false) -> Report
     fails Halted uses files.read {
-  folders.preview(folder, records.Policy { mapping, is_strict: strict })
+  folders.preview(folder, mappings.Policy { mapping, is_strict: strict })
 }

@@ -2,7 +2,7 @@
 import system
 import ./acl { Gain, Permissions }
 import ./id_map { Id }
-import ./mapping { IdKind }
+import ./mapping { IdKind, Policy }
 import ./paths { FilePath }
 
 // What an ID stood for in its record.
@@ -80,3 +80,34 @@ pub data LineChange { line: Int, change: Change, path: FilePath? = none, gain: G
 
 // There's no line or path if the whole file was refused.
 pub data Refusal { line: Int?, reason: Reason, path: FilePath? = none }
+
+// What has been found so far in one export. Each finding gets `path`, which is that of the record
+// that's being read.
+pub data Findings {
+  changes: List<LineChange> = [],
+  refusals: List<Refusal> = [],
+  path: FilePath? = none,
+}
+
+pub fn Findings.note(edit self, line: Int, change: Change, gain: Gain? = none) {
+  @changes.push(LineChange { line, change, path: @path, gain })
+}
+
+pub fn Findings.refuse(edit self, line: Int, reason: Reason) {
+  @refusals.push(Refusal { line, reason, path: @path })
+}
+
+pub fn Findings.note_unmapped(
+  edit self,
+  line: Int,
+  role: Role,
+  id: Id,
+  policy: Policy,
+  gain: Gain? = none,
+) {
+  if policy.is_strict {
+    @refuse(line, :unmapped(role, id))
+  } else {
+    @note(line, :dropped(role, id), gain)
+  }
+}

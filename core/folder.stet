@@ -3,8 +3,9 @@
 import grants
 import io
 import ./findings { LineChange, Reason, Refusal }
+import ./mapping { Policy }
 import ./record_terms
-import ./records { Policy }
+import ./records
 import ./report { FileReport, Halted, Report, Status }
 import ./stamp { Stamper }
 

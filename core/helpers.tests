@@ -1,8 +1,8 @@
 import codec
 import ./id_map { Range }
-import ./mapping { Mapping }
+import ./mapping { Mapping, Policy }
 import ./paths { FilePath }
-import ./records { Policy, Rewrite }
+import ./records { Rewrite }
 
 // Maps users 0 to 1999 up by 100,000, and groups 0 to 999 up by 200,000.
 pub fn sample_mapping() -> Mapping {

@@ -52,3 +52,7 @@ pub fn Mapping.image(self, kind: IdKind, id: Id) -> Id? {
 
 // Whether a list's entries that name this ID are to be dropped, even if it has a mapping.
 pub fn Mapping.is_retired(self, kind: IdKind, id: Id) -> Bool { kind == :user and @retired.has(id) }
+
+// How a run treats IDs. A strict one refuses an entry or a capability that has no mapping, where a
+// lenient one drops it.
+pub data Policy { mapping: read Mapping, is_strict: Bool }
