@@ -2,10 +2,10 @@
 // leaves the whole folder as it was.
 import grants
 import io
+import ./exports
 import ./findings { LineChange, Reason, Refusal }
 import ./mapping { Policy }
 import ./record_terms
-import ./records
 import ./report { FileReport, Halted, Report, Status }
 import ./stamp { Stamper }
 
@@ -132,7 +132,7 @@ fn read_plan(folder: grants.Readable, entry: io.Entry, policy: Policy, stamper: 
   before = folder.read(entry.name)
   if stamper.has_stamped(before) { return :leave(:already_shifted) }
 
-  rewrite = records.rewrite(before, policy)
+  rewrite = exports.rewrite(before, policy)
   if not rewrite.refusals.is_empty() { return :refuse(rewrite.refusals) }
   if rewrite.changes.is_empty() { return :leave(:nothing_to_change) }
 

@@ -1,8 +1,8 @@
 import codec
+import ./exports { Rewrite }
 import ./id_map { Range }
 import ./mapping { Mapping, Policy }
 import ./paths { FilePath }
-import ./records { Rewrite }
 
 // Maps users 0 to 1999 up by 100,000, and groups 0 to 999 up by 200,000.
 pub fn sample_mapping() -> Mapping {
@@ -18,11 +18,11 @@ pub fn path_of(text: [u8]) -> FilePath { Frozen.of(copy text) }
 
 // Rewrites one export's contents, with no folder and no stamp.
 pub fn lenient(text: [u8]) -> Rewrite {
-  records.rewrite(text, Policy { mapping: sample_mapping(), is_strict: false })
+  exports.rewrite(text, Policy { mapping: sample_mapping(), is_strict: false })
 }
 
 pub fn strictly(text: [u8]) -> Rewrite {
-  records.rewrite(text, Policy { mapping: sample_mapping(), is_strict: true })
+  exports.rewrite(text, Policy { mapping: sample_mapping(), is_strict: true })
 }
 
 pub fn change_lines(rewrite: Rewrite) -> List<Text> {

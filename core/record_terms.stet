@@ -8,7 +8,7 @@ import ./capability
 import ./lines
 import ./mapping { Mapping }
 import ./packed_acl
-import ./records { RecordLine }
+import ./records { Reader, RecordLine }
 import ./syntax { EntryLine, Line }
 
 // What a saved export has to be.
@@ -111,6 +111,17 @@ pub spec fn text_of(record: [RecordLine]) -> [u8] {
 }
 
 pub spec fn is_as_read(line: RecordLine) -> Bool { syntax.says(line.text, line.parsed) }
+
+// How a Reader stands between records.
+
+pub spec fn is_between_records(reader: Reader) -> Bool {
+  line = reader.opening else return true
+  are_lines_as_read([line]) and (reader.rest.is_empty() or lines.is_ended(line.text))
+}
+
+pub spec fn unread_text(reader: Reader) -> [u8] {
+  if reader.opening is some(line) { line.text + reader.rest } else { reader.rest }
+}
 
 // How a record stands while its lists are shifted.
 

@@ -1,89 +1,64 @@
-// Rewrites the records in one file's contents. Every byte that needn't change is kept.
-import ./acl { Scope }
-import ./attributes { Attribute }
-import ./capability
-import ./findings { Findings, LineChange, Refusal, Role }
+// Splits an export into records, each of which has the lines about one file of the tree.
+import ./findings { Findings }
 import ./lines
-import ./linux
-import ./lists
-import ./mapping { Policy }
-import ./packed_acl
 import ./paths
-import ./record_terms {
-  are_lines_as_read, has_list_for_copies, has_only_entry_shifted, is_as_read, is_in, is_one_record,
-  is_shifted_text, places_in, shows_entry, shows_packed_list, shows_shifted_capability,
-  shows_shifted_entry, text_of,
-}
-import ./syntax { EntryLine, Line, Ownership }
-
-// If there are refusals, `contents` still has IDs of the source host, and mustn't be saved.
-pub data Rewrite {
-  contents: List<u8> = [],
-  changes: List<LineChange> = [],
-  refusals: List<Refusal> = [],
-}
+import ./record_terms { are_lines_as_read, is_between_records, is_one_record, text_of, unread_text }
+import ./syntax { Line }
 
 // `text` includes the line's ending, so a line is dropped by clearing it.
 pub data RecordLine { number: Int, text: List<u8>, parsed: Line }
 
-pub fn rewrite(contents: [u8], policy: Policy) -> Rewrite {
-  claim if result.refusals.is_empty() { is_shifted_text(contents, result.contents, policy.mapping) }
+// A record ends where another starts, so that line is read early, and waits in `opening`.
+pub data Reader { rest: [u8], lines_read: Int = 0, opening: RecordLine? = none }
 
-  spec var done = contents[..0]
-  var findings = Findings {}, out = List<u8>()
-  var record = List<RecordLine>(), rest = contents, number = 0
-  while not rest.is_empty() {
-    decreases rest.size
+pub fn Reader.is_done(self) -> Bool { @opening is none and @rest.is_empty() }
+
+// Reads one record, and gives `findings` its path. It refuses any stray line on the way, and a
+// record that the export's end has cut short. The first record is empty if the export begins with a
+// blank or `# file:` line.
+pub fn Reader.next_record(edit self, edit findings: Findings) -> List<RecordLine> {
+  proved require is_between_records(self)
+  claim is_between_records(self) and (@is_done() or @rest.size < old @rest.size)
+  claim are_lines_as_read(result) and is_one_record(result)
+  claim findings.refusals.size >= old findings.refusals.size
+  claim if findings.refusals.size == old findings.refusals.size {
+    unread_text(old self) == text_of(result) + unread_text(self)
+      and (@is_done() or lines.is_ended(text_of(result)))
+  }
+
+  var record = List<RecordLine>()
+  if @opening.take() is some(line) {
+    findings.path = paths.of_record(line.text)
+    record.push(line)
+  }
+
+  while not @rest.is_empty() {
+    decreases @rest.size
+    invariant @opening is none and @rest.size <= old @rest.size
     invariant is_one_record(record)
     invariant are_lines_as_read(record)
-      and (rest.is_empty() or every line in record { lines.is_ended(line.text) })
-    invariant if findings.refusals.is_empty() {
-      contents == done + text_of(record) + rest
-        and is_shifted_text(done, out, policy.mapping)
-        and lines.is_ended(done)
+      and (@rest.is_empty() or every line in record { lines.is_ended(line.text) })
+    invariant findings.refusals.size >= old findings.refusals.size
+    invariant if findings.refusals.size == old findings.refusals.size {
+      unread_text(old self) == text_of(record) + @rest
     }
 
-    size = min(rest.find_or_end('\n') + 1, rest.size)
-    text = rest[..size]
-    rest = rest[size..]
-    number += 1
+    text = @rest[..min(@rest.find_or_end('\n') + 1, @rest.size)]
+    @rest = @rest[text.size..]
+    @lines_read += 1
     parsed = syntax.parse_line(text)
     if parsed is :refused(flaw) and flaw.is_stray() {
-      findings.refuse(number, flaw.reason())
-      continue
+      findings.refuse(@lines_read, flaw.reason())
+    } else if parsed.starts_record() {
+      @opening = RecordLine { number: @lines_read, text, parsed }
+      return record
+    } else {
+      record.push(RecordLine { number: @lines_read, text, parsed })
     }
-
-    if parsed.starts_record() {
-      spec (saved, text_read) = (out, text_of(record))
-      add_record(edit findings, edit out, replace(edit record, []), policy)
-      proof record_terms.shifted_texts_join(
-        done,
-        saved,
-        text_read,
-        out[saved.size..],
-        policy.mapping,
-      )
-      spec done = done + text_read
-      findings.path = paths.of_record(text)
-    }
-
-    record.push(RecordLine { number, text, parsed })
   }
 
   if is_only_heading(record) { findings.refuse(record[0].number, :cut_short) }
-
-  spec (saved, text_read) = (out, text_of(record))
-  add_record(edit findings, edit out, record, policy)
-  proof record_terms.shifted_texts_join(done, saved, text_read, out[saved.size..], policy.mapping)
-
-  // A stamped export has the target host's IDs, so its other refusals would point at the wrong
-  // cure.
-  if findings.refusals.any(refusal => refusal.reason == :shifted_before) {
-    findings.refusals.retain(refusal => refusal.reason == :shifted_before)
-  }
-
-  findings.refusals.sort_by_int(refusal => refusal.line else panic("these are all on a line"))
-  Rewrite { contents: out, changes: findings.changes, refusals: findings.refusals }
+  record
 }
 
 // Whether a record names a file and its owner or group, and has no entry or attribute. An owner's
@@ -92,279 +67,4 @@ fn is_only_heading(record: [RecordLine]) -> Bool {
   record.first()?.parsed is some(:file_name)
     and record.all(line => line.parsed.is_heading())
     and record.any(line => line.parsed.is_ownership())
-}
-
-fn add_record(
-  edit findings: Findings,
-  edit out: List<u8>,
-  take record: List<RecordLine>,
-  policy: Policy,
-) {
-  proved require are_lines_as_read(record) and is_one_record(record)
-  claim findings.refusals.size >= old findings.refusals.size and (old out).is_prefix_of(out)
-  claim if findings.refusals.size == old findings.refusals.size {
-    is_shifted_text(text_of(old record), out[old out.size..], policy.mapping)
-  }
-
-  claim if findings.refusals.size == old findings.refusals.size {
-    every scope: Scope { has_list_for_copies(old record, scope) }
-  }
-
-  earlier_changes = findings.changes.size
-  note_xfs_copies(edit findings, record, :access)
-  note_xfs_copies(edit findings, record, :default)
-  shift_listed_entries(edit findings, edit record, :access, policy)
-  shift_listed_entries(edit findings, edit record, :default, policy)
-  for at, edit line in record {
-    invariant every i in at..record.size {
-      has_only_entry_shifted(record[i], (old record)[i], policy.mapping)
-    }
-
-    invariant if findings.refusals.size == old findings.refusals.size {
-      is_shifted_text(text_of((old record)[..at]), out[old out.size..], policy.mapping)
-    }
-
-    match line.parsed {
-      :ownership(ownership) => shift_ownership(edit findings, edit line, ownership, policy)
-      :attribute(attribute) => match attribute.kind {
-        :capability => shift_capability(edit findings, edit line, attribute, policy)
-        :access_list(scope) => shift_packed_list(edit findings, edit line, attribute, scope, policy)
-      }
-      :xfs_copy(_) => line.text.clear()
-      :refused(flaw) => findings.refuse(line.number, flaw.reason())
-      :entry(_) | :blank | :file_name | :comment | :kept_attribute => {}
-    }
-
-    proof record_terms.one_more_line(
-      text_of((old record)[..at]),
-      out[old out.size..],
-      (old record)[at].text,
-      line.text,
-      policy.mapping,
-    )
-    out.extend(line.text)
-  }
-
-  // To sort a whole file's changes at once would take a second copy of them.
-  findings.changes[earlier_changes..].sort_by_int(change => change.line)
-}
-
-// A copy has the source host's IDs, so it's never saved. That loses nothing, even in a strict run,
-// if the record has the attribute that restores the list.
-fn note_xfs_copies(edit findings: Findings, record: [RecordLine], scope: Scope) {
-  proved require are_lines_as_read(record)
-  claim findings.refusals.size >= old findings.refusals.size
-  claim if findings.refusals.size == old findings.refusals.size {
-    has_list_for_copies(record, scope)
-  }
-
-  if not record.any(line => line.is_copy_of(scope)) { return }
-  has_list = record.any(line => line.parsed.is_packed_list(scope))
-  for at, line in record {
-    invariant findings.refusals.size >= old findings.refusals.size
-    invariant if findings.refusals.size == old findings.refusals.size and not has_list {
-      every earlier in record[..at] { not earlier.is_copy_of(scope) }
-    }
-
-    if not line.is_copy_of(scope) { continue }
-    if has_list {
-      findings.note(line.number, :left_out_xfs_copy)
-    } else {
-      findings.refuse(line.number, :unsupported_attribute)
-    }
-  }
-}
-
-fn RecordLine.is_copy_of(self, scope: Scope) -> Bool {
-  @parsed is :xfs_copy(copied) and copied == scope
-}
-
-fn shift_ownership(
-  edit findings: Findings,
-  edit line: RecordLine,
-  ownership: Ownership,
-  policy: Policy,
-) {
-  proved require syntax.says(line.text, :ownership(ownership))
-  claim if policy.mapping.image(ownership.kind, ownership.id) is some(image) {
-    syntax.says_ownership(line.text, ownership.kind, image)
-      and findings.refusals == old findings.refusals
-  } else {
-    findings.refusals.size > old findings.refusals.size
-  }
-
-  claim lines.can_replace(line.text, old line.text)
-
-  role: Role = match ownership.kind {
-    :user => :owner
-    :group => :owning_group
-  }
-
-  // This is never dropped, since the file would then belong to whoever unpacked it.
-  image = policy.mapping.image(ownership.kind, ownership.id) else {
-    findings.refuse(line.number, :unmapped(role, ownership.id))
-    return
-  }
-
-  if image == ownership.id { return }
-  findings.note(line.number, :shifted(role, ownership.id, image))
-  proof syntax.an_owner_can_be_replaced(line.text, ownership.kind, ownership.id, image)
-  line.replace_field(ownership.field, "{image}")
-}
-
-fn shift_capability(
-  edit findings: Findings,
-  edit line: RecordLine,
-  attribute: Attribute,
-  policy: Policy,
-) {
-  proved require syntax.says(line.text, :attribute(attribute)) and attribute.kind == :capability
-  claim if findings.refusals.size == old findings.refusals.size {
-    shows_shifted_capability(line.text, attribute.value, policy.mapping)
-  }
-
-  claim lines.can_replace(line.text, old line.text)
-
-  match capability.shift(attribute.value, policy.mapping) {
-    :malformed => findings.refuse(line.number, :bad_value)
-    :unmapped(root) => {
-      findings.note_unmapped(line.number, :capability_root, root, policy)
-      line.text.clear()
-    }
-    :shifted(new) => {
-      if new.value == attribute.value { return }
-      findings.note(
-        line.number,
-        if new.is_upgraded {
-          :upgraded(new.new_root)
-        } else {
-          :shifted(:capability_root, new.old_root, new.new_root)
-        },
-      )
-
-      line.replace_value(attribute, new.value)
-    }
-  }
-}
-
-fn shift_packed_list(
-  edit findings: Findings,
-  edit line: RecordLine,
-  attribute: Attribute,
-  scope: Scope,
-  policy: Policy,
-) {
-  proved require syntax.says(line.text, :attribute(attribute))
-  proved require attribute.kind == :access_list(scope)
-  claim if findings.refusals.size == old findings.refusals.size {
-    packed_acl.decode(attribute.value) is some(entries)
-      and shows_packed_list(line.text, scope, acl.shift(entries, policy.mapping))
-      and linux.keeps_access(entries, acl.shift(entries, policy.mapping), scope, policy.mapping)
-  }
-
-  claim lines.can_replace(line.text, old line.text)
-
-  entries = packed_acl.decode(attribute.value) else {
-    findings.refuse(line.number, :bad_value)
-    return
-  }
-
-  kept = lists.shift(edit findings, entries.map(entry => (line.number, entry)), scope, policy)
-    .filter_map(each => each)
-  if kept == entries { return }
-  line.replace_value(attribute, packed_acl.encode(kept))
-}
-
-// Shifts one of a record's two lists, which has an entry on each line.
-fn shift_listed_entries(
-  edit findings: Findings,
-  edit record: [RecordLine],
-  scope: Scope,
-  policy: Policy,
-) {
-  proved require every line in record {
-    if is_in(line, scope) { is_as_read(line) }
-  }
-
-  spec places = places_in(old record, scope)
-  spec entries = places.map(place => place.1.entry)
-
-  claim every i, line in old record {
-    record[i].parsed == line.parsed
-      and (is_in(line, scope) or record[i].text == line.text)
-      and lines.can_replace(record[i].text, line.text)
-  }
-
-  // Each line is left saying what `acl.shift` made of its entry.
-  claim every i, place in places {
-    shows_entry(record[place.0], scope, acl.shift(entries, policy.mapping)[i])
-  }
-
-  claim every i, line in old record {
-    if is_in(line, scope) and line.parsed is :entry(found) {
-      shows_shifted_entry(record[i].text, found, policy.mapping)
-    }
-  }
-
-  claim findings.refusals.size >= old findings.refusals.size
-  claim if findings.refusals.size == old findings.refusals.size and not places.is_empty() {
-    linux.keeps_access(entries, acl.shift(entries, policy.mapping), scope, policy.mapping)
-  }
-
-  var listed = List<(Size, EntryLine)>()
-  for at, line in record {
-    invariant listed == places_in(record[..at], scope)
-
-    if line.parsed is :entry(found) and found.scope == scope { listed.push((at, found)) }
-  }
-
-  if listed.is_empty() { return }
-  shifted = lists.shift(
-    edit findings,
-    listed.map(((at, found)) => (record[at].number, found.entry)),
-    scope,
-    policy,
-  )
-  for i, (at, found) in listed {
-    invariant every j, line in old record {
-      record[j].parsed == line.parsed
-        and (is_in(line, scope) or record[j].text == line.text)
-        and lines.can_replace(record[j].text, line.text)
-    }
-
-    invariant every k in 0..i { shows_entry(record[listed[k].0], scope, shifted[k]) }
-    invariant every k in i..listed.size { record[listed[k].0] == (old record)[listed[k].0] }
-
-    match shifted[i] {
-      none => record[at].text.clear()
-      some(entry) => {
-        proof syntax.spelling_is_one_word(entry)
-        proof syntax.an_entry_can_be_replaced(record[at].text, scope, found.entry, entry)
-        record[at].replace_field(found.field, syntax.entry_text(entry))
-      }
-    }
-  }
-}
-
-fn RecordLine.replace_value(edit self, attribute: Attribute, value: [u8]) {
-  proved require syntax.says(@text, :attribute(attribute))
-  claim attributes.says(@text, attribute.kind, value) and lines.can_replace(@text, old @text)
-
-  field = attribute.encoding.encode(value)
-  proof attributes.a_value_can_be_replaced(@text, field)
-  @replace_field(attribute.field, field)
-}
-
-// Only the first match is the field. A later one would be in a comment.
-fn RecordLine.replace_field(edit self, field: [u8], replacement: [u8]) {
-  claim @text == lines.replaced(old @text, field, replacement)
-  claim if lines.is_trimmed(field)
-      and replacement.size > 0
-      and not replacement.has('\n')
-      and not replacement.has('\r') {
-    lines.can_replace(@text, old @text)
-  }
-
-  (before, after) = @text.cut_bytes(field)
-  @text = concat([before, replacement, after else panic("a field is part of its line")])
 }

@@ -44,6 +44,8 @@ pub fn Line.is_ownership(self) -> Bool { self is :ownership(_) | :refused(:owner
 // Whether the line is of a sort that comes before a record's list.
 pub fn Line.is_heading(self) -> Bool { self is :file_name | :comment or @is_ownership() }
 
+pub fn Line.is_copy_of(self, scope: Scope) -> Bool { self is :xfs_copy(copied) and copied == scope }
+
 // Whether the line is this list's attribute, even if its value is refused.
 pub fn Line.is_packed_list(self, scope: Scope) -> Bool {
   match self {
