@@ -1,5 +1,6 @@
-import system
+// What a run or a preview says of each export, as data and as text.
 import ./findings { LineChange, Refusal }
+import ./printable
 import ./summary { Summary }
 
 // `to_rewrite` is what a preview says in place of `rewritten`.
@@ -30,7 +31,7 @@ pub fn Report.lines(self) -> List<Text> {
 // Passes those lines to `use` one at a time. Together they can take more memory than the report.
 pub fn Report.each_line<E>(self, use: fn(take Text) fails E) fails E {
   for file in @files {
-    name = printable_name(file.name)
+    name = printable.of_name(file.name)
     for each in file.changes { use(change_line(name, each)) }
     for each in file.refusals { use(refusal_line(name, each)) }
   }
@@ -56,48 +57,6 @@ fn refusal_line(name: Str, refusal: Refusal) -> Text {
   }
 }
 
-pub fn printable_name(name: Str) -> Text {
-  var text = ""
-  add_printable(edit text, system.raw_name_bytes(name))
-  text
-}
-
-const plain_ascii = ascii_set_where(byte => byte is ' '..='~' and byte != '\\')
-const hex_digits: [Ascii] = "0123456789abcdef"
-
-// Shows the bytes of a name or a path. One with a line break in it could otherwise pass for a line
-// of the report. It adds to `text`, so that a long path isn't held twice.
-pub fn add_printable(edit text: Text, bytes: [u8]) {
-  var rest = bytes
-  while not rest.is_empty() {
-    decreases rest.size
-
-    size_of_plain = rest.skip(0, plain_ascii)
-    if size_of_plain > 0 and rest[..size_of_plain].utf8() is some(plain) {
-      text.add(plain)
-      rest = rest[size_of_plain..]
-    } else if rest.decode_char(0) is some((char, size))
-        and not char.is_unsafe_to_print()
-        and (char != '\\' or begins_with_escape(rest)) {
-      text.push_char(char)
-      rest = rest[size..]
-    } else {
-      add_escape(edit text, rest[0])
-      rest = rest[1..]
-    }
-  }
-}
-
-fn begins_with_escape(bytes: [u8]) -> Bool {
-  bytes is ['\\', 'x', '0'..='9' | 'a'..='f', '0'..='9' | 'a'..='f', ..]
-}
-
-fn add_escape(edit text: Text, byte: u8) {
-  text.add("\\x")
-  text.push(hex_digits[byte >> 4])
-  text.push(hex_digits[byte & 15])
-}
-
 // The run didn't finish, so the folder isn't ready to be restored. The report says why.
 pub data Halted { report: Report }
 
@@ -105,7 +64,7 @@ pub Halted is Shown {
   fn text(self) -> Text {
     for file in @report.files {
       first = file.refusals.first() else continue
-      return "halted at {refusal_line(printable_name(file.name), first)}"
+      return "halted at {refusal_line(printable.of_name(file.name), first)}"
     }
 
     "halted"

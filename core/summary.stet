@@ -5,6 +5,7 @@ import ./findings { Role }
 import ./id_map { Id }
 import ./mapping { IdKind }
 import ./paths { FilePath }
+import ./printable
 import ./report { FileReport, Report }
 
 // The first four numbers count exports, and in a preview `rewritten` has those that would be. The
@@ -47,8 +48,8 @@ pub Place is Shown {
 
 fn Place.add_to(self, edit text: Text) {
   match self {
-    :path(path) => report.add_printable(edit text, path.value)
-    :line(name, line) => text.add("{report.printable_name(name.value)}:{line}")
+    :path(path) => printable.add(edit text, path.value)
+    :line(name, line) => text.add("{printable.of_name(name.value)}:{line}")
   }
 }
 
@@ -239,7 +240,7 @@ fn gain_line(place: Place, who: Str, gain: Gain) -> Text {
 
   // The line begins with the path, which could otherwise make it pass for one of another kind.
   for opening in other_openings {
-    if line.starts_with(opening) { line.replace_range(0, 1, "\\x{Int(line[0]).hex(2)}") }
+    if line.starts_with(opening) { printable.escape_first(edit line) }
   }
 
   line

@@ -1,4 +1,6 @@
 import grants
+import ./findings { LineChange, Refusal }
+import ./report { FileReport, Halted, Report }
 
 type HighByte = u8 where it >= 0x80
 type Piece = sample(Size) | stray(HighByte)
@@ -73,7 +75,7 @@ fn plainly_shown(bytes: [u8]) -> Text {
 
 fn expect_plainly_shown(bytes: [u8]) {
   var text = ""
-  add_printable(edit text, bytes)
+  add(edit text, bytes)
   expect text == plainly_shown(bytes)
 }
 
