@@ -1,7 +1,7 @@
 // Sums up a report by ID and by file.
 import sha256
 import ./acl { Gain }
-import ./findings { Role }
+import ./findings { Change, Reason, Role }
 import ./id_map { Id }
 import ./mapping { IdKind }
 import ./paths { FilePath }
@@ -83,21 +83,36 @@ fn total(files: [FileReport], count: fn(FileReport) -> Int) -> Int {
   sum
 }
 
-fn unmapped_ids(files: [FileReport]) -> List<UnmappedId> {
-  var tally = Tally {}
+type Finding = change(Change, Gain?) | refusal(Reason)
+
+// Where a finding is. Most aren't summed up, so this borrows what a Place would have to share.
+data Site { path: read FilePath?, name: read Frozen<Text>, line: Int? }
+
+fn Site.place(self) -> Place {
+  line = @line else panic("an ID is on a line")
+  if @path is some(known) { :path(known) } else { :line(@name, line) }
+}
+
+// Visits the changes and refusals in the report's order.
+fn each_finding(files: [FileReport], visit: fn(Finding, Site)) {
   for file in files {
     name = Frozen.of(file.name)
     for each in file.changes {
-      :dropped(role, id) = each.change else continue
-      tally.add(role, id, place_of(each.path, name, each.line))
+      visit(:change(each.change, each.gain), Site { path: each.path, name, line: each.line })
     }
 
     for each in file.refusals {
-      :unmapped(role, id) = each.reason else continue
-      line = each.line else panic("an ID is on a line")
-      tally.add(role, id, place_of(each.path, name, line))
+      visit(:refusal(each.reason), Site { path: each.path, name, line: each.line })
     }
   }
+}
+
+fn unmapped_ids(files: [FileReport]) -> List<UnmappedId> {
+  var tally = Tally {}
+  each_finding(files, (finding, site) => {
+    :change(:dropped(role, id), _) | :refusal(:unmapped(role, id)) = finding else return
+    tally.add(role, id, site.place())
+  })
 
   var ids = tally.ids.values()
   ids.sort_by(each => (each.kind == :group, each.id))
@@ -106,14 +121,11 @@ fn unmapped_ids(files: [FileReport]) -> List<UnmappedId> {
 
 fn limited_files(files: [FileReport]) -> LimitedFiles? {
   var places = Places {}, first: Place? = none
-  for file in files {
-    name = Frozen.of(file.name)
-    for each in file.changes {
-      if each.change is not :limited_to_old_mask(_, _) { continue }
-      place = place_of(each.path, name, each.line)
-      if places.number(place) == 0 { first = place }
-    }
-  }
+  each_finding(files, (finding, site) => {
+    if finding is not :change(:limited_to_old_mask(_, _), _) { return }
+    place = site.place()
+    if places.number(place) == 0 { first = place }
+  })
 
   LimitedFiles { files: places.numbers.size, first: try first }
 }
@@ -124,21 +136,14 @@ fn gains_of<T: Owned>(
   make: fn(Place, Id, Gain) -> T,
 ) -> List<T> {
   var gains = List<T>(), places = Places {}, listed = Set<(Int, u32, Gain)>()
-  for file in files {
-    name = Frozen.of(file.name)
-    for each in file.changes {
-      gain = each.gain else continue
-      (:group, :dropped(_, id)) | (:user, :retired(id)) = (kind, each.change) else continue
-      place = place_of(each.path, name, each.line)
-      if listed.add((places.number(place), u32(id), gain)) { gains.push(make(place, id, gain)) }
-    }
-  }
+  each_finding(files, (finding, site) => {
+    :change(change, some(gain)) = finding else return
+    (:group, :dropped(_, id)) | (:user, :retired(id)) = (kind, change) else return
+    place = site.place()
+    if listed.add((places.number(place), u32(id), gain)) { gains.push(make(place, id, gain)) }
+  })
 
   gains
-}
-
-fn place_of(path: FilePath?, name: Frozen<Text>, line: Int) -> Place {
-  if path is some(known) { :path(known) } else { :line(name, line) }
 }
 
 type Tally {
