@@ -173,16 +173,38 @@ fn Places.number(edit self, place: Place) -> Int {
   number
 }
 
+// The kinds of line, in their order, and the words that each begins with. A gain's line has none of
+// its own, and begins with its place.
+table Section | opening: Str {
+  exports     | "exports: "
+  changes     | "changes: "
+  unmapped    | "no mapping for "
+  limited     | "limited to the old mask: "
+  group_gains | ""
+  user_gains  | ""
+}
+
 // Makes the lines one at a time. Many may show the same long path, so together they can be far
 // larger than the folder.
 pub fn Summary.lines(self) -> SummaryLines { SummaryLines { summary: self } }
 
-pub type SummaryLines { summary: read Summary, at: Size = 0, given: Set<[u8; 32]> = Set() }
+// `at` counts the lines of the current section.
+pub type SummaryLines {
+  summary: read Summary,
+  section: Size = 0,
+  at: Size = 0,
+  given: Set<[u8; 32]> = Set(),
+}
 
 pub SummaryLines is Iterator {
   fn next(edit self) -> Text? {
     loop {
-      line = try @summary.line_at(@at)
+      line = @summary.line_of(try Section.all.get(@section), @at) else {
+        @section += 1
+        @at = 0
+        continue
+      }
+
       @at += 1
 
       // Two places can look the same by an escape, or if a path has the form NAME:LINE. Their text
@@ -193,59 +215,40 @@ pub SummaryLines is Iterator {
   }
 }
 
-fn Summary.line_at(self, at: Size) -> Text? {
-  if at == 0 { return @exports_line() }
-  if at == 1 {
-    return "changes: {@changes}, drops: {@drops}, refusals: {@refusals}"
+// Returns none past the section's last line.
+fn Summary.line_of(self, section: Section, at: Size) -> Text? {
+  if section is :exports | :changes | :limited and at > 0 { return none }
+  opening = section.opening
+  match section {
+    :exports => "{opening}{@rewritten} {if @is_preview { "to rewrite" } else { "rewritten" }}, "
+      + "{@unchanged} unchanged, {@already_shifted} already shifted, {@halted} halted"
+    :changes => "{opening}{@changes}, drops: {@drops}, refusals: {@refusals}"
+    :unmapped => @unmapped.get(at)
+      .map(each => with_files("{opening}{each.kind} {each.id}: ", each.files, each.first))
+    :limited => @limited.map(limited => with_files(opening, limited.files, limited.first))
+    :group_gains =>
+      @gains.get(at).map(each => gain_line(each.place, "members of group {each.group}", each.gain))
+    :user_gains =>
+      @user_gains.get(at).map(each => gain_line(each.place, "retired user {each.user}", each.gain))
   }
-
-  if @unmapped.get(at - 2) is some(each) {
-    return files_line("no mapping for {each.kind} {each.id}", each.files, each.first)
-  }
-
-  var gain_at = at - 2 - @unmapped.size
-  if @limited is some(limited) {
-    if gain_at == 0 {
-      return files_line("limited to the old mask", limited.files, limited.first)
-    }
-
-    gain_at -= 1
-  }
-
-  if @gains.get(gain_at) is some(each) {
-    return gain_line(each.place, "members of group {each.group}", each.gain)
-  }
-
-  each = try @user_gains.get(gain_at - @gains.size)
-  gain_line(each.place, "retired user {each.user}", each.gain)
 }
 
-fn Summary.exports_line(self) -> Text {
-  "exports: {@rewritten} {if @is_preview { "to rewrite" } else { "rewritten" }}, "
-    + "{@unchanged} unchanged, {@already_shifted} already shifted, {@halted} halted"
-}
-
-fn files_line(heading: Str, files: Int, first: Place) -> Text {
-  noun = if files == 1 { "file" } else { "files" }
-  var line = "{heading}: {files} {noun}, first "
+fn with_files(take line: Text, files: Int, first: Place) -> Text {
+  line.add_int(files)
+  line.add(if files == 1 { " file, first " } else { " files, first " })
   first.add_to(edit line)
   line
 }
-
-const other_openings: List<Text> = [
-  "exports: ",
-  "changes: ",
-  "no mapping for ",
-  "limited to the old mask: ",
-]
 
 fn gain_line(place: Place, who: Str, gain: Gain) -> Text {
   var line = place.text()
   line.add(": {who} {gain.wording()}")
 
   // The line begins with the path, which could otherwise make it pass for one of another kind.
-  for opening in other_openings {
-    if line.starts_with(opening) { printable.escape_first(edit line) }
+  for section in Section.all {
+    if section.opening != "" and line.starts_with(section.opening) {
+      printable.escape_first(edit line)
+    }
   }
 
   line
