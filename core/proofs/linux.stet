@@ -1,14 +1,30 @@
 part of linux
 
+// Whether the list is complete, and `shifted` is what `acl.shift` makes of it.
+spec fn is_shift_of(entries: [Entry], shifted: [Entry?], mapping: Mapping) -> Bool {
+  acl.is_complete(entries)
+    and acl.shift(entries, mapping) returns _
+    and shifted == acl.shift(entries, mapping)
+}
+
+spec fn are_gains_of(
+  entries: [Entry],
+  shifted: [Entry?],
+  gains: [Gain?],
+  scope: Scope,
+  mapping: Mapping,
+) -> Bool {
+  acl.gains(entries, shifted, scope, mapping) returns _
+    and gains == acl.gains(entries, shifted, scope, mapping)
+}
+
 pub proof fn shift_keeps_access(
   entries: [Entry],
   shifted: [Entry?],
   scope: Scope,
   mapping: Mapping,
 ) {
-  require acl.is_complete(entries),
-    acl.shift(entries, mapping) returns _,
-    shifted == acl.shift(entries, mapping)
+  require is_shift_of(entries, shifted, mapping)
   require not acl.drop_would_grant_access(entries, shifted, scope)
 
   claim keeps_access(entries, shifted, scope, mapping)
@@ -29,9 +45,7 @@ proof fn answer_is_kept(
   mapping: Mapping,
   request: Request,
 ) {
-  require acl.is_complete(entries),
-    acl.shift(entries, mapping) returns _,
-    shifted == acl.shift(entries, mapping)
+  require is_shift_of(entries, shifted, mapping)
   require not acl.drop_would_grant_access(entries, shifted, scope)
   require request.is_possible(scope, mapping), not is_taken_off(entries, request.before, mapping)
 
@@ -43,17 +57,18 @@ proof fn answer_is_kept(
     names_user(shifted[i], after) == names_user(entry, before)
       and names_group(shifted[i], after) == names_group(entry, before)
   } by {
-    same_entries_apply(entry, shifted[i], mapping, before, after)
+    kept_entries_apply(entry, shifted[i], mapping, before, after)
   }
 
   prove has_entry_for(shifted, after) == has_entry_for(list, before)
   prove every i, _ in entries { decides(shifted, i, after) == decides(list, i, before) }
-  prove gives(shifted, :owner, wanted) == gives(list, :owner, wanted)
-  prove gives(shifted, :other, wanted) == gives(list, :other, wanted)
+  owner_and_other_give_the_same(entries, shifted, mapping, wanted)
   prove every i, _ in entries {
     if decides(list, i, before) {
       lets_through(shifted, i, wanted) == lets_through(list, i, wanted)
     }
+  } by {
+    a_kept_entry_gives_the_same(entries, shifted, mapping, i, wanted)
   }
 
   an_empty_mask_stays_empty(entries, shifted, mapping, mode)
@@ -79,18 +94,48 @@ proof fn answer_is_kept(
   }
 }
 
-proof fn same_entries_apply(
+proof fn kept_entries_apply(
   entry: Entry,
   kept: Entry?,
   mapping: Mapping,
   before: Person,
   after: Person,
 ) {
-  require is_moved(before, after, mapping), kept?.tag == acl.shifted_tag(entry.tag, mapping)
-  require not (names_user(entry, before) and mapping.retired.has(before.user))
+  require is_moved_with_any_groups(before, after, mapping)
+  require kept?.tag == acl.shifted_tag(entry.tag, mapping)
 
-  claim names_user(kept, after) == names_user(entry, before)
-  claim names_group(kept, after) == names_group(entry, before)
+  claim names_user(kept, after)
+    == (names_user(entry, before) and not mapping.retired.has(before.user))
+  claim names_group(kept, after) == (names_group(entry, before) and kept is not none)
+}
+
+proof fn owner_and_other_give_the_same(
+  entries: [Entry],
+  shifted: [Entry?],
+  mapping: Mapping,
+  wanted: Permissions,
+) {
+  require is_shift_of(entries, shifted, mapping)
+
+  claim gives(shifted, :owner, wanted) == gives(entries.map(entry => some(entry)), :owner, wanted)
+  claim gives(shifted, :other, wanted) == gives(entries.map(entry => some(entry)), :other, wanted)
+}
+
+proof fn a_kept_entry_gives_the_same(
+  entries: [Entry],
+  shifted: [Entry?],
+  mapping: Mapping,
+  at: Int,
+  wanted: Permissions,
+) {
+  require is_shift_of(entries, shifted, mapping), 0 <= at < entries.size
+
+  claim if shifted[at]?.tag is some(:named(_, _) | :owning_group) {
+    lets_through(shifted, at, wanted) == lets_through(entries.map(entry => some(entry)), at, wanted)
+  }
+
+  spec mask = entries.find_where(entry => entry.tag == :mask)
+  if mask is some(m) { prove acl.is_only(entries, m, :mask) }
 }
 
 proof fn an_empty_mask_stays_empty(
@@ -99,9 +144,7 @@ proof fn an_empty_mask_stays_empty(
   mapping: Mapping,
   mode: Mode,
 ) {
-  require acl.is_complete(entries),
-    acl.shift(entries, mapping) returns _,
-    shifted == acl.shift(entries, mapping)
+  require is_shift_of(entries, shifted, mapping)
 
   claim if has_empty_mask(entries.map(entry => some(entry)), mode) { has_empty_mask(shifted, mode) }
 
@@ -151,12 +194,9 @@ pub proof fn a_gain_is_foretold(
   mapping: Mapping,
   request: Request,
 ) {
-  require acl.is_complete(entries),
-    acl.shift(entries, mapping) returns _,
-    shifted == acl.shift(entries, mapping)
+  require is_shift_of(entries, shifted, mapping)
   require not acl.drop_would_grant_access(entries, shifted, scope)
-  require acl.gains(entries, shifted, scope, mapping) returns _,
-    gains == acl.gains(entries, shifted, scope, mapping)
+  require are_gains_of(entries, shifted, gains, scope, mapping)
   require request.is_gained(entries, shifted, scope, mapping)
 
   claim any i, entry in entries {
@@ -178,11 +218,8 @@ proof fn a_retired_user_has_a_gain(
   mapping: Mapping,
   request: Request,
 ) {
-  require acl.is_complete(entries),
-    acl.shift(entries, mapping) returns _,
-    shifted == acl.shift(entries, mapping)
-  require acl.gains(entries, shifted, scope, mapping) returns _,
-    gains == acl.gains(entries, shifted, scope, mapping)
+  require is_shift_of(entries, shifted, mapping)
+  require are_gains_of(entries, shifted, gains, scope, mapping)
   require request.is_gained(entries, shifted, scope, mapping)
   require is_taken_off(entries, request.before, mapping)
 
@@ -196,8 +233,7 @@ proof fn a_retired_user_has_a_gain(
     kept_entries_apply(entry, shifted[i], mapping, before, after)
   }
 
-  prove gives(shifted, :owner, wanted) == gives(list, :owner, wanted)
-  prove gives(shifted, :other, wanted) == gives(list, :other, wanted)
+  owner_and_other_give_the_same(entries, shifted, mapping, wanted)
   an_empty_mask_stays_empty(entries, shifted, mapping, mode)
   prove not has_empty_mask(list, mode) and not before.is_owner
   prove covers(mode.group, wanted)
@@ -228,12 +264,9 @@ proof fn a_dropped_group_has_a_gain(
   mapping: Mapping,
   request: Request,
 ) {
-  require acl.is_complete(entries),
-    acl.shift(entries, mapping) returns _,
-    shifted == acl.shift(entries, mapping)
+  require is_shift_of(entries, shifted, mapping)
   require not acl.drop_would_grant_access(entries, shifted, scope)
-  require acl.gains(entries, shifted, scope, mapping) returns _,
-    gains == acl.gains(entries, shifted, scope, mapping)
+  require are_gains_of(entries, shifted, gains, scope, mapping)
   require request.is_gained(entries, shifted, scope, mapping)
   require not is_taken_off(entries, request.before, mapping)
 
@@ -250,8 +283,7 @@ proof fn a_dropped_group_has_a_gain(
     kept_entries_apply(entry, shifted[i], mapping, before, after)
   }
 
-  prove gives(shifted, :owner, wanted) == gives(list, :owner, wanted)
-  prove gives(shifted, :other, wanted) == gives(list, :other, wanted)
+  owner_and_other_give_the_same(entries, shifted, mapping, wanted)
   prove every i, _ in entries {
     if decides(shifted, i, after) { decides(list, i, before) }
   }
@@ -260,6 +292,8 @@ proof fn a_dropped_group_has_a_gain(
     if decides(shifted, i, after) and lets_through(shifted, i, wanted) {
       lets_through(list, i, wanted)
     }
+  } by {
+    a_kept_entry_gives_the_same(entries, shifted, mapping, i, wanted)
   }
 
   an_empty_mask_stays_empty(entries, shifted, mapping, mode)
@@ -298,8 +332,7 @@ proof fn a_denial_leaves_a_gain(
   wanted: Permissions,
 ) {
   require acl.is_complete(entries), shifted.size == entries.size
-  require acl.gains(entries, shifted, scope, mapping) returns _,
-    gains == acl.gains(entries, shifted, scope, mapping)
+  require are_gains_of(entries, shifted, gains, scope, mapping)
   require 0 <= at < entries.size, shifted[at] is none
   require match entries[at].tag {
     :named(:group, _) => gives(entries.map(entry => some(entry)), :other, wanted)
@@ -318,19 +351,4 @@ proof fn a_denial_leaves_a_gain(
   spec other = entries.find_where(entry => entry.tag == :other)
   prove mask is some(m) and acl.is_only(entries, m, :mask)
   prove other is some(o) and acl.is_only(entries, o, :other)
-}
-
-proof fn kept_entries_apply(
-  entry: Entry,
-  kept: Entry?,
-  mapping: Mapping,
-  before: Person,
-  after: Person,
-) {
-  require is_moved_with_any_groups(before, after, mapping)
-  require kept?.tag == acl.shifted_tag(entry.tag, mapping)
-
-  claim names_user(kept, after)
-    == (names_user(entry, before) and not mapping.retired.has(before.user))
-  claim names_group(kept, after) == (names_group(entry, before) and kept is not none)
 }
