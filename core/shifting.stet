@@ -238,12 +238,11 @@ fn shift_listed_entries(
   }
 
   if listed.is_empty() { return }
-  shifted = lists.shift(
-    edit findings,
-    listed.map(((at, found)) => (record[at].number, found.entry)),
-    scope,
-    policy,
-  )
+  numbered = listed.map(((at, found)) => (record[at].number, found.entry))
+
+  // Without this step, the claims about `entries` take a long search.
+  prove numbered.map(((_, entry)) => entry) == entries
+  shifted = lists.shift(edit findings, numbered, scope, policy)
   for i, (at, found) in listed {
     invariant every j, line in old record {
       record[j].parsed == line.parsed
