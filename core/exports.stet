@@ -20,7 +20,6 @@ pub fn rewrite(contents: [u8], policy: Policy) -> Rewrite {
   var reader = Reader { rest: contents }, findings = Findings {}, out = List<u8>()
   while not reader.is_done() {
     decreases reader.rest.size + (if reader.is_done() { 0 } else { 1 })
-    invariant is_between_records(reader)
     invariant if findings.refusals.is_empty() {
       contents == done + unread_text(reader)
         and is_shifted_text(done, out, policy.mapping)

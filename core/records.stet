@@ -34,11 +34,10 @@ pub fn Reader.next_record(edit self, edit findings: Findings) -> List<RecordLine
 
   while not @rest.is_empty() {
     decreases @rest.size
-    invariant @opening is none and @rest.size <= old @rest.size
-    invariant is_one_record(record)
     invariant are_lines_as_read(record)
       and (@rest.is_empty() or every line in record { lines.is_ended(line.text) })
-    invariant findings.refusals.size >= old findings.refusals.size
+
+    // Only a stray line is left out of the record, and that's refused.
     invariant if findings.refusals.size == old findings.refusals.size {
       unread_text(old self) == text_of(record) + @rest
     }

@@ -244,12 +244,6 @@ fn shift_listed_entries(
   prove numbered.map(((_, entry)) => entry) == entries
   shifted = lists.shift(edit findings, numbered, scope, policy)
   for i, (at, found) in listed {
-    invariant every j, line in old record {
-      record[j].parsed == line.parsed
-        and (is_in(line, scope) or record[j].text == line.text)
-        and lines.can_replace(record[j].text, line.text)
-    }
-
     invariant every k in 0..i { shows_entry(record[listed[k].0], scope, shifted[k]) }
     invariant every k in i..listed.size { record[listed[k].0] == (old record)[listed[k].0] }
 
