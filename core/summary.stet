@@ -215,33 +215,50 @@ pub SummaryLines is Iterator {
   }
 }
 
+// Most lines fit in this many bytes. One that grows from nothing is moved several times.
+const usual_line_size = 96
+
 // Returns none past the section's last line.
 fn Summary.line_of(self, section: Section, at: Size) -> Text? {
   if section is :exports | :changes | :limited and at > 0 { return none }
-  opening = section.opening
+  var line = ""
+  line.reserve(usual_line_size)
+  line.add(section.opening)
   match section {
-    :exports => "{opening}{@rewritten} {if @is_preview { "to rewrite" } else { "rewritten" }}, "
-      + "{@unchanged} unchanged, {@already_shifted} already shifted, {@halted} halted"
-    :changes => "{opening}{@changes}, drops: {@drops}, refusals: {@refusals}"
-    :unmapped => @unmapped.get(at)
-      .map(each => with_files("{opening}{each.kind} {each.id}: ", each.files, each.first))
-    :limited => @limited.map(limited => with_files(opening, limited.files, limited.first))
-    :group_gains =>
-      @gains.get(at).map(each => gain_line(each.place, "members of group {each.group}", each.gain))
-    :user_gains =>
-      @user_gains.get(at).map(each => gain_line(each.place, "retired user {each.user}", each.gain))
+    :exports => {
+      line.add("{@rewritten} {if @is_preview { "to rewrite" } else { "rewritten" }}, ")
+      line.add("{@unchanged} unchanged, {@already_shifted} already shifted, {@halted} halted")
+    }
+    :changes => line.add("{@changes}, drops: {@drops}, refusals: {@refusals}")
+    :unmapped => {
+      each = try @unmapped.get(at)
+      line.add("{each.kind} {each.id}: ")
+      add_files(edit line, each.files, each.first)
+    }
+    :limited => {
+      limited = try @limited
+      add_files(edit line, limited.files, limited.first)
+    }
+    :group_gains => {
+      each = try @gains.get(at)
+      write_gain(edit line, each.place, "members of group {each.group}", each.gain)
+    }
+    :user_gains => {
+      each = try @user_gains.get(at)
+      write_gain(edit line, each.place, "retired user {each.user}", each.gain)
+    }
   }
-}
 
-fn with_files(take line: Text, files: Int, first: Place) -> Text {
-  line.add_int(files)
-  line.add(if files == 1 { " file, first " } else { " files, first " })
-  first.add_to(edit line)
   line
 }
 
-fn gain_line(place: Place, who: Str, gain: Gain) -> Text {
-  var line = place.text()
+fn add_files(edit line: Text, files: Int, first: Place) {
+  line.add("{files} {if files == 1 { "file" } else { "files" }}, first ")
+  first.add_to(edit line)
+}
+
+fn write_gain(edit line: Text, place: Place, who: Str, gain: Gain) {
+  place.add_to(edit line)
   line.add(": {who} {gain.wording()}")
 
   // The line begins with the path, which could otherwise make it pass for one of another kind.
@@ -250,6 +267,4 @@ fn gain_line(place: Place, who: Str, gain: Gain) -> Text {
       printable.escape_first(edit line)
     }
   }
-
-  line
 }
