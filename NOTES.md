@@ -23,6 +23,7 @@ These are the ones that neither SPEC.md nor README.md gives.
 
 ### IDs and ranges
 - IDs run from 0 to 4294967294. In text they have to be decimal with no leading zero, so an export with user names is refused. That goes for the demo's `--retire` too.
+- The order of ranges and of retired users doesn't matter, and nor does a retired user who's given twice.
 - A source range may overlap a target range, as when 0..65535 moves up by 1000.
 - An owner or an owning group that has no mapping is refused, strict or not. If it were dropped, the file would be restored as whoever unpacked it, usually root.
 
@@ -39,7 +40,7 @@ These are the ones that neither SPEC.md nor README.md gives.
 
 ### Attributes
 - The value of a packed list or a capability has to be in hex or base64, and keeps that encoding.
-- `trusted.SGI_ACL_FILE` is XFS's copy of `system.posix_acl_access`, and `trusted.SGI_ACL_DEFAULT` of `system.posix_acl_default`. A copy is left out whatever its value, in a strict run too, and whether it comes before or after its list. If the list's value is malformed, only the list is refused.
+- `trusted.SGI_ACL_FILE` is XFS's copy of `system.posix_acl_access`, and `trusted.SGI_ACL_DEFAULT` of `system.posix_acl_default`. A copy is left out if its own record has that attribute, before or after it, whatever the copy's value and in a strict run too. Otherwise it's refused. If the list's value is malformed, only the list is refused.
 - Other `system.` attributes and `trusted.SGI_ACL_` ones are refused, since they may hold IDs. So is a `security.` one with an escape in its name, and a `trusted.SGI_ACL_` one that's spelled with an escape, even beside its list. The remaining `user.`, `trusted.`, `security.` and `btrfs.` attributes are kept as they are.
 
 ### Files
@@ -50,9 +51,9 @@ These are the ones that neither SPEC.md nor README.md gives.
 - A save can fail after the file has been replaced. That file is then `halted`, with both its changes and the refusal. If it can't be read back to find out, its changes are listed all the same.
 
 ### Reports and summaries
-- A run that halts goes on reading, so its report has every file's refusals. It lists only the changes that were saved. Line numbers are those from before the run.
+- A run that halts goes on reading, so its report has every file's refusals. It lists only the changes that were saved. Line numbers are those from before the run. A preview gives the status `to_rewrite` where a run would give `rewritten`.
 - In the text of a report, a summary or a failure, each byte of a name or a path that isn't part of valid UTF-8 is shown as `\x` and its own two digits, as in `caf\xe9`. So are the bytes of a character that's unsafe to print, such as a line feed, and a backslash that doesn't begin such an escape. So one that really has the characters `\xe9` looks the same as one with the byte E9, and only the data tells them apart.
-- A summary counts the report's exports by status, and its lines as changes and refusals. Drops are among the changes, and leaving out XFS's copy isn't a drop. Then come its `no mapping` lines, its one `limited` line if any entry was limited, and its `may gain` lines.
-- The `no mapping` lines have each ID that the report drops or refuses for having no mapping: users and then groups, each by rising ID. Owners and capability roots are users. In those and the `limited` line, a path counts once by its bytes, each line with no path counts as a file, and the first is the first in the report.
-- A dropped entry has a gain if those whom it named can fall back on something that it didn't give. A group's members fall back on `other::`. A retired user who has a mapping falls back on that and on every group that stays, since an export doesn't say who is in which, and even if they own the file. Entries are taken under the old mask, and there's no gain if that was `---`. Each such drop shows its gain on its own line of the report. The summary has the groups' gains and then the users', each in the report's order, and gives identical lines once. So two files that only look the same share a line, though each is in its data.
+- A summary counts the report's exports by status, and its lines as changes and refusals. Drops are among the changes. A retired user's entry is one, though it doesn't count toward a `no mapping` line, and leaving out XFS's copy isn't. Then come its `no mapping` lines, its one `limited` line if any entry was limited, and its `may gain` lines.
+- The `no mapping` lines have each ID that the report drops or refuses for having no mapping: users and then groups, each by rising ID. Owners and capability roots are users. In those and the `limited` line, a path counts once by its bytes, and the first is the first in the report. Where a record has no path, the export's name and the line stand for it, as in `a.acl:7`, so each such line counts as a file.
+- A dropped entry has a gain if those whom it named can fall back on something that it didn't give. A group's members fall back on `other::`. A retired user who has a mapping falls back on that and on every group that stays, since an export doesn't say who is in which, and even if they own the file. Entries are taken under the old mask, and there's no gain if that was `---`. Each such drop's line of the report ends in its gain, as in `, and may gain r--` or `, and its members may gain r--`. For a default list, ` on new files` follows, in the summary too. The summary has the groups' gains and then the users', each in the report's order, and gives identical lines once. So two files that only look the same share a line, though each is in its data.
 - Where a `may gain` line would begin with `exports: `, `changes: `, `no mapping for ` or `limited to the old mask: `, its first letter is shown as an escape, as in `\x6eo mapping for …`. That's so even if the colon is the line's own, as for the path `exports`, and for a name that stands for a path.

@@ -20,7 +20,7 @@ fn run(arguments: Str) -> (u8, Text) {
 
 const ranges = "--users 0:100000:65536 --groups 0:100000:65536"
 
-test "the sample folder is shifted as the README shows" {
+test "the sample folder is shifted" {
   expect run("exports {ranges}")
     == (
       0,
@@ -34,6 +34,21 @@ test "the sample folder is shifted as the README shows" {
 
         """,
     )
+}
+
+const readme: [u8] = embed "../README.md"
+const gains = embed "gains/"
+
+test "each of README.md's commands prints what it shows" {
+  for (name, contents) in exports { Fs.write_file("tmp/exports/{name}", contents) }
+  for (name, contents) in gains { Fs.write_file("demo/gains/{name}", contents) }
+  text = readme.utf8_lossy()
+  examples = text.split_text("\n    $ tmp/demo ").list()[1..]
+  expect examples.size == 4
+  for example in examples {
+    (arguments, shown) = example.cut_text("\n\n").0.cut('\n')
+    expect run(arguments).1.lines() == shown?.lines().map(line => line.trim())
+  }
 }
 
 test "a strict run, overlapping ranges or a bad command line changes nothing" {
@@ -71,7 +86,7 @@ test "a summary is printed in place of the report" {
     )
 }
 
-test "a whole move goes as the README shows" {
+test "previews find the IDs that need ranges, and then who may gain" {
   Fs.files.clear()
   Fs.write_file(
     "exports/rootfs.acl",
@@ -100,7 +115,7 @@ test "a whole move goes as the README shows" {
   expect run(command).0 == 0
 }
 
-test "retired users are taken off the lists, as the README shows" {
+test "retired users are taken off the lists" {
   Fs.files.clear()
   Fs.write_file(
     "exports/a.acl",

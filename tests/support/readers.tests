@@ -1,5 +1,12 @@
-// Models of the tools that restore an export. They follow the rules that README.md assumes, and
-// share no code with the package.
+// Models of the tools that restore an export, which share no code with the package. These rules are
+// assumed, and haven't been tried on the real tools:
+//
+// `setfacl --restore` skips comments that it doesn't know. It looks up every `# file:` name, and
+// fails on a missing file or an incomplete list.
+//
+// `setfattr --restore` reads blocks, set apart by blank lines, and aborts at one that doesn't begin
+// with `# file: `. It takes every further line of a block as an attribute, even one that begins
+// with `#`, and a block with no further line does nothing.
 
 pub data SetAttribute { file: Text, name: Text, value: Text }
 
