@@ -18,7 +18,8 @@ pub fn Reader.is_done(self) -> Bool { @opening is none and @rest.is_empty() }
 // blank or `# file:` line.
 pub fn Reader.next_record(edit self, edit findings: Findings) -> List<RecordLine> {
   proved require is_between_records(self)
-  claim is_between_records(self) and (@is_done() or @rest.size < old @rest.size)
+  claim @is_done() or @rest.size < old @rest.size
+  claim is_between_records(self)
   claim are_lines_as_read(result) and is_one_record(result)
   claim findings.refusals.size >= old findings.refusals.size
   claim if findings.refusals.size == old findings.refusals.size {

@@ -198,8 +198,8 @@ pub type SummaryLines {
 
 pub SummaryLines is Iterator {
   fn next(edit self) -> Text? {
-    loop {
-      line = @summary.line_of(try Section.all.get(@section), @at) else {
+    while @section < Section.all.size {
+      line = @summary.line_of(Section.all[@section], @at) else {
         @section += 1
         @at = 0
         continue
@@ -212,6 +212,8 @@ pub SummaryLines is Iterator {
       may_repeat = line.has('\\') or line.count(":") > 1
       if not may_repeat or @given.add(sha256.sha256(line)) { return line }
     }
+
+    none
   }
 }
 
