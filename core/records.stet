@@ -8,6 +8,9 @@ import ./syntax { Line }
 // `text` includes the line's ending, so a line is dropped by clearing it.
 pub data RecordLine { number: Int, text: List<u8>, parsed: Line }
 
+// Most records have no more lines than this, so their lists needn't grow.
+const usual_record_size = 8
+
 // A record ends where another starts, so that line is read early, and waits in `opening`.
 pub data Reader { rest: [u8], lines_read: Int = 0, opening: RecordLine? = none }
 
@@ -28,6 +31,7 @@ pub fn Reader.next_record(edit self, edit findings: Findings) -> List<RecordLine
   }
 
   var record = List<RecordLine>()
+  record.reserve(usual_record_size)
   if @opening.take() is some(line) {
     findings.path = paths.of_record(line.text)
     record.push(line)
