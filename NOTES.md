@@ -24,12 +24,13 @@ These are the ones that neither SPEC.md nor README.md gives.
 ### IDs and ranges
 - IDs run from 0 to 4294967294. In text they have to be decimal with no leading zero, so an export with user names is refused. That goes for the demo's `--retire` too.
 - The order of ranges and of retired users doesn't matter, and nor does a retired user who's given twice.
+- A retired user's entry is reported as `dropped: named user 1001 is retired`. In the data that's the change `:retired`, and `:dropped` is only for an ID with no mapping.
 - A source range may overlap a target range, as when 0..65535 moves up by 1000.
 - An owner or an owning group that has no mapping is refused, strict or not. If it were dropped, the file would be restored as whoever unpacked it, usually root.
 
 ### Lines and records
 - A record starts at a blank line or a `# file:` line, however that's spaced, as in `#file:a`.
-- A line that isn't blank, a comment, an entry or an attribute is refused, with `this isn't a line of an exported record`. So is one with text after a CR, unless it begins with a stamp. Those lines and stamps are no part of any record, so they don't start one, give a path or count as its list.
+- A line that isn't blank, a comment, an entry or an attribute is refused, with `this isn't a line of an exported record`. So is one with text after a CR, though if it begins with a stamp it's refused as a stamp. Those lines and stamps are no part of any record, so they don't start one, give a path or count as its list.
 - An export is refused as cut short on its last record's `# file:` line. An owner, a group, an entry or an attribute counts toward that even if its value is refused, and half an entry doesn't.
 - A change's or a refusal's path is what follows the colon on its record's `# file:` line, less one space and the LF or CR LF. In it, two backslashes stand for one, and a backslash with three octal digits up to 377 for that byte. Any other backslash is kept.
 
